@@ -22,6 +22,20 @@ pub fn cell_in(column: Int, row: Int) -> Cell? {
   if 0 <= column < columns and 0 <= row < rows { row * columns + column } else { none }
 }
 
+// One of the eight ways to go from a cell.
+pub data Heading { x: Int, y: Int } where -1 <= x <= 1 and -1 <= y <= 1
+
+pub const sides: List<Heading> = [
+  Heading { x: 1, y: 0 },
+  Heading { x: 0, y: 1 },
+  Heading { x: 0, y: -1 },
+  Heading { x: -1, y: 0 },
+]
+
+pub fn beside(cell: Cell, heading: Heading) -> Cell? {
+  cell_in(column_of(cell) + heading.x, row_of(cell) + heading.y)
+}
+
 pub fn center_of(cell: Cell) -> Vec2 {
   vec2(F32(column_of(cell)) + 0.5, F32(row_of(cell)) + 0.5) * cell_meters
 }
