@@ -29,10 +29,6 @@ pub fn River.new(valley: Valley, take beds: List<F64>) -> River {
   river
 }
 
-pub fn bare_beds(valley: Valley) -> List<F64> {
-  List.filled_by(cell_count, cell => F64(valley.height(grid.center_of(cell))))
-}
-
 // Water that stood where a stone is set is lifted with the bed, and runs off.
 pub fn River.reshape(edit self, take beds: List<F64>) {
   require beds.size == cell_count

@@ -1,7 +1,9 @@
+import ./works { Works }
+
 const brook = Valley { slope: 0.1, half_width: 3.6, meander: 1, seed: 1 }
 
 fn flowing(inflow: F64, seconds: Int) -> River {
-  var river = River(brook, bare_beds(brook))
+  var river = River(brook, Works {}.beds(brook))
   for _ in 0..seconds * 25 { river.step(inflow) }
   river
 }

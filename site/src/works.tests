@@ -1,0 +1,62 @@
+import ./river { River }
+
+const brook = Valley { slope: 0.1, half_width: 3.6, meander: 1, seed: 1 }
+
+fn midstream(x: F32, aside: F32 = 0.0) -> Vec2 { vec2(x, brook.middle(20) + aside) }
+
+fn flowing(works: Works, inflow: F64) -> River {
+  var river = River(brook, works.beds(brook))
+  for _ in 0..2000 { river.step(inflow) }
+  river
+}
+
+test "a weir holds back a slow pool, and a trickle spills over it in a thin sheet" {
+  river = flowing(Works { pieces: [weir_across(brook, 20, 1)] }, 0.5)
+  (pool, crest) = (grid.cell_at(midstream(21.5)), grid.cell_at(midstream(20.1)))
+  expect 3 < river.level(pool) < 3.2
+  expect river.velocity(pool).length() < 0.3
+  expect 0.02 < river.depth(crest) < 0.12
+}
+
+test "a notch gathers the trickle into one deep stream" {
+  river = flowing(Works { pieces: [weir_across(brook, 20, 1), :notch(midstream(20))] }, 0.5)
+  expect river.depth(grid.cell_at(midstream(20.1))) > 0.2
+  expect river.depth(grid.cell_at(midstream(20.1, aside: 2))) < 0.05
+}
+
+test "a boulder shelters the water behind it" {
+  lee = grid.cell_at(midstream(18.8))
+  open = flowing(Works {}, 7).velocity(lee).length()
+  sheltered = flowing(Works { pieces: [:boulder(midstream(20), 0.8)] }, 7).velocity(lee).length()
+  expect open > 2.5 and sheltered < open / 2
+}
+
+test "a weir leaves no gap, at whatever slant it's drawn" (slant: i8) {
+  lean = F32(slant) / 20
+  works = Works { pieces: [:weir([vec2(20 - lean, 0), vec2(20 + lean, grid.breadth)], 1.2)] }
+  expect River(brook, works.beds(brook)).water.held()
+    > River(brook, Works {}.beds(brook)).water.held() + 5_000_000
+}
+
+test "a notch snaps to a weir that's near, and has nowhere to go otherwise" {
+  works = Works { pieces: [:weir([vec2(20, 2), vec2(20, 12)], 1)] }
+  expect works.notch_site(vec2(20.9, 7)) == vec2(20, 7)
+  expect works.notch_site(vec2(22, 7)) is none
+}
+
+test "a notch is removed before its weir, and a weir takes its own notches with it" {
+  var works = Works {
+    pieces: [
+      :weir([vec2(20, 2), vec2(20, 12)], 1),
+      :notch(vec2(20, 7)),
+      :weir([vec2(10, 2), vec2(10, 12)], 1),
+      :notch(vec2(10, 7)),
+    ],
+  }
+
+  expect works.piece_at(vec2(20, 7)) == 1
+  expect works.piece_at(vec2(20, 4)) == 0
+  expect works.piece_at(vec2(15, 4)) is none
+  works.remove(0)
+  expect works.pieces == [:weir([vec2(10, 2), vec2(10, 12)], 1), :notch(vec2(10, 7))]
+}
