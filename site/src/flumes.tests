@@ -1,0 +1,29 @@
+// Made-up water for tests, which is the same all the way across the channel.
+import ./grid { Cell, cell_count }
+import ./soundings { Sounding, Soundings }
+
+// `columns` cells of the same water.
+pub data Stretch { columns: Int, depth: Int, level: Int, speed: Int = 0 }
+
+// The stretches run upstream from the mouth, and the last goes on to the top.
+pub fn flume(stretches: [Stretch]) -> Soundings {
+  var profile = List<Sounding>()
+  for it in stretches {
+    profile.grow_by(it.columns, Sounding { depth: it.depth, level: it.level, speed: it.speed })
+  }
+
+  Soundings {
+    cells: List.filled_by(cell_count, cell => profile[min(grid.column_of(cell), profile.size - 1)]),
+  }
+}
+
+// A pool that ends at column 19, a crest two cells wide, and a deep pool above it.
+pub fn one_weir(depth: Int, height: Int, crest: Int = 200) -> Soundings {
+  flume([
+    Stretch { columns: 20, depth, level: 2000 },
+    Stretch { columns: 2, depth: crest, level: 2000 + height, speed: 1500 },
+    Stretch { columns: 1, depth: 1000, level: 2000 + height },
+  ])
+}
+
+pub fn midway(column: Int) -> Cell { 18 * grid.columns + column }

@@ -1,0 +1,122 @@
+// What a salmon can do: where it can rest, swim and leap. Lengths are in millimeters, and speeds
+// in millimeters a second.
+import ./grid { Cell, Heading }
+import ./soundings { Millimeters, Sounding, Soundings }
+
+pub const swim_depth = 120
+pub const rest_depth = 400
+pub const rest_speed = 700
+pub const burst_speed = 3500
+
+// A greater step in the surface than this has to be leaped.
+pub const swim_rise = 120
+pub const highest_leap = 800
+
+// A move of one cell is swum, and a longer one is leaped.
+pub type Span = Int where 1 <= it <= 5
+pub data Move { heading: Heading, span: Span }
+
+pub type Refusal =
+  | no_water_ahead
+  | too_shallow(depth: Int)
+  | too_fast(speed: Int)
+  | too_high(height: Int)
+  | pool_too_shallow(height: Int, depth: Int)
+  | crest_too_thin(depth: Int)
+  | nothing_to_leap
+  | too_tired
+
+pub fn Move.is_leap(self) -> Bool { @span > 1 }
+
+// Where a move has come to after `cells` of its span. It's none beyond the grid.
+pub fn Move.along(self, from: Cell, cells: Span) -> Cell? {
+  grid.cell_in(grid.column_of(from) + @heading.x * cells, grid.row_of(from) + @heading.y * cells)
+}
+
+pub fn Move.end(self, from: Cell) -> Cell? { @along(from, @span) }
+
+pub fn is_restful(water: Sounding) -> Bool {
+  water.depth >= rest_depth and water.speed <= rest_speed
+}
+
+// A salmon gathers speed from the bottom of a pool, which has to be a quarter deeper than the leap
+// is high. River engineers know this as Stuart's rule.
+pub fn depth_to_leap(height: Int) -> Int {
+  require 0 <= height <= 1_000_000
+
+  max(rest_depth, (height * 5 + 3) / 4)
+}
+
+// The highest water that a move passes over, measured from where it starts, and the shallowest.
+pub data Hurdle { height: Millimeters, thinnest: Millimeters }
+
+pub fn hurdle(waters: Soundings, from: Cell, move: Move) -> Hurdle {
+  claim every cells in 1..=move.span {
+    if move.along(from, cells) is some(under) {
+      waters.at(under).level - waters.at(from).level <= result.height
+        and waters.at(under).depth >= result.thinnest
+    }
+  }
+
+  var found = Hurdle { height: 0, thinnest: 1_000_000 }
+  for cells in 1..=move.span {
+    under = waters.at(move.along(from, cells) else continue)
+    found.height = max(found.height, under.level - waters.at(from).level)
+    found.thinnest = min(found.thinnest, under.depth)
+  }
+
+  found
+}
+
+// Why a rested salmon can't make this move, or none if it can.
+pub fn refusal(waters: Soundings, from: Cell, move: Move) -> Refusal? {
+  claim if result is none and move.is_leap() { is_deep_enough(waters, from, move) }
+
+  // No move strands a salmon, or puts it in water that it can't swim against.
+  claim if result is none {
+    move.end(from) is some(to) and waters.at(to).depth >= 120 and waters.at(to).speed <= 3500
+  }
+
+  // A salmon can't get round the rule for leaps by swimming up a fall.
+  claim if result is none and not move.is_leap() {
+    move.end(from) is some(to) and waters.at(to).level - waters.at(from).level <= 120
+  }
+
+  to = move.end(from) else return :no_water_ahead
+  (here, there) = (waters.at(from), waters.at(to))
+  if there.depth < swim_depth { return :too_shallow(there.depth) }
+  if move.is_leap() {
+    if there.level - here.level <= swim_rise { return :nothing_to_leap }
+    if leap_refusal(here, hurdle(waters, from, move)) is some(reason) { return reason }
+  } else if (there.level - here.level).abs() > swim_rise {
+    return :too_high((there.level - here.level).abs())
+  }
+
+  if there.speed > burst_speed { :too_fast(there.speed) } else { none }
+}
+
+fn leap_refusal(pool: Sounding, over: Hurdle) -> Refusal? {
+  claim (result is none)
+    == (over.height <= 800
+      and pool.depth >= 400
+      and pool.depth * 4 >= over.height * 5
+      and over.thinnest >= 120)
+
+  if over.height > highest_leap { return :too_high(over.height) }
+  if pool.depth < depth_to_leap(over.height) { return :pool_too_shallow(over.height, pool.depth) }
+
+  // Salmon leap at falling water, and won't throw themselves at bare stone.
+  if over.thinnest < swim_depth { :crest_too_thin(over.thinnest) } else { none }
+}
+
+// The rule for leaps, apart from the code that applies it. The pool is at least 40 cm deep, and a
+// quarter deeper than the height of anything that the leap has to clear, which is 80 cm at most.
+pub spec fn is_deep_enough(waters: Soundings, from: Cell, leap: Move) -> Bool {
+  pool = waters.at(from)
+  pool.depth >= 400 and every cells in 1..=leap.span {
+    if leap.along(from, cells) is some(under) {
+      height = waters.at(under).level - pool.level
+      height <= 800 and pool.depth * 4 >= height * 5
+    }
+  }
+}
