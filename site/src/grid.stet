@@ -32,6 +32,15 @@ pub const sides: List<Heading> = [
   Heading { x: -1, y: 0 },
 ]
 
+const corners: List<Heading> = [
+  Heading { x: 1, y: 1 },
+  Heading { x: 1, y: -1 },
+  Heading { x: -1, y: 1 },
+  Heading { x: -1, y: -1 },
+]
+
+pub const headings = sides + corners
+
 pub fn beside(cell: Cell, heading: Heading) -> Cell? {
   cell_in(column_of(cell) + heading.x, row_of(cell) + heading.y)
 }

@@ -16,6 +16,16 @@ pub const highest_leap = 800
 pub type Span = Int where 1 <= it <= 5
 pub data Move { heading: Heading, span: Span }
 
+pub const swims = with_spans([1])
+
+// A leap is at least as long as the fish.
+pub const leaps = with_spans([3, 4, 5])
+pub const all = swims + leaps
+
+fn with_spans(spans: [Span]) -> List<Move> {
+  spans.flat_map(span => grid.headings.map(heading => Move { heading, span }))
+}
+
 pub type Refusal =
   | no_water_ahead
   | too_shallow(depth: Int)
