@@ -94,7 +94,8 @@ pub fn refusal(waters: Soundings, from: Cell, move: Move) -> Refusal? {
 
   to = move.end(from) else return :no_water_ahead
   (here, there) = (waters.at(from), waters.at(to))
-  if there.depth < swim_depth { return :too_shallow(there.depth) }
+  needed = if move.is_leap() { rest_depth } else { swim_depth }
+  if there.depth < needed { return :too_shallow(there.depth) }
   if move.is_leap() {
     if there.level - here.level <= swim_rise { return :nothing_to_leap }
     if leap_refusal(here, hurdle(waters, from, move)) is some(reason) { return reason }

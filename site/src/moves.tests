@@ -45,6 +45,15 @@ test "a leap is as high as what it has to clear, and not just where it lands" {
   expect leap_at(waters) == :pool_too_shallow(700, 500)
 }
 
+test "a leap has to land in a pool" {
+  waters = flume([
+    Stretch { columns: 20, depth: 900, level: 2000 },
+    Stretch { columns: 1, depth: 399, level: 2500 },
+  ])
+
+  expect leap_at(waters) == :too_shallow(399)
+}
+
 test "swimming needs depth, a gentle rise and a current that isn't too strong" {
   expect swim_into(120, 120, 3500) is none
   expect swim_into(119, 0, 0) == :too_shallow(119)

@@ -1,0 +1,73 @@
+import ./flumes { Stretch, flume, midway, one_weir }
+import ./soundings { Sounding }
+
+fn mark_in(waters: Soundings) -> Blockage {
+  Survey.of(waters).climb.blockage else panic("it's open")
+}
+
+fn pool(length: Int) -> Stretch { Stretch { columns: length, depth: 600, level: 2000 } }
+
+test "both pools can be reached when the leap between them can be made" {
+  survey = Survey.of(one_weir(depth: 800, height: 500))
+  expect survey.climb.blockage is none
+  expect survey.pools.map(it => it.is_reachable) == [true, true]
+  expect survey.pools.map(it => it.cells.size) == [20 * 36, 78 * 36]
+}
+
+test "a leap that can't be made is marked at the foot of its weir, and cuts off the pool above" {
+  waters = one_weir(depth: 600, height: 500)
+  expect grid.column_of(mark_in(waters).cell) == 19
+  expect mark_in(waters).reason == :pool_too_shallow(500, 600)
+  expect Survey.of(waters).pools.map(it => it.is_reachable) == [true, false]
+}
+
+test "of two faults, the lower one is marked" {
+  mark = mark_in(flume([
+    pool(20),
+    Stretch { columns: 20, depth: 1500, level: 2900 },
+    Stretch { columns: 1, depth: 1500, level: 4000 },
+  ]))
+
+  expect (grid.column_of(mark.cell), mark.reason) == (19, :too_high(900))
+}
+
+test "the mark goes to the notch, and not to the dry wall beside it" {
+  var waters = one_weir(depth: 600, height: 500, crest: 10)
+  for column in 20..22 {
+    waters.cells[midway(column)] = Sounding { depth: 300, level: 2500, speed: 1500 }
+  }
+
+  expect mark_in(waters).cell == midway(19)
+}
+
+test "a rapid is marked where a salmon's strength gives out" {
+  mark = mark_in(flume([pool(10), Stretch { columns: 1, depth: 300, level: 2000, speed: 3000 }]))
+  expect (grid.column_of(mark.cell), mark.reason) == (14, :too_tired)
+}
+
+test "a riffle is marked where it gets too shallow" {
+  mark = mark_in(flume([pool(10), Stretch { columns: 1, depth: 60, level: 2000 }]))
+  expect (grid.column_of(mark.cell), mark.reason) == (9, :too_shallow(60))
+}
+
+test "a dry channel has no pools, and is marked at its mouth" {
+  waters = flume([Stretch { columns: 1, depth: 0, level: 0 }])
+  expect Survey.of(waters).pools.is_empty()
+  expect grid.column_of(mark_in(waters).cell) == 0
+}
+
+test "water that's deep but fast isn't a pool" {
+  waters = flume([pool(10), Stretch { columns: 1, depth: 600, level: 2000, speed: 701 }])
+  expect Survey.of(waters).pools.map(it => it.cells.size) == [10 * 36]
+}
+
+test "any channel is either open or marked" (steps: List<(u8, u8, u8)>) {
+  var stretches: List<Stretch> = [pool(3)], level = 2000
+  for (depth, rise, speed) in steps {
+    level = (level + (Int(rise) - 60) * 3).clamp(0, 900_000)
+    stretches.push(Stretch { columns: 3, depth: Int(depth) * 6, level, speed: Int(speed) * 15 })
+  }
+
+  climb = Survey.of(flume(stretches)).climb
+  expect (climb.blockage is none) == climb.stops.any(stop => is_at_top(stop.cell))
+}
