@@ -45,9 +45,12 @@ pub fn River.step(edit self, inflow: F64) {
   depths = List.filled_by(cell_count, cell => @depth(cell))
   @current.step(edit @water, @beds, depths)
 
+  // The lower river swells in a flood too.
+  outside = @tailwater + inflow * 0.03
+
   // The mouth lets out only a part of its excess at a time, so that waves don't bounce off it.
   for cell in edge_cells(0) {
-    @water.let_out(cell, milliliters((@level(cell) - @tailwater) * 0.5))
+    @water.let_out(cell, milliliters((@level(cell) - outside) * 0.5))
   }
 }
 

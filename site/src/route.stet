@@ -4,7 +4,7 @@ import ./moves { Move, Refusal }
 import ./soundings { Sounding, Soundings }
 
 pub const stamina = 100
-const leap_effort = 25
+const leap_effort = 45
 
 // The effort that a salmon has spent since it last rested.
 pub type Fatigue = Int where 0 <= it <= stamina

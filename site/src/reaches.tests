@@ -1,0 +1,38 @@
+import ./blockage { Blockage }
+import ./seasons { Season }
+import ./soundings { Soundings }
+import ./survey { Survey }
+
+// What stops the salmon once the river has settled from its flood to a season's flow.
+fn mark_in(reach: Reach, built: Works, season: Season) -> Blockage? {
+  var river = reach.flooded(built)
+  for _ in 0..1500 { river.step(reach.inflow(season.wetness)) }
+  Survey.of(Soundings.of(river)).climb.blockage
+}
+
+test "each reach's example is open in each season" {
+  set_time_limit(120s)
+  (reach, season) = (each(Reach.all), each(Season.all))
+  expect mark_in(reach, reach.example(), season) is none
+}
+
+test "Alder Brook is open in spring, and fails in summer at the weir that has no notch" {
+  expect mark_in(:brook, Reach.brook.as_found(), :spring) is none
+  mark = mark_in(:brook, Reach.brook.as_found(), :summer) else panic("it's open")
+  expect mark.reason is :crest_too_thin(_)
+  expect 18 < grid.center_of(mark.cell).x < 20
+}
+
+test "Mill Bend fails where its weirs are gone" {
+  mark = mark_in(:mill, Reach.mill.as_found(), each(Season.all)) else panic("it's open")
+  expect 12 < grid.center_of(mark.cell).x < 29
+}
+
+test "Raven Gorge is open in summer, and its flood wears the salmon out" {
+  expect mark_in(:gorge, Reach.gorge.as_found(), :summer) is none
+  expect mark_in(:gorge, Reach.gorge.as_found(), :spring)?.reason == :too_tired
+}
+
+test "no salmon can climb a bare channel" {
+  expect mark_in(each(Reach.all), Works {}, each(Season.spring, Season.summer)) is not none
+}
