@@ -14,6 +14,7 @@ pub fn Season.next(self) -> Season { Season.all[(Int(self) + 1) % 4] }
 // `seconds` is how long this season has lasted. `wetness` follows the season's own, a little late.
 pub type Year {
   pub readonly season: Season = :spring,
+  pub readonly previous: Season = :spring,
   pub readonly seconds: F64 = 0.0,
   pub readonly wetness: F64 = 1.0,
 }
@@ -26,7 +27,9 @@ pub fn Year.step(edit self, seconds: F64) {
   @wetness += (@season.wetness - @wetness) * seconds * 0.6
 }
 
-pub fn Year.skip_to(edit self, season: Season) { (@season, @seconds) = (season, 0.0) }
+pub fn Year.skip_to(edit self, season: Season) {
+  (@previous, @season, @seconds) = (@season, season, 0.0)
+}
 
 test "the flood eases to a trickle in summer, and comes again after winter" {
   var year = Year()

@@ -1,0 +1,53 @@
+// The colors of each season.
+import shading { Rgb, rgb, smoothstep }
+import ../seasons { Season, Year }
+
+// `grass` is a tint, and `petals` are flowers or fallen leaves. `silt` clouds the water, and `snow` covers the land.
+pub data Palette { sun: Rgb, grass: Rgb, petals: Rgb, leaves: Rgb, deep: Rgb, silt: F32, snow: F32 }
+pub Palette is vector
+
+pub fn Palette.of(year: Year) -> Palette {
+  before = of_season(year.previous)
+  before + (of_season(year.season) - before) * smoothstep(0, 6, F32(year.seconds))
+}
+
+fn of_season(season: Season) -> Palette {
+  match season {
+    :spring => Palette {
+      sun: rgb(1, 1, 0.97),
+      grass: rgb(1, 1.05, 1),
+      petals: rgb(0.8, 0.68, 0.8),
+      leaves: rgb(0.2, 0.4, 0.05),
+      deep: rgb(0.008, 0.15, 0.2),
+      silt: 1,
+      snow: 0,
+    }
+    :summer => Palette {
+      sun: rgb(1.1, 1.04, 0.9),
+      grass: rgb(2, 1.2, 1.1),
+      petals: rgb(1, 0.7, 0.05),
+      leaves: rgb(0.07, 0.22, 0.03),
+      deep: rgb(0.006, 0.15, 0.16),
+      silt: 0.1,
+      snow: 0,
+    }
+    :autumn => Palette {
+      sun: rgb(1.05, 0.94, 0.82),
+      grass: rgb(2.2, 0.85, 1.1),
+      petals: rgb(0.75, 0.16, 0.02),
+      leaves: rgb(0.8, 0.25, 0.02),
+      deep: rgb(0.008, 0.12, 0.15),
+      silt: 0.6,
+      snow: 0,
+    }
+    :winter => Palette {
+      sun: rgb(0.88, 0.95, 1.06),
+      grass: rgb(1.4, 0.7, 2),
+      petals: rgb(0.2, 0.13, 0.07),
+      leaves: rgb(0.5, 0.55, 0.62),
+      deep: rgb(0.006, 0.08, 0.15),
+      silt: 0.3,
+      snow: 1,
+    }
+  }
+}
