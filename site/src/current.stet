@@ -109,7 +109,8 @@ fn Faces.carry(edit self, edit water: Water, take speeds: List<F64>, beds: [F64]
     (from, to) = if speed > 0 { (near, far) } else { (far, near) }
     head = (beds[from] + depths[from] - max(beds[near], beds[far])).clamp(0, deepest_wave)
     wanted = (speed.abs() * head * milliliters_per_flow).to_int_clamped(0, 1_000_000)
-    @flow[near] = F64(water.trade(from, to, wanted)).copysign(speed) / milliliters_per_flow
+    crossed = F64(water.trade(from, to, wanted)) / milliliters_per_flow
+    @flow[near] = if speed > 0 { crossed } else { -crossed }
   }
 
   @speed = speeds

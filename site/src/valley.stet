@@ -31,5 +31,6 @@ pub fn Valley.height(self, place: Vec2) -> F32 {
   // The banks never level off, or puddles would stand on them.
   bank = smoothstep(-0.6, 2, inland) * 2.2 + max(inland, 0) * 0.3
   lumps = (noise(place * 0.9 + @seed) - 0.5) * 0.12
-  @floor(place.x) + dish + bank + lumps
+  shoal = smoothstep(dam_x + 1, dam_x + 4, place.x) * smoothstep(0.5, -2, inland) * 0.45
+  @floor(place.x) + dish + bank + lumps + shoal
 }

@@ -26,3 +26,11 @@ pub fn color_of(tab: BrowserTab, place: Vec2) -> TestColor {
   pixel = window.pixel_of(place)
   tab.color_at(css("canvas"), F64(pixel.x), F64(pixel.y))
 }
+
+// For looking at the page by hand, from `stet eval`.
+pub fn photograph(tab: BrowserTab, name: Str) {
+  tab.set_gpu_drawing(true)
+  wait(200ms)
+  tab.screenshot(name)
+  tab.set_gpu_drawing(false)
+}

@@ -1,4 +1,5 @@
 // One reach of river, with all that lives and moves in it. Nothing here needs a GPU.
+import ./foam { Foam }
 import ./reaches { Reach }
 import ./river { River }
 import ./seasons { Year }
@@ -16,6 +17,7 @@ pub type World {
   pub readonly built: Works,
   pub readonly river: River,
   pub readonly waters: Soundings,
+  pub readonly foam: Foam,
   pub readonly survey: Survey,
   pub readonly year: Year = Year(),
   pub readonly ticks: Size = 0,
@@ -24,7 +26,7 @@ pub type World {
 pub fn World.new(reach: Reach, take built: Works) -> World {
   river = reach.flooded(built)
   waters = Soundings.of(river)
-  World { reach, built, river, survey: Survey.of(waters), waters }
+  World { reach, built, foam: Foam(river, waters), survey: Survey.of(waters), river, waters }
 }
 
 pub fn World.seconds(self) -> F64 { F64(@ticks) * tick_seconds }
@@ -36,5 +38,6 @@ pub fn World.step(edit self) {
   @year.step(tick_seconds)
   @river.step(@inflow())
   @waters = Soundings.of(@river)
+  if @ticks % 4 == 1 { @foam.step(@river, @waters, F32(tick_seconds * 4)) }
   if @ticks % ticks_between_surveys == 0 { @survey = Survey.of(@waters) }
 }

@@ -105,7 +105,8 @@ fn color_at(valley: Valley, place: Vec2) -> Rgb {
     height - valley.height(place + vec2(0, 0.1)),
   ) / 0.1
   gravel = gravel_color(pebble_at(valley, place))
-  gravel.mix(rgb(0.1, 0.2, 0.04) * turf(place), grassiness(valley, place)) * daylight(downhill * 0.45)
+  gravel.mix(rgb(0.1, 0.2, 0.04) * turf(place), grassiness(valley, place))
+    * daylight(downhill * 0.45)
 }
 
 fn gravel_color(pebble: Tile) -> Rgb {

@@ -2,7 +2,8 @@
 import shading { Rgb, rgb, smoothstep }
 import ../seasons { Season, Year }
 
-// `grass` is a tint, and `petals` are flowers or fallen leaves. `silt` clouds the water, and `snow` covers the land.
+// `grass` is a tint, and `petals` are flowers or fallen leaves. `silt` clouds the water, and `snow`
+// covers the land.
 pub data Palette { sun: Rgb, grass: Rgb, petals: Rgb, leaves: Rgb, deep: Rgb, silt: F32, snow: F32 }
 pub Palette is vector
 
@@ -18,7 +19,7 @@ fn of_season(season: Season) -> Palette {
       grass: rgb(1, 1.05, 1),
       petals: rgb(0.8, 0.68, 0.8),
       leaves: rgb(0.2, 0.4, 0.05),
-      deep: rgb(0.008, 0.15, 0.2),
+      deep: rgb(0.004, 0.115, 0.18),
       silt: 1,
       snow: 0,
     }
@@ -27,7 +28,7 @@ fn of_season(season: Season) -> Palette {
       grass: rgb(2, 1.2, 1.1),
       petals: rgb(1, 0.7, 0.05),
       leaves: rgb(0.07, 0.22, 0.03),
-      deep: rgb(0.006, 0.15, 0.16),
+      deep: rgb(0.004, 0.11, 0.16),
       silt: 0.1,
       snow: 0,
     }

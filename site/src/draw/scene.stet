@@ -5,6 +5,7 @@ import shading { Rgb, Vec2, rgb, smoothstep, vec2 }
 import ./ground { Ground }
 import ./palette { Palette }
 import ./stones
+import ./surface { Surface }
 import ../view { View }
 import ../works { Works }
 import ../world { World }
@@ -13,9 +14,9 @@ import ../world { World }
 data Plan { built: Works, view: View, width: g.Extent, height: g.Extent }
 
 // What's kept on the GPU from one frame to the next.
-pub type Scene { land: (Plan, Ground)? = none }
+pub type Scene { water: Surface, land: (Plan, Ground)? = none }
 
-pub fn Scene.new() -> Scene { Scene {} }
+pub fn Scene.new() -> Scene { Scene { water: Surface() } }
 
 pub fn Scene.draw(edit self, canvas: HTMLCanvasElement, world: World, view: View) {
   var frame = g.Frame.new(canvas)
@@ -26,10 +27,12 @@ pub fn Scene.draw(edit self, canvas: HTMLCanvasElement, world: World, view: View
   }
 
   land = @ground_for(world, Plan { built: world.built, view, width, height })
-  colors = Palette.of(world.year)
+  (water, colors, time) = (@water, Palette.of(world.year), F32(world.seconds() % 600))
+  water.update(world)
   picture = frame.render_to_texture(width, height, shading.transparent, (edit pass) => {
     pass.camera = view.camera()
-    pass.fill(pixel => land.dry_color(pixel.uv, pixel.position_2d(), colors))
+    pass.fill(pixel => water.color_at(land, pixel.uv, pixel.position_2d(), colors, time))
+    pass.fill_with_alpha(:alpha, pixel => water.foam_at(land, pixel.uv, pixel.position_2d(), time))
   })
 
   frame.render_to_screen(shading.black, (edit pass) => pass.fill(pixel => {
