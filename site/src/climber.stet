@@ -1,0 +1,102 @@
+// Where one salmon is, and the moves that it means to make. Only these methods can move it, and
+// they go by the water as it is now, which may have changed since the plan was made.
+import ./grid { Cell, cell_count }
+import ./moves { Move, is_deep_enough, swim_rise }
+import ./route { Stop }
+import ./soundings { Soundings }
+
+// A salmon that's tired or stranded slides back down with the water.
+pub type Stride = swim | leap | slide
+
+// The next move of `plan` is its last.
+pub type Climber { pub readonly stop: Stop, plan: List<Move> = [], is_retreating: Bool = false }
+
+pub fn Climber.new(cell: Cell) -> Climber { Climber { stop: Stop.rested(cell) } }
+
+pub fn Climber.follow(edit self, stops: [Stop]) {
+  require stops.size > 0
+  claim @stop == old @stop
+
+  (@plan, @is_retreating) = (stops[1..].map(stop => stop.move).reversed(), false)
+}
+
+// Makes the plan's next move. If there's none, or it can't be made, the plan is dropped.
+pub fn Climber.go_on(edit self, waters: Soundings) -> Stride? {
+  spec pool = waters.at(old @stop.cell)
+
+  // A salmon attempts a leap only from a pool that's deep enough for that height.
+  claim if result == :leap { is_deep_enough(waters, old @stop.cell, @stop.move) }
+  claim if result == :leap or result == :swim { route.follows(waters, old @stop, @stop) }
+  claim if result is none { @stop == old @stop }
+
+  // However it moves, it never gets up a step of over 12 cm except by such a leap.
+  claim if waters.at(@stop.cell).level > pool.level + 120 {
+    result == :leap and pool.depth * 4 >= (waters.at(@stop.cell).level - pool.level) * 5
+  }
+
+  move = try @plan.pop()
+  next = if @is_retreating { slid(@stop, waters, move) } else { @stop.after(waters, move) }
+  @stop = next else {
+    @plan.clear()
+    return none
+  }
+
+  if @is_retreating { :slide } else if move.is_leap() { :leap } else { :swim }
+}
+
+// Gets its strength back, if it's somewhere that it can.
+pub fn Climber.recover(edit self, waters: Soundings) -> Bool {
+  claim @stop.cell == old @stop.cell
+
+  if not is_refuge(waters, @stop.cell) { return false }
+  @stop.fatigue = 0
+  true
+}
+
+// Plans to drop back to the nearest place where it can recover.
+pub fn Climber.retreat(edit self, waters: Soundings) {
+  claim @stop == old @stop
+
+  (@plan, @is_retreating) = (way_to_refuge(waters, @stop), true)
+}
+
+fn slid(from: Stop, waters: Soundings, move: Move) -> Stop? {
+  cell = try move.end(from.cell)
+  if waters.at(cell).level - waters.at(from.cell).level > swim_rise { return none }
+  Stop { cell, move, fatigue: from.fatigue }
+}
+
+// Below the mouth there's always the lower river.
+fn is_refuge(waters: Soundings, cell: Cell) -> Bool {
+  moves.is_restful(waters.at(cell)) or grid.column_of(cell) == 0
+}
+
+// A search outward by breadth, which gives its moves last first. A slide never heads upstream.
+fn way_to_refuge(waters: Soundings, start: Stop) -> List<Move> {
+  var came_by = List<(Cell, Move)?>.filled(cell_count, none), edge = Deque<Stop>()
+  edge.push_back(start)
+  while edge.pop_front() is some(stop) {
+    if is_refuge(waters, stop.cell) { return traced_back(came_by, stop.cell) }
+    for move in moves.swims {
+      next = slid(stop, waters, move) else continue
+      if move.heading.x > 0 or next.cell == start.cell or came_by[next.cell] is not none {
+        continue
+      }
+
+      came_by[next.cell] = (stop.cell, move)
+      edge.push_back(next)
+    }
+  }
+
+  []
+}
+
+fn traced_back(came_by: [(Cell, Move)?], end: Cell) -> List<Move> {
+  var way = List<Move>(), cell = end
+  while came_by[cell] is some((from, move)) {
+    way.push(move)
+    cell = from
+  }
+
+  way
+}
