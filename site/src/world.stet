@@ -2,7 +2,8 @@
 import ./foam { Foam }
 import ./reaches { Reach }
 import ./river { River }
-import ./seasons { Year }
+import ./run { Run }
+import ./seasons { Season, Year }
 import ./soundings { Soundings }
 import ./survey { Survey }
 import ./works { Works }
@@ -19,6 +20,7 @@ pub type World {
   pub readonly waters: Soundings,
   pub readonly foam: Foam,
   pub readonly survey: Survey,
+  pub readonly run: Run,
   pub readonly year: Year = Year(),
   pub readonly ticks: Size = 0,
 }
@@ -26,18 +28,27 @@ pub type World {
 pub fn World.new(reach: Reach, take built: Works) -> World {
   river = reach.flooded(built)
   waters = Soundings.of(river)
-  World { reach, built, foam: Foam(river, waters), survey: Survey.of(waters), river, waters }
+  survey = Survey.of(waters)
+  World { reach, built, foam: Foam(river, waters), run: Run(survey), river, waters, survey }
 }
 
 pub fn World.seconds(self) -> F64 { F64(@ticks) * tick_seconds }
 
 pub fn World.inflow(self) -> F64 { @reach.inflow(@year.wetness) }
 
+pub fn World.rebuild(edit self, take built: Works) {
+  @river.reshape(@reach.beds(built))
+  @built = built
+}
+
+pub fn World.skip_to(edit self, season: Season) { @year.skip_to(season) }
+
 pub fn World.step(edit self) {
   @ticks += 1
   @year.step(tick_seconds)
   @river.step(@inflow())
   @waters = Soundings.of(@river)
+  @run.step(@river, @waters, F32(tick_seconds))
   if @ticks % 4 == 1 { @foam.step(@river, @waters, F32(tick_seconds * 4)) }
   if @ticks % ticks_between_surveys == 0 { @survey = Survey.of(@waters) }
 }

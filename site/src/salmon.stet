@@ -1,0 +1,138 @@
+// One salmon: what it does next, and how its body moves as it does it.
+import math
+import random { Rng }
+import shading { Vec2, mix, saturate, vec2 }
+import ./climber { Climber }
+import ./grid { Cell }
+import ./moves
+import ./outing
+import ./river { River }
+import ./search
+import ./soundings { Soundings }
+
+// `rise` is in meters.
+pub type Activity = resting | swimming | leaping(rise: F32) | sliding | spawning | leaving | gone
+
+// The climber goes from cell to cell, and the body follows it smoothly. The activity began at
+// `from`, and lasts `duration` seconds. `tail` is the angle that its beat has reached.
+pub type Salmon {
+  pub readonly climber: Climber,
+  pub readonly activity: Activity = :resting,
+  pub readonly at: Vec2,
+  pub readonly facing: Vec2 = vec2(1, 0),
+  pub readonly bend: F32 = 0,
+  pub readonly tail: F32 = 0,
+  pub readonly vigor: F32 = 0,
+  pub readonly length: F32,
+  from: Vec2,
+  elapsed: F32 = 0,
+  duration: F32,
+  wants_rest: Bool = false,
+}
+
+pub fn Salmon.new(cell: Cell, edit rng: Rng, pause: F32 = 0.01) -> Salmon {
+  // A newcomer swims in from beyond the edge.
+  at = grid.center_of(cell) - vec2(if grid.column_of(cell) == 0 { 1.2 } else { 0 }, 0)
+  Salmon {
+    climber: Climber(cell),
+    at,
+    from: at,
+    length: between(edit rng, 1.15, 1.5),
+    duration: pause,
+  }
+}
+
+// How much of its activity is done, from 0 to 1.
+pub fn Salmon.progress(self) -> F32 { saturate(@elapsed / @duration) }
+
+// How high a leap has carried it above the pool that it left, in meters.
+pub fn Salmon.height(self) -> F32 {
+  :leaping(rise) = @activity else return 0
+  rise * @progress() + (0.5 + rise * 0.6) * 4 * @progress() * (1 - @progress())
+}
+
+// `room` is the way that it would rather be, to keep clear of its neighbors.
+pub fn Salmon.step(
+  edit self,
+  river: River,
+  waters: Soundings,
+  room: Vec2,
+  edit rng: Rng,
+  seconds: F32,
+) {
+  @elapsed += seconds
+  if @elapsed >= @duration {
+    (activity, duration) = @choose(waters, edit rng)
+    (@activity, @duration, @elapsed, @from) = (activity, duration, 0, @at)
+  }
+
+  before = @at
+  @at = @next_place(waters, room, seconds)
+  @turn((@at - before) / seconds, river.velocity(@climber.stop.cell), seconds)
+}
+
+// The next activity, and how long it will last.
+fn Salmon.choose(edit self, waters: Soundings, edit rng: Rng) -> (Activity, F32) {
+  if @activity is :spawning { return (:leaving, 2.5) }
+  if @activity is :leaving | :gone { return (:gone, 1) }
+
+  here = waters.at(@climber.stop.cell)
+  if @wants_rest and moves.is_restful(here) {
+    @wants_rest = false
+    return (:resting, between(edit rng, 1, 4))
+  }
+
+  stride = @climber.go_on(waters) else return @think(waters, edit rng)
+  move = @climber.stop.move
+  meters = vec2(F32(move.heading.x), F32(move.heading.y)).length() * grid.cell_meters
+  if @climber.stop.fatigue > 30 or stride is :leap { @wants_rest = true }
+  match stride {
+    :swim => (:swimming, meters / (1.3 + F32(here.speed) / 2000))
+    :slide => (:sliding, meters / 2)
+    :leap => (:leaping(F32(waters.at(@climber.stop.cell).level - here.level) / 1000), 0.85)
+  }
+}
+
+// Its plan has run out, or has met something that it can't pass.
+fn Salmon.think(edit self, waters: Soundings, edit rng: Rng) -> (Activity, F32) {
+  cell = @climber.stop.cell
+  if search.is_at_top(cell) { return (:spawning, 4) }
+  if not @climber.recover(waters) {
+    @climber.retreat(waters)
+    return (:sliding, 0.5)
+  }
+
+  @climber.follow(outing.plan(waters, cell, edit rng))
+  (:resting, if grid.column_of(cell) == 0 { 0.3 } else { between(edit rng, 0.8, 4) })
+}
+
+fn Salmon.next_place(self, waters: Soundings, room: Vec2, seconds: F32) -> Vec2 {
+  goal = grid.center_of(@climber.stop.cell)
+  if @activity is :leaping(_) { return @from.mix(goal, @progress()) }
+  if @activity is :leaving | :gone { return @at + vec2(@progress() * 2 * seconds, 0) }
+
+  // It makes room for others only where that keeps it in its own pool.
+  (own, aside) = (waters.at(@climber.stop.cell), waters.at(grid.cell_at(goal + room * 1.5)))
+  has_room = aside.depth >= moves.rest_depth and (aside.level - own.level).abs() < 60
+  eagerness: F32 = if @activity is :resting | :spawning { 2 } else { 6 }
+  @at.mix(if has_room { goal + room } else { goal }, eagerness * seconds)
+}
+
+// A fish points the way that it moves through the water, and beats its tail to match.
+fn Salmon.turn(edit self, velocity: Vec2, current: Vec2, seconds: F32) {
+  through_water = match @activity {
+    :leaping(_) => velocity * 3
+    :sliding => vec2(1, 0)
+    else => velocity - current * 0.6 + vec2(0.12, 0)
+  }
+
+  wanted = through_water.normalize() else @facing
+  rate = @facing.cross(wanted).atan2(@facing.dot(wanted)) * min(1 + through_water.length() * 3, 12)
+  @facing = @facing.rotate(shading.direction(rate * seconds)).normalize() else wanted
+  @bend = mix(@bend, (rate * 0.3).clamp(-1, 1), seconds * 8)
+  effort = if @activity is :spawning { 1 } else { saturate(through_water.length() / 2.5) }
+  @vigor = mix(@vigor, effort, seconds * 6)
+  @tail = shading.modulo(@tail + (4 + @vigor * 18) * seconds, math.tau)
+}
+
+fn between(edit rng: Rng, low: F32, high: F32) -> F32 { mix(low, high, F32(rng.float())) }

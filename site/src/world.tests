@@ -1,0 +1,90 @@
+import random { Rng }
+import shading { Vec2, vec2 }
+import ./grid
+
+fn run_for(edit world: World, seconds: Int) {
+  for _ in 0..seconds * 60 { world.step() }
+}
+
+fn as_found(reach: Reach) -> World { World(reach, reach.as_found()) }
+
+test "salmon get home up each example in both the flood and the trickle" {
+  set_time_limit(3m)
+  (reach, season) = (each(Reach.all), each(Season.spring, Season.summer))
+  var world = World(reach, reach.example())
+
+  // Those that began in the channel are home by the third round, so it counts only newcomers.
+  var homes = List<Int>()
+  for _ in 0..4 {
+    world.skip_to(season)
+    run_for(edit world, 28)
+    homes.push(world.run.home)
+  }
+
+  expect homes[3] - homes[2] >= 6
+}
+
+test "salmon gather below a blockage, and none gets past it" {
+  set_time_limit(2m)
+  var world = as_found(:mill)
+  run_for(edit world, 90)
+  expect world.run.home == 0 and world.run.fish.size == run.most_salmon
+  mark = grid.center_of((world.survey.climb.blockage else panic("it's open")).cell)
+  expect world.run.fish.count(fish => 0 < mark.x - fish.at.x < 8) > 20
+}
+
+test "the salmon that were waiting go on once the way is mended" {
+  set_time_limit(2m)
+  var world = as_found(:mill)
+  run_for(edit world, 40)
+  world.rebuild(Reach.mill.example())
+  run_for(edit world, 70)
+  expect world.run.home >= 15 and world.run.redds.size == min(world.run.home, 40)
+}
+
+test "each leap that's seen begins in a deep enough pool, and bodies stay in the water" {
+  set_time_limit(2m)
+  var world = as_found(:brook), leaps = 0
+  for _ in 0..3600 {
+    world.step()
+    for fish in world.run.fish {
+      water = world.waters.at(grid.cell_at(fish.at))
+      if fish.activity is :resting { expect water.depth > 0 }
+      if fish.activity is :leaping(rise) and fish.progress() == 0 {
+        leaps += 1
+        expect F32(water.depth) / 1000 >= rise
+      }
+    }
+  }
+
+  expect leaps > 60
+}
+
+test "when everything is torn out, the salmon are washed back down and none is left stranded" {
+  set_time_limit(2m)
+  var world = as_found(:brook)
+  world.rebuild(Works {})
+  run_for(edit world, 40)
+  expect world.run.fish.all(fish => fish.at.x < 14 or fish.at.x > 34)
+}
+
+fn anywhere(edit rng: Rng) -> Vec2 {
+  works.within_site(vec2(F32(rng.float()) * grid.length, F32(rng.float()) * grid.breadth))
+}
+
+test "whatever is dropped into a flood, the water stays calm and all accounted for" {
+  set_time_limit(3m)
+  var rng = random.new(each(0..12)), world = as_found(:gorge), built = Works {}
+  for _ in 0..15 {
+    at = anywhere(edit rng)
+    built.pieces.push(
+      if rng.chance(0.4) { :boulder(at, 0.9) } else { :weir([at, anywhere(edit rng)], 1.5) }
+    )
+    world.rebuild(built)
+    run_for(edit world, 1)
+    water = world.river.water
+    expect water.cells.sum() == water.entered - water.left
+    expect world.waters.cells.all(it => it.depth < 4000)
+    expect world.run.fish.all(fish => fish.at.is_finite())
+  }
+}
