@@ -37,7 +37,7 @@ pub fn Salmon.new(cell: Cell, edit rng: Rng, pause: F32 = 0.01) -> Salmon {
     climber: Climber(cell),
     at,
     from: at,
-    length: between(edit rng, 1.15, 1.5),
+    length: between(edit rng, 1.3, 1.7),
     duration: pause,
   }
 }

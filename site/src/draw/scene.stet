@@ -4,6 +4,7 @@ import graphics as g
 import shading { Rgb, Vec2, rgb, smoothstep, vec2 }
 import ./ground { Ground }
 import ./palette { Palette }
+import ./stage { Stage }
 import ./stones
 import ./surface { Surface }
 import ../view { View }
@@ -27,17 +28,23 @@ pub fn Scene.draw(edit self, canvas: HTMLCanvasElement, world: World, view: View
   }
 
   land = @ground_for(world, Plan { built: world.built, view, width, height })
-  (water, colors, time) = (@water, Palette.of(world.year), F32(world.seconds() % 600))
-  water.update(world)
+  @water.update(world)
+  stage = Stage {
+    land,
+    water: @water,
+    colors: Palette.of(world.year),
+    time: F32(world.seconds() % 600),
+    pixel_size: view.camera().size.x / F32(width),
+  }
+
   picture = frame.render_to_texture(width, height, shading.transparent, (edit pass) => {
     pass.camera = view.camera()
-    pass.fill(pixel => water.color_at(land, pixel.uv, pixel.position_2d(), colors, time))
-    pass.fill_with_alpha(:alpha, pixel => water.foam_at(land, pixel.uv, pixel.position_2d(), time))
+    stage.draw_river(edit pass, world.run)
   })
 
   frame.render_to_screen(shading.black, (edit pass) => pass.fill(pixel => {
     vignette = 1.06 - (pixel.uv - vec2(0.5, 0.45)).length_squared() * 0.55
-    pixel.sample(picture, view.unturn(pixel.uv)).rgb() * colors.sun * vignette
+    pixel.sample(picture, view.unturn(pixel.uv)).rgb() * stage.colors.sun * vignette
   }))
 }
 

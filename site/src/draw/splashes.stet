@@ -1,0 +1,34 @@
+// The rings and drops that a leap throws up, and the eggs in the gravel.
+import shading { Quad, Rgba, Vec2, noise, rgb, saturate, smoothstep }
+import ./patterns { tile_at }
+import ../run { Splash, splash_seconds }
+
+pub fn splash_quad(splash: Splash) -> Quad { Quad.square(splash.at, 1.5) }
+
+pub fn splash_color(splash: Splash, place: Vec2) -> Rgba {
+  (offset, age) = (place - splash.at, saturate(splash.age / splash_seconds))
+  radius = 0.15 + age.sqrt() * 0.95
+  ragged = offset.length() + (noise(place * 7) - 0.5) * 0.14
+  ring = smoothstep(0.08, 0, (ragged - radius).abs())
+    + smoothstep(0.05, 0, (ragged - radius * 0.6).abs()) * 0.6
+  boil = smoothstep(0.5, 0.1, ragged) * saturate(1 - age * 2)
+
+  // The drops are a pattern that grows with the ring, so they fly outward.
+  spray = tile_at(offset / radius * 4 + splash.at * 9)
+  drops =
+    smoothstep(0.24, 0.12, spray.offset.length()) * smoothstep(1.35, 1, offset.length() / radius)
+  shading.white.with_alpha(saturate(ring * 0.6 + boil + drops * (1 - age) * 1.5) * (1 - age))
+}
+
+pub fn redd_quad(at: Vec2) -> Quad { Quad.square(at, 0.5) }
+
+// A salmon sweeps the gravel clean before she lays in it.
+pub fn redd_color(at: Vec2, place: Vec2) -> Rgba {
+  distance = (place - at).length()
+  egg = tile_at(place * 11)
+  is_egg = smoothstep(0.45, 0.3, egg.offset.length())
+    * smoothstep(0.24, 0.2, (place - egg.offset / 11 - at).length())
+  rgb(0.3, 0.5, 0.42)
+    .mix(rgb(1, 0.36, 0.06), is_egg)
+    .with_alpha(max(smoothstep(0.5, 0.15, distance) * 0.4, is_egg * 0.9))
+}

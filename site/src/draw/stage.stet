@@ -1,0 +1,53 @@
+// The layers of one frame, from the bed up.
+import gpu
+import graphics as g
+import ./fish { Body }
+import ./ground { Ground }
+import ./palette { Palette }
+import ./splashes
+import ./surface { Surface }
+import ../run { Run }
+
+// What the layers' shaders share. `pixel_size` is in meters.
+pub data Stage { land: Ground, water: Surface, colors: Palette, time: F32, pixel_size: F32 }
+
+pub fn Stage.draw_river(self, edit pass: g.RenderPass, run: Run) {
+  bodies = run.fish.map(Body.of)
+  (under, above) = (bodies.filter(it => it.lift == 0), bodies.filter(it => it.lift > 0))
+  pass.fill(pixel => @water.color_at(@land, pixel.uv, pixel.position_2d(), @colors, @time))
+  pass.draw_quads(
+    gpu.Buffer.of(run.redds),
+    :alpha,
+    at => splashes.redd_quad(at),
+    (pixel, at) => splashes.redd_color(at, pixel.position_2d()),
+  )
+  @draw_fish(edit pass, under)
+  pass.fill_with_alpha(:alpha, pixel => @water.foam_at(@land, pixel.uv, pixel.position_2d(), @time))
+  pass.draw_quads(
+    gpu.Buffer.of(run.splashes),
+    :alpha,
+    it => splashes.splash_quad(it),
+    (pixel, it) => splashes.splash_color(it, pixel.position_2d()),
+  )
+  @draw_fish(edit pass, above)
+}
+
+fn Stage.draw_fish(self, edit pass: g.RenderPass, bodies: [Body]) {
+  all = gpu.Buffer.of(bodies)
+  pass.draw_quads(
+    all,
+    :multiply,
+    it => it.shadow_quad(),
+    (pixel, it) => it.shadow_at(pixel.uv).opaque(),
+  )
+  pass.draw_quads(
+    all,
+    :alpha,
+    it => it.quad(),
+    (pixel, it) => {
+      color = try it.color_at(pixel.uv, @pixel_size)
+      surface.through_water(color.rgb(), if it.lift > 0 { 0 } else { 0.1 }, @colors)
+        .with_alpha(color.a)
+    },
+  )
+}
