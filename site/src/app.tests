@@ -1,5 +1,9 @@
-import test_tabs { TestColor, open_tab }
+import shading { vec2 }
+import test_tabs { BrowserTab, TestColor, css, open_tab, wait }
+import ./grid
+import ./reaches { Reach }
 import ./visits { color_of, draw_frame, open_river }
+import ./world { World }
 
 with test_tabs
 
@@ -29,3 +33,28 @@ test "the first screen has green banks, stone weirs, blue pools, white falls and
 }
 
 fn is_red(color: TestColor) -> Bool { color.r > color.g + 30 and color.r > color.b + 30 }
+
+test "the page says that the way is open, draws the route, and its water adds up" {
+  set_time_limit(3m)
+  tab = open_river()
+  draw_frame(tab)
+  expect tab.texts(css(".verdict")) == ["The way is open"]
+  expect tab.texts(css(".tally")) == ["16 of 16 pools in reach, by 7 leaps"]
+
+  // The route begins with a straight run of dots.
+  start = grid.center_of(World(:brook, Reach.brook.as_found()).survey.climb.stops[0].cell)
+  dots = List.filled_by(8, k => color_of(tab, start + vec2(F32(k) * 0.42, 0)))
+  expect dots.count(it => it.r > 170 and it.g > 140 and it.b < it.r - 50) >= 5
+
+  first = liters(tab)
+  wait(2s)
+  [entered, left, held] = liters(tab) else panic("there are three figures")
+  expect entered - left == held and 250_000 < held < 400_000
+
+  // Six cubic meters come in for each second of the water's time, which runs 2.4 times as fast.
+  expect 25_000 < entered - first[0] < 32_000
+}
+
+fn liters(tab: BrowserTab) -> List<Int> {
+  tab.texts(css(".ledger"))[0].replace(",", "").split(' ').list().filter_map(word => word.to_int())
+}

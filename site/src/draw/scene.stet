@@ -1,8 +1,9 @@
-// Draws the world, from the bed up.
+// Draws a frame, and keeps what the GPU needs from one frame to the next.
 import browser
 import graphics as g
-import shading { Rgb, Vec2, rgb, smoothstep, vec2 }
+import shading { vec2 }
 import ./ground { Ground }
+import ./marks { Marks }
 import ./palette { Palette }
 import ./stage { Stage }
 import ./stones
@@ -14,10 +15,15 @@ import ../world { World }
 // What the ground was last drawn for.
 data Plan { built: Works, view: View, width: g.Extent, height: g.Extent }
 
-// What's kept on the GPU from one frame to the next.
-pub type Scene { water: Surface, land: (Plan, Ground)? = none }
+pub type Scene { water: Surface, guide: Marks, land: (Plan, Ground)? = none }
 
-pub fn Scene.new() -> Scene { Scene { water: Surface() } }
+pub fn Scene.new() -> Scene { Scene { water: Surface(), guide: Marks() } }
+
+// `seconds` have passed since the last frame.
+pub fn Scene.follow(edit self, world: World, seconds: F32) {
+  @water.update(world)
+  @guide.follow(world.survey, seconds)
+}
 
 pub fn Scene.draw(edit self, canvas: HTMLCanvasElement, world: World, view: View) {
   var frame = g.Frame.new(canvas)
@@ -27,10 +33,8 @@ pub fn Scene.draw(edit self, canvas: HTMLCanvasElement, world: World, view: View
     (frame.width, frame.height)
   }
 
-  land = @ground_for(world, Plan { built: world.built, view, width, height })
-  @water.update(world)
   stage = Stage {
-    land,
+    land: @ground_for(world, Plan { built: world.built, view, width, height }),
     water: @water,
     colors: Palette.of(world.year),
     time: F32(world.seconds() % 600),
@@ -39,7 +43,8 @@ pub fn Scene.draw(edit self, canvas: HTMLCanvasElement, world: World, view: View
 
   picture = frame.render_to_texture(width, height, shading.transparent, (edit pass) => {
     pass.camera = view.camera()
-    stage.draw_river(edit pass, world.run)
+    stage.draw_river(edit pass, world.run, @guide)
+    @guide.draw_blockage(edit pass, stage.time, stage.pixel_size)
   })
 
   frame.render_to_screen(shading.black, (edit pass) => pass.fill(pixel => {

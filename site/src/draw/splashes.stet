@@ -11,13 +11,13 @@ pub fn splash_color(splash: Splash, place: Vec2) -> Rgba {
   ragged = offset.length() + (noise(place * 7) - 0.5) * 0.14
   ring = smoothstep(0.08, 0, (ragged - radius).abs())
     + smoothstep(0.05, 0, (ragged - radius * 0.6).abs()) * 0.6
-  boil = smoothstep(0.5, 0.1, ragged) * saturate(1 - age * 2)
+  boil = smoothstep(0.5, 0.1, ragged) * saturate(0.6 - age * 1.5)
 
   // The drops are a pattern that grows with the ring, so they fly outward.
   spray = tile_at(offset / radius * 4 + splash.at * 9)
   drops =
     smoothstep(0.24, 0.12, spray.offset.length()) * smoothstep(1.35, 1, offset.length() / radius)
-  shading.white.with_alpha(saturate(ring * 0.6 + boil + drops * (1 - age) * 1.5) * (1 - age))
+  shading.white.with_alpha(saturate(ring * 0.45 + boil + drops * (1 - age) * 1.5) * (1 - age))
 }
 
 pub fn redd_quad(at: Vec2) -> Quad { Quad.square(at, 0.5) }

@@ -3,6 +3,7 @@ import gpu
 import graphics as g
 import ./fish { Body }
 import ./ground { Ground }
+import ./marks { Marks }
 import ./palette { Palette }
 import ./splashes
 import ./surface { Surface }
@@ -11,7 +12,7 @@ import ../run { Run }
 // What the layers' shaders share. `pixel_size` is in meters.
 pub data Stage { land: Ground, water: Surface, colors: Palette, time: F32, pixel_size: F32 }
 
-pub fn Stage.draw_river(self, edit pass: g.RenderPass, run: Run) {
+pub fn Stage.draw_river(self, edit pass: g.RenderPass, run: Run, guide: read Marks?) {
   bodies = run.fish.map(Body.of)
   (under, above) = (bodies.filter(it => it.lift == 0), bodies.filter(it => it.lift > 0))
   pass.fill(pixel => @water.color_at(@land, pixel.uv, pixel.position_2d(), @colors, @time))
@@ -21,6 +22,7 @@ pub fn Stage.draw_river(self, edit pass: g.RenderPass, run: Run) {
     at => splashes.redd_quad(at),
     (pixel, at) => splashes.redd_color(at, pixel.position_2d()),
   )
+  if guide is some(shown) { shown.draw_pools(edit pass) }
   @draw_fish(edit pass, under)
   pass.fill_with_alpha(:alpha, pixel => @water.foam_at(@land, pixel.uv, pixel.position_2d(), @time))
   pass.draw_quads(
@@ -29,6 +31,7 @@ pub fn Stage.draw_river(self, edit pass: g.RenderPass, run: Run) {
     it => splashes.splash_quad(it),
     (pixel, it) => splashes.splash_color(it, pixel.position_2d()),
   )
+  if guide is some(shown) { shown.draw_route(edit pass, @time, @pixel_size) }
   @draw_fish(edit pass, above)
 }
 

@@ -1,0 +1,64 @@
+// Steps the world 60 times a second, draws it on each frame, and reports on it to the page.
+import browser
+import gpu
+import graphics
+import shading { vec2 }
+import ./draw/scene { Scene }
+import ./reaches { Reach }
+import ./report { Report }
+import ./view { View }
+import ./world { World, tick_seconds }
+
+const report_milliseconds = 200.0
+
+var screen: HTMLCanvasElement? = none
+pub var has_gpu: Bool? = none
+pub var view = View { window: vec2(1, 1) }
+pub var report: Report? = none
+
+pub fn draw_on(canvas: HTMLCanvasElement) { @screen = canvas }
+
+// A browser may take its GPU away, as after a long sleep, and then have none for a while.
+task find_gpu {
+  loop {
+    @has_gpu = await gpu.start()
+    if @has_gpu == true {
+      await gpu.lost()
+      @has_gpu = none
+    }
+
+    await sleep(2s)
+  }
+}
+
+task run_river {
+  run while @has_gpu == true and @screen is some(canvas)
+
+  var world = World(:brook, Reach.brook.as_found()), scene = Scene()
+  var last_frame = await Window.next_frame(), last_report = -report_milliseconds
+  var unspent = tick_seconds / 4.0
+  loop {
+    now = await Window.next_frame()
+
+    // Steps are all the same length. A hidden tab gets no frames, so the gap is limited.
+    seconds = min((now - last_frame) / 1000.0, 0.1)
+    last_frame = now
+    unspent += seconds
+    while unspent >= tick_seconds {
+      world.step()
+      unspent -= tick_seconds
+    }
+
+    fit_window(canvas)
+    scene.follow(world, F32(seconds))
+    scene.draw(canvas, world, @view)
+    if now - last_report >= report_milliseconds { (@report, last_report) = (Report.of(world), now) }
+  }
+}
+
+fn fit_window(canvas: HTMLCanvasElement) {
+  graphics.resize_to_display(canvas)
+  (width, height) = Window.size()
+  fitted = View { window: vec2(F32(max(width, 1)), F32(max(height, 1))) }
+  if fitted != @view { @view = fitted }
+}

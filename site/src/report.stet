@@ -1,0 +1,46 @@
+// The figures that the page shows, which are copied out of the world a few times a second.
+import ./blockage { Blockage }
+import ./seasons { Year }
+import ./world { World }
+
+pub data Report {
+  year: Year,
+  inflow: F64,
+  blockage: Blockage?,
+  leaps: Int,
+  pools: Int,
+  pools_in_reach: Int,
+  home: Int,
+  ledger: Ledger,
+}
+
+// In milliliters.
+pub data Ledger { entered: Int, left: Int, held: Int }
+
+pub fn Report.of(world: World) -> Report {
+  // What's shown as being in the channel is the sum of its cells, and is what entered minus what
+  // left.
+  claim result.ledger.held == world.river.water.cells.sum()
+  claim result.ledger.held == result.ledger.entered - result.ledger.left
+
+  (water, survey) = (world.river.water, world.survey)
+  Report {
+    year: world.year,
+    inflow: world.inflow(),
+    blockage: survey.climb.blockage,
+    leaps: survey.climb.stops.count(stop => stop.move.is_leap()),
+    pools: survey.pools.size,
+    pools_in_reach: survey.pools.count(pool => pool.is_reachable),
+    home: world.run.home,
+    ledger: Ledger { entered: water.entered, left: water.left, held: water.held() },
+  }
+}
+
+// In whole liters. Rounding each by itself could put the sum out by one, so `left` takes that up.
+pub fn Ledger.text(self) -> Text {
+  (entered, held) = (@entered / 1000, @held / 1000)
+  "{entered.with_commas()} L in − {(entered - held).with_commas()} L out = {held.with_commas()} L in the channel"
+}
+
+expect Ledger { entered: 5_000_100, left: 1_200_900, held: 3_799_200 }.text()
+  == "5,000 L in − 1,201 L out = 3,799 L in the channel"
