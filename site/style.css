@@ -3,7 +3,7 @@
 
 :root { --font-size: 14px; --font-heading: "Iowan Old Style", Palatino, Georgia, serif; --gold: #ffd45e; --open: #7fe3b0; --blocked: #ff8a8f; }
 html, body { margin: 0; height: 100%; overflow: hidden; background: #10241f; }
-canvas { position: fixed; inset: 0; width: 100%; height: 100%; max-width: none; touch-action: none; }
+canvas { position: fixed; inset: 0; width: 100%; height: 100%; max-width: none; touch-action: none; cursor: crosshair; }
 main { color: #f3f6f2; font-variant-numeric: tabular-nums; }
 main p { margin: 0; }
 
@@ -15,6 +15,14 @@ main > footer { bottom: 0; flex-direction: column; align-items: center; gap: 0.3
 .apology { position: fixed; top: 45%; left: 50%; translate: -50%; }
 
 h1 { margin: 0; font-size: 1.25rem; font-weight: 600; line-height: 1.3; white-space: nowrap; }
+
+.controls { display: flex; flex-wrap: wrap; justify-content: center; gap: 0.4rem; }
+.bar { display: flex; align-items: center; gap: 0.15rem; padding: 0.3rem; }
+.bar button[aria-pressed=true] { background: var(--gold); color: #231a02; }
+.height { display: flex; align-items: center; gap: 0.4rem; padding-inline: 0.5rem; font-size: 0.8rem; font-weight: 400; }
+.height input { width: 5rem; min-width: 0; }
+.height span { width: 3.1rem; white-space: nowrap; }
+.toasts { --toasts-inset: auto 1rem 5rem auto; }
 
 .findings { display: grid; grid-template-columns: auto auto; align-content: center; column-gap: 1rem; white-space: nowrap; }
 .verdict { font-weight: 650; color: var(--open); }

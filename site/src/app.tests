@@ -2,7 +2,7 @@ import shading { vec2 }
 import test_tabs { BrowserTab, TestColor, css, open_tab, wait }
 import ./grid
 import ./reaches { Reach }
-import ./visits { color_of, draw_frame, open_river }
+import ./visits { color_of, draw_frame, let_go, open_river, point_at, push, touch }
 import ./world { World }
 
 with test_tabs
@@ -57,4 +57,42 @@ test "the page says that the way is open, draws the route, and its water adds up
 
 fn liters(tab: BrowserTab) -> List<Int> {
   tab.texts(css(".ledger"))[0].replace(",", "").split(' ').list().filter_map(word => word.to_int())
+}
+
+fn is_water(color: TestColor) -> Bool { color.b > color.r + 40 and color.g > color.r + 40 }
+
+fn is_stone(color: TestColor) -> Bool { color.r > 70 and color.r >= color.b - 12 }
+
+test "a boulder is drawn where it's set, and Undo takes it away" {
+  set_time_limit(3m)
+  (tab, place) = (open_river(), vec2(30.8, 10.2))
+  draw_frame(tab)
+  expect is_water(color_of(tab, place)) and tab.is_disabled("Undo")
+  tab.click("Boulder")
+  touch(tab, place)
+  point_at(tab, vec2(10, 14))
+  wait(1s)
+  draw_frame(tab)
+  expect is_stone(color_of(tab, place))
+  push(tab, "Undo")
+  wait(3s)
+  draw_frame(tab)
+  expect is_water(color_of(tab, place))
+}
+
+test "a weir shows as a ghost while it's drawn, and a click that builds nothing says why" {
+  set_time_limit(3m)
+  (tab, place) = (open_river(), vec2(30.8, 10.2))
+  draw_frame(tab)
+  touch(tab, place)
+  expect tab.is_visible("To draw a weir, drag across the channel below the dam.")
+  expect is_water(color_of(tab, place)) and tab.is_disabled("Undo")
+
+  point_at(tab, vec2(30.8, 2))
+  tab.pointer_down()
+  point_at(tab, vec2(30.8, 13))
+  draw_frame(tab)
+  expect is_stone(color_of(tab, place))
+  let_go(tab)
+  expect tab.is_enabled("Undo")
 }

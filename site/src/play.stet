@@ -4,9 +4,9 @@ import gpu
 import graphics
 import shading { vec2 }
 import ./draw/scene { Scene }
-import ./reaches { Reach }
 import ./report { Report }
 import ./view { View }
+import ./workshop
 import ./world { World, tick_seconds }
 
 const report_milliseconds = 200.0
@@ -34,7 +34,7 @@ task find_gpu {
 task run_river {
   run while @has_gpu == true and @screen is some(canvas)
 
-  var world = World(:brook, Reach.brook.as_found()), scene = Scene()
+  var world = World(workshop.reach, workshop.built), scene = Scene()
   var last_frame = await Window.next_frame(), last_report = -report_milliseconds
   var unspent = tick_seconds / 4.0
   loop {
@@ -43,6 +43,7 @@ task run_river {
     // Steps are all the same length. A hidden tab gets no frames, so the gap is limited.
     seconds = min((now - last_frame) / 1000.0, 0.1)
     last_frame = now
+    if world.built != workshop.built { world.rebuild(workshop.built) }
     unspent += seconds
     while unspent >= tick_seconds {
       world.step()
@@ -51,7 +52,7 @@ task run_river {
 
     fit_window(canvas)
     scene.follow(world, F32(seconds))
-    scene.draw(canvas, world, @view)
+    scene.draw(canvas, world, @view, workshop.preview())
     if now - last_report >= report_milliseconds { (@report, last_report) = (Report.of(world), now) }
   }
 }

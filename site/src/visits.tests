@@ -34,3 +34,27 @@ pub fn photograph(tab: BrowserTab, name: Str) {
   tab.screenshot(name)
   tab.set_gpu_drawing(false)
 }
+
+pub fn point_at(tab: BrowserTab, place: Vec2) {
+  pixel = window.pixel_of(place)
+  tab.point_at(css("canvas"), F64(pixel.x), F64(pixel.y))
+}
+
+// The ground is drawn only once after each change, so the GPU has to be drawing by the next frame.
+pub fn let_go(tab: BrowserTab) {
+  tab.set_gpu_drawing(true)
+  tab.pointer_up()
+  draw_frame(tab)
+}
+
+pub fn touch(tab: BrowserTab, place: Vec2) {
+  point_at(tab, place)
+  tab.pointer_down()
+  let_go(tab)
+}
+
+pub fn push(tab: BrowserTab, button: Str) {
+  tab.set_gpu_drawing(true)
+  tab.click(button)
+  draw_frame(tab)
+}

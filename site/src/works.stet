@@ -35,12 +35,33 @@ fn nearest_on(line: [Vec2], place: Vec2) -> Vec2? {
   nearest
 }
 
+// Points along a line, about 5 cm apart.
+pub fn finely_divided(line: [Vec2]) -> List<Vec2> {
+  var points = List<Vec2>()
+  for k in 1..line.size {
+    count = ((line[k] - line[k - 1]).length() / 0.05).to_int_clamped(1, 1000)
+    for part in 0..count {
+      points.push(line[k - 1].mix(line[k], F32(part) / F32(count)))
+    }
+  }
+
+  points
+}
+
 // How far a place is from the piece's edge. It's negative inside.
 fn Piece.distance_to(self, place: Vec2) -> F32 {
   match self {
     :weir(line, _) => ((nearest_on(line, place) else return 1e9) - place).length() - wall_radius
     :notch(at) => (at - place).length() - notch_radius
     :boulder(at, radius) => (at - place).length() - radius
+  }
+}
+
+fn Piece.comes_near(self, x: F32) -> Bool {
+  match self {
+    :weir(line, _) =>
+      line.any(it => it.x <= x + wall_radius) and line.any(it => it.x >= x - wall_radius)
+    :notch(at) | :boulder(at, _) => @distance_to(vec2(x, at.y)) <= 0
   }
 }
 
@@ -93,10 +114,15 @@ fn Works.top_at(self, valley: Valley, place: Vec2) -> F32? {
 pub fn Works.beds(self, valley: Valley) -> List<F64> {
   claim result.size == cell_count
 
+  // Most pieces are nowhere near a column, and it's slow to measure to all of them.
+  nearby = List.filled_by(grid.columns, column => {
+    Works { pieces: @pieces.filter(piece => piece.comes_near(grid.center_of(column).x)) }
+  })
+
   List.filled_by(cell_count, cell => {
     place = grid.center_of(cell)
     ground = valley.height(place)
-    F64(max(ground, @top_at(valley, place) else ground))
+    F64(max(ground, nearby[grid.column_of(cell)].top_at(valley, place) else ground))
   })
 }
 

@@ -5,9 +5,11 @@ import shading { vec2 }
 import ./ground { Ground }
 import ./marks { Marks }
 import ./palette { Palette }
+import ./sketch
 import ./stage { Stage }
 import ./stones
 import ./surface { Surface }
+import ../tools { Change }
 import ../view { View }
 import ../works { Works }
 import ../world { World }
@@ -25,7 +27,7 @@ pub fn Scene.follow(edit self, world: World, seconds: F32) {
   @guide.follow(world.survey, seconds)
 }
 
-pub fn Scene.draw(edit self, canvas: HTMLCanvasElement, world: World, view: View) {
+pub fn Scene.draw(edit self, canvas: HTMLCanvasElement, world: World, view: View, change: Change?) {
   var frame = g.Frame.new(canvas)
   (width, height) = if view.is_tall() {
     (frame.height, frame.width)
@@ -44,6 +46,10 @@ pub fn Scene.draw(edit self, canvas: HTMLCanvasElement, world: World, view: View
   picture = frame.render_to_texture(width, height, shading.transparent, (edit pass) => {
     pass.camera = view.camera()
     stage.draw_river(edit pass, world.run, @guide)
+    if change is some(it) {
+      sketch.draw(edit pass, it, world.built, world.reach.valley(), stage.pixel_size)
+    }
+
     @guide.draw_blockage(edit pass, stage.time, stage.pixel_size)
   })
 

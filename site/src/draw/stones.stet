@@ -59,7 +59,7 @@ fn boulder(at: Vec2, radius: F32, top: F32) -> Stone {
 
 // Lays blocks along a weir, so that there's a joint at each edge of a notch.
 fn blocks(line: [Vec2], height: F32, built: Works, valley: Valley, color: Rgb) -> List<Stone> {
-  points = finely_divided(line)
+  points = works.finely_divided(line)
   var stones = List<Stone>(), start = 0
   for k in 1..points.size {
     (from, to) = (points[start], points[k])
@@ -84,18 +84,6 @@ fn blocks(line: [Vec2], height: F32, built: Works, valley: Valley, color: Rgb) -
   }
 
   stones
-}
-
-fn finely_divided(line: [Vec2]) -> List<Vec2> {
-  var points = List<Vec2>()
-  for k in 1..line.size {
-    count = ((line[k] - line[k - 1]).length() / 0.05).to_int_clamped(1, 1000)
-    for part in 0..count {
-      points.push(line[k - 1].mix(line[k], F32(part) / F32(count)))
-    }
-  }
-
-  points
 }
 
 pub fn Stone.quad(self) -> Quad { Quad.square(@at, @half.length() + @tall + 0.3) }
