@@ -19,10 +19,25 @@ h1 { margin: 0; font-size: 1.25rem; font-weight: 600; line-height: 1.3; white-sp
 .controls { display: flex; flex-wrap: wrap; justify-content: center; gap: 0.4rem; }
 .bar { display: flex; align-items: center; gap: 0.15rem; padding: 0.3rem; }
 .bar button[aria-pressed=true] { background: var(--gold); color: #231a02; }
+.bar button.icon:not(:disabled, [aria-pressed=true]) { color: inherit; }
 .height { display: flex; align-items: center; gap: 0.4rem; padding-inline: 0.5rem; font-size: 0.8rem; font-weight: 400; }
 .height input { width: 5rem; min-width: 0; }
 .height span { width: 3.1rem; white-space: nowrap; }
 .toasts { --toasts-inset: auto 1rem 5rem auto; }
+
+.reach { display: grid; grid-template-columns: auto 1fr; align-items: center; gap: 0.1rem 0.8rem; }
+.reach select { width: 8.5rem; min-height: 0; height: 1.8rem; padding-block: 0; font-size: 0.85rem; }
+.brief { grid-column: span 2; font-size: 0.8rem; opacity: 0.8; }
+
+.seasons { align-items: stretch; }
+.season { position: relative; display: grid; gap: 0; align-content: center; justify-content: center; width: 6.2rem; height: auto; padding: 0.2rem 0.3rem 0.35rem; overflow: hidden; line-height: 1.25; opacity: 0.75; }
+.season[aria-current=true] { background: rgb(255 255 255 / 0.12); opacity: 1; }
+.season span { display: flex; align-items: center; gap: 0.3rem; }
+.season small { font-size: 0.72rem; font-weight: 400; }
+.season i { position: absolute; inset: auto auto 0 0; height: 3px; background: var(--gold); }
+.passed { color: var(--open); }
+.failed { color: var(--blocked); }
+.untried { opacity: 0.45; }
 
 .findings { display: grid; grid-template-columns: auto auto; align-content: center; column-gap: 1rem; white-space: nowrap; }
 .verdict { font-weight: 650; color: var(--open); }

@@ -1,17 +1,52 @@
 // The page: a canvas that fills the window, with panels over it.
 import browser
 import shading { Vec2, vec2 }
+import widgets/shortcuts
 import widgets/toasts
 import widgets/tooltips
+import ./panels/calendar { Clock, Seasons }
 import ./panels/findings { Callout, Status }
+import ./panels/title { Title }
 import ./panels/toolbar { Edits, Tools }
 import ./play
+import ./tools { Tool }
 import ./workshop
+
+type Order = choose(Tool) | undo | redo | cancel | pause | hurry
+
+const commands: List<shortcuts.Command<Order>> = Tool.all.map(tool => shortcuts.Command {
+  id: Order.choose(tool),
+  label: tool.title,
+  keys: tool.shortcut,
+})
+  + [
+    shortcuts.Command { id: Order.undo, label: "Undo", keys: "mod+z" },
+    shortcuts.Command { id: Order.redo, label: "Redo", keys: "mod+shift+z" },
+    shortcuts.Command { id: Order.cancel, label: "Drop this stroke", keys: "escape" },
+    shortcuts.Command { id: Order.pause, label: "Pause", keys: "p" },
+    shortcuts.Command { id: Order.hurry, label: "Hurry", keys: "f" },
+  ]
+
+fn obey(order: Order) {
+  match order {
+    :choose(tool) => workshop.choose(tool)
+    :undo => workshop.undo_last()
+    :redo => workshop.redo_last()
+    :cancel => workshop.cancel()
+    :pause => play.toggle(:paused)
+    :hurry => play.toggle(:hurried)
+  }
+}
 
 fn place_of(event: PointerEvent) -> Vec2 { play.view.place_under(vec2(F32(event.x), F32(event.y))) }
 
 view Page() {
-  <main class="dark">
+  var listener = shortcuts.Listener()
+
+  <main
+    class="dark"
+    on.keydown={if @listener.press(event, commands) is some(order) { obey(order) }}
+  >
     <canvas
       role="img"
       aria-label="A steep river seen from above, where salmon leap from pool to pool."
@@ -25,12 +60,13 @@ view Page() {
     if play.has_gpu == false { <p class="panel apology">"This page needs WebGPU."</p> }
     if play.report is some(report) {
       <header>
-        <section class="panel reach"><h1>"A Staircase for Salmon"</h1></section>
+        <Title/>
+        <Seasons report={report}/>
         <Status report={report}/>
       </header>
       if report.blockage is some(mark) { <Callout mark={mark}/> }
       <footer>
-        <div class="controls"><Tools/><Edits/></div>
+        <div class="controls"><Tools/><Edits/><Clock/></div>
         <p class="ledger">{report.ledger.text()}</p>
       </footer>
     }

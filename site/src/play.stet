@@ -5,16 +5,32 @@ import graphics
 import shading { vec2 }
 import ./draw/scene { Scene }
 import ./report { Report }
+import ./seasons { Season }
 import ./view { View }
 import ./workshop
 import ./world { World, tick_seconds }
 
+pub table Pace | times: F64 {
+  paused       | 0.0
+  normal       | 1.0
+  hurried      | 3.0
+}
+
+const longest_gap = 0.1
 const report_milliseconds = 200.0
 
 var screen: HTMLCanvasElement? = none
 pub var has_gpu: Bool? = none
 pub var view = View { window: vec2(1, 1) }
 pub var report: Report? = none
+pub var pace = Pace.normal
+var wanted_season: Season? = none
+
+pub fn toggle(other: Pace) {
+  @pace = if @pace == other { :normal } else { other }
+}
+
+pub fn skip_to(season: Season) { @wanted_season = season }
 
 pub fn draw_on(canvas: HTMLCanvasElement) { @screen = canvas }
 
@@ -33,6 +49,7 @@ task find_gpu {
 
 task run_river {
   run while @has_gpu == true and @screen is some(canvas)
+  restart on workshop.reach
 
   var world = World(workshop.reach, workshop.built), scene = Scene()
   var last_frame = await Window.next_frame(), last_report = -report_milliseconds
@@ -41,10 +58,13 @@ task run_river {
     now = await Window.next_frame()
 
     // Steps are all the same length. A hidden tab gets no frames, so the gap is limited.
-    seconds = min((now - last_frame) / 1000.0, 0.1)
+    seconds = min((now - last_frame) / 1000.0, longest_gap)
     last_frame = now
     if world.built != workshop.built { world.rebuild(workshop.built) }
-    unspent += seconds
+    if @wanted_season.take() is some(season) { world.skip_to(season) }
+
+    // A slow machine hurries less, so that its frames don't get longer and longer.
+    unspent += min(seconds * @pace.times, longest_gap)
     while unspent >= tick_seconds {
       world.step()
       unspent -= tick_seconds

@@ -7,7 +7,7 @@ import ./works { Piece, Works, weir_across }
 
 // `flood` and `trickle` are in cubic meters a second.
 pub table Reach | title: Str    | flood: F64 | trickle: F64 | brief: Str {
-  brook         | "Alder Brook" | 6.0        | 0.5          | "This staircase works in spring. Will it in summer?"
+  brook         | "Alder Brook" | 6.0        | 0.5          | "One of these weirs has no notch."
   mill          | "Mill Bend"   | 6.0        | 0.4          | "A storm has carried off two weirs."
   gorge         | "Raven Gorge" | 11.0       | 0.5          | "The flood here leaves nowhere to rest."
   chute         | "Bare Chute"  | 7.0        | 0.5          | "Nothing has been built here yet."

@@ -1,10 +1,12 @@
 // The figures that the page shows, which are copied out of the world a few times a second.
 import ./blockage { Blockage }
+import ./record { Record }
 import ./seasons { Year }
 import ./world { World }
 
 pub data Report {
   year: Year,
+  record: Record,
   inflow: F64,
   blockage: Blockage?,
   leaps: Int,
@@ -26,6 +28,7 @@ pub fn Report.of(world: World) -> Report {
   (water, survey) = (world.river.water, world.survey)
   Report {
     year: world.year,
+    record: world.record,
     inflow: world.inflow(),
     blockage: survey.climb.blockage,
     leaps: survey.climb.stops.count(stop => stop.move.is_leap()),

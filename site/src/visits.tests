@@ -58,3 +58,10 @@ pub fn push(tab: BrowserTab, button: Str) {
   tab.click(button)
   draw_frame(tab)
 }
+
+pub fn go_to(tab: BrowserTab, reach: Str) {
+  tab.set_gpu_drawing(true)
+  tab.type("Reach", reach)
+  wait(100ms)
+  draw_frame(tab)
+}

@@ -18,6 +18,11 @@ var history = undo.History<Works>.new()
 
 pub live can_undo = @history.can_undo()
 
+pub fn go_to(other: Reach) {
+  (@reach, @built, @stroke) = (other, other.as_found(), none)
+  @history.clear()
+}
+
 pub fn choose(chosen: Tool) { (@tool, @stroke) = (chosen, none) }
 
 pub fn set_weir_height(centimeters: Int) { @weir_centimeters = centimeters }

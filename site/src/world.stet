@@ -1,6 +1,7 @@
 // One reach of river, with all that lives and moves in it. Nothing here needs a GPU.
 import ./foam { Foam }
 import ./reaches { Reach }
+import ./record { Record }
 import ./river { River }
 import ./run { Run }
 import ./seasons { Season, Year }
@@ -22,6 +23,7 @@ pub type World {
   pub readonly survey: Survey,
   pub readonly run: Run,
   pub readonly year: Year = Year(),
+  pub readonly record: Record = Record(),
   pub readonly ticks: Size = 0,
 }
 
@@ -38,7 +40,7 @@ pub fn World.inflow(self) -> F64 { @reach.inflow(@year.wetness) }
 
 pub fn World.rebuild(edit self, take built: Works) {
   @river.reshape(@reach.beds(built))
-  @built = built
+  (@built, @record) = (built, Record())
 }
 
 pub fn World.skip_to(edit self, season: Season) { @year.skip_to(season) }
@@ -51,4 +53,5 @@ pub fn World.step(edit self) {
   @run.step(@river, @waters, F32(tick_seconds))
   if @ticks % 4 == 1 { @foam.step(@river, @waters, F32(tick_seconds * 4)) }
   if @ticks % ticks_between_surveys == 0 { @survey = Survey.of(@waters) }
+  @record.note(@year.season, @survey.climb.blockage is none, tick_seconds)
 }

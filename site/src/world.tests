@@ -24,6 +24,23 @@ test "salmon get home up each example in both the flood and the trickle" {
   expect homes[3] - homes[2] >= 6
 }
 
+test "a year's record shows which season fails, and a change to the works wipes it" {
+  set_time_limit(2m)
+  var world = as_found(:brook)
+  run_for(edit world, 119)
+  expect Season.all.map(it => world.record.of(it)) == [:passed, :failed, :passed, :passed]
+  world.rebuild(Reach.brook.example())
+  expect world.record.of(:spring) == :untried
+}
+
+test "each example stays open as the seasons turn" {
+  set_time_limit(3m)
+  reach = each(Reach.all)
+  var world = World(reach, reach.example())
+  run_for(edit world, 149)
+  expect world.record.is_open_all_year()
+}
+
 test "salmon gather below a blockage, and none gets past it" {
   set_time_limit(2m)
   var world = as_found(:mill)

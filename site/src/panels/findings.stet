@@ -9,7 +9,13 @@ import ../words
 pub view Status(report: Report) {
   <section class="panel findings" aria-label="Survey">
     <p class="verdict" class.blocked={report.blockage is not none} role="status">
-      if report.blockage is none { "The way is open" } else { "The way is blocked" }
+      if report.blockage is not none {
+        "The way is blocked"
+      } else if report.record.is_open_all_year() {
+        "Open all year round"
+      } else {
+        "The way is open"
+      }
     </p>
     <p class="tally">
       "{report.pools_in_reach} of {report.pools.with_noun("pool", "pools")} in reach, by {report.leaps.with_noun("leap", "leaps")}"

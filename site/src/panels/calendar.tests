@@ -1,0 +1,28 @@
+import shading { vec2 }
+import test_tabs { css, wait }
+import ../visits { color_of, draw_frame, open_river }
+
+with test_tabs
+
+test "winter brings snow and low water, and a pause holds the river still" {
+  set_time_limit(4m)
+  tab = open_river()
+  draw_frame(tab)
+  expect tab.texts(css(".season small")) == ["6.0 m³/s", "trickle", "rains", "low water"]
+
+  tab.click("Winter")
+  wait(10s)
+  draw_frame(tab)
+  expect tab.texts(css(".season small")) == ["flood", "trickle", "rains", "1.3 m³/s"]
+  snow = color_of(tab, vec2(17, 12.3))
+  expect snow.r > 150 and snow.b > snow.r
+
+  tab.press("p")
+  wait(500ms)
+  ledger = tab.texts(css(".ledger"))
+  wait(2s)
+  expect tab.texts(css(".ledger")) == ledger
+  tab.click("Pause")
+  wait(500ms)
+  expect tab.texts(css(".ledger")) != ledger
+}

@@ -1,0 +1,36 @@
+import test_tabs { css, wait }
+import ../reaches { Reach }
+import ../visits { color_of, draw_frame, go_to, open_river, push }
+import ../world { World }
+
+with test_tabs
+
+test "a blocked reach is marked where it fails, with the reason, and the pool beyond is dulled" {
+  set_time_limit(4m)
+  tab = open_river()
+  draw_frame(tab)
+  tab.click("Pause")
+  go_to(tab, "Mill Bend")
+  mark = World(:mill, Reach.mill.as_found()).survey.climb.blockage else panic("it's open")
+  advice = words.advice_on(mark.reason)
+  expect tab.texts(css(".verdict")) == ["The way is blocked"]
+  expect tab.texts(css(".callout p")) == [advice.fault, advice.detail, advice.remedy]
+
+  // The disk is red between the arms of its white cross.
+  place = grid.center_of(mark.cell)
+  disk = color_of(tab, place + vec2(0.3, 0))
+  expect disk.r > 200 and disk.g < 130
+  thread = tab.bounding_box(css(".thread"))
+  expect (thread.x - F64(place.x) * 22).abs() < 3
+
+  found = World(:mill, Reach.mill.as_found()).survey.pools.filter(pool => pool.cells.size > 30)
+  greens = found.map(pool => (pool.is_reachable, color_of(tab, grid.center_of(pool.heart)).g))
+  expect greens.any(it => not it.0 and it.1 < 100)
+  expect greens.all(it => not it.0 or it.1 > 105)
+
+  // The example opens the way, once its pools have filled.
+  push(tab, "Show me")
+  tab.click("Hurry")
+  wait(10s)
+  expect tab.texts(css(".verdict")) == ["The way is open"] and tab.count(css(".callout")) == 0
+}
