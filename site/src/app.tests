@@ -11,12 +11,14 @@ test "a browser with no GPU is told so" {
   expect open_tab("/").is_visible("This page needs WebGPU.")
 }
 
-test "the first screen has green banks, stone weirs, blue pools, white falls and red salmon" {
+test "the first screen has green banks, firs, stone weirs, blue pools, white falls and red salmon" {
   set_time_limit(3m)
   tab = open_river()
   draw_frame(tab)
-  grass = color_of(tab, vec2(17, 12.3))
+  grass = color_of(tab, vec2(14, 12.3))
   expect grass.g > grass.r + 20 and grass.g > grass.b + 40
+  fir = color_of(tab, vec2(27.7, 15.2))
+  expect fir.r < 75 and fir.b > fir.r and fir.g > fir.b
   stone = color_of(tab, vec2(23.85, 2.4))
   expect stone.r > 130 and stone.r > stone.b + 20
   pool = color_of(tab, vec2(37.5, 7.5))

@@ -4,11 +4,9 @@ import gpu
 import graphics as g
 import shading { Camera2d, Rgb, Rgba, Vec2, noise, rgb, rgba, smoothstep, vec2 }
 import ./palette { Palette }
-import ./patterns { Tile, daylight, rough, tile_at }
+import ./patterns { Tile, daylight, flat, rough, tile_at }
 import ./stones { Stone }
 import ../valley { Valley }
-
-const flat = g.Sampler { repeats: false, mipmaps: false }
 
 // Each frame tints the grass in `colors` for the season. `relief` holds a Relief.
 pub data Ground { colors: g.Texture, relief: g.Texture }
@@ -127,5 +125,8 @@ pub fn Ground.dry_color(self, uv: Vec2, place: Vec2, colors: Palette) -> Rgb {
   summery = plain.mix(plain * colors.grass, relief.grass).mix(colors.petals, relief.petals)
   drift =
     colors.snow * (0.3 + relief.grass * 0.6) - noise(place * 0.8) * 0.35 - noise(place * 4) * 0.2
-  summery.mix(rgb(0.62, 0.66, 0.72) * (0.72 + plain.g * 0.3), smoothstep(0.02, 0.2, drift))
+  summery.mix(
+    rgb(0.5, 0.58, 0.7).mix(rgb(0.86, 0.86, 0.86), smoothstep(0.05, 0.34, plain.g)),
+    smoothstep(0.04, 0.12, drift),
+  )
 }

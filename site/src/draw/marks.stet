@@ -107,7 +107,7 @@ fn pool_color(texture: g.Texture, place: Vec2) -> Rgba {
   in_reach = cover.y / max(cover.x, 0.01)
   rim = smoothstep(0.04, 0.01, (cover.x - 0.6).abs())
   inside = smoothstep(0.45, 0.8, cover.x)
-  lit = rgb(0.05, 0.6, 0.55).mix(rgb(0.7, 1, 0.85), rim).with_alpha(max(inside * 0.09, rim * 0.2))
+  lit = rgb(0.05, 0.6, 0.55).mix(rgb(0.7, 1, 0.85), rim).with_alpha(max(inside * 0.03, rim * 0.2))
   dulled = rgb(0.02, 0.035, 0.08).with_alpha(inside * 0.5)
   dulled.mix(lit, in_reach)
 }

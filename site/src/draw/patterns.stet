@@ -1,5 +1,9 @@
 // Small formulas that several shaders share.
+import graphics
 import shading { Vec2, Vec3, floor, fract, noise, saturate, smoothstep, vec2, vec3 }
+
+// For a texture that has one pixel for each of the picture's.
+pub const flat = graphics.Sampler { repeats: false, mipmaps: false }
 
 // The sun stands upstream, so each step throws its shadow on the pool below.
 pub const to_sun = vec3(0.5, -0.45, 0.74)

@@ -9,15 +9,16 @@ import ./sketch
 import ./stage { Stage }
 import ./stones
 import ./surface { Surface }
+import ./woods { Woods }
 import ../tools { Change }
 import ../view { View }
 import ../works { Works }
 import ../world { World }
 
-// What the ground was last drawn for.
+// What the ground and the woods were last drawn for.
 data Plan { built: Works, view: View, width: g.Extent, height: g.Extent }
 
-pub type Scene { water: Surface, guide: Marks, land: (Plan, Ground)? = none }
+pub type Scene { water: Surface, guide: Marks, land: (Plan, Ground, Woods)? = none }
 
 pub fn Scene.new() -> Scene { Scene { water: Surface(), guide: Marks() } }
 
@@ -35,8 +36,11 @@ pub fn Scene.draw(edit self, canvas: HTMLCanvasElement, world: World, view: View
     (frame.width, frame.height)
   }
 
+  (land, trees) = @scenery(world, Plan { built: world.built, view, width, height })
   stage = Stage {
-    land: @ground_for(world, Plan { built: world.built, view, width, height }),
+    land,
+    trees,
+    camera: view.camera(),
     water: @water,
     colors: Palette.of(world.year),
     time: F32(world.seconds() % 600),
@@ -46,6 +50,7 @@ pub fn Scene.draw(edit self, canvas: HTMLCanvasElement, world: World, view: View
   picture = frame.render_to_texture(width, height, shading.transparent, (edit pass) => {
     pass.camera = view.camera()
     stage.draw_river(edit pass, world.run, @guide)
+    stage.draw_woods(edit pass)
     if change is some(it) {
       sketch.draw(edit pass, it, world.built, world.reach.valley(), stage.pixel_size)
     }
@@ -59,12 +64,13 @@ pub fn Scene.draw(edit self, canvas: HTMLCanvasElement, world: World, view: View
   }))
 }
 
-fn Scene.ground_for(edit self, world: World, take plan: Plan) -> Ground {
-  if @land is some((drawn, land)) and drawn == plan { return land }
+fn Scene.scenery(edit self, world: World, take plan: Plan) -> (Ground, Woods) {
+  if @land is some((drawn, land, trees)) and drawn == plan { return (land, trees) }
   valley = world.reach.valley()
   laid = stones.of_works(world.reach.dam(), valley, stones.concrete)
     + stones.of_works(world.built, valley, stones.sandstone)
   land = Ground(valley, laid, plan.view.camera(), plan.width, plan.height)
-  @land = (plan, land)
-  land
+  trees = Woods(valley, plan.view.camera(), plan.width, plan.height)
+  @land = (plan, land, trees)
+  (land, trees)
 }

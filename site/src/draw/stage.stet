@@ -1,16 +1,26 @@
 // The layers of one frame, from the bed up.
 import gpu
 import graphics as g
+import shading { Camera2d }
 import ./fish { Body }
 import ./ground { Ground }
 import ./marks { Marks }
 import ./palette { Palette }
 import ./splashes
 import ./surface { Surface }
+import ./woods { Woods }
 import ../run { Run }
 
 // What the layers' shaders share. `pixel_size` is in meters.
-pub data Stage { land: Ground, water: Surface, colors: Palette, time: F32, pixel_size: F32 }
+pub data Stage {
+  land: Ground,
+  trees: Woods,
+  camera: Camera2d,
+  water: Surface,
+  colors: Palette,
+  time: F32,
+  pixel_size: F32,
+}
 
 pub fn Stage.draw_river(self, edit pass: g.RenderPass, run: Run, guide: read Marks?) {
   bodies = run.fish.map(Body.of)
@@ -33,6 +43,13 @@ pub fn Stage.draw_river(self, edit pass: g.RenderPass, run: Run, guide: read Mar
   )
   if guide is some(shown) { shown.draw_route(edit pass, @time, @pixel_size) }
   @draw_fish(edit pass, above)
+}
+
+pub fn Stage.draw_woods(self, edit pass: g.RenderPass) {
+  pass.fill_with_alpha(
+    :premultiplied,
+    pixel => @trees.color_at(pixel.position_2d(), @camera, @colors, @time),
+  )
 }
 
 fn Stage.draw_fish(self, edit pass: g.RenderPass, bodies: [Body]) {

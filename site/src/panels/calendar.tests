@@ -14,7 +14,7 @@ test "winter brings snow and low water, and a pause holds the river still" {
   wait(10s)
   draw_frame(tab)
   expect tab.texts(css(".season small")) == ["flood", "trickle", "rains", "1.3 m³/s"]
-  snow = color_of(tab, vec2(17, 12.3))
+  snow = color_of(tab, vec2(14, 12.3))
   expect snow.r > 150 and snow.b > snow.r
 
   tab.press("p")
