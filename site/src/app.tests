@@ -17,7 +17,7 @@ test "the first screen has green banks, firs, stone weirs, blue pools, white fal
   draw_frame(tab)
   grass = color_of(tab, vec2(14, 12.3))
   expect grass.g > grass.r + 20 and grass.g > grass.b + 40
-  fir = color_of(tab, vec2(27.7, 15.2))
+  fir = color_of(tab, vec2(30, 0.2))
   expect fir.r < 75 and fir.b > fir.r and fir.g > fir.b
   stone = color_of(tab, vec2(23.85, 2.4))
   expect stone.r > 130 and stone.r > stone.b + 20

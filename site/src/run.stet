@@ -31,7 +31,7 @@ pub fn Run.new(found: Survey) -> Run {
   var run = Run { rng: random.new(7) }
   for pool in found.pools {
     if not pool.is_reachable { continue }
-    for cell in run.rng.sample(pool.cells, min(pool.cells.size / 55, 3)) {
+    for cell in run.rng.sample(pool.cells, min((pool.cells.size + 35) / 55, 3)) {
       if search.is_at_top(cell) or run.fish.size >= most_salmon { continue }
       run.fish.push(Salmon(cell, edit run.rng, pause: F32(run.fish.size + 1) * 0.03))
     }
@@ -79,5 +79,5 @@ fn room_among(places: [Vec2], own: Vec2) -> Vec2 {
     push += apart.normalize_or_zero() * max(1 - apart.length(), 0)
   }
 
-  push.normalize_or_zero() * min(push.length(), 0.6)
+  push.normalize_or_zero() * min(push.length() * 1.8, 0.7)
 }

@@ -111,11 +111,22 @@ fn Salmon.next_place(self, waters: Soundings, room: Vec2, seconds: F32) -> Vec2 
   if @activity is :leaping(_) { return @from.mix(goal, @progress()) }
   if @activity is :leaving | :gone { return @at + vec2(@progress() * 2 * seconds, 0) }
 
-  // It makes room for others only where that keeps it in its own pool.
-  (own, aside) = (waters.at(@climber.stop.cell), waters.at(grid.cell_at(goal + room * 1.5)))
-  has_room = aside.depth >= moves.rest_depth and (aside.level - own.level).abs() < 60
+  // It keeps its snout and its tail off the stones, and makes room only within its own pool.
+  var aside = room
+  for end in [vec2(0.7, 0), vec2(-0.7, 0)] {
+    if @activity is :resting and not @is_in_own_pool(waters, goal + end) { aside -= end * 0.7 }
+  }
+
   eagerness: F32 = if @activity is :resting | :spawning { 2 } else { 6 }
-  @at.mix(if has_room { goal + room } else { goal }, eagerness * seconds)
+  @at.mix(
+    if @is_in_own_pool(waters, goal + aside * 1.4) { goal + aside } else { goal },
+    eagerness * seconds,
+  )
+}
+
+fn Salmon.is_in_own_pool(self, waters: Soundings, place: Vec2) -> Bool {
+  (own, there) = (waters.at(@climber.stop.cell), waters.at(grid.cell_at(place)))
+  there.depth >= moves.rest_depth and (there.level - own.level).abs() < 60
 }
 
 // A fish points the way that it moves through the water, and beats its tail to match.

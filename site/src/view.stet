@@ -3,11 +3,14 @@
 import shading { Camera2d, Vec2, vec2 }
 import ./grid
 
-// The meters that a wide window needs from top to bottom, for the river, its profile and the bars.
+// The meters that a wide window needs from top to bottom, for the river, its section and the bars.
 const meters_high: F32 = 21.5
 
 // The pixels that the bars take in a tall window.
 const tall_bars: F32 = 230
+
+// Heights are drawn at this scale in the section below the river.
+pub const section_scale: F32 = 0.75
 
 // `window` is its size in CSS pixels.
 pub data View { window: Vec2 }
@@ -27,6 +30,11 @@ pub fn View.camera(self) -> Camera2d {
   size = (if @is_tall() { vec2(@window.y, @window.x) } else { @window }) / @pixels_per_meter()
   river_at = if @is_tall() { vec2(0.51, 0.5) } else { vec2(0.5, 0.42) }
   Camera2d { top_left: vec2(grid.length, grid.breadth) / 2 - size * river_at, size }
+}
+
+// The y at which the section draws a height of 0: just above the tools, but clear of the river.
+pub fn View.section_base(self) -> F32 {
+  max(@camera().top_left.y + @camera().size.y - 84 / @pixels_per_meter(), 17.4)
 }
 
 // Takes a point of the window to the same point of the camera's picture. Both run from 0 to 1.

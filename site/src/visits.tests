@@ -3,7 +3,7 @@ import shading { Vec2, vec2 }
 import test_tabs { BrowserTab, TestColor, css, open_blank_tab, wait }
 import ./view { View }
 
-const window = View { window: vec2(880, 520) }
+pub const window = View { window: vec2(880, 520) }
 
 // The GPU is drawn in software, so it draws only when a test is about to look.
 pub fn open_river() -> BrowserTab {

@@ -5,6 +5,7 @@ import shading { vec2 }
 import ./ground { Ground }
 import ./marks { Marks }
 import ./palette { Palette }
+import ./section { Section }
 import ./sketch
 import ./stage { Stage }
 import ./stones
@@ -51,6 +52,13 @@ pub fn Scene.draw(edit self, canvas: HTMLCanvasElement, world: World, view: View
     pass.camera = view.camera()
     stage.draw_river(edit pass, world.run, @guide)
     stage.draw_woods(edit pass)
+    if not view.is_tall() {
+      Section { valley: world.reach.valley(), base: view.section_base(), stage }.draw(
+        edit pass,
+        world,
+      )
+    }
+
     if change is some(it) {
       sketch.draw(edit pass, it, world.built, world.reach.valley(), stage.pixel_size)
     }

@@ -1,11 +1,20 @@
 // The rings and drops that a leap throws up, and the eggs in the gravel.
+import gpu
+import graphics as g
 import shading { Quad, Rgba, Vec2, noise, rgb, saturate, smoothstep }
 import ./patterns { tile_at }
 import ../run { Splash, splash_seconds }
 
-pub fn splash_quad(splash: Splash) -> Quad { Quad.square(splash.at, 1.5) }
+pub fn draw(edit pass: g.RenderPass, splashes: [Splash]) {
+  pass.draw_quads(
+    gpu.Buffer.of(splashes),
+    :alpha,
+    it => Quad.square(it.at, 1.5),
+    (pixel, it) => splash_color(it, pixel.position_2d()),
+  )
+}
 
-pub fn splash_color(splash: Splash, place: Vec2) -> Rgba {
+fn splash_color(splash: Splash, place: Vec2) -> Rgba {
   (offset, age) = (place - splash.at, saturate(splash.age / splash_seconds))
   radius = 0.15 + age.sqrt() * 0.95
   ragged = offset.length() + (noise(place * 7) - 0.5) * 0.14
@@ -20,10 +29,17 @@ pub fn splash_color(splash: Splash, place: Vec2) -> Rgba {
   shading.white.with_alpha(saturate(ring * 0.45 + boil + drops * (1 - age) * 1.5) * (1 - age))
 }
 
-pub fn redd_quad(at: Vec2) -> Quad { Quad.square(at, 0.5) }
+pub fn draw_redds(edit pass: g.RenderPass, redds: [Vec2]) {
+  pass.draw_quads(
+    gpu.Buffer.of(redds),
+    :alpha,
+    at => Quad.square(at, 0.5),
+    (pixel, at) => redd_color(at, pixel.position_2d()),
+  )
+}
 
 // A salmon sweeps the gravel clean before she lays in it.
-pub fn redd_color(at: Vec2, place: Vec2) -> Rgba {
+fn redd_color(at: Vec2, place: Vec2) -> Rgba {
   distance = (place - at).length()
   egg = tile_at(place * 11)
   is_egg = smoothstep(0.45, 0.3, egg.offset.length())

@@ -1,9 +1,9 @@
 // The layers of one frame, from the bed up.
 import gpu
 import graphics as g
-import shading { Camera2d }
+import shading { Camera2d, Vec2, smoothstep }
 import ./fish { Body }
-import ./ground { Ground }
+import ./ground { Ground, Relief }
 import ./marks { Marks }
 import ./palette { Palette }
 import ./splashes
@@ -22,27 +22,22 @@ pub data Stage {
   pixel_size: F32,
 }
 
-pub fn Stage.draw_river(self, edit pass: g.RenderPass, run: Run, guide: read Marks?) {
+// Swimmers are drawn again faintly over the foam, so that they're never quite lost in it.
+pub fn Stage.draw_river(self, edit pass: g.RenderPass, run: Run, guide: Marks) {
   bodies = run.fish.map(Body.of)
-  (under, above) = (bodies.filter(it => it.lift == 0), bodies.filter(it => it.lift > 0))
+  (swimmers, leapers) = (bodies.filter(it => it.lift == 0), bodies.filter(it => it.lift > 0))
   pass.fill(pixel => @water.color_at(@land, pixel.uv, pixel.position_2d(), @colors, @time))
-  pass.draw_quads(
-    gpu.Buffer.of(run.redds),
-    :alpha,
-    at => splashes.redd_quad(at),
-    (pixel, at) => splashes.redd_color(at, pixel.position_2d()),
-  )
-  if guide is some(shown) { shown.draw_pools(edit pass) }
-  @draw_fish(edit pass, under)
+  splashes.draw_redds(edit pass, run.redds)
+  guide.draw_pools(edit pass)
+  draw_shadows(edit pass, swimmers)
+  @draw_bodies(edit pass, swimmers)
+
   pass.fill_with_alpha(:alpha, pixel => @water.foam_at(@land, pixel.uv, pixel.position_2d(), @time))
-  pass.draw_quads(
-    gpu.Buffer.of(run.splashes),
-    :alpha,
-    it => splashes.splash_quad(it),
-    (pixel, it) => splashes.splash_color(it, pixel.position_2d()),
-  )
-  if guide is some(shown) { shown.draw_route(edit pass, @time, @pixel_size) }
-  @draw_fish(edit pass, above)
+  guide.draw_route(edit pass, @time, @pixel_size)
+  @draw_bodies(edit pass, swimmers, strength: 0.6)
+  splashes.draw(edit pass, run.splashes)
+  draw_shadows(edit pass, leapers)
+  @draw_bodies(edit pass, leapers)
 }
 
 pub fn Stage.draw_woods(self, edit pass: g.RenderPass) {
@@ -52,22 +47,35 @@ pub fn Stage.draw_woods(self, edit pass: g.RenderPass) {
   )
 }
 
-fn Stage.draw_fish(self, edit pass: g.RenderPass, bodies: [Body]) {
-  all = gpu.Buffer.of(bodies)
+pub fn Stage.relief_at(self, place: Vec2) -> Relief {
+  @land.relief_at((place - @camera.top_left) / @camera.size)
+}
+
+// How much of a swimmer here is hidden by a stone that stands up to the surface.
+fn Stage.overhang(self, place: Vec2) -> F32 {
+  relief = @relief_at(place)
+  relief.stone * smoothstep(0.45, 0.25, @water.at(place).level - relief.height) * 0.85
+}
+
+fn draw_shadows(edit pass: g.RenderPass, bodies: [Body]) {
   pass.draw_quads(
-    all,
+    gpu.Buffer.of(bodies),
     :multiply,
     it => it.shadow_quad(),
     (pixel, it) => it.shadow_at(pixel.uv).opaque(),
   )
+}
+
+fn Stage.draw_bodies(self, edit pass: g.RenderPass, bodies: [Body], strength: F32 = 1.0) {
   pass.draw_quads(
-    all,
+    gpu.Buffer.of(bodies),
     :alpha,
     it => it.quad(),
     (pixel, it) => {
       color = try it.color_at(pixel.uv, @pixel_size)
-      surface.through_water(color.rgb(), if it.lift > 0 { 0 } else { 0.1 }, @colors)
-        .with_alpha(color.a)
+      if it.lift > 0 { return color }
+      showing = strength * (1 - @overhang(pixel.position_2d()))
+      surface.through_water(color.rgb(), 0.1, @colors).with_alpha(color.a * showing)
     },
   )
 }

@@ -29,7 +29,7 @@ pub view Callout(mark: Blockage) {
   advice = words.advice_on(mark.reason)
   place = grid.center_of(mark.cell)
   pixel = play.view.pixel_of(place)
-  below = if play.view.is_tall() { pixel.y + 50 } else { play.view.pixel_of(vec2(place.x, 13)).y }
+  below = if play.view.is_tall() { pixel.y + 50 } else { play.view.pixel_of(vec2(place.x, 12.6)).y }
 
   <div
     class="thread"

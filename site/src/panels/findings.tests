@@ -1,9 +1,16 @@
-import test_tabs { css, wait }
+import test_tabs { BrowserTab, css, wait }
+import ../pools { Pool }
 import ../reaches { Reach }
 import ../visits { color_of, draw_frame, go_to, open_river, push }
 import ../world { World }
 
 with test_tabs
+
+// The median of several places, since a salmon or some foam may be at any one of them.
+fn usual_green(tab: BrowserTab, pool: Pool) -> Int {
+  cells = List.filled_by(9, k => pool.cells[k * pool.cells.size / 9])
+  cells.map(cell => color_of(tab, grid.center_of(cell)).g).sorted()[4]
+}
 
 test "a blocked reach is marked where it fails, with the reason, and the pool beyond is dulled" {
   set_time_limit(4m)
@@ -24,9 +31,9 @@ test "a blocked reach is marked where it fails, with the reason, and the pool be
   expect (thread.x - F64(place.x) * 22).abs() < 3
 
   found = World(:mill, Reach.mill.as_found()).survey.pools.filter(pool => pool.cells.size > 30)
-  greens = found.map(pool => (pool.is_reachable, color_of(tab, grid.center_of(pool.heart)).g))
-  expect greens.any(it => not it.0 and it.1 < 100)
-  expect greens.all(it => not it.0 or it.1 > 105)
+  greens = found.map(pool => (pool.is_reachable, usual_green(tab, pool)))
+  expect greens.any(it => it.0) and greens.any(it => not it.0)
+  expect greens.all(it => it.0 == (it.1 > 107))
 
   // The example opens the way, once its pools have filled.
   push(tab, "Show me")
