@@ -45,9 +45,38 @@ h1 { margin: 0; font-size: 1.25rem; font-weight: 600; line-height: 1.3; white-sp
 .tally { grid-row: 2; min-width: 12.5rem; font-size: 0.8rem; opacity: 0.8; }
 .home { grid-row: span 2; display: grid; justify-items: center; align-content: center; font-size: 0.75rem; line-height: 1.15; }
 .home strong { font-size: 1.5rem; color: var(--gold); }
-.ledger { font-size: 0.75rem; color: rgb(255 255 255 / 0.8); text-shadow: 0 1px 3px black; }
+.readings { display: flex; justify-content: space-between; width: min(100%, 46rem); font-size: 0.78rem; text-shadow: 0 1px 3px black; }
+.probe { color: var(--gold); }
+.ledger { opacity: 0.8; }
 
 .callout { position: fixed; display: grid; width: max-content; max-width: 22.5rem; padding: 0.3rem 0.7rem; translate: -50%; border-top: 3px solid #f93a5c; border-radius: 0.5rem; background: rgb(30 10 14 / 0.82); font-size: 0.8rem; line-height: 1.35; pointer-events: none; transition: left 0.3s, top 0.3s; }
 .callout strong { font-size: 0.9rem; }
 .callout em { font-style: normal; color: var(--gold); }
 .thread { position: fixed; width: 2px; translate: -50%; background: linear-gradient(transparent 1.1rem, #f93a5c 1.1rem); pointer-events: none; transition: left 0.3s, top 0.3s, height 0.3s; }
+
+@media (max-width: 1080px) {
+  .reach { grid-template-columns: auto; }
+  .brief { display: none; }
+  h1 { font-size: 1rem; }
+  .season { width: 5.4rem; }
+  .findings { column-gap: 0.5rem; }
+}
+
+/* On a phone the bars fold into rows. */
+@media (max-width: 800px) {
+  main > header { display: grid; grid-template-columns: auto minmax(0, 1fr); gap: 0.3rem; padding: 0.35rem; }
+  main > footer { padding: 0.35rem; }
+  .panel:not(.bar) { padding: 0.3rem 0.55rem; }
+  h1 { font-size: 0.9rem; }
+  .findings { grid-template-columns: 1fr auto; }
+  .tally { min-width: 0; font-size: 0.68rem; line-height: 1.1; white-space: normal; }
+  .seasons { order: 1; grid-column: span 2; }
+  .season { flex: 1; min-width: 0; min-height: 0; padding-block: 0.1rem 0.25rem; }
+  .season small { display: none; }
+  .height { padding-inline: 0.35rem; }
+  .height input { width: 3.4rem; }
+  .bar button.icon { width: 2rem; min-width: 0; padding: 0; }
+  .controls { gap: 0.25rem; }
+  .bar button { padding-inline: 0.45rem; }
+  .readings { flex-direction: column; align-items: center; font-size: 0.7rem; }
+}

@@ -5,9 +5,9 @@ import widgets/shortcuts
 import widgets/toasts
 import widgets/tooltips
 import ./panels/calendar { Clock, Seasons }
-import ./panels/findings { Callout, Status }
+import ./panels/findings { Callout, Readings, Status }
 import ./panels/title { Title }
-import ./panels/toolbar { Edits, Tools }
+import ./panels/toolbar { Edits, Tools, WeirHeight }
 import ./play
 import ./tools { Tool }
 import ./workshop
@@ -66,8 +66,8 @@ view Page() {
       </header>
       if report.blockage is some(mark) { <Callout mark={mark}/> }
       <footer>
-        <div class="controls"><Tools/><Edits/><Clock/></div>
-        <p class="ledger">{report.ledger.text()}</p>
+        <div class="controls"><Tools/><WeirHeight/><Edits/><Clock/></div>
+        <Readings report={report}/>
       </footer>
     }
     <toasts.ToastList/>

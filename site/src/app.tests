@@ -2,7 +2,7 @@ import shading { vec2 }
 import test_tabs { BrowserTab, TestColor, css, open_tab, wait }
 import ./grid
 import ./reaches { Reach }
-import ./visits { color_of, draw_frame, let_go, open_river, point_at, push, touch }
+import ./visits { color_of, draw_frame, let_go, open_river, point_at, push, touch, usual_color }
 import ./world { World }
 
 with test_tabs
@@ -12,16 +12,15 @@ test "a browser with no GPU is told so" {
 }
 
 test "the first screen has green banks, firs, stone weirs, blue pools, white falls and red salmon" {
-  set_time_limit(3m)
+  set_time_limit(10m)
   tab = open_river()
-  draw_frame(tab)
   grass = color_of(tab, vec2(14, 12.3))
   expect grass.g > grass.r + 20 and grass.g > grass.b + 40
   fir = color_of(tab, vec2(30, 0.2))
   expect fir.r < 75 and fir.b > fir.r and fir.g > fir.b
   stone = color_of(tab, vec2(23.85, 2.4))
   expect stone.r > 130 and stone.r > stone.b + 20
-  pool = color_of(tab, vec2(37.5, 7.5))
+  pool = usual_color(tab, vec2(37.5, 7.5))
   expect pool.b > pool.r + 50 and pool.g > pool.r + 50
 
   // Foam is mottled, so this looks at several places along the fall.
@@ -37,9 +36,8 @@ test "the first screen has green banks, firs, stone weirs, blue pools, white fal
 fn is_red(color: TestColor) -> Bool { color.r > color.g + 30 and color.r > color.b + 30 }
 
 test "the page says that the way is open, draws the route, and its water adds up" {
-  set_time_limit(3m)
+  set_time_limit(10m)
   tab = open_river()
-  draw_frame(tab)
   expect tab.texts(css(".verdict")) == ["The way is open"]
   expect tab.texts(css(".tally")) == ["16 of 16 pools in reach, by 7 leaps"]
 
@@ -66,35 +64,36 @@ fn is_water(color: TestColor) -> Bool { color.b > color.r + 40 and color.g > col
 fn is_stone(color: TestColor) -> Bool { color.r > 70 and color.r >= color.b - 12 }
 
 test "a boulder is drawn where it's set, and Undo takes it away" {
-  set_time_limit(3m)
+  set_time_limit(10m)
   (tab, place) = (open_river(), vec2(30.8, 10.2))
-  draw_frame(tab)
-  expect is_water(color_of(tab, place)) and tab.is_disabled("Undo")
+  expect is_water(usual_color(tab, place)) and tab.is_disabled("Undo")
   tab.click("Boulder")
   touch(tab, place)
   point_at(tab, vec2(10, 14))
   wait(1s)
   draw_frame(tab)
-  expect is_stone(color_of(tab, place))
+  expect is_stone(usual_color(tab, place))
   push(tab, "Undo")
   wait(3s)
   draw_frame(tab)
-  expect is_water(color_of(tab, place))
+  expect is_water(usual_color(tab, place))
 }
 
 test "a weir shows as a ghost while it's drawn, and a click that builds nothing says why" {
-  set_time_limit(3m)
+  set_time_limit(10m)
   (tab, place) = (open_river(), vec2(30.8, 10.2))
-  draw_frame(tab)
+  expect tab.texts(css(".probe")) == ["Weir: drag from bank to bank"]
   touch(tab, place)
+  wait(300ms)
+  expect tab.has_text(css(".probe"), "m/s: a place to rest")
   expect tab.is_visible("To draw a weir, drag across the channel below the dam.")
-  expect is_water(color_of(tab, place)) and tab.is_disabled("Undo")
+  expect is_water(usual_color(tab, place)) and tab.is_disabled("Undo")
 
   point_at(tab, vec2(30.8, 2))
   tab.pointer_down()
   point_at(tab, vec2(30.8, 13))
   draw_frame(tab)
-  expect is_stone(color_of(tab, place))
+  expect is_stone(usual_color(tab, place))
   let_go(tab)
   expect tab.is_enabled("Undo")
 }

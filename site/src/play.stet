@@ -71,9 +71,11 @@ task run_river {
     }
 
     fit_window(canvas)
-    scene.follow(world, F32(seconds))
+    scene.follow(world, F32(seconds), F32(@pace.times))
     scene.draw(canvas, world, @view, workshop.preview())
-    if now - last_report >= report_milliseconds { (@report, last_report) = (Report.of(world), now) }
+    if now - last_report >= report_milliseconds {
+      (@report, last_report) = (Report.of(world, workshop.pointer), now)
+    }
   }
 }
 

@@ -1,7 +1,10 @@
 // The figures that the page shows, which are copied out of the world a few times a second.
+import shading { Vec2 }
 import ./blockage { Blockage }
+import ./grid
 import ./record { Record }
 import ./seasons { Year }
+import ./soundings { Sounding }
 import ./world { World }
 
 pub data Report {
@@ -14,12 +17,13 @@ pub data Report {
   pools_in_reach: Int,
   home: Int,
   ledger: Ledger,
+  under_pointer: Sounding?,
 }
 
 // In milliliters.
 pub data Ledger { entered: Int, left: Int, held: Int }
 
-pub fn Report.of(world: World) -> Report {
+pub fn Report.of(world: World, pointer: Vec2?) -> Report {
   // What's shown as being in the channel is the sum of its cells, and is what entered minus what
   // left.
   claim result.ledger.held == world.river.water.cells.sum()
@@ -36,6 +40,7 @@ pub fn Report.of(world: World) -> Report {
     pools_in_reach: survey.pools.count(pool => pool.is_reachable),
     home: world.run.home,
     ledger: Ledger { entered: water.entered, left: water.left, held: water.held() },
+    under_pointer: pointer.map(place => world.waters.at(grid.cell_at(place))),
   }
 }
 

@@ -7,7 +7,7 @@ import ./grid
 const meters_high: F32 = 21.5
 
 // The pixels that the bars take in a tall window.
-const tall_bars: F32 = 230
+const tall_bars: F32 = 250
 
 // Heights are drawn at this scale in the section below the river.
 pub const section_scale: F32 = 0.75
@@ -28,7 +28,7 @@ pub fn View.pixels_per_meter(self) -> F32 {
 // The part of the world that shows, before it's turned to suit a tall window.
 pub fn View.camera(self) -> Camera2d {
   size = (if @is_tall() { vec2(@window.y, @window.x) } else { @window }) / @pixels_per_meter()
-  river_at = if @is_tall() { vec2(0.51, 0.5) } else { vec2(0.5, 0.42) }
+  river_at = if @is_tall() { vec2(0.525, 0.5) } else { vec2(0.5, 0.42) }
   Camera2d { top_left: vec2(grid.length, grid.breadth) / 2 - size * river_at, size }
 }
 

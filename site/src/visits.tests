@@ -12,13 +12,14 @@ pub fn open_river() -> BrowserTab {
   tab.resize(880, 520)
   tab.set_frame_rate(10)
   tab.visit("/")
-  tab.set_gpu_drawing(false)
+  wait(100ms)
+  draw_frame(tab)
   tab
 }
 
 pub fn draw_frame(tab: BrowserTab) {
   tab.set_gpu_drawing(true)
-  wait(200ms)
+  wait(100ms)
   tab.set_gpu_drawing(false)
 }
 
@@ -33,6 +34,12 @@ pub fn photograph(tab: BrowserTab, name: Str) {
   wait(200ms)
   tab.screenshot(name)
   tab.set_gpu_drawing(false)
+}
+
+// Of five places close together, the one that's middling in red. A bubble may be at any one.
+pub fn usual_color(tab: BrowserTab, place: Vec2) -> TestColor {
+  nudges = [vec2(0, 0), vec2(0.1, 0.15), vec2(-0.1, 0.3), vec2(0.1, -0.3), vec2(-0.1, -0.15)]
+  nudges.map(nudge => color_of(tab, place + nudge)).sorted_by(color => color.r)[2]
 }
 
 pub fn point_at(tab: BrowserTab, place: Vec2) {

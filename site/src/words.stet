@@ -1,5 +1,6 @@
-// How a refusal is put to the player.
+// How the water, and a salmon's refusals, are put to the player.
 import ./moves { Refusal }
+import ./soundings { Sounding }
 
 pub data Advice { fault: Text, detail: Text, remedy: Text }
 
@@ -41,14 +42,34 @@ pub fn advice_on(reason: Refusal) -> Advice {
   Advice { fault, detail, remedy }
 }
 
+pub fn describe(water: Sounding) -> Text {
+  verdict = if water.depth < moves.swim_depth {
+    "too shallow to swim"
+  } else if water.speed > moves.burst_speed {
+    "too fast to swim"
+  } else if moves.is_restful(water) {
+    "a place to rest"
+  } else {
+    "no place to rest"
+  }
+
+  "{rounded_down(water.depth)} deep, {per_second(water.speed)}: {verdict}"
+}
+
 // What's needed is rounded up and what's there is rounded down, so that they never look equal.
 fn rounded_up(millimeters: Int) -> Text { "{millimeters.ceil_div(10)} cm" }
 
-pub fn rounded_down(millimeters: Int) -> Text { "{millimeters / 10} cm" }
+fn rounded_down(millimeters: Int) -> Text { "{millimeters / 10} cm" }
 
-pub fn per_second(millimeters: Int) -> Text {
+fn per_second(millimeters: Int) -> Text {
   "{(F64(millimeters.ceil_div(100)) / 10).to_fixed(1)} m/s"
 }
+
+expect describe(Sounding { depth: 400, level: 0, speed: 700 })
+  == "40 cm deep, 0.7 m/s: a place to rest"
+
+expect describe(Sounding { depth: 400, level: 0, speed: 701 })
+  == "40 cm deep, 0.8 m/s: no place to rest"
 
 expect advice_on(:pool_too_shallow(600, 749)).detail
   == "A leap of 60 cm needs 75 cm of water, and has 74 cm."

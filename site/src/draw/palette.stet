@@ -10,6 +10,7 @@ pub data Palette {
   petals: Rgb,
   leaves: Rgb,
   other_leaves: Rgb,
+  leaf_fall: F32,
   deep: Rgb,
   silt: F32,
   snow: F32,
@@ -30,6 +31,7 @@ fn of_season(season: Season) -> Palette {
       petals: rgb(0.8, 0.68, 0.8),
       leaves: rgb(0.17, 0.36, 0.045),
       other_leaves: rgb(0.42, 0.52, 0.09),
+      leaf_fall: 0.1,
       deep: rgb(0.004, 0.115, 0.18),
       silt: 1,
       snow: 0,
@@ -40,6 +42,7 @@ fn of_season(season: Season) -> Palette {
       petals: rgb(1, 0.7, 0.05),
       leaves: rgb(0.07, 0.23, 0.03),
       other_leaves: rgb(0.17, 0.32, 0.035),
+      leaf_fall: 0.2,
       deep: rgb(0.004, 0.11, 0.16),
       silt: 0.1,
       snow: 0,
@@ -50,6 +53,7 @@ fn of_season(season: Season) -> Palette {
       petals: rgb(0.75, 0.16, 0.02),
       leaves: rgb(0.85, 0.42, 0.03),
       other_leaves: rgb(0.7, 0.1, 0.025),
+      leaf_fall: 1.1,
       deep: rgb(0.008, 0.12, 0.15),
       silt: 0.6,
       snow: 0,
@@ -60,6 +64,7 @@ fn of_season(season: Season) -> Palette {
       petals: rgb(0.2, 0.13, 0.07),
       leaves: rgb(0.3, 0.33, 0.42),
       other_leaves: rgb(0.36, 0.3, 0.32),
+      leaf_fall: 0,
       deep: rgb(0.006, 0.08, 0.15),
       silt: 0.3,
       snow: 1,

@@ -2,6 +2,7 @@
 import browser
 import graphics as g
 import shading { vec2 }
+import ./flecks { Flecks }
 import ./ground { Ground }
 import ./marks { Marks }
 import ./palette { Palette }
@@ -19,13 +20,21 @@ import ../world { World }
 // What the ground and the woods were last drawn for.
 data Plan { built: Works, view: View, width: g.Extent, height: g.Extent }
 
-pub type Scene { water: Surface, guide: Marks, land: (Plan, Ground, Woods)? = none }
+pub type Scene {
+  water: Surface,
+  guide: Marks,
+  drifting: Flecks,
+  land: (Plan, Ground, Woods)? = none,
+}
 
-pub fn Scene.new() -> Scene { Scene { water: Surface(), guide: Marks() } }
+pub fn Scene.new() -> Scene {
+  Scene { water: Surface(), guide: Marks(), drifting: Flecks() }
+}
 
-// `seconds` have passed since the last frame.
-pub fn Scene.follow(edit self, world: World, seconds: F32) {
+// `seconds` have passed since the last frame, and the world has gone `pace` times as fast.
+pub fn Scene.follow(edit self, world: World, seconds: F32, pace: F32) {
   @water.update(world)
+  @drifting.step(@water, seconds * pace, clock_of(world))
   @guide.follow(world.survey, seconds)
 }
 
@@ -44,13 +53,15 @@ pub fn Scene.draw(edit self, canvas: HTMLCanvasElement, world: World, view: View
     camera: view.camera(),
     water: @water,
     colors: Palette.of(world.year),
-    time: F32(world.seconds() % 600),
+    time: clock_of(world),
     pixel_size: view.camera().size.x / F32(width),
+    width,
+    height,
   }
 
   picture = frame.render_to_texture(width, height, shading.transparent, (edit pass) => {
     pass.camera = view.camera()
-    stage.draw_river(edit pass, world.run, @guide)
+    stage.draw_river(edit pass, world.run, @guide, @drifting)
     stage.draw_woods(edit pass)
     if not view.is_tall() {
       Section { valley: world.reach.valley(), base: view.section_base(), stage }.draw(
@@ -71,6 +82,9 @@ pub fn Scene.draw(edit self, canvas: HTMLCanvasElement, world: World, view: View
     pixel.sample(picture, view.unturn(pixel.uv)).rgb() * stage.colors.sun * vignette
   }))
 }
+
+// An F32 gets coarse as it grows, so the shaders' clock starts again each year.
+fn clock_of(world: World) -> F32 { F32(world.seconds() % 120) }
 
 fn Scene.scenery(edit self, world: World, take plan: Plan) -> (Ground, Woods) {
   if @land is some((drawn, land, trees)) and drawn == plan { return (land, trees) }

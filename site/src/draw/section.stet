@@ -16,11 +16,14 @@ import ../valley { Valley }
 import ../view { section_scale }
 import ../world { World }
 
+const haze_height: F32 = 4.4
+
 // `base` is the y at which a height of 0 is drawn.
 pub data Section { valley: Valley, base: F32, stage: Stage }
 
 // The stonework comes last, and hides a salmon that's beside it.
 pub fn Section.draw(self, edit pass: g.RenderPass, world: World) {
+  @stage.confine(edit pass, @base - (@valley.floor(grid.length) + haze_height) * section_scale, 1e6)
   pass.fill_with_alpha(:alpha, pixel => @water_at(pixel.position_2d()))
   pass.draw_quads(
     gpu.Buffer.of(world.run.fish.map(it => @body_of(it, world.river))),
@@ -29,6 +32,7 @@ pub fn Section.draw(self, edit pass: g.RenderPass, world: World) {
     (pixel, it) => it.color_at(pixel.uv, @stage.pixel_size),
   )
   pass.fill_with_alpha(:alpha, pixel => @solid_at(pixel.position_2d()))
+  @stage.release(edit pass)
 }
 
 fn Section.height_of(self, place: Vec2) -> F32 { (@base - place.y) / section_scale }
@@ -39,7 +43,7 @@ fn Section.above(self, place: Vec2) -> Vec2 { vec2(place.x, @valley.middle(place
 // A dark haze behind the water sets the section off from the woods.
 fn Section.water_at(self, place: Vec2) -> Rgba {
   height = @height_of(place)
-  haze = smoothstep(4.4, 1.4, height - @valley.floor(place.x)) * 0.93
+  haze = smoothstep(haze_height, 1.4, height - @valley.floor(place.x)) * 0.93
   if haze == 0 { return shading.transparent }
 
   (relief, patch) = (@stage.relief_at(@above(place)), @stage.water.at(@above(place)))

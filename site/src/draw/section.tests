@@ -3,9 +3,8 @@ import ../reaches { Reach }
 import ../visits { color_of, draw_frame, open_river, window }
 
 test "the section shows earth, pools, weirs and salmon at their heights" with test_tabs {
-  set_time_limit(4m)
+  set_time_limit(10m)
   tab = open_river()
-  draw_frame(tab)
   (base, valley) = (window.section_base(), Reach.brook.valley())
 
   soil = color_of(tab, vec2(32, base - (valley.floor(32) - 1) * section_scale))

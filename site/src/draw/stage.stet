@@ -3,12 +3,14 @@ import gpu
 import graphics as g
 import shading { Camera2d, Vec2, smoothstep }
 import ./fish { Body }
+import ./flecks { Flecks }
 import ./ground { Ground, Relief }
 import ./marks { Marks }
 import ./palette { Palette }
 import ./splashes
 import ./surface { Surface }
 import ./woods { Woods }
+import ../grid
 import ../run { Run }
 
 // What the layers' shaders share. `pixel_size` is in meters.
@@ -20,24 +22,29 @@ pub data Stage {
   colors: Palette,
   time: F32,
   pixel_size: F32,
+  width: g.Extent,
+  height: g.Extent,
 }
 
 // Swimmers are drawn again faintly over the foam, so that they're never quite lost in it.
-pub fn Stage.draw_river(self, edit pass: g.RenderPass, run: Run, guide: Marks) {
+pub fn Stage.draw_river(self, edit pass: g.RenderPass, run: Run, guide: Marks, drifting: Flecks) {
   bodies = run.fish.map(Body.of)
   (swimmers, leapers) = (bodies.filter(it => it.lift == 0), bodies.filter(it => it.lift > 0))
   pass.fill(pixel => @water.color_at(@land, pixel.uv, pixel.position_2d(), @colors, @time))
+  @confine(edit pass, 0, grid.breadth)
   splashes.draw_redds(edit pass, run.redds)
   guide.draw_pools(edit pass)
   draw_shadows(edit pass, swimmers)
   @draw_bodies(edit pass, swimmers)
 
   pass.fill_with_alpha(:alpha, pixel => @water.foam_at(@land, pixel.uv, pixel.position_2d(), @time))
+  drifting.draw(edit pass, @water, @colors, @pixel_size)
   guide.draw_route(edit pass, @time, @pixel_size)
   @draw_bodies(edit pass, swimmers, strength: 0.6)
   splashes.draw(edit pass, run.splashes)
   draw_shadows(edit pass, leapers)
   @draw_bodies(edit pass, leapers)
+  @release(edit pass)
 }
 
 pub fn Stage.draw_woods(self, edit pass: g.RenderPass) {
@@ -46,6 +53,15 @@ pub fn Stage.draw_woods(self, edit pass: g.RenderPass) {
     pixel => @trees.color_at(pixel.position_2d(), @camera, @colors, @time),
   )
 }
+
+// Keeps later draws between two y's, so that their shaders aren't run for the whole picture.
+pub fn Stage.confine(self, edit pass: g.RenderPass, top: F32, bottom: F32) {
+  first = ((top - @camera.top_left.y) / @pixel_size).to_int_clamped(0, @height)
+  last = ((bottom - @camera.top_left.y) / @pixel_size).ceil().to_int_clamped(first, @height)
+  pass.set_scissor(0, first, @width, last - first)
+}
+
+pub fn Stage.release(self, edit pass: g.RenderPass) { pass.set_scissor(0, 0, @width, @height) }
 
 pub fn Stage.relief_at(self, place: Vec2) -> Relief {
   @land.relief_at((place - @camera.top_left) / @camera.size)

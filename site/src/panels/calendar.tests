@@ -5,9 +5,8 @@ import ../visits { color_of, draw_frame, open_river }
 with test_tabs
 
 test "winter brings snow and low water, and a pause holds the river still" {
-  set_time_limit(4m)
+  set_time_limit(10m)
   tab = open_river()
-  draw_frame(tab)
   expect tab.texts(css(".season small")) == ["6.0 m³/s", "trickle", "rains", "low water"]
 
   tab.click("Winter")

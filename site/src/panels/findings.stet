@@ -5,6 +5,7 @@ import ../grid
 import ../play
 import ../report { Report }
 import ../words
+import ../workshop
 
 pub view Status(report: Report) {
   <section class="panel findings" aria-label="Survey">
@@ -24,23 +25,38 @@ pub view Status(report: Report) {
   </section>
 }
 
-// The note hangs from its mark by a thread, so that it's out on the bank and hides no water.
+// Over dry land there's nothing to measure, so the line tells how to use the tool.
+pub view Readings(report: Report) {
+  <div class="readings">
+    <p class="probe">
+      if report.under_pointer is some(water) and water.depth >= 10 {
+        {words.describe(water)}
+      } else {
+        "{workshop.tool.title}: {workshop.tool.help.lower_ascii()}"
+      }
+    </p>
+    <p class="ledger">{report.ledger.text()}</p>
+  </div>
+}
+
+// The note hangs from its mark by a thread, so that it's out on the bank and hides no water. A tall
+// window has no room there, so it goes over the water behind the dam.
 pub view Callout(mark: Blockage) {
   advice = words.advice_on(mark.reason)
   place = grid.center_of(mark.cell)
   pixel = play.view.pixel_of(place)
-  below = if play.view.is_tall() { pixel.y + 50 } else { play.view.pixel_of(vec2(place.x, 12.6)).y }
+  top = if play.view.is_tall() { 106 } else { play.view.pixel_of(vec2(place.x, 12.6)).y }
 
   <div
     class="thread"
     style.left="{pixel.x.round()}px"
     style.top="{pixel.y.round()}px"
-    style.height="{(below - pixel.y).round()}px"
+    style.height="{max(top - pixel.y, 0).round()}px"
   ></div>
   <aside
     class="callout"
     style.left="clamp(11.5rem, {pixel.x.round()}px, 100vw - 11.5rem)"
-    style.top="{below.round()}px"
+    style.top="{top.round()}px"
   >
     <p><strong>{advice.fault}</strong></p>
     <p>{advice.detail}</p>

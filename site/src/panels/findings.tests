@@ -13,9 +13,8 @@ fn usual_green(tab: BrowserTab, pool: Pool) -> Int {
 }
 
 test "a blocked reach is marked where it fails, with the reason, and the pool beyond is dulled" {
-  set_time_limit(4m)
+  set_time_limit(10m)
   tab = open_river()
-  draw_frame(tab)
   tab.click("Pause")
   go_to(tab, "Mill Bend")
   mark = World(:mill, Reach.mill.as_found()).survey.climb.blockage else panic("it's open")

@@ -25,19 +25,22 @@ pub view Tools() {
         {tool.title}
       </button>
     }
-    <label class="height" data-tip="The height of the next weir">
-      <input
-        type="range"
-        aria-label="Weir height"
-        min="50"
-        max="150"
-        step="10"
-        value={workshop.weir_centimeters}
-        on.input={workshop.set_weir_height(value)}
-      />
-      <span>"{workshop.weir_centimeters} cm"</span>
-    </label>
   </div>
+}
+
+pub view WeirHeight() {
+  <label class="panel bar height" data-tip="The height of the next weir">
+    <input
+      type="range"
+      aria-label="Weir height"
+      min="50"
+      max="150"
+      step="10"
+      value={workshop.weir_centimeters}
+      on.input={workshop.set_weir_height(value)}
+    />
+    <span>"{workshop.weir_centimeters} cm"</span>
+  </label>
 }
 
 pub view Edits() {
