@@ -3,6 +3,7 @@ import browser
 import gpu
 import graphics
 import shading { vec2 }
+import widgets/toasts
 import ./draw/scene { Scene }
 import ./report { Report }
 import ./seasons { Season }
@@ -76,6 +77,16 @@ task run_river {
     if now - last_report >= report_milliseconds {
       (@report, last_report) = (Report.of(world, workshop.pointer), now)
     }
+  }
+}
+
+task congratulate {
+  run while @report?.record.is_open_all_year() == true
+
+  news = "{workshop.reach.title} is open in all four seasons."
+  next = workshop.reach.next() else return toasts.show(news, kind: :success)
+  if await toasts.show_with_button(news, "On to {next.title}", kind: :success, duration: 30s) {
+    workshop.go_to(next)
   }
 }
 

@@ -45,17 +45,16 @@ pub fn Reach.flooded(self, built: Works) -> River {
 
 // What the player finds on arriving.
 pub fn Reach.as_found(self) -> Works {
-  var found = @example()
   match self {
     // Each weir is followed by its notch.
-    :brook => found.remove(7)
-    :mill => for index in [6, 4] { found.remove(index) }
-    :gorge => found.pieces.retain(piece => piece is not :boulder(_, _))
-    :chute => found.pieces.clear()
+    :brook => @example().without(7)
+    :mill => @example().without(6).without(4)
+    :gorge => Works { pieces: @example().pieces.filter(piece => piece is not :boulder(_, _)) }
+    :chute => Works {}
   }
-
-  found
 }
+
+pub fn Reach.next(self) -> Reach? { Reach.all.get(Int(self) + 1) }
 
 // One way to keep the reach open all year.
 pub fn Reach.example(self) -> Works {

@@ -6,14 +6,20 @@ import ./view { View }
 pub const window = View { window: vec2(880, 520) }
 
 // The GPU is drawn in software, so it draws only when a test is about to look.
-pub fn open_river() -> BrowserTab {
+pub fn open_river() -> BrowserTab { open(is_drawn: true) }
+
+// This is quicker, for a test that reads the panels and never looks at the picture.
+pub fn open_unseen() -> BrowserTab { open(is_drawn: false) }
+
+fn open(is_drawn: Bool = true) -> BrowserTab {
   tab = open_blank_tab()
   tab.add_gpu()
   tab.resize(880, 520)
   tab.set_frame_rate(10)
+  tab.set_gpu_drawing(is_drawn)
   tab.visit("/")
-  wait(100ms)
-  draw_frame(tab)
+  wait(200ms)
+  tab.set_gpu_drawing(false)
   tab
 }
 

@@ -1,4 +1,5 @@
 // What the player builds, and the bed that it makes.
+import json { Json }
 import shading { Vec2, vec2 }
 import ./grid { cell_count }
 import ./valley { Valley }
@@ -15,7 +16,10 @@ pub type Piece =
   | notch(at: Vec2)
   | boulder(at: Vec2, radius: F32)
 
+pub Piece is Json
+
 pub data Works { pieces: List<Piece> = [] }
+pub Works is Json
 
 // The lower river and the water behind the dam are left alone.
 pub fn within_site(place: Vec2) -> Vec2 {
@@ -85,13 +89,15 @@ pub fn Works.piece_at(self, place: Vec2) -> Int? {
 }
 
 // A weir takes its notches with it.
-pub fn Works.remove(edit self, index: Int) {
-  _ = @pieces.remove(index)
-  weirs = @pieces.filter(piece => piece is :weir(_, _))
-  @pieces.retain(piece => match piece {
-    :notch(at) => weirs.any(weir => weir.distance_to(at) < 0)
-    else => true
-  })
+pub fn Works.without(self, index: Int) -> Works {
+  rest = @pieces[..index] + @pieces[index + 1..]
+  weirs = rest.filter(piece => piece is :weir(_, _))
+  Works {
+    pieces: rest.filter(piece => match piece {
+      :notch(at) => weirs.any(weir => weir.distance_to(at) < 0)
+      else => true
+    }),
+  }
 }
 
 pub fn Works.is_notched(self, place: Vec2) -> Bool {

@@ -45,7 +45,7 @@ test "a notch snaps to a weir that's near, and has nowhere to go otherwise" {
 }
 
 test "a notch is removed before its weir, and a weir takes its own notches with it" {
-  var works = Works {
+  works = Works {
     pieces: [
       :weir([vec2(20, 2), vec2(20, 12)], 1),
       :notch(vec2(20, 7)),
@@ -57,6 +57,5 @@ test "a notch is removed before its weir, and a weir takes its own notches with 
   expect works.piece_at(vec2(20, 7)) == 1
   expect works.piece_at(vec2(20, 4)) == 0
   expect works.piece_at(vec2(15, 4)) is none
-  works.remove(0)
-  expect works.pieces == [:weir([vec2(10, 2), vec2(10, 12)], 1), :notch(vec2(10, 7))]
+  expect works.without(0).pieces == [:weir([vec2(10, 2), vec2(10, 12)], 1), :notch(vec2(10, 7))]
 }

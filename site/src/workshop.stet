@@ -1,13 +1,21 @@
 // What the player has built, and what they're doing to it.
+import json { Json }
 import shading { Vec2 }
+import storage
 import extra/undo
 import widgets/toasts
 import ./reaches { Reach }
 import ./tools { Change, Stroke, Tool }
 import ./works { Works }
 
+// The works in each reach that the player has changed, by its name.
+data Saved { reaches: Map<Text, Works> = Map() }
+Saved is Json
+
+live saved = storage.slot("works", Saved {}, on.outside_change: @history.clear())
+
 pub var reach = Reach.brook
-pub var built = Reach.brook.as_found()
+pub live built = @saved.value.reaches.get(@reach.name) else @reach.as_found()
 pub var tool = Tool.weir
 pub var weir_centimeters = 120
 
@@ -19,7 +27,7 @@ var history = undo.History<Works>.new()
 pub live can_undo = @history.can_undo()
 
 pub fn go_to(other: Reach) {
-  (@reach, @built, @stroke) = (other, other.as_found(), none)
+  (@reach, @stroke) = (other, none)
   @history.clear()
 }
 
@@ -39,8 +47,8 @@ pub fn cancel() { (@pointer, @stroke) = (none, none) }
 pub fn release() {
   change = change_by(@stroke.take() else return)
   match change {
-    :add(piece) => @history.change(edit @built, it => it.pieces.push(piece))
-    :remove(index) => @history.change(edit @built, it => it.remove(index))
+    :add(piece) => replace_all(Works { pieces: @built.pieces + [piece] })
+    :remove(index) => replace_all(@built.without(index))
     :hint(text) => toasts.show(text, duration: 3s)
   }
 }
@@ -52,8 +60,23 @@ fn change_by(held: Stroke) -> Change {
   @tool.change(held, @built, @reach.valley(), F32(@weir_centimeters) / 100)
 }
 
-pub fn replace_all(with_these: Works) { @history.change(edit @built, it => it = with_these) }
+pub fn replace_all(with_these: Works) {
+  if with_these == @built { return }
+  @history.record(@built)
+  save(with_these)
+}
 
-pub fn undo_last() { @history.undo(edit @built) }
+pub fn undo_last() {
+  var undone = copy @built
+  if @history.undo(edit undone) { save(undone) }
+}
 
-pub fn redo_last() { @history.redo(edit @built) }
+pub fn redo_last() {
+  var redone = copy @built
+  if @history.redo(edit redone) { save(redone) }
+}
+
+fn save(changed: Works) {
+  name = @reach.name
+  @saved.change(it => it.reaches[name] = changed)
+}

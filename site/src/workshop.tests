@@ -1,0 +1,58 @@
+import shading { vec2 }
+import test_tabs { BrowserTab, css, wait }
+import ./visits { open_unseen, point_at }
+
+with test_tabs
+
+fn click_at(tab: BrowserTab, place: Vec2) {
+  point_at(tab, place)
+  tab.pointer_down()
+  tab.pointer_up()
+}
+
+fn saved_pieces(tab: BrowserTab) -> Int {
+  kept = json.decode<Saved>(tab.stored(:local, "works") else return -1)
+  kept.reaches.get("brook")?.pieces.size else -1
+}
+
+test "the keys choose tools and undo, and what's built outlasts a reload" {
+  set_time_limit(10m)
+  tab = open_unseen()
+  tab.press("3")
+  click_at(tab, vec2(31, 9))
+  expect saved_pieces(tab) == 12
+  tab.press("4")
+  click_at(tab, vec2(5.3, 6))
+  expect saved_pieces(tab) == 10
+  tab.press("ctrl+z")
+  expect saved_pieces(tab) == 12
+  tab.press("ctrl+shift+z")
+  expect saved_pieces(tab) == 10
+
+  tab.click("Clear")
+  tab.reload()
+  wait(500ms)
+  expect tab.texts(css(".verdict")) == ["The way is blocked"]
+  tab.click("Start over")
+  expect saved_pieces(tab) == 11
+}
+
+test "one notch mends Alder Brook, and a year that's open leads on to the next reach" {
+  set_time_limit(10m)
+  tab = open_unseen()
+  tab.click("Summer")
+  wait(16s)
+  expect tab.is_visible("Too little water on the crest")
+  expect tab.attribute("Summer", "data-outcome") == "failed"
+
+  tab.click("Notch")
+  click_at(tab, vec2(19.8, 5))
+  wait(110s)
+  expect tab.texts(css(".verdict")) == ["The way is open"]
+  wait(28s)
+  expect tab.texts(css(".verdict")) == ["Open all year round"]
+  expect (tab.texts(css(".home strong"))[0].to_int() else 0) > 40
+  tab.click("On to Mill Bend")
+  wait(500ms)
+  expect tab.value("Reach") == "mill" and tab.texts(css(".home strong")) == ["0"]
+}
