@@ -40,6 +40,19 @@ fn obey(order: Order) {
 
 fn place_of(event: PointerEvent) -> Vec2 { play.view.place_under(vec2(F32(event.x), F32(event.y))) }
 
+// A stroke belongs to the pointer that began it, so a second finger can't drag it about.
+var drawing_pointer = 0
+
+fn is_followed(event: PointerEvent) -> Bool {
+  not workshop.is_drawing or event.id == @drawing_pointer
+}
+
+fn press(event: PointerEvent) {
+  if event.button != 0 or not is_followed(event) { return }
+  @drawing_pointer = event.id
+  workshop.press(place_of(event))
+}
+
 view Page() {
   var listener = shortcuts.Listener()
 
@@ -51,11 +64,11 @@ view Page() {
       role="img"
       aria-label="A steep river seen from above, where salmon leap from pool to pool."
       on.mount={play.draw_on(element)}
-      on.pointerdown={if event.button == 0 { workshop.press(place_of(event)) }}
-      on.pointermove={workshop.move_to(place_of(event))}
-      on.pointerup={workshop.release()}
-      on.pointerleave={workshop.cancel()}
-      on.pointercancel={workshop.cancel()}
+      on.pointerdown={press(event)}
+      on.pointermove={if is_followed(event) { workshop.move_to(place_of(event)) }}
+      on.pointerup={if is_followed(event) { workshop.release() }}
+      on.pointerleave={if is_followed(event) { workshop.cancel() }}
+      on.pointercancel={if is_followed(event) { workshop.cancel() }}
     ></canvas>
     if play.has_gpu == false { <p class="panel apology">"This page needs WebGPU."</p> }
     if play.report is some(report) {

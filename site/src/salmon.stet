@@ -60,6 +60,12 @@ pub fn Salmon.step(
   edit rng: Rng,
   seconds: F32,
 ) {
+  // Each leap that the viewer sees is one that the water allowed at the moment it began.
+  claim if @activity is :leaping(_)
+      and (old @activity is not :leaping(_) or @climber.stop != old @climber.stop) {
+    moves.is_deep_enough(waters, old @climber.stop.cell, @climber.stop.move)
+  }
+
   @elapsed += seconds
   if @elapsed >= @duration {
     (activity, duration) = @choose(waters, edit rng)

@@ -14,6 +14,7 @@ pub fn open_unseen() -> BrowserTab { open(is_drawn: false) }
 fn open(is_drawn: Bool = true) -> BrowserTab {
   tab = open_blank_tab()
   tab.add_gpu()
+  tab.add_touch_screen()
   tab.resize(880, 520)
   tab.set_frame_rate(10)
   tab.set_gpu_drawing(is_drawn)

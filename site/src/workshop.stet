@@ -24,6 +24,7 @@ pub var pointer: Vec2? = none
 var stroke: Stroke? = none
 var history = undo.History<Works>.new()
 
+pub live is_drawing = @stroke is not none
 pub live can_undo = @history.can_undo()
 
 pub fn go_to(other: Reach) {

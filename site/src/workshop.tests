@@ -37,6 +37,21 @@ test "the keys choose tools and undo, and what's built outlasts a reload" {
   expect saved_pieces(tab) == 11
 }
 
+test "a second finger doesn't disturb the first one's weir" {
+  set_time_limit(10m)
+  (tab, canvas) = (open_unseen(), css("canvas"))
+  tab.click("Clear")
+  tab.finger_down(canvas, 440, 100)
+  tab.finger_down(canvas, 200, 200, finger: 2)
+  tab.finger_move(canvas, 220, 260, finger: 2)
+  tab.finger_up(finger: 2)
+  tab.finger_move(canvas, 440, 340)
+  tab.finger_up()
+  kept = json.decode<Saved>(tab.stored(:local, "works") else "")
+  [:weir(line, _)] = kept.reaches["brook"].pieces else panic("there's one weir")
+  expect line.size > 2 and line.all(point => point.x.is_near(20, 0.01))
+}
+
 test "one notch mends Alder Brook, and a year that's open leads on to the next reach" {
   set_time_limit(10m)
   tab = open_unseen()
