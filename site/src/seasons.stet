@@ -1,6 +1,9 @@
 // The turning year.
 pub const season_seconds = 30.0
 
+// How long a season's flow takes to arrive, all the way down the channel.
+pub const changing_seconds = 9.0
+
 // `wetness` runs from 0.0 for the least flow of the year to 1.0 for the most.
 pub table Season | title: Str | water: Str  | wetness: F64 {
   spring         | "Spring"   | "flood"     | 1.0

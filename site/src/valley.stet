@@ -16,7 +16,10 @@ pub fn Valley.floor(self, x: F32) -> F32 { @slope * x.clamp(0, dam_x) }
 // The level of the lower river, which the channel empties into.
 pub fn Valley.tailwater(self) -> F32 { @floor(foot_x) + 0.8 }
 
-pub fn Valley.middle(self, x: F32) -> F32 { grid.breadth / 2 + sin(x * 0.2 + @seed) * @meander }
+// A wide window sees past the ends of the grid, where the river runs straight on.
+pub fn Valley.middle(self, x: F32) -> F32 {
+  grid.breadth / 2 + sin(x.clamp(0, grid.length) * 0.2 + @seed) * @meander
+}
 
 // How far a place is beyond the foot of the nearer bank. It's negative in the channel.
 pub fn Valley.inland(self, place: Vec2) -> F32 {

@@ -53,5 +53,10 @@ pub fn World.step(edit self) {
   @run.step(@river, @waters, F32(tick_seconds))
   if @ticks % 4 == 1 { @foam.step(@river, @waters, F32(tick_seconds * 4)) }
   if @ticks % ticks_between_surveys == 0 { @survey = Survey.of(@waters) }
-  @record.note(@year.season, @survey.climb.blockage is none, tick_seconds)
+
+  // A season isn't blamed for a blockage that's left over from the one before.
+  is_open = @survey.climb.blockage is none
+  if is_open or @year.seconds > seasons.changing_seconds {
+    @record.note(@year.season, is_open, tick_seconds)
+  }
 }

@@ -27,7 +27,9 @@ test "salmon get home up each example in both the flood and the trickle" {
 test "a year's record shows which season fails, and a change to the works wipes it" {
   set_time_limit(2m)
   var world = as_found(:brook)
-  run_for(edit world, 119)
+  run_for(edit world, 68)
+  expect world.record.of(:autumn) == :untried
+  run_for(edit world, 51)
   expect Season.all.map(it => world.record.of(it)) == [:passed, :failed, :passed, :passed]
   world.rebuild(Reach.brook.example())
   expect world.record.of(:spring) == :untried
