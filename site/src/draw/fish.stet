@@ -28,7 +28,11 @@ pub fn Body.of(fish: Salmon) -> Body {
     vigor: fish.vigor,
     lift,
     redness: 0.35 + smoothstep(0, 16, fish.at.x) * 0.65,
-    opacity: if fish.activity is :leaving { smoothstep(1, 0.3, fish.progress()) } else { smoothstep(-1, -0.2, fish.at.x) },
+    opacity: if fish.activity is :leaving {
+      smoothstep(1, 0.3, fish.progress())
+    } else {
+      smoothstep(-1, -0.2, fish.at.x)
+    },
   }
 }
 

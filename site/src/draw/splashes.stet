@@ -14,9 +14,13 @@ pub fn draw(edit pass: g.RenderPass, splashes: [Splash]) {
   )
 }
 
+pub fn radius_of(splash: Splash) -> F32 {
+  0.15 + saturate(splash.age / splash_seconds).sqrt() * 0.95
+}
+
 fn splash_color(splash: Splash, place: Vec2) -> Rgba {
   (offset, age) = (place - splash.at, saturate(splash.age / splash_seconds))
-  radius = 0.15 + age.sqrt() * 0.95
+  radius = radius_of(splash)
   ragged = offset.length() + (noise(place * 7) - 0.5) * 0.14
   ring = smoothstep(0.08, 0, (ragged - radius).abs())
     + smoothstep(0.05, 0, (ragged - radius * 0.6).abs()) * 0.6
