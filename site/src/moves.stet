@@ -30,6 +30,7 @@ pub type Refusal =
   | no_water_ahead
   | too_shallow(depth: Int)
   | too_fast(speed: Int)
+  | too_steep(step: Int)
   | too_high(height: Int)
   | pool_too_shallow(height: Int, depth: Int)
   | crest_too_thin(depth: Int)
@@ -100,7 +101,7 @@ pub fn refusal(waters: Soundings, from: Cell, move: Move) -> Refusal? {
     if there.level - here.level <= swim_rise { return :nothing_to_leap }
     if leap_refusal(here, hurdle(waters, from, move)) is some(reason) { return reason }
   } else if (there.level - here.level).abs() > swim_rise {
-    return :too_high((there.level - here.level).abs())
+    return :too_steep((there.level - here.level).abs())
   }
 
   if there.speed > burst_speed { :too_fast(there.speed) } else { none }

@@ -57,7 +57,7 @@ test "a leap has to land in a pool" {
 test "swimming needs depth, a gentle rise and a current that isn't too strong" {
   expect swim_into(120, 120, 3500) is none
   expect swim_into(119, 0, 0) == :too_shallow(119)
-  expect swim_into(500, 121, 0) == :too_high(121)
+  expect swim_into(500, 121, 0) == :too_steep(121)
   expect swim_into(500, 0, 3501) == :too_fast(3501)
 }
 

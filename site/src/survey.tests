@@ -50,6 +50,11 @@ test "a riffle is marked where it gets too shallow" {
   expect (grid.column_of(mark.cell), mark.reason) == (9, :too_shallow(60))
 }
 
+test "a low step into shallow water is called steep, and not too high to leap" {
+  mark = mark_in(flume([pool(10), Stretch { columns: 1, depth: 200, level: 2150 }]))
+  expect (grid.column_of(mark.cell), mark.reason) == (9, :too_steep(150))
+}
+
 test "a dry channel has no pools, and is marked at its mouth" {
   waters = flume([Stretch { columns: 1, depth: 0, level: 0 }])
   expect Survey.of(waters).pools.is_empty()

@@ -31,6 +31,11 @@ pub fn advice_on(reason: Refusal) -> Advice {
       "The current is {per_second(speed)}, and a salmon manages {per_second(moves.burst_speed)}.",
       "Slow it with a weir or a boulder.",
     )
+    :too_steep(step) => (
+      "Too steep to swim",
+      "The water steps by {rounded_up(step)}, with no pool to leap to.",
+      "Draw a weir below, to drown the step.",
+    )
     :too_tired => (
       "Nowhere to rest",
       "A salmon's strength gives out here.",
