@@ -4,39 +4,13 @@ import shading { Vec2, vec2 }
 import widgets/shortcuts
 import widgets/toasts
 import widgets/tooltips
+import ./hotkeys
 import ./panels/calendar { Clock, Seasons }
 import ./panels/findings { Callout, Readings, Status }
 import ./panels/title { Title }
 import ./panels/toolbar { Edits, Tools, WeirHeight }
 import ./play
-import ./tools { Tool }
 import ./workshop
-
-type Order = choose(Tool) | undo | redo | cancel | pause | hurry
-
-const commands: List<shortcuts.Command<Order>> = Tool.all.map(tool => shortcuts.Command {
-  id: Order.choose(tool),
-  label: tool.title,
-  keys: tool.shortcut,
-})
-  + [
-    shortcuts.Command { id: Order.undo, label: "Undo", keys: "mod+z" },
-    shortcuts.Command { id: Order.redo, label: "Redo", keys: "mod+shift+z" },
-    shortcuts.Command { id: Order.cancel, label: "Drop this stroke", keys: "escape" },
-    shortcuts.Command { id: Order.pause, label: "Pause", keys: "p" },
-    shortcuts.Command { id: Order.hurry, label: "Hurry", keys: "f" },
-  ]
-
-fn obey(order: Order) {
-  match order {
-    :choose(tool) => workshop.choose(tool)
-    :undo => workshop.undo_last()
-    :redo => workshop.redo_last()
-    :cancel => workshop.cancel()
-    :pause => play.toggle(:paused)
-    :hurry => play.toggle(:hurried)
-  }
-}
 
 fn place_of(event: PointerEvent) -> Vec2 { play.view.place_under(vec2(F32(event.x), F32(event.y))) }
 
@@ -58,7 +32,7 @@ view Page() {
 
   <main
     class="dark"
-    on.keydown={if @listener.press(event, commands) is some(order) { obey(order) }}
+    on.keydown={if @listener.press(event, hotkeys.commands) is some(order) { hotkeys.obey(order) }}
   >
     <canvas
       role="img"

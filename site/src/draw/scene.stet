@@ -38,40 +38,19 @@ pub fn Scene.follow(edit self, world: World, seconds: F32, pace: F32) {
   @guide.follow(world.survey, seconds)
 }
 
+// The picture is drawn with the river running across it, and then turned to suit the window.
 pub fn Scene.draw(edit self, canvas: HTMLCanvasElement, world: World, view: View, change: Change?) {
   var frame = g.Frame.new(canvas)
-  (width, height) = if view.is_tall() {
-    (frame.height, frame.width)
-  } else {
-    (frame.width, frame.height)
-  }
-
-  (land, trees) = @scenery(world, Plan { built: world.built, view, width, height })
-  stage = Stage {
-    land,
-    trees,
-    camera: view.camera(),
-    water: @water,
-    colors: Palette.of(world.year),
-    time: clock_of(world),
-    pixel_size: view.camera().size.x / F32(width),
-    width,
-    height,
-  }
-
-  picture = frame.render_to_texture(width, height, shading.transparent, (edit pass) => {
-    pass.camera = view.camera()
+  stage = @stage_for(frame, world, view)
+  valley = world.reach.valley()
+  section = Section { valley, base: view.section_base(), stage }
+  picture = frame.render_to_texture(stage.width, stage.height, shading.transparent, (edit pass) => {
+    pass.camera = stage.camera
     stage.draw_river(edit pass, world.run, @guide, @drifting)
     stage.draw_woods(edit pass)
-    if not view.is_tall() {
-      Section { valley: world.reach.valley(), base: view.section_base(), stage }.draw(
-        edit pass,
-        world,
-      )
-    }
-
+    if not view.is_tall() { section.draw(edit pass, world) }
     if change is some(it) {
-      sketch.draw(edit pass, it, world.built, world.reach.valley(), stage.pixel_size)
+      sketch.draw(edit pass, it, world.built, valley, stage.pixel_size)
     }
 
     @guide.draw_blockage(edit pass, stage.time, stage.pixel_size)
@@ -83,8 +62,25 @@ pub fn Scene.draw(edit self, canvas: HTMLCanvasElement, world: World, view: View
   }))
 }
 
-// An F32 gets coarse as it grows, so the shaders' clock starts again each year.
-fn clock_of(world: World) -> F32 { F32(world.seconds() % 120) }
+fn Scene.stage_for(edit self, frame: g.Frame, world: World, view: View) -> Stage {
+  width = if view.is_tall() { frame.height } else { frame.width }
+  height = if view.is_tall() { frame.width } else { frame.height }
+  (land, trees) = @scenery(world, Plan { built: world.built, view, width, height })
+  Stage {
+    land,
+    trees,
+    camera: view.camera(),
+    water: @water,
+    colors: Palette.of(world.year),
+    time: clock_of(world),
+    pixel_size: view.camera().size.x / F32(width),
+    width,
+    height,
+  }
+}
+
+// An F32 gets coarse as it grows, so the shaders' clock starts again every 20 minutes.
+fn clock_of(world: World) -> F32 { F32(world.seconds() % 1200) }
 
 fn Scene.scenery(edit self, world: World, take plan: Plan) -> (Ground, Woods) {
   if @land is some((drawn, land, trees)) and drawn == plan { return (land, trees) }
