@@ -57,6 +57,7 @@ task run_river {
   var unspent = tick_seconds / 4.0
   loop {
     now = await Window.next_frame()
+    await scene.check_scenery()
 
     // Steps are all the same length. A hidden tab gets no frames, so the gap is limited.
     seconds = min((now - last_frame) / 1000.0, longest_gap)

@@ -54,9 +54,7 @@ pub fn point_at(tab: BrowserTab, place: Vec2) {
   tab.point_at(css("canvas"), F64(pixel.x), F64(pixel.y))
 }
 
-// The ground is drawn only once after each change, so the GPU has to be drawing by the next frame.
 pub fn let_go(tab: BrowserTab) {
-  tab.set_gpu_drawing(true)
   tab.pointer_up()
   draw_frame(tab)
 }
@@ -68,13 +66,11 @@ pub fn touch(tab: BrowserTab, place: Vec2) {
 }
 
 pub fn push(tab: BrowserTab, button: Str) {
-  tab.set_gpu_drawing(true)
   tab.click(button)
   draw_frame(tab)
 }
 
 pub fn go_to(tab: BrowserTab, reach: Str) {
-  tab.set_gpu_drawing(true)
   tab.type("Reach", reach)
   wait(100ms)
   draw_frame(tab)

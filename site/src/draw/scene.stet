@@ -11,6 +11,7 @@ import ./sketch
 import ./stage { Stage }
 import ./stones
 import ./surface { Surface }
+import ./witness { Witness }
 import ./woods { Woods }
 import ../tools { Change }
 import ../view { View }
@@ -25,10 +26,18 @@ pub type Scene {
   guide: Marks,
   drifting: Flecks,
   land: (Plan, Ground, Woods)? = none,
+  witness: Witness? = none,
+  was_skipped: Bool = false,
 }
 
 pub fn Scene.new() -> Scene {
   Scene { water: Surface(), guide: Marks(), drifting: Flecks() }
+}
+
+// If the GPU skipped the scenery, this has it drawn again as soon as the GPU is drawing.
+pub fn Scene.check_scenery(edit self) {
+  if @witness.take() is some(witness) { @was_skipped = not await witness.was_drawn() }
+  if @was_skipped and await Witness().was_drawn() { (@land, @was_skipped) = (none, false) }
 }
 
 // `seconds` have passed since the last frame, and the world has gone `pace` times as fast.
@@ -89,6 +98,6 @@ fn Scene.scenery(edit self, world: World, take plan: Plan) -> (Ground, Woods) {
     + stones.of_works(world.built, valley, stones.sandstone)
   land = Ground(valley, laid, plan.view.camera(), plan.width, plan.height)
   trees = Woods(valley, plan.view.camera(), plan.width, plan.height)
-  @land = (plan, land, trees)
+  (@land, @witness) = ((plan, land, trees), Witness())
   (land, trees)
 }
