@@ -8,7 +8,7 @@ import ./valley { Valley }
 pub const wall_radius: F32 = 0.32
 pub const notch_radius: F32 = 0.62
 pub const notch_depth: F32 = 0.35
-pub const boulder_height: F32 = 1.9
+pub const boulder_height: F32 = 2.2
 
 // A weir's crest is `height` above the middle of the bed. A notch lowers any weir that it touches.
 pub type Piece =

@@ -11,8 +11,9 @@ import ../valley { Valley }
 // Each frame tints the grass in `colors` for the season. `relief` holds a Relief.
 pub data Ground { colors: g.Texture, relief: g.Texture }
 
-// `stone`, `grass` and `petals` say how much of the pixel each covers.
-pub data Relief { height: F32, stone: F32, grass: F32, petals: F32 }
+// All but `height` say how much of the pixel something covers. A `crest` is a stone of a weir. In
+// the texture, green is 1 for one of those and 2 for a boulder.
+pub data Relief { height: F32, stone: F32, crest: F32, grass: F32, petals: F32 }
 
 pub fn Ground.new(
   valley: Valley,
@@ -58,7 +59,7 @@ pub fn Ground.new(
         all,
         :max,
         it => it.quad(),
-        (pixel, it) => rgba(try it.height_at(pixel.position_2d()), 1, 0, 0),
+        (pixel, it) => rgba(try it.height_at(pixel.position_2d()), 2 - it.square, 0, 0),
       )
     },
   )
@@ -68,11 +69,13 @@ pub fn Ground.new(
 
 pub fn Ground.relief_at(self, uv: Vec2) -> Relief {
   texel = @relief.sample(uv)
+  stone = min(texel.g, 1)
   Relief {
     height: texel.r,
-    stone: texel.g,
-    grass: texel.b * (1 - texel.g),
-    petals: texel.a * (1 - texel.g),
+    stone,
+    crest: stone - max(texel.g - 1, 0),
+    grass: texel.b * (1 - stone),
+    petals: texel.a * (1 - stone),
   }
 }
 
@@ -123,8 +126,9 @@ fn turf(place: Vec2) -> F32 {
 pub fn Ground.dry_color(self, uv: Vec2, place: Vec2, colors: Palette) -> Rgb {
   (plain, relief) = (@colors.sample(uv).rgb(), @relief_at(uv))
   summery = plain.mix(plain * colors.grass, relief.grass).mix(colors.petals, relief.petals)
-  drift =
-    colors.snow * (0.3 + relief.grass * 0.6) - noise(place * 0.8) * 0.35 - noise(place * 4) * 0.2
+
+  // Snow covers the grass, and settles on the tops of stones, which are their brightest parts.
+  drift = colors.snow * (relief.grass * 0.8 + plain.g * 0.8) - noise(place * 0.8) * 0.25
   summery.mix(
     rgb(0.5, 0.58, 0.7).mix(rgb(0.86, 0.86, 0.86), smoothstep(0.05, 0.34, plain.g)),
     smoothstep(0.04, 0.12, drift),

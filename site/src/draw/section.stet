@@ -47,7 +47,7 @@ fn Section.water_at(self, place: Vec2) -> Rgba {
   if haze == 0 { return shading.transparent }
 
   (relief, patch) = (@stage.relief_at(@above(place)), @stage.water.at(@above(place)))
-  depth = relief.height + patch.depth_over(relief.height, relief.stone) - height
+  depth = relief.height + patch.depth_over(relief) - height
   wet = water_color(vec2(place.x, height), depth, patch.foam, @stage.colors, @stage.time)
   in_water = coverage(-depth, @stage.pixel_size) * smoothstep(0.05, 0.4, patch.wet)
   rgb(0.008, 0.022, 0.028).mix(wet, in_water).with_alpha(max(haze, in_water))

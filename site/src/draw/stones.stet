@@ -125,5 +125,5 @@ pub fn Stone.color_at(self, place: Vec2, pixel_size: F32) -> Rgba? {
 // A block counts as flat right out to its joints, so that no water shows between two of them.
 pub fn Stone.height_at(self, place: Vec2) -> F32? {
   if @outside(place) > 0.01 { return none }
-  @top - @fall(place) * (1 - @square) * 2.2
+  @top - @fall(place) * (1 - @square) * 0.7
 }

@@ -4,7 +4,7 @@ import graphics as g
 import shading {
   Rgb, Rgba, Vec2, Vec3, exp, fract, mix, noise, rgb, rgba, saturate, smoothstep, vec2,
 }
-import ./ground { Ground }
+import ./ground { Ground, Relief }
 import ./palette { Palette }
 import ./patterns { to_sun }
 import ../grid { cell_count, columns, rows }
@@ -57,12 +57,12 @@ pub fn Surface.at(self, place: Vec2) -> Patch {
 }
 
 // The ground is drawn more finely than the grid, so its own height says where the shore is.
-pub fn Patch.depth_over(self, height: F32, stone: F32) -> F32 {
-  over_ground = min(@level - height, @depth * 2.5 + 0.03)
+pub fn Patch.depth_over(self, relief: Relief) -> F32 {
+  over_ground = min(@level - relief.height, @depth * 2.5 + 0.03)
 
   // The level plunges across a weir, but its stones stay covered to their lower edge.
-  over_stone = max(over_ground, min(@depth, 0.1) * smoothstep(0.9, 0.6, height - @level))
-  max(mix(over_ground, over_stone, stone), 0) * smoothstep(0.05, 0.4, @wet)
+  over_stone = max(over_ground, min(@depth, 0.1) * smoothstep(0.9, 0.6, relief.height - @level))
+  max(mix(over_ground, over_stone, relief.crest), 0) * smoothstep(0.05, 0.4, @wet)
 }
 
 // A pattern can't be dragged along for ever without smearing. So there are two copies, and each
@@ -93,7 +93,7 @@ pub fn Surface.color_at(
   time: F32,
 ) -> Rgb {
   (patch, relief) = (@at(place), land.relief_at(uv))
-  depth = patch.depth_over(relief.height, relief.stone)
+  depth = patch.depth_over(relief)
   dry = land.dry_color(uv, place, colors)
   damp = dry * (
     1 - smoothstep(0.05, 0.6, patch.wet) * smoothstep(0.3, 0, relief.height - patch.level) * 0.35
@@ -131,12 +131,12 @@ fn sky_light(tilt: Vec2, place: Vec2, time: F32) -> Rgb {
 
 pub fn Surface.foam_at(self, land: Ground, uv: Vec2, place: Vec2, time: F32) -> Rgba {
   (patch, relief) = (@at(place), land.relief_at(uv))
-  depth = patch.depth_over(relief.height, relief.stone)
+  depth = patch.depth_over(relief)
   if depth <= 0 or patch.foam + relief.stone < 0.02 { return shading.transparent }
 
   white = froth(drift(place, patch.velocity * 0.7, time), patch.foam, time)
   sheet = rgba(0.8, 0.93, 0.97, streaks(place, patch, time))
-  white.mix(sheet, relief.stone) * rgba(1, 1, 1, smoothstep(0, 0.03, depth))
+  white.mix(sheet, relief.crest) * rgba(1, 1, 1, smoothstep(0, 0.03, depth))
 }
 
 // Thin foam is a lace of lines, which thicken and run together as there's more of it.
