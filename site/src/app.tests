@@ -101,8 +101,10 @@ test "a weir shows as a ghost while it's drawn, and a click that builds nothing 
 test "the land comes back after the GPU is lost, even if it skips its first draws" {
   set_time_limit(10m)
   tab = visits.open_unseen()
-  tab.lose_gpu()
+  tab.lose_gpu(missing_for: 5s)
   wait(3s)
+  expect tab.is_visible("This page needs WebGPU.")
+  wait(4s)
   draw_frame(tab)
   grass = color_of(tab, vec2(14, 12.3))
   expect grass.g > grass.r + 20 and grass.g > grass.b + 40
