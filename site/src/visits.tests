@@ -11,11 +11,11 @@ pub fn open_river() -> BrowserTab { open(is_drawn: true) }
 // This is quicker, for a test that reads the panels and never looks at the picture.
 pub fn open_unseen() -> BrowserTab { open(is_drawn: false) }
 
-fn open(is_drawn: Bool = true) -> BrowserTab {
+pub fn open(is_drawn: Bool = true, width: Int = 880, height: Int = 520) -> BrowserTab {
   tab = open_blank_tab()
   tab.add_gpu()
   tab.add_touch_screen()
-  tab.resize(880, 520)
+  tab.resize(width, height)
   tab.set_frame_rate(10)
   tab.set_gpu_drawing(is_drawn)
   tab.visit("/")

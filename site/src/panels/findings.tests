@@ -34,8 +34,9 @@ test "a blocked reach is marked where it fails, with the reason, and the pool be
   expect greens.any(it => it.0) and greens.any(it => not it.0)
   expect greens.all(it => it.0 == (it.1 > 107))
 
-  // The example opens the way, once its pools have filled.
+  // No pool is dulled until the example is surveyed. It opens the way, once its pools have filled.
   push(tab, "Show me")
+  expect found.all(pool => usual_green(tab, pool) > 107)
   tab.click("Hurry")
   wait(10s)
   expect tab.texts(css(".verdict")) == ["The way is open"] and tab.count(css(".callout")) == 0
