@@ -42,6 +42,7 @@ h1 { margin: 0; font-size: 1.25rem; font-weight: 600; line-height: 1.3; white-sp
 .findings { display: grid; grid-template-columns: auto auto; align-content: center; column-gap: 1rem; white-space: nowrap; }
 .verdict { font-weight: 650; color: var(--open); }
 .verdict.blocked { color: var(--blocked); }
+.verdict.unsurveyed { color: inherit; }
 .tally { grid-row: 2; min-width: 12.5rem; font-size: 0.8rem; opacity: 0.8; }
 .home { grid-row: span 2; display: grid; justify-items: center; align-content: center; font-size: 0.75rem; line-height: 1.15; }
 .home strong { font-size: 1.5rem; color: var(--gold); }

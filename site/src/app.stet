@@ -51,7 +51,7 @@ view Page() {
         <Seasons report={report}/>
         <Status report={report}/>
       </header>
-      if report.blockage is some(mark) { <Callout mark={mark}/> }
+      if report.findings?.blockage is some(mark) { <Callout mark={mark}/> }
       <footer>
         <div class="controls"><Tools/><WeirHeight/><Edits/><Clock/></div>
         <Readings report={report}/>

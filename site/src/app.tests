@@ -42,7 +42,7 @@ test "the page says that the way is open, draws the route, and its water adds up
   expect tab.texts(css(".tally")) == ["16 of 16 pools in reach, by 7 leaps"]
 
   // The route begins with a straight run of dots.
-  start = grid.center_of(World(:brook, Reach.brook.as_found()).survey.climb.stops[0].cell)
+  start = grid.center_of(visits.first_survey(:brook).climb.stops[0].cell)
   dots = List.filled_by(8, k => color_of(tab, start + vec2(F32(k) * 0.42, 0)))
   expect dots.count(it => it.r > 170 and it.g > 140 and it.b < it.r - 50) >= 5
 

@@ -62,6 +62,7 @@ task run_river {
     // Steps are all the same length. A hidden tab gets no frames, so the gap is limited.
     seconds = min((now - last_frame) / 1000.0, longest_gap)
     last_frame = now
+    world.set_paused(@pace == :paused)
     if world.built != workshop.built { world.rebuild(workshop.built) }
     if @wanted_season.take() is some(season) { world.skip_to(season) }
 

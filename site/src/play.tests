@@ -2,7 +2,6 @@
 import shading { Vec2, vec2 }
 import test_tabs { BrowserTab, TestColor, css, wait }
 import ./grid
-import ./reaches { Reach }
 import ./visits { draw_frame, go_to, push }
 
 with test_tabs
@@ -47,7 +46,7 @@ fn clocks(tab: BrowserTab) -> List<Text> { tab.texts(css(".season small, .home, 
 
 // Alder Brook's first route begins with a straight run of eight dots.
 fn gold_dots(tab: BrowserTab) -> Int {
-  start = grid.center_of(World(:brook, Reach.brook.as_found()).survey.climb.stops[0].cell)
+  start = grid.center_of(visits.first_survey(:brook).climb.stops[0].cell)
   List
     .filled_by(8, k => seen_at(tab, wide.pixel_of(start + vec2(F32(k) * 0.42, 0))))
     .count(it => it.r > 170 and it.g > 140 and it.b < it.r - 50)

@@ -5,20 +5,20 @@ import ./grid
 import ./record { Record }
 import ./seasons { Year }
 import ./soundings { Sounding }
+import ./survey { Survey }
 import ./world { World }
 
 pub data Report {
   year: Year,
   record: Record,
   inflow: F64,
-  blockage: Blockage?,
-  leaps: Int,
-  pools: Int,
-  pools_in_reach: Int,
+  findings: Findings?,
   home: Int,
   ledger: Ledger,
   under_pointer: Sounding?,
 }
+
+pub data Findings { blockage: Blockage?, leaps: Int, pools: Int, pools_in_reach: Int }
 
 // In milliliters.
 pub data Ledger { entered: Int, left: Int, held: Int }
@@ -29,18 +29,27 @@ pub fn Report.of(world: World, pointer: Vec2?) -> Report {
   claim result.ledger.held == world.river.water.cells.sum()
   claim result.ledger.held == result.ledger.entered - result.ledger.left
 
-  (water, survey) = (world.river.water, world.survey)
+  // The panel has a verdict just when the world has a survey.
+  claim (result.findings is none) == (world.survey is none)
+
+  water = world.river.water
   Report {
     year: world.year,
     record: world.record,
     inflow: world.inflow(),
+    findings: world.survey.map(Findings.of),
+    home: world.run.home,
+    ledger: Ledger { entered: water.entered, left: water.left, held: water.held() },
+    under_pointer: pointer.map(place => world.waters.at(grid.cell_at(place))),
+  }
+}
+
+fn Findings.of(survey: Survey) -> Findings {
+  Findings {
     blockage: survey.climb.blockage,
     leaps: survey.climb.stops.count(stop => stop.move.is_leap()),
     pools: survey.pools.size,
     pools_in_reach: survey.pools.count(pool => pool.is_reachable),
-    home: world.run.home,
-    ledger: Ledger { entered: water.entered, left: water.left, held: water.held() },
-    under_pointer: pointer.map(place => world.waters.at(grid.cell_at(place))),
   }
 }
 

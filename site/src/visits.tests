@@ -1,7 +1,10 @@
 // Helpers for the tests that open the page and look at its picture.
 import shading { Vec2, vec2 }
 import test_tabs { BrowserTab, TestColor, css, open_blank_tab, wait }
+import ./reaches { Reach }
+import ./survey { Survey }
 import ./view { View }
+import ./world { World }
 
 pub const window = View { window: vec2(880, 520) }
 
@@ -22,6 +25,11 @@ pub fn open(is_drawn: Bool = true, width: Int = 880, height: Int = 520) -> Brows
   wait(200ms)
   tab.set_gpu_drawing(false)
   tab
+}
+
+// The page's world begins just as this one does.
+pub fn first_survey(reach: Reach) -> Survey {
+  World(reach, reach.as_found()).survey else panic("a new world is surveyed")
 }
 
 pub fn draw_frame(tab: BrowserTab) {

@@ -14,48 +14,77 @@ import ./works { Works }
 pub const tick_seconds = 1.0 / 60.0
 const ticks_between_surveys = 30
 
+// `surveyed` is what had been built at the last survey, which is old once the works have changed.
 pub type World {
   pub readonly reach: Reach,
   pub readonly built: Works,
   pub readonly river: River,
   pub readonly waters: Soundings,
   pub readonly foam: Foam,
-  pub readonly survey: Survey,
+  pub readonly survey: Survey?,
+  surveyed: ProofOnly<Works>,
+  is_survey_old: Bool = false,
   pub readonly run: Run,
   pub readonly year: Year = Year(),
   pub readonly record: Record = Record(),
   pub readonly ticks: Size = 0,
+  pub readonly is_paused: Bool = false,
 }
+  // A paused world has no verdict, route or cross that belongs to other works than its own.
+  claim if @is_paused and @survey is not none { identical(@surveyed, @built) }
+  claim @is_survey_old or identical(@surveyed, @built)
 
 pub fn World.new(reach: Reach, take built: Works) -> World {
+  claim result.survey is not none
+
   river = reach.flooded(built)
   waters = Soundings.of(river)
   survey = Survey.of(waters)
-  World { reach, built, foam: Foam(river, waters), run: Run(survey), river, waters, survey }
+  (foam, run) = (Foam(river, waters), Run(survey))
+  World { reach, surveyed: proof_only(built), built, river, waters, foam, survey, run }
 }
 
 pub fn World.seconds(self) -> F64 { F64(@ticks) * tick_seconds }
 
 pub fn World.inflow(self) -> F64 { @reach.inflow(@year.wetness) }
 
+pub fn World.set_paused(edit self, is_paused: Bool) {
+  claim @is_paused == is_paused
+
+  // Pausing alone takes nothing away.
+  claim if not is_paused or not @is_survey_old { identical(@survey, old @survey) }
+
+  @is_paused = is_paused
+}
+
 pub fn World.rebuild(edit self, take built: Works) {
+  claim if @is_paused { @survey is none } else { identical(@survey, old @survey) }
+
+  // Setting or removing a stone neither makes nor loses water, and takes no time.
+  claim identical(@river.water, old @river.water)
+  claim identical(@year, old @year) and identical(@run, old @run)
+
   @river.reshape(@reach.beds(built))
-  (@built, @record) = (built, Record())
+  (@built, @record, @is_survey_old) = (built, Record(), true)
 }
 
 pub fn World.skip_to(edit self, season: Season) { @year.skip_to(season) }
 
 pub fn World.step(edit self) {
+  require not @is_paused
+
   @ticks += 1
   @year.step(tick_seconds)
   @river.step(@inflow())
   @waters = Soundings.of(@river)
   @run.step(@river, @waters, F32(tick_seconds))
   if @ticks % 4 == 1 { @foam.step(@river, @waters, F32(tick_seconds * 4)) }
-  if @ticks % ticks_between_surveys == 0 { @survey = Survey.of(@waters) }
+  if @ticks % ticks_between_surveys == 0 {
+    (@survey, @surveyed, @is_survey_old) = (Survey.of(@waters), proof_only(@built), false)
+  }
 
   // A season isn't blamed for a blockage that's left over from the one before.
-  is_open = @survey.climb.blockage is none
+  is_open = (@survey else return).climb.blockage is none
   if is_open or @year.seconds > seasons.changing_seconds {
     @record.note(@year.season, is_open, tick_seconds)
   }

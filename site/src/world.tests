@@ -48,7 +48,7 @@ test "salmon gather below a blockage, and none gets past it" {
   var world = as_found(:mill)
   run_for(edit world, 90)
   expect world.run.home == 0 and world.run.fish.size == run.most_salmon
-  mark = grid.center_of((world.survey.climb.blockage else panic("it's open")).cell)
+  mark = grid.center_of((world.survey?.climb.blockage else panic("it's open")).cell)
   expect world.run.fish.count(fish => 0 < mark.x - fish.at.x < 8) > 20
 }
 

@@ -31,17 +31,17 @@ pub fn Marks.new() -> Marks {
   }
 }
 
-pub fn Marks.follow(edit self, found: Survey, seconds: F32) {
+pub fn Marks.follow(edit self, found: Survey?, seconds: F32) {
   share = if @dots.is_empty() { 1 } else { saturate(seconds * 4) }
-  var dots = dots_along(found.climb.stops)
+  var dots = dots_along(found?.climb.stops else [])
   for k, edit dot in dots {
     if @dots.get(k) is some(before) { dot.at = before.at.mix(dot.at, share) }
   }
 
   @dots = dots
-  goal = found.climb.blockage.map(mark => grid.center_of(mark.cell))
+  goal = (found?.climb.blockage).map(mark => grid.center_of(mark.cell))
   @blockage = goal.map(place => (@blockage else place).mix(place, share))
-  @cover_pools(found.pools, share)
+  @cover_pools(found?.pools else [], share)
 }
 
 fn Marks.cover_pools(edit self, found: [Pool], share: F32) {

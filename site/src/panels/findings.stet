@@ -8,9 +8,18 @@ import ../words
 import ../workshop
 
 pub view Status(report: Report) {
+  is_blocked = report.findings?.blockage is not none
+
   <section class="panel findings" aria-label="Survey">
-    <p class="verdict" class.blocked={report.blockage is not none} role="status">
-      if report.blockage is not none {
+    <p
+      class="verdict"
+      class.blocked={is_blocked}
+      class.unsurveyed={report.findings is none}
+      role="status"
+    >
+      if report.findings is none {
+        "Not surveyed yet"
+      } else if is_blocked {
         "The way is blocked"
       } else if report.record.is_open_all_year() {
         "Open all year round"
@@ -19,7 +28,11 @@ pub view Status(report: Report) {
       }
     </p>
     <p class="tally">
-      "{report.pools_in_reach} of {report.pools.with_noun("pool", "pools")} in reach, by {report.leaps.with_noun("leap", "leaps")}"
+      if report.findings is some(found) {
+        "{found.pools_in_reach} of {found.pools.with_noun("pool", "pools")} in reach, by {found.leaps.with_noun("leap", "leaps")}"
+      } else {
+        "Resume to see what the water does."
+      }
     </p>
     <p class="home"><strong>"{report.home}"</strong> " home"</p>
   </section>

@@ -1,8 +1,6 @@
 import test_tabs { BrowserTab, css, wait }
 import ../pools { Pool }
-import ../reaches { Reach }
 import ../visits { color_of, draw_frame, go_to, open_river, push }
-import ../world { World }
 
 with test_tabs
 
@@ -17,7 +15,7 @@ test "a blocked reach is marked where it fails, with the reason, and the pool be
   tab = open_river()
   tab.click("Pause")
   go_to(tab, "Mill Bend")
-  mark = World(:mill, Reach.mill.as_found()).survey.climb.blockage else panic("it's open")
+  mark = visits.first_survey(:mill).climb.blockage else panic("it's open")
   advice = words.advice_on(mark.reason)
   expect tab.texts(css(".verdict")) == ["The way is blocked"]
   expect tab.texts(css(".callout p")) == [advice.fault, advice.detail, advice.remedy]
@@ -29,7 +27,7 @@ test "a blocked reach is marked where it fails, with the reason, and the pool be
   thread = tab.bounding_box(css(".thread"))
   expect (thread.x - F64(place.x) * 22).abs() < 3
 
-  found = World(:mill, Reach.mill.as_found()).survey.pools.filter(pool => pool.cells.size > 30)
+  found = visits.first_survey(:mill).pools.filter(pool => pool.cells.size > 30)
   greens = found.map(pool => (pool.is_reachable, usual_green(tab, pool)))
   expect greens.any(it => it.0) and greens.any(it => not it.0)
   expect greens.all(it => it.0 == (it.1 > 107))
