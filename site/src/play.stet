@@ -76,7 +76,9 @@ task run_river {
     fit_window(canvas)
     scene.follow(world, F32(seconds), F32(@pace.times))
     scene.draw(canvas, world, @view, workshop.preview())
-    if now - last_report >= report_milliseconds {
+
+    // While it's paused, the panels mustn't lag behind the picture.
+    if world.is_paused or now - last_report >= report_milliseconds {
       (@report, last_report) = (Report.of(world, workshop.pointer), now)
     }
   }

@@ -28,9 +28,9 @@ fn drag(tab: BrowserTab, from: Vec2, to: Vec2) {
 
 fn click(tab: BrowserTab, pixel: Vec2) { drag(tab, pixel, pixel) }
 
-fn set_wall(tab: BrowserTab) {
+fn set_wall(tab: BrowserTab, x: F32 = 550.0) {
   tab.click("Boulder")
-  for y in 130..=434 by 38 { drag(tab, vec2(550, F32(y)), vec2(585, F32(y))) }
+  for y in 130..=434 by 38 { drag(tab, vec2(x, F32(y)), vec2(x + 35, F32(y))) }
 }
 
 fn seen_at(tab: BrowserTab, pixel: Vec2) -> TestColor {
@@ -129,4 +129,26 @@ test "a pause that comes between a change and its survey shows no verdict" {
   expect verdict(tab) == "The way is open"
   push(tab, "Pause")
   expect panel(tab) == unsurveyed and gold_dots(tab) == 0
+}
+
+test "however soon the pause comes after a wall is set, the way isn't called open" {
+  set_time_limit(10m)
+  tab = open_wide()
+  set_wall(tab)
+  wait(100ms * each(2..=5))
+  tab.click("Pause")
+  wait(100ms)
+  expect verdict(tab) == "Not surveyed yet" or verdict(tab) == "The way is blocked"
+}
+
+test "a cross that's gliding from the old works' place is at its new one as soon as it's paused" {
+  set_time_limit(10m)
+  tab = open_wide()
+  set_wall(tab)
+  wait(3s)
+  expect cross_at(tab).x > 400
+  set_wall(tab, x: 230)
+  expect test_tabs.becomes_true(1s, () => cross_at(tab).x < 300)
+  push(tab, "Pause")
+  expect has_cross(tab, cross_at(tab))
 }

@@ -54,9 +54,11 @@ pub fn World.set_paused(edit self, is_paused: Bool) {
   // Pausing alone takes nothing away.
   claim if not is_paused or not @is_survey_old { identical(@survey, old @survey) }
 
+  if is_paused and @is_survey_old { @survey = none }
   @is_paused = is_paused
 }
 
+// A running river keeps its old survey for the moment until the next, so that nothing flickers.
 pub fn World.rebuild(edit self, take built: Works) {
   claim if @is_paused { @survey is none } else { identical(@survey, old @survey) }
 
@@ -66,6 +68,7 @@ pub fn World.rebuild(edit self, take built: Works) {
 
   @river.reshape(@reach.beds(built))
   (@built, @record, @is_survey_old) = (built, Record(), true)
+  if @is_paused { @survey = none }
 }
 
 pub fn World.skip_to(edit self, season: Season) { @year.skip_to(season) }

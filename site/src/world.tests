@@ -87,6 +87,18 @@ test "when everything is torn out, the salmon are washed back down and none is l
   expect world.run.fish.all(fish => fish.at.x < 14 or fish.at.x > 34)
 }
 
+test "whenever it was paused for a change, the river is surveyed within half a second of resuming" {
+  set_time_limit(2m)
+  var world = as_found(:brook)
+  for _ in 0..each(0, 1, 29) { world.step() }
+  world.set_paused(true)
+  world.rebuild(Works {})
+  world.set_paused(false)
+  expect world.survey is none
+  for _ in 0..30 { world.step() }
+  expect world.survey is not none
+}
+
 fn anywhere(edit rng: Rng) -> Vec2 {
   works.within_site(vec2(F32(rng.float()) * grid.length, F32(rng.float()) * grid.breadth))
 }

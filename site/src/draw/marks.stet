@@ -31,8 +31,9 @@ pub fn Marks.new() -> Marks {
   }
 }
 
-pub fn Marks.follow(edit self, found: Survey?, seconds: F32) {
-  share = if @dots.is_empty() { 1 } else { saturate(seconds * 4) }
+// They don't glide while it's paused, since the last survey may have been of other works.
+pub fn Marks.follow(edit self, found: Survey?, seconds: F32, is_paused: Bool) {
+  share = if is_paused or @dots.is_empty() { 1 } else { saturate(seconds * 4) }
   var dots = dots_along(found?.climb.stops else [])
   for k, edit dot in dots {
     if @dots.get(k) is some(before) { dot.at = before.at.mix(dot.at, share) }

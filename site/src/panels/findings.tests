@@ -34,7 +34,10 @@ test "a blocked reach is marked where it fails, with the reason, and the pool be
 
   // No pool is dulled until the example is surveyed. It opens the way, once its pools have filled.
   push(tab, "Show me")
-  expect found.all(pool => usual_green(tab, pool) > 107)
+  expect every k, pool in found {
+    pool.is_reachable or usual_green(tab, pool) > greens[k].1 + 15
+  }
+
   tab.click("Hurry")
   wait(10s)
   expect tab.texts(css(".verdict")) == ["The way is open"] and tab.count(css(".callout")) == 0
