@@ -2,7 +2,9 @@ import shading { vec2 }
 import test_tabs { BrowserTab, TestColor, css, open_tab, wait }
 import ./grid
 import ./reaches { Reach }
-import ./visits { color_of, draw_frame, let_go, open_river, point_at, push, touch, usual_color }
+import ./visits {
+  color_of, draw_frame, is_stone, is_water, let_go, open_river, point_at, push, touch, usual_color,
+}
 import ./world { World }
 
 with test_tabs
@@ -58,10 +60,6 @@ test "the page says that the way is open, draws the route, and its water adds up
 fn liters(tab: BrowserTab) -> List<Int> {
   tab.texts(css(".ledger"))[0].replace(",", "").split(' ').list().filter_map(word => word.to_int())
 }
-
-fn is_water(color: TestColor) -> Bool { color.b > color.r + 40 and color.g > color.r + 40 }
-
-fn is_stone(color: TestColor) -> Bool { color.r > 70 and color.r >= color.b - 12 }
 
 test "a boulder is drawn where it's set, and Undo takes it away" {
   set_time_limit(10m)

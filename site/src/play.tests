@@ -2,7 +2,9 @@
 import shading { Vec2, vec2 }
 import test_tabs { BrowserTab, TestColor, css, wait }
 import ./grid
-import ./visits { draw_frame, go_to, push }
+import ./works { Piece }
+import ./visits { draw_frame, go_to, is_stone, is_water, push }
+import ./reaches { Reach }
 
 with test_tabs
 
@@ -151,4 +153,88 @@ test "a cross that's gliding from the old works' place is at its new one as soon
   expect test_tabs.becomes_true(1s, () => cross_at(tab).x < 300)
   push(tab, "Pause")
   expect has_cross(tab, cross_at(tab))
+}
+
+// The boulders here are gray or buff. A salmon is much redder, and foam is much brighter.
+fn is_boulder(color: TestColor) -> Bool {
+  is_stone(color) and color.r < color.g + 22 and color.b < 190
+}
+
+// How many of twelve pixels above the section's `surface` are water or salmon.
+fn heaped_in_section(tab: BrowserTab, x: F32, surface: F32) -> Int {
+  List
+    .filled_by(12, k => seen_at(tab, vec2(x, surface - 4 - F32(k) * 4)))
+    .count(it => (is_water(it) and it.b > 110) or it.r > it.g + 60)
+}
+
+test "a boulder set while paused is seen at once, with no water or salmon on it" {
+  set_time_limit(10m)
+  (tab, place) = (open_paused(), vec2(985, 400))
+  expect not is_boulder(seen_at(tab, place))
+  tab.click("Boulder")
+  click(tab, place)
+  draw_frame(tab)
+  for x in [-12.0, -6.0, 0.0, 6.0] {
+    for y in [-8.0, 0.0, 8.0] {
+      expect is_boulder(seen_at(tab, place + vec2(F32(x), F32(y))))
+    }
+  }
+
+  // A salmon was resting there.
+  expect heaped_in_section(tab, 970, surface: 533) == 0
+
+  tab.point_at(css("canvas"), 985, 400)
+  wait(300ms)
+  expect tab.texts(css(".probe")) == ["Boulder: click, or drag to size it"]
+}
+
+test "a wall is seen from bank to bank with no tower of water, if it's set in a pause or just before" {
+  set_time_limit(10m)
+  is_set_first = each(false, true)
+  tab = if is_set_first { open_wide() } else { open_paused() }
+  set_wall(tab)
+  if is_set_first {
+    wait(100ms)
+    tab.click("Pause")
+  }
+
+  draw_frame(tab)
+  for y in 130..=396 by 19 { expect is_boulder(seen_at(tab, vec2(550, F32(y)))) }
+  expect is_stone(seen_at(tab, vec2(550, 556)))
+  expect heaped_in_section(tab, 550, surface: 546) == 0
+}
+
+// Of nine places along a weir, the one that's middling in red. Water takes the red out of a stone,
+// so that says how plain it is.
+fn middling_color(tab: BrowserTab, piece: Piece) -> TestColor {
+  :weir(line, _) = piece else panic("it's a weir")
+  points = works.finely_divided(line).filter(at => 5 < at.y < 9)
+  colors = List.filled_by(9, k => seen_at(tab, wide.pixel_of(points[k * points.size / 9])))
+  colors.sorted_by(it => it.r)[4]
+}
+
+test "a weir drawn while paused is as plain as its neighbors, and has no spike of water" {
+  set_time_limit(10m)
+  tab = open_paused()
+  tab.type("Weir height", each("120", "50"))
+  (from, to) = (vec2(700, 110), vec2(700, 470))
+  drag(tab, from, to)
+  draw_frame(tab)
+  found = Reach.brook.as_found().pieces
+  neighbors = min(middling_color(tab, found[6]).r, middling_color(tab, found[7]).r)
+  drawn = Piece.weir([wide.place_under(from), wide.place_under(to)], 0)
+  expect middling_color(tab, drawn).r >= neighbors - 10
+  expect is_stone(seen_at(tab, vec2(700, 580)))
+  expect heaped_in_section(tab, 700, surface: 554) == 0
+}
+
+test "Show me's seven weirs are seen at once in a paused chute, and go with Undo" {
+  set_time_limit(10m)
+  tab = open_paused()
+  go_to(tab, "Bare Chute")
+  weirs = Reach.chute.example().pieces.filter(piece => piece is :weir(_, _))
+  push(tab, "Show me")
+  expect weirs.count(weir => is_stone(middling_color(tab, weir))) == 7
+  push(tab, "Undo")
+  expect weirs.count(weir => is_stone(middling_color(tab, weir))) == 0
 }

@@ -43,6 +43,10 @@ pub fn color_of(tab: BrowserTab, place: Vec2) -> TestColor {
   tab.color_at(css("canvas"), F64(pixel.x), F64(pixel.y))
 }
 
+pub fn is_water(color: TestColor) -> Bool { color.b > color.r + 40 and color.g > color.r + 40 }
+
+pub fn is_stone(color: TestColor) -> Bool { color.r > 70 and color.r >= color.b - 12 }
+
 // For looking at the page by hand, from `stet eval`.
 pub fn photograph(tab: BrowserTab, name: Str) {
   tab.set_gpu_drawing(true)
