@@ -1,5 +1,6 @@
 // One reach of river, with all that lives and moves in it. Nothing here needs a GPU.
 import ./foam { Foam }
+import ./grid { Cell }
 import ./reaches { Reach }
 import ./record { Record }
 import ./river { River }
@@ -47,6 +48,11 @@ pub fn World.new(reach: Reach, take built: Works) -> World {
 pub fn World.seconds(self) -> F64 { F64(@ticks) * tick_seconds }
 
 pub fn World.inflow(self) -> F64 { @reach.inflow(@year.wetness) }
+
+// The water as the viewer is shown it, in meters.
+pub fn World.shown_level(self, cell: Cell) -> F64 { @river.level(cell) }
+
+pub fn World.shown_depth(self, cell: Cell) -> F64 { @river.depth(cell) }
 
 pub fn World.set_paused(edit self, is_paused: Bool) {
   claim @is_paused == is_paused

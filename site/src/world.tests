@@ -119,3 +119,65 @@ test "whatever is dropped into a flood, the water stays calm and all accounted f
     expect world.run.fish.all(fish => fish.at.is_finite())
   }
 }
+
+// What any tool or button might make of the works.
+fn changed(world: World, edit rng: Rng) -> Works {
+  (at, pieces) = (anywhere(edit rng), world.built.pieces)
+  piece: works.Piece = match rng.below(8) {
+    0 | 1 => :boulder(at, 0.45 + F32(rng.float()) * 0.75)
+    2 | 3 => :weir([at, anywhere(edit rng)], 0.5 + F32(rng.float()))
+    4 => :notch(world.built.notch_site(at) else at)
+    5 if pieces.size > 0 => return world.built.without(rng.below(pieces.size))
+    6 => return Works {}
+    else => return world.reach.example()
+  }
+
+  Works { pieces: pieces + [piece] }
+}
+
+test "whatever is built while paused, the water is shown where it stood, less what stone displaces" {
+  set_time_limit(3m)
+  (reach, seed) = (each(Reach.all), each(0..3))
+  var rng = random.new(seed * 4 + Int(reach)), world = as_found(reach)
+  for _ in 0..3 {
+    run_for(edit world, 2)
+    stood = copy world.river
+    world.set_paused(true)
+    for _ in 0..8 {
+      world.rebuild(changed(world, edit rng))
+      expect world.river.water == stood.water
+      for cell in 0..grid.cell_count {
+        rise = world.river.beds[cell] - stood.beds[cell]
+        expect world.shown_level(cell).is_near(stood.level(cell) + min(rise, 0.0), 0.002)
+        expect world.shown_depth(cell).is_near(max(stood.depth(cell) - max(rise, 0.0), 0.0), 0.002)
+      }
+    }
+
+    world.set_paused(false)
+  }
+}
+
+test "a pause that catches water running off new stones shows none of it above where it stood" {
+  set_time_limit(3m)
+  (reach, seed) = (each(Reach.all), each(0..3))
+  var rng = random.new(seed * 4 + Int(reach)), world = as_found(reach)
+  for _ in 0..6 {
+    run_for(edit world, 1)
+    stood = copy world.river
+    world.rebuild(changed(world, edit rng))
+    for _ in 0..rng.below(45) { world.step() }
+    for cell in 0..grid.cell_count {
+      expect world.shown_level(cell) == world.river.level(cell)
+      expect world.shown_depth(cell) == world.river.depth(cell)
+    }
+
+    world.set_paused(true)
+    for cell in 0..grid.cell_count {
+      if world.river.beds[cell] <= stood.beds[cell] { continue }
+      expect world.shown_level(cell) <= stood.level(cell) + 0.002
+      expect world.shown_depth(cell) <= max(stood.level(cell) - world.river.beds[cell], 0.0) + 0.002
+    }
+
+    world.set_paused(false)
+  }
+}

@@ -10,7 +10,6 @@ import ./patterns { coverage }
 import ./stage { Stage }
 import ./stones
 import ../grid
-import ../river { River }
 import ../salmon { Salmon }
 import ../valley { Valley }
 import ../view { section_scale }
@@ -26,7 +25,7 @@ pub fn Section.draw(self, edit pass: g.RenderPass, world: World) {
   @stage.confine(edit pass, @base - (@valley.floor(grid.length) + haze_height) * section_scale, 1e6)
   pass.fill_with_alpha(:alpha, pixel => @water_at(pixel.position_2d()))
   pass.draw_quads(
-    gpu.Buffer.of(world.run.fish.map(it => @body_of(it, world.river))),
+    gpu.Buffer.of(world.run.fish.map(it => @body_of(it, world))),
     :alpha,
     it => it.quad(),
     (pixel, it) => it.color_at(pixel.uv, @stage.pixel_size),
@@ -91,7 +90,7 @@ fn earth(place: Vec2, depth: F32) -> Rgb {
 }
 
 // A salmon swims at half the water's depth, and noses up and then down through a leap.
-fn Section.body_of(self, fish: Salmon, river: River) -> Body {
+fn Section.body_of(self, fish: Salmon, world: World) -> Body {
   cell = fish.climber.stop.cell
   (rise, pitch) = if fish.activity is :leaping(it) {
     (it, 1.1 - fish.progress() * 1.8)
@@ -99,8 +98,8 @@ fn Section.body_of(self, fish: Salmon, river: River) -> Body {
     (F32(0), F32(0))
   }
 
-  level = F32(river.level(if rise > 0 { cell } else { grid.cell_at(fish.at) }))
-  keel = min(F32(river.depth(cell)) / 2, (fish.length - 1) * 0.8)
+  level = F32(world.shown_level(if rise > 0 { cell } else { grid.cell_at(fish.at) }))
+  keel = min(F32(world.river.depth(cell)) / 2, (fish.length - 1) * 0.8)
   height = level
     - rise
     + fish.height()

@@ -25,9 +25,9 @@ pub fn Surface.new() -> Surface {
 
 pub fn Surface.update(self, world: World) {
   patches = gpu.Buffer.of(List.filled_by(cell_count, cell => Patch {
-    level: F32(world.river.level(cell)),
-    depth: F32(world.river.depth(cell)),
-    wet: smoothstep(0.004, 0.02, F32(world.river.depth(cell))),
+    level: F32(world.shown_level(cell)),
+    depth: F32(world.shown_depth(cell)),
+    wet: smoothstep(0.004, 0.02, F32(world.shown_depth(cell))),
     velocity: world.river.velocity(cell),
     foam: world.foam.cover[cell],
   }))
