@@ -40,8 +40,15 @@ pub fn Report.of(world: World, pointer: Vec2?) -> Report {
     findings: world.survey.map(Findings.of),
     home: world.run.home,
     ledger: Ledger { entered: water.entered, left: water.left, held: water.held() },
-    under_pointer: pointer.map(place => world.waters.at(grid.cell_at(place))),
+    under_pointer: pointer.map(place => shown_water(world, grid.cell_at(place))),
   }
+}
+
+// A stone that's set in a pause comes after the last sounding.
+fn shown_water(world: World, cell: grid.Cell) -> Sounding {
+  water = world.waters.at(cell)
+  if not world.is_newly_set(cell) { return water }
+  Sounding { ..water, depth: soundings.millimeters(world.shown_depth(cell)) }
 }
 
 fn Findings.of(survey: Survey) -> Findings {

@@ -27,4 +27,4 @@ fn sound(river: River, cell: Cell) -> Sounding {
   Sounding { depth, level: millimeters(river.level(cell)), speed }
 }
 
-fn millimeters(meters: F64) -> Millimeters { (meters * 1000).to_int_clamped(0, 1_000_000) }
+pub fn millimeters(meters: F64) -> Millimeters { (meters * 1000).to_int_clamped(0, 1_000_000) }

@@ -1,6 +1,7 @@
 // One reach of river, with all that lives and moves in it. Nothing here needs a GPU.
 import ./foam { Foam }
 import ./grid { Cell }
+import ./heaps { Heaps }
 import ./reaches { Reach }
 import ./record { Record }
 import ./river { River }
@@ -21,6 +22,7 @@ pub type World {
   pub readonly built: Works,
   pub readonly river: River,
   pub readonly waters: Soundings,
+  heaps: Heaps = Heaps(),
   pub readonly foam: Foam,
   pub readonly survey: Survey?,
   surveyed: ProofOnly<Works>,
@@ -49,10 +51,24 @@ pub fn World.seconds(self) -> F64 { F64(@ticks) * tick_seconds }
 
 pub fn World.inflow(self) -> F64 { @reach.inflow(@year.wetness) }
 
-// The water as the viewer is shown it, in meters.
-pub fn World.shown_level(self, cell: Cell) -> F64 { @river.level(cell) }
+// The water as the viewer is shown it, in meters. Where a new stone stands out of a paused pool,
+// the level is still the pool's, and there's no depth.
+pub fn World.shown_level(self, cell: Cell) -> F64 { @river.level(cell) - @hidden_heap(cell) }
 
-pub fn World.shown_depth(self, cell: Cell) -> F64 { @river.depth(cell) }
+pub fn World.shown_depth(self, cell: Cell) -> F64 {
+  max(@river.depth(cell) - @hidden_heap(cell), 0.0)
+}
+
+// Whether a pause holds a stone here that the water hasn't settled around.
+pub fn World.is_newly_set(self, cell: Cell) -> Bool { @ceiling(cell) is not none }
+
+fn World.hidden_heap(self, cell: Cell) -> F64 {
+  max(@river.level(cell) - (@ceiling(cell) else return 0), 0.0)
+}
+
+fn World.ceiling(self, cell: Cell) -> F64? {
+  if @is_paused { @heaps.level_before(cell) } else { none }
+}
 
 pub fn World.set_paused(edit self, is_paused: Bool) {
   claim @is_paused == is_paused
@@ -72,7 +88,13 @@ pub fn World.rebuild(edit self, take built: Works) {
   claim identical(@river.water, old @river.water)
   claim identical(@year, old @year) and identical(@run, old @run)
 
-  @river.reshape(@reach.beds(built))
+  // The soundings are from the last step, so they hold however many changes a pause has seen.
+  beds = @reach.beds(built)
+  for cell, bed in beds {
+    if bed > @river.beds[cell] { @heaps.lift(cell, F64(@waters.at(cell).level) / 1000) }
+  }
+
+  @river.reshape(beds)
   (@built, @record, @is_survey_old) = (built, Record(), true)
   if @is_paused { @survey = none }
 }
@@ -85,6 +107,7 @@ pub fn World.step(edit self) {
   @ticks += 1
   @year.step(tick_seconds)
   @river.step(@inflow())
+  @heaps.step()
   @waters = Soundings.of(@river)
   @run.step(@river, @waters, F32(tick_seconds))
   if @ticks % 4 == 1 { @foam.step(@river, @waters, F32(tick_seconds * 4)) }

@@ -1,7 +1,7 @@
 // The layers of one frame, from the bed up.
 import gpu
 import graphics as g
-import shading { Camera2d, Vec2, smoothstep }
+import shading { Camera2d, Vec2, mix, smoothstep }
 import ./fish { Body }
 import ./flecks { Flecks }
 import ./ground { Ground, Relief }
@@ -34,7 +34,7 @@ pub fn Stage.draw_river(self, edit pass: g.RenderPass, run: Run, guide: Marks, d
   @confine(edit pass, 0, grid.breadth)
   splashes.draw_redds(edit pass, run.redds)
   guide.draw_pools(edit pass)
-  draw_shadows(edit pass, swimmers)
+  @draw_shadows(edit pass, swimmers)
   @draw_bodies(edit pass, swimmers)
 
   pass.fill_with_alpha(:alpha, pixel => @water.foam_at(@land, pixel.uv, pixel.position_2d(), @time))
@@ -42,7 +42,7 @@ pub fn Stage.draw_river(self, edit pass: g.RenderPass, run: Run, guide: Marks, d
   guide.draw_route(edit pass, @time, @pixel_size)
   @draw_bodies(edit pass, swimmers, strength: 0.6)
   splashes.draw(edit pass, run.splashes)
-  draw_shadows(edit pass, leapers)
+  @draw_shadows(edit pass, leapers)
   @draw_bodies(edit pass, leapers)
   @release(edit pass)
 }
@@ -67,18 +67,23 @@ pub fn Stage.relief_at(self, place: Vec2) -> Relief {
   @land.relief_at((place - @camera.top_left) / @camera.size)
 }
 
-// How much of a swimmer here is hidden by a stone that stands up to the surface.
+// How much of a swimmer here is hidden by a stone that stands up to the surface. In a pause it
+// can't swim out from under a new one, so that hides it altogether.
 fn Stage.overhang(self, place: Vec2) -> F32 {
-  relief = @relief_at(place)
-  relief.stone * smoothstep(0.45, 0.25, @water.at(place).level - relief.height) * 0.85
+  (relief, patch) = (@relief_at(place), @water.at(place))
+  relief.stone * smoothstep(0.45, 0.25, patch.level - relief.height) * mix(0.85, 1, patch.newly_set)
 }
 
-fn draw_shadows(edit pass: g.RenderPass, bodies: [Body]) {
+fn Stage.draw_shadows(self, edit pass: g.RenderPass, bodies: [Body]) {
   pass.draw_quads(
     gpu.Buffer.of(bodies),
     :multiply,
     it => it.shadow_quad(),
-    (pixel, it) => it.shadow_at(pixel.uv).opaque(),
+    (pixel, it) => {
+      place = pixel.position_2d()
+      hidden = if it.lift > 0 { 0 } else { @overhang(place) * @water.at(place).newly_set }
+      it.shadow_at(pixel.uv).mix(shading.white, hidden).opaque()
+    },
   )
 }
 

@@ -11,7 +11,8 @@ import ../grid { cell_count, columns, rows }
 import ../world { World }
 
 // What a shader knows of the water at one place. `wet` falls from 1 to 0 toward a dry cell.
-pub data Patch { level: F32, depth: F32, wet: F32, velocity: Vec2, foam: F32 }
+// `newly_set` is 1 on a stone that a pause has kept the water from settling around.
+pub data Patch { level: F32, depth: F32, wet: F32, newly_set: F32, velocity: Vec2, foam: F32 }
 
 // The grid's cells as textures, so that the GPU blends between them.
 pub data Surface { heights: g.Texture, motion: g.Texture }
@@ -28,6 +29,7 @@ pub fn Surface.update(self, world: World) {
     level: F32(world.shown_level(cell)),
     depth: F32(world.shown_depth(cell)),
     wet: smoothstep(0.004, 0.02, F32(world.shown_depth(cell))),
+    newly_set: if world.is_newly_set(cell) { 1 } else { 0 },
     velocity: world.river.velocity(cell),
     foam: world.foam.cover[cell],
   }))
@@ -35,7 +37,7 @@ pub fn Surface.update(self, world: World) {
   // A dry cell has no level, so the blend is weighted to leave it out.
   @heights.fill((x, y) => {
     patch = try patches.items().get(y *% columns +% x)
-    rgba(patch.level * patch.wet, patch.wet, patch.depth, 0)
+    rgba(patch.level * patch.wet, patch.wet, patch.depth, patch.newly_set)
   })
 
   @motion.fill((x, y) => {
@@ -51,6 +53,7 @@ pub fn Surface.at(self, place: Vec2) -> Patch {
     level: heights.r / max(heights.g, 0.001),
     depth: heights.b,
     wet: heights.g,
+    newly_set: saturate(heights.a * 4),
     velocity: motion.rg(),
     foam: motion.b,
   }
@@ -62,7 +65,8 @@ pub fn Patch.depth_over(self, relief: Relief) -> F32 {
 
   // The level plunges across a weir, but its stones stay covered to their lower edge.
   over_stone = max(over_ground, min(@depth, 0.1) * smoothstep(0.9, 0.6, relief.height - @level))
-  max(mix(over_ground, over_stone, relief.crest), 0) * smoothstep(0.05, 0.4, @wet)
+  max(mix(over_ground, over_stone, relief.crest * (1 - @newly_set)), 0)
+    * smoothstep(0.05, 0.4, @wet)
 }
 
 // A pattern can't be dragged along for ever without smearing. So there are two copies, and each
@@ -93,7 +97,10 @@ pub fn Surface.color_at(
   time: F32,
 ) -> Rgb {
   (patch, relief) = (@at(place), land.relief_at(uv))
-  depth = patch.depth_over(relief)
+
+  // A low weir that's newly set is seen as if through shallow water, however deep its pool is.
+  over = patch.depth_over(relief)
+  depth = mix(over, min(over, 0.1), patch.newly_set * relief.stone)
   dry = land.dry_color(uv, place, colors)
   damp = dry * (
     1 - smoothstep(0.05, 0.6, patch.wet) * smoothstep(0.3, 0, relief.height - patch.level) * 0.35
