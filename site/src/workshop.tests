@@ -71,3 +71,18 @@ test "one notch mends Alder Brook, and a year that's open leads on to the next r
   wait(500ms)
   expect tab.value("Reach") == "mill" and tab.texts(css(".home strong")) == ["0"]
 }
+
+test "the news of an open year goes when the works change, in the last reach too" {
+  set_time_limit(10m)
+  tab = open_unseen()
+  tab.click("Pause")
+  tab.type("Reach", "Bare Chute")
+  tab.click("Show me")
+  tab.click("Pause")
+  news = "Bare Chute is open in all four seasons."
+  expect test_tabs.becomes_true(150s, () => tab.is_visible(news))
+  tab.click("Pause")
+  tab.click("Clear")
+  wait(500ms)
+  expect tab.texts(css(".verdict")) == ["Not surveyed yet"] and not tab.is_visible(news)
+}
