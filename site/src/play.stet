@@ -84,11 +84,16 @@ task run_river {
   }
 }
 
+// Only a toast that has a button goes when this stops, as it must once the works change.
 task congratulate {
   run while @report?.record.is_open_all_year() == true
 
   news = "{workshop.reach.title} is open in all four seasons."
-  next = workshop.reach.next() else return toasts.show(news, kind: :success)
+  next = workshop.reach.next() else {
+    _ = await toasts.show_with_button(news, "OK", kind: :success, duration: 5s)
+    return
+  }
+
   if await toasts.show_with_button(news, "On to {next.title}", kind: :success, duration: 30s) {
     workshop.go_to(next)
   }

@@ -82,7 +82,7 @@ test "the news of an open year goes when the works change, in the last reach too
   news = "Bare Chute is open in all four seasons."
   expect test_tabs.becomes_true(150s, () => tab.is_visible(news))
   tab.click("Pause")
-  tab.click("Clear")
+  tab.press("ctrl+z")
   wait(500ms)
   expect tab.texts(css(".verdict")) == ["Not surveyed yet"] and not tab.is_visible(news)
 }
