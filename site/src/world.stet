@@ -38,7 +38,7 @@ pub type World {
   claim @is_survey_old or identical(@surveyed, @built)
 
 pub fn World.new(reach: Reach, take built: Works) -> World {
-  claim result.survey is not none
+  claim result.survey is not none and not result.is_survey_old
 
   river = reach.flooded(built)
   waters = Soundings.of(river)
@@ -71,7 +71,7 @@ fn World.ceiling(self, cell: Cell) -> F64? {
 }
 
 pub fn World.set_paused(edit self, is_paused: Bool) {
-  claim @is_paused == is_paused
+  claim @is_paused == is_paused and @is_survey_old == old @is_survey_old
 
   // Pausing alone takes nothing away.
   claim if not is_paused or not @is_survey_old { identical(@survey, old @survey) }
@@ -103,6 +103,10 @@ pub fn World.skip_to(edit self, season: Season) { @year.skip_to(season) }
 
 pub fn World.step(edit self) {
   require not @is_paused
+
+  // Only a change makes a survey old, and there's a new one twice a second.
+  claim if @is_survey_old { old @is_survey_old }
+  claim if @ticks % 30 == 0 { @survey is not none and not @is_survey_old }
 
   @ticks += 1
   @year.step(tick_seconds)
