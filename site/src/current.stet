@@ -29,6 +29,7 @@ pub type Faces {
   speed: List<F64> = List.filled(cell_count, 0.0),
   pub readonly flow: List<F64> = List.filled(cell_count, 0.0),
 }
+  claim @stride == 1 or @stride == columns
 
 // Along x, a positive speed is upstream.
 pub type Current { pub readonly along_x: Faces, pub readonly along_y: Faces }
@@ -39,6 +40,9 @@ pub fn Current.new() -> Current {
 
 // `beds` and `depths` are in meters, for each cell.
 pub fn Current.step(edit self, edit water: Water, beds: [F64], depths: [F64]) {
+  // The current only moves water about. None enters or leaves by it.
+  claim water.entered == old water.entered and water.left == old water.left
+
   speeds_x = @along_x.next_speeds(@along_y, beds, depths)
   speeds_y = @along_y.next_speeds(@along_x, beds, depths)
   @along_x.carry(edit water, speeds_x, beds, depths)
@@ -50,8 +54,17 @@ pub fn Faces.flow_through(self, cell: Cell) -> F64 {
   if cell < @stride { @flow[cell] } else { (@flow[cell - @stride] + @flow[cell]) / 2 }
 }
 
+// Nothing moves along x from the end of one row to the start of the next.
+spec fn Faces.keeps_to_rows(self, speeds: [F64]) -> Bool {
+  every near, speed in speeds {
+    if @stride == 1 and (near + 1) % columns == 0 { speed == 0 }
+  }
+}
+
 // The first and last rows are solid bank, and nothing crosses the end of a row.
 fn Faces.next_speeds(self, across: Faces, beds: [F64], depths: [F64]) -> List<F64> {
+  claim @keeps_to_rows(result)
+
   var speeds = List.filled(cell_count, 0.0)
   for near in columns..cell_count - columns {
     far = near + @stride
@@ -98,6 +111,8 @@ fn arriving(flows: F64, depth: F64) -> F64 {
 }
 
 fn Faces.carry(edit self, edit water: Water, take speeds: List<F64>, beds: [F64], depths: [F64]) {
+  proved require @keeps_to_rows(speeds)
+
   for near in columns..cell_count - columns {
     speed = speeds[near]
     if speed == 0 {

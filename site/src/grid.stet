@@ -45,6 +45,11 @@ pub fn beside(cell: Cell, heading: Heading) -> Cell? {
   cell_in(column_of(cell) + heading.x, row_of(cell) + heading.y)
 }
 
+// The two cells share a side. The end of one row doesn't touch the start of the next.
+pub spec fn are_neighbors(a: Cell, b: Cell) -> Bool {
+  (column_of(a) - column_of(b)).abs() + (row_of(a) - row_of(b)).abs() == 1
+}
+
 pub fn center_of(cell: Cell) -> Vec2 {
   vec2(F32(column_of(cell)) + 0.5, F32(row_of(cell)) + 0.5) * cell_meters
 }

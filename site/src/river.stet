@@ -9,24 +9,23 @@ const milliliters_per_meter = 1000.0 * F64(milliliters_per_millimeter)
 
 // `beds` has the height of each cell's bottom, in meters. Water enters by the cells of `inlet`.
 pub type River {
-  pub readonly water: Water = Water(),
+  pub readonly water: Water,
   pub readonly beds: List<F64>,
   current: Current = Current(),
   inlet: List<Cell>,
   tailwater: F64,
 } where beds.size == cell_count
+  claim every cell in @inlet { grid.column_of(cell) == columns - 1 }
 
 // A river whose hollows are full, and which hasn't begun to flow.
 pub fn River.new(valley: Valley, take beds: List<F64>) -> River {
   require beds.size == cell_count
 
   inlet = edge_cells(columns - 1).filter(cell => valley.inland(grid.center_of(cell)) < -0.5)
-  var river = River { beds, inlet, tailwater: F64(valley.tailwater()) }
-  for cell, level in spill_levels(river.beds, river.tailwater) {
-    river.water.pour_in(cell, milliliters(level - river.beds[cell]))
-  }
-
-  river
+  tailwater = F64(valley.tailwater())
+  levels = spill_levels(beds, tailwater)
+  water = Water(List.filled_by(cell_count, cell => milliliters(levels[cell] - beds[cell])))
+  River { water, beds, inlet, tailwater }
 }
 
 // Water that stood where a stone is set is lifted with the bed, and runs off.
@@ -39,6 +38,9 @@ pub fn River.reshape(edit self, take beds: List<F64>) {
 
 // `inflow` is in cubic meters a second.
 pub fn River.step(edit self, inflow: F64) {
+  // The ledger is never started afresh.
+  claim @water.entered >= old @water.entered and @water.left >= old @water.left
+
   share = inflow * step_seconds * 1e6 / F64(@inlet.size)
   for cell in @inlet { @water.pour_in(cell, share.to_int_clamped(0, 1_000_000)) }
 
@@ -74,6 +76,7 @@ fn milliliters(depth: F64) -> Size {
 
 fn edge_cells(column: Int) -> List<Cell> {
   require 0 <= column < columns
+  claim every cell in result { grid.column_of(cell) == column }
 
   List.filled_by(rows, row => row * columns + column)
 }

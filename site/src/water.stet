@@ -1,5 +1,6 @@
 // The water in the channel, counted in whole milliliters. Other modules can only move it by these
-// methods, so no rounding or mistake of theirs can make or lose a drop.
+// methods, so no rounding or mistake of theirs can make or lose a drop. Each caller has to prove
+// that water enters at the top, leaves at the mouth, and in between goes only from cell to cell.
 import ./grid { Cell, cell_count }
 
 // A cell is 40 cm on a side, so this much water makes it a millimeter deeper.
@@ -13,10 +14,12 @@ pub type Water {
   // The water in the channel always equals what entered minus what left.
   claim @cells.sum() == @entered - @left
 
-pub fn Water.new() -> Water {
-  claim result.entered == 0 and result.left == 0
+// The water that's in the channel to begin with counts as having entered.
+pub fn Water.new(take cells: List<Size>) -> Water {
+  require cells.size == cell_count
+  claim result.cells == cells and result.left == 0
 
-  Water { cells: List.filled(cell_count, 0) }
+  Water { entered: cells.sum(), cells }
 }
 
 pub fn Water.held(self) -> Int {
@@ -26,6 +29,7 @@ pub fn Water.held(self) -> Int {
 }
 
 pub fn Water.pour_in(edit self, cell: Cell, amount: Size) {
+  proved require grid.column_of(cell) == grid.columns - 1
   claim @cells[cell] == old @cells[cell] + amount
   claim @left == old @left
   claim every other in 0..cell_count { other == cell or @cells[other] == (old @cells)[other] }
@@ -36,6 +40,7 @@ pub fn Water.pour_in(edit self, cell: Cell, amount: Size) {
 
 // Lets out as much of `wanted` as the cell has.
 pub fn Water.let_out(edit self, cell: Cell, wanted: Size) {
+  proved require grid.column_of(cell) == 0
   claim @cells[cell] == max(old @cells[cell] - wanted, 0)
   claim @entered == old @entered
   claim every other in 0..cell_count { other == cell or @cells[other] == (old @cells)[other] }
@@ -48,6 +53,7 @@ pub fn Water.let_out(edit self, cell: Cell, wanted: Size) {
 // Moves as much of `wanted` as `from` has, and returns how much that was.
 pub fn Water.trade(edit self, from: Cell, to: Cell, wanted: Size) -> Size {
   require from != to
+  proved require grid.are_neighbors(from, to)
   claim result == min(wanted, old @cells[from])
   claim @cells[from] == old @cells[from] - result and @cells[to] == old @cells[to] + result
   claim @entered == old @entered and @left == old @left
