@@ -11,6 +11,8 @@ pub data Sounding { depth: Millimeters, level: Millimeters, speed: Millimeters }
 pub data Soundings { cells: List<Sounding> } where cells.size == cell_count
 
 pub fn Soundings.of(river: River) -> Soundings {
+  claim result.are_true_of(river)
+
   // No cell is taken to be deeper than the water that's really in it.
   claim every cell in 0..cell_count {
     result.at(cell).depth * milliliters_per_millimeter <= river.water.cells[cell]
@@ -21,7 +23,29 @@ pub fn Soundings.of(river: River) -> Soundings {
 
 pub fn Soundings.at(self, cell: Cell) -> Sounding { @cells[cell] }
 
+pub spec fn Soundings.are_true_of(self, river: River) -> Bool {
+  every cell in 0..cell_count { @at(cell).is_true_of(river, cell) }
+}
+
+// The depth is the cell's water, and the level is that on top of its bed, each rounded down to a
+// millimeter. The level is only promised for a surface that's 0 to 1,000 m high.
+pub spec fn Sounding.is_true_of(self, river: River, cell: Cell) -> Bool {
+  @depth == min(river.water.cells[cell] / 160, 1_000_000)
+    and if is_on_scale(river, cell) { -0.001 <= surface(river, cell) - F64(@level) <= 1.001 }
+}
+
+// In millimeters, from the bed and the ledger alone.
+pub spec fn surface(river: River, cell: Cell) -> F64 {
+  river.beds[cell] * 1000 + F64(river.water.cells[cell]) / 160
+}
+
+pub spec fn is_on_scale(river: River, cell: Cell) -> Bool {
+  -1000 <= river.beds[cell] <= 1000 and 0 <= surface(river, cell) <= 1_000_000
+}
+
 fn sound(river: River, cell: Cell) -> Sounding {
+  claim result.is_true_of(river, cell)
+
   depth = min(river.water.cells[cell] / milliliters_per_millimeter, 1_000_000)
   speed = if depth == 0 { 0 } else { millimeters(F64(river.velocity(cell).length())) }
   Sounding { depth, level: millimeters(river.level(cell)), speed }
