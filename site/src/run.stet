@@ -41,6 +41,9 @@ pub fn Run.new(found: Survey) -> Run {
 }
 
 pub fn Run.step(edit self, river: River, waters: Soundings, seconds: F32) {
+  proved require waters.are_true_of(river)
+  claim before Salmon.step(_, swum_in, _, _, _, _) { identical(swum_in, river) }
+
   if @rng.chance(F64(seconds) / seconds_between_arrivals) { @admit(waters) }
   for edit splash in @splashes { splash.age += seconds }
   @splashes.retain(splash => splash.age < splash_seconds)

@@ -60,11 +60,19 @@ pub fn Salmon.step(
   edit rng: Rng,
   seconds: F32,
 ) {
+  // Measurements that are even a step old won't do.
+  proved require waters.are_true_of(river)
+
+  spec from = old @climber.stop.cell
+
   // Each leap that the viewer sees is one that the water allowed at the moment it began.
-  claim if @activity is :leaping(_)
-      and (old @activity is not :leaping(_) or @climber.stop != old @climber.stop) {
-    moves.is_deep_enough(waters, old @climber.stop.cell, @climber.stop.move)
+  claim if @has_leaped_since(old self) {
+    moves.is_deep_enough(waters, from, @climber.stop.move)
+      and @climber.stop.move.end(from) == some(@climber.stop.cell)
   }
+
+  // Whatever was measured, no salmon gains height in the river itself that its pool doesn't allow.
+  claim is_fair_climb(river, from, @climber.stop.cell, @has_leaped_since(old self))
 
   @elapsed += seconds
   if @elapsed >= @duration {
@@ -75,6 +83,49 @@ pub fn Salmon.step(
   before = @at
   @at = @next_place(waters, room, seconds)
   @turn((@at - before) / seconds, river.velocity(@climber.stop.cell), seconds)
+  proof measured_climb_is_fair(river, waters, from, @climber.stop.cell, @has_leaped_since(old self))
+}
+
+pub spec fn Salmon.has_leaped_since(self, before: Salmon) -> Bool {
+  @activity is :leaping(_)
+    and (before.activity is not :leaping(_) or @climber.stop != before.climber.stop)
+}
+
+// This goes by the beds and the ledger alone, and allows 2 mm for rounding. 64 liters make a cell
+// 40 cm deep.
+pub spec fn is_fair_climb(river: River, from: Cell, to: Cell, is_leap: Bool) -> Bool {
+  if soundings.is_on_scale(river, from) and soundings.is_on_scale(river, to) {
+    rise = soundings.surface(river, to) - soundings.surface(river, from)
+    pool = river.water.cells[from]
+    if is_leap {
+      pool >= 64_000 and rise <= 802 and (rise - 2) * 1.25 <= F64(pool) / 160
+    } else {
+      rise <= 122
+    }
+  }
+}
+
+proof fn measured_climb_is_fair(
+  river: River,
+  waters: Soundings,
+  from: Cell,
+  to: Cell,
+  is_leap: Bool,
+) {
+  require waters.are_true_of(river)
+
+  spec pool = waters.at(from)
+  spec rise = waters.at(to).level - pool.level
+
+  require if is_leap {
+    pool.depth >= 400 and rise <= 800 and rise * 5 <= pool.depth * 4
+  } else {
+    rise <= 120
+  }
+
+  claim is_fair_climb(river, from, to, is_leap)
+
+  prove pool.is_true_of(river, from) and waters.at(to).is_true_of(river, to)
 }
 
 // The next activity, and how long it will last.

@@ -104,6 +104,10 @@ pub fn World.skip_to(edit self, season: Season) { @year.skip_to(season) }
 pub fn World.step(edit self) {
   require not @is_paused
 
+  // The salmon move once, in the river as this step leaves it.
+  claim Run.step.calls.size == 1
+  claim every Run.step(_, swum_in, _, _) returned _ { identical(swum_in, @river) }
+
   // Only a change makes a survey old, and there's a new one twice a second.
   claim if @is_survey_old { old @is_survey_old }
   claim if @ticks % 30 == 0 { @survey is not none and not @is_survey_old }
