@@ -37,6 +37,8 @@ pub fn Reach.beds(self, built: Works) -> List<F64> {
 
 // The river in full flood, as it is when the year begins. A surge fills its pools sooner.
 pub fn Reach.flooded(self, built: Works) -> River {
+  claim identical(result.beds, @beds(built))
+
   var river = River(@valley(), @beds(built))
   for _ in 0..300 { river.step(@flood * 1.6) }
   for _ in 0..300 { river.step(@flood) }

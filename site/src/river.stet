@@ -20,6 +20,7 @@ pub type River {
 // A river whose hollows are full, and which hasn't begun to flow.
 pub fn River.new(valley: Valley, take beds: List<F64>) -> River {
   require beds.size == cell_count
+  claim identical(result.beds, beds)
 
   inlet = edge_cells(columns - 1).filter(cell => valley.inland(grid.center_of(cell)) < -0.5)
   tailwater = F64(valley.tailwater())
@@ -31,13 +32,15 @@ pub fn River.new(valley: Valley, take beds: List<F64>) -> River {
 // Water that stood where a stone is set is lifted with the bed, and runs off.
 pub fn River.reshape(edit self, take beds: List<F64>) {
   require beds.size == cell_count
-  claim identical(@water, old @water)
+  claim identical(@water, old @water) and identical(@beds, beds)
 
   @beds = beds
 }
 
 // `inflow` is in cubic meters a second.
 pub fn River.step(edit self, inflow: F64) {
+  claim identical(@beds, old @beds)
+
   // The ledger is never started afresh.
   claim @water.entered >= old @water.entered and @water.left >= old @water.left
 

@@ -16,7 +16,7 @@ import ./works { Works }
 pub const tick_seconds = 1.0 / 60.0
 const ticks_between_surveys = 30
 
-// `surveyed` is what had been built at the last survey, which is old once the works have changed.
+// `surveyed` is the river as it was at the last survey, which is old once the works have changed.
 pub type World {
   pub readonly reach: Reach,
   pub readonly built: Works,
@@ -25,7 +25,7 @@ pub type World {
   heaps: Heaps = Heaps(),
   pub readonly foam: Foam,
   pub readonly survey: Survey?,
-  surveyed: ProofOnly<Works>,
+  surveyed: ProofOnly<River>,
   is_survey_old: Bool = false,
   pub readonly run: Run,
   pub readonly year: Year = Year(),
@@ -33,18 +33,28 @@ pub type World {
   pub readonly ticks: Size = 0,
   pub readonly is_paused: Bool = false,
 }
+  // The river runs over just what has been built.
+  claim identical(@river.beds, @reach.beds(@built))
+  claim @is_survey_old or @waters.are_true_of(@river)
+  claim if @survey is some(found) { is_survey_of(found, @surveyed) }
   // A paused world has no verdict, route or cross that belongs to other works than its own.
-  claim if @is_paused and @survey is not none { identical(@surveyed, @built) }
-  claim @is_survey_old or identical(@surveyed, @built)
+  claim if @is_paused and @survey is not none { identical(@surveyed.beds, @reach.beds(@built)) }
+  claim @is_survey_old or identical(@surveyed.beds, @reach.beds(@built))
+
+pub spec fn is_survey_of(found: Survey, river: River) -> Bool {
+  identical(found, Survey.of(Soundings.of(river)))
+}
 
 pub fn World.new(reach: Reach, take built: Works) -> World {
-  claim result.survey is not none and not result.is_survey_old
+  claim result.reach == reach and identical(result.built, built)
+  claim result.survey is some(found) and is_survey_of(found, result.river)
+  claim not result.is_survey_old
 
   river = reach.flooded(built)
   waters = Soundings.of(river)
   survey = Survey.of(waters)
   (foam, run) = (Foam(river, waters), Run(survey))
-  World { reach, surveyed: proof_only(built), built, river, waters, foam, survey, run }
+  World { reach, surveyed: proof_only(river), built, river, waters, foam, survey, run }
 }
 
 pub fn World.seconds(self) -> F64 { F64(@ticks) * tick_seconds }
@@ -74,6 +84,7 @@ pub fn World.set_paused(edit self, is_paused: Bool) {
   claim @is_paused == is_paused and @is_survey_old == old @is_survey_old
 
   // Pausing alone takes nothing away.
+  claim identical(self, World { ..old self, is_paused, survey: @survey })
   claim if not is_paused or not @is_survey_old { identical(@survey, old @survey) }
 
   if is_paused and @is_survey_old { @survey = none }
@@ -82,6 +93,7 @@ pub fn World.set_paused(edit self, is_paused: Bool) {
 
 // A running river keeps its old survey for the moment until the next, so that nothing flickers.
 pub fn World.rebuild(edit self, take built: Works) {
+  claim @reach == old @reach and identical(@built, built)
   claim if @is_paused { @survey is none } else { identical(@survey, old @survey) }
 
   // Setting or removing a stone neither makes nor loses water, and takes no time.
@@ -99,7 +111,11 @@ pub fn World.rebuild(edit self, take built: Works) {
   if @is_paused { @survey = none }
 }
 
-pub fn World.skip_to(edit self, season: Season) { @year.skip_to(season) }
+pub fn World.skip_to(edit self, season: Season) {
+  claim identical(self, World { ..old self, year: @year })
+
+  @year.skip_to(season)
+}
 
 pub fn World.step(edit self) {
   require not @is_paused
@@ -108,9 +124,20 @@ pub fn World.step(edit self) {
   claim Run.step.calls.size == 1
   claim every Run.step(_, swum_in, _, _) returned _ { identical(swum_in, @river) }
 
-  // Only a change makes a survey old, and there's a new one twice a second.
+  // Only a change makes a survey old, and there's a new one twice a second, of the world's own
+  // water.
   claim if @is_survey_old { old @is_survey_old }
-  claim if @ticks % 30 == 0 { @survey is not none and not @is_survey_old }
+  claim @ticks == old @ticks + 1
+  claim if @ticks % 30 == 0 {
+    @survey is some(found) and is_survey_of(found, @river) and not @is_survey_old
+  } else {
+    identical(@survey, old @survey)
+  }
+
+  // Time changes nothing that was built, and the ledger carries on.
+  claim @reach == old @reach and identical(@built, old @built)
+  claim @river.water.entered >= old @river.water.entered
+    and @river.water.left >= old @river.water.left
 
   @ticks += 1
   @year.step(tick_seconds)
@@ -120,7 +147,7 @@ pub fn World.step(edit self) {
   @run.step(@river, @waters, F32(tick_seconds))
   if @ticks % 4 == 1 { @foam.step(@river, @waters, F32(tick_seconds * 4)) }
   if @ticks % ticks_between_surveys == 0 {
-    (@survey, @surveyed, @is_survey_old) = (Survey.of(@waters), proof_only(@built), false)
+    (@survey, @surveyed, @is_survey_old) = (Survey.of(@waters), proof_only(@river), false)
   }
 
   // A season isn't blamed for a blockage that's left over from the one before.
