@@ -18,11 +18,37 @@ pub type Record {
 
 pub fn Record.new() -> Record { Record {} }
 
+pub spec fn Record.is_blank(self) -> Bool {
+  @open_seconds == 0 and @blocked_seconds == 0 and every season: Season { @of(season) == :untried }
+}
+
 pub fn Record.of(self, season: Season) -> Outcome { @outcomes[Int(season)] }
 
-pub fn Record.is_open_all_year(self) -> Bool { @outcomes.all(it => it == :passed) }
+pub fn Record.is_open_all_year(self) -> Bool {
+  claim result == every season: Season { @of(season) == :passed }
+
+  @outcomes.all(it => it == :passed)
+}
 
 pub fn Record.note(edit self, season: Season, is_open: Bool, seconds: F64) {
+  spec open_for = (if season == old @season { old @open_seconds } else { 0.0 }) + seconds
+  spec blocked_for = (if season == old @season { old @blocked_seconds } else { 0.0 }) + seconds
+
+  // 20 seconds of open water pass a season, and a block of 2 fails it and starts that count again.
+  claim @of(season)
+    == if is_open and open_for >= 20 {
+      :passed
+    } else if not is_open and blocked_for >= 2 {
+      :failed
+    } else {
+      (old self).of(season)
+    }
+
+  claim if is_open { identical(@open_seconds, open_for) and @blocked_seconds == 0 }
+  claim if not is_open { identical(@blocked_seconds, blocked_for) }
+  claim if not is_open and blocked_for >= 2 { @open_seconds == 0 }
+  claim every other: Season { other == season or @of(other) == (old self).of(other) }
+
   if season != @season {
     (@season, @open_seconds, @blocked_seconds) = (season, 0.0, 0.0)
   }

@@ -35,6 +35,8 @@ pub type World {
 }
   // The river runs over just what has been built.
   claim identical(@river.beds, @reach.beds(@built))
+  // The record owes nothing to a survey of other works.
+  claim if @is_survey_old { @record.is_blank() }
   claim @is_survey_old or @waters.are_true_of(@river)
   claim if @survey is some(found) { is_survey_of(found, @surveyed) }
   // A paused world has no verdict, route or cross that belongs to other works than its own.
@@ -94,6 +96,7 @@ pub fn World.set_paused(edit self, is_paused: Bool) {
 // A running river keeps its old survey for the moment until the next, so that nothing flickers.
 pub fn World.rebuild(edit self, take built: Works) {
   claim @reach == old @reach and identical(@built, built)
+  claim @record.is_blank()
   claim if @is_paused { @survey is none } else { identical(@survey, old @survey) }
 
   // Setting or removing a stone neither makes nor loses water, and takes no time.
@@ -134,6 +137,16 @@ pub fn World.step(edit self) {
     identical(@survey, old @survey)
   }
 
+  // The record gets the survey's verdict for this season, one tick at a time.
+  claim Record.note.calls.size <= 1
+  claim every Record.note(_, season, is_open, seconds) returned _ {
+    season == @year.season
+      and seconds == tick_seconds
+      and @survey is some(found)
+      and is_open == (found.climb.blockage is none)
+      and (is_open or @year.seconds > 9)
+  }
+
   // Time changes nothing that was built, and the ledger carries on.
   claim @reach == old @reach and identical(@built, old @built)
   claim @river.water.entered >= old @river.water.entered
@@ -149,6 +162,8 @@ pub fn World.step(edit self) {
   if @ticks % ticks_between_surveys == 0 {
     (@survey, @surveyed, @is_survey_old) = (Survey.of(@waters), proof_only(@river), false)
   }
+
+  if @is_survey_old { return }
 
   // A season isn't blamed for a blockage that's left over from the one before.
   is_open = (@survey else return).climb.blockage is none

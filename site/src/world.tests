@@ -35,6 +35,19 @@ test "a year's record shows which season fails, and a change to the works wipes 
   expect world.record.of(:spring) == :untried
 }
 
+test "the old works' survey doesn't count toward the new works' 20 seconds" {
+  set_time_limit(2m)
+  var world = as_found(:brook)
+  world.rebuild(Reach.brook.example())
+
+  // The first survey of the new works comes after half a second.
+  run_for(edit world, 20)
+  for _ in 0..25 { world.step() }
+  expect world.record.of(:spring) == :untried
+  for _ in 0..10 { world.step() }
+  expect world.record.of(:spring) == :passed
+}
+
 test "each example stays open as the seasons turn" {
   set_time_limit(3m)
   reach = each(Reach.all)
