@@ -41,12 +41,20 @@ pub fn Move.is_leap(self) -> Bool { @span > 1 }
 
 // Where a move has come to after `cells` of its span. It's none beyond the grid.
 pub fn Move.along(self, from: Cell, cells: Span) -> Cell? {
+  spec column = grid.column_of(from) + @heading.x * cells
+  spec row = grid.row_of(from) + @heading.y * cells
+
+  claim (result is not none) == (0 <= column < grid.columns and 0 <= row < grid.rows)
+  claim if result is some(cell) { grid.column_of(cell) == column and grid.row_of(cell) == row }
+
   grid.cell_in(grid.column_of(from) + @heading.x * cells, grid.row_of(from) + @heading.y * cells)
 }
 
 pub fn Move.end(self, from: Cell) -> Cell? { @along(from, @span) }
 
 pub fn is_restful(water: Sounding) -> Bool {
+  claim result == (water.depth >= 400 and water.speed <= 700)
+
   water.depth >= rest_depth and water.speed <= rest_speed
 }
 
@@ -69,6 +77,16 @@ pub fn hurdle(waters: Soundings, from: Cell, move: Move) -> Hurdle {
     }
   }
 
+  // It makes the hurdle out to be no worse than it is.
+  claim result.height == 0 or any cells in 1..=move.span {
+    move.along(from, cells) is some(under)
+      and waters.at(under).level - waters.at(from).level == result.height
+  }
+
+  claim result.thinnest == 1_000_000 or any cells in 1..=move.span {
+    move.along(from, cells) is some(under) and waters.at(under).depth == result.thinnest
+  }
+
   var found = Hurdle { height: 0, thinnest: 1_000_000 }
   for cells in 1..=move.span {
     under = waters.at(move.along(from, cells) else continue)
@@ -81,6 +99,8 @@ pub fn hurdle(waters: Soundings, from: Cell, move: Move) -> Hurdle {
 
 // Why a rested salmon can't make this move, or none if it can.
 pub fn refusal(waters: Soundings, from: Cell, move: Move) -> Refusal? {
+  claim (result is none) == is_allowed(waters, from, move)
+  claim if result is some(reason) { is_truly_told(reason, waters, from, move) }
   claim if result is none and move.is_leap() { is_deep_enough(waters, from, move) }
 
   // No move strands a salmon, or puts it in water that it can't swim against.
@@ -119,6 +139,43 @@ fn leap_refusal(pool: Sounding, over: Hurdle) -> Refusal? {
 
   // Salmon leap at falling water, and won't throw themselves at bare stone.
   if over.thinnest < swim_depth { :crest_too_thin(over.thinnest) } else { none }
+}
+
+// README.md's table of what a salmon needs to swim and to leap, apart from the code that applies
+// it.
+pub spec fn is_allowed(waters: Soundings, from: Cell, move: Move) -> Bool {
+  to = move.end(from) else return false
+  (there, rise) = (waters.at(to), waters.at(to).level - waters.at(from).level)
+  there.speed <= 3500
+    and if move.span == 1 {
+      there.depth >= 120 and -120 <= rise <= 120
+    } else {
+      there.depth >= 400
+        and rise > 120
+        and is_deep_enough(waters, from, move)
+        and every cells in 1..=move.span {
+          if move.along(from, cells) is some(under) { waters.at(under).depth >= 120 }
+        }
+    }
+}
+
+// A refusal's figures are the water's own, and do break the limit that it names.
+pub spec fn is_truly_told(reason: Refusal, waters: Soundings, from: Cell, move: Move) -> Bool {
+  to = move.end(from) else return reason == :no_water_ahead
+  (here, there, over) = (waters.at(from), waters.at(to), hurdle(waters, from, move))
+  match reason {
+    :too_shallow(depth) => depth == there.depth and depth < (if move.span == 1 { 120 } else { 400 })
+    :too_fast(speed) => speed == there.speed and speed > 3500
+    :too_steep(step) => move.span == 1 and step == (there.level - here.level).abs() and step > 120
+    :too_high(height) => move.span > 1 and height == over.height and height > 800
+    :pool_too_shallow(height, depth) => move.span > 1
+      and height == over.height
+      and depth == here.depth
+      and (depth < 400 or depth * 4 < height * 5)
+    :crest_too_thin(depth) => move.span > 1 and depth == over.thinnest and depth < 120
+    :nothing_to_leap => move.span > 1 and there.level - here.level <= 120
+    :no_water_ahead | :too_tired => false
+  }
 }
 
 // The rule for leaps, apart from the code that applies it. The pool is at least 40 cm deep, and a

@@ -27,6 +27,9 @@ pub fn effort(move: Move, into: Sounding) -> Int {
 // Why a salmon that has come this far can't make the move, or none if it can.
 pub fn Stop.obstacle(self, waters: Soundings, move: Move) -> Refusal? {
   claim (result is none) == (@after(waters, move) is not none)
+  claim if result is some(reason) {
+    reason == (moves.refusal(waters, @cell, move) else :too_tired)
+  }
 
   if moves.refusal(waters, @cell, move) is some(reason) { return reason }
   if @after(waters, move) is none { :too_tired } else { none }
@@ -34,6 +37,13 @@ pub fn Stop.obstacle(self, waters: Soundings, move: Move) -> Refusal? {
 
 pub fn Stop.after(self, waters: Soundings, move: Move) -> Stop? {
   claim if result is some(next) { follows(waters, self, next) and next.move == move }
+
+  // Nothing else stops a salmon, and wherever it can rest, it gets all its strength back.
+  claim (result is not none)
+    == (moves.is_allowed(waters, @cell, move)
+      and move.end(@cell) is some(to)
+      and @fatigue + effort(move, waters.at(to)) <= stamina)
+  claim if result is some(next) and moves.is_restful(waters.at(next.cell)) { next.fatigue == 0 }
 
   if moves.refusal(waters, @cell, move) is not none { return none }
   cell = try move.end(@cell)
