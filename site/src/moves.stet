@@ -26,6 +26,15 @@ fn with_spans(spans: [Span]) -> List<Move> {
   spans.flat_map(span => grid.headings.map(heading => Move { heading, span }))
 }
 
+// It goes one of the eight ways, and is a swim of one cell or a leap of three to five.
+pub spec fn Move.is_natural(self) -> Bool { @span != 2 and (@heading.x != 0 or @heading.y != 0) }
+
+pub proof fn lists_have(move: Move) {
+  claim all.has(move) == move.is_natural()
+  claim swims.has(move) == (move.is_natural() and move.span == 1)
+  claim leaps.has(move) == (move.is_natural() and move.span > 1)
+}
+
 pub type Refusal =
   | no_water_ahead
   | too_shallow(depth: Int)

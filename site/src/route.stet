@@ -63,3 +63,9 @@ pub spec fn follows(waters: Soundings, from: Stop, to: Stop) -> Bool {
 pub spec fn is_route(waters: Soundings, stops: [Stop]) -> Bool {
   stops.size > 0 and every k in 1..stops.size { follows(waters, stops[k - 1], stops[k]) }
 }
+
+pub spec fn is_route_from(waters: Soundings, start: Stop, stops: [Stop]) -> Bool {
+  is_route(waters, stops)
+    and stops[0] == start
+    and every k in 1..stops.size { stops[k].move.is_natural() }
+}

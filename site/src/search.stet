@@ -3,8 +3,10 @@
 import shading
 import ./grid { Cell, cell_count }
 import ./moves { Move }
-import ./route { Stop, follows, is_route }
+import ./route { Stop, follows, is_route, is_route_from }
 import ./soundings { Sounding, Soundings }
+
+part proofs/search
 
 // A salmon that gets to this column is past the dam.
 pub const top_column = 91
@@ -26,12 +28,16 @@ pub type Search {
     if it is some(k) { k < @visits.size and @visits[k].stop.cell == cell }
   }
   claim if @arrival is some(k) { k < @visits.size and is_at_top(@visits[k].stop.cell) }
+  claim every cell, it in @freshest {
+    if it is not none and is_at_top(cell) { @arrival is not none }
+  }
 
 pub fn is_at_top(cell: Cell) -> Bool { grid.column_of(cell) >= top_column }
 
 // Salmon with different `whim`s like slightly different routes. It doesn't change what they reach.
 pub fn Search.from(waters: Soundings, start: Cell, whim: Int = 0) -> Search {
   claim identical(result.waters, waters) and result.start() == Stop.rested(start)
+  claim result.is_complete()
 
   var search = Search {
     waters,
@@ -42,8 +48,18 @@ pub fn Search.from(waters: Soundings, start: Cell, whim: Int = 0) -> Search {
   var waiting = Heap<(Int, Size)>(), offers = List<Visit?>.filled(cell_count, none)
   waiting.push((0, 0), is_cheaper)
   while waiting.pop(is_cheaper) is some((_, index)) {
+    invariant search.has_waiting(waiting.items()) and search.has_offers(offers)
+    invariant every cell in 0..cell_count { search.has_left(cell) }
+
     if not search.settle(index) { continue }
-    for visit in search.visits_after(index, whim) {
+    onward = search.visits_after(index, whim)
+    spec here = search.visits[index].stop
+    for done, visit in onward {
+      invariant search.has_waiting(waiting.items()) and search.has_offers(offers)
+      invariant search.stop_at(here.cell) == here
+      invariant every cell in 0..cell_count { cell == here.cell or search.has_left(cell) }
+      invariant every it in onward[..done] { has_visit(search.visits, it.stop) }
+
       if offers[visit.stop.cell] is some(offer) and offer.is_as_good_as(visit) { continue }
       offers[visit.stop.cell] = visit
       waiting.push((visit.cost, search.visits.size), is_cheaper)
@@ -54,12 +70,50 @@ pub fn Search.from(waters: Soundings, start: Cell, whim: Int = 0) -> Search {
   search
 }
 
+// It has a way to this stop's cell that leaves a salmon no more tired.
+pub spec fn Search.covers(self, stop: Stop) -> Bool {
+  @stop_at(stop.cell) is some(found) and found.fatigue <= stop.fatigue
+}
+
+// No move from a cell that it has reached leads anywhere new, or anywhere less tired.
+pub spec fn Search.is_complete(self) -> Bool {
+  @covers(@start()) and every cell in 0..cell_count {
+    every move: Move {
+      if move.is_natural()
+          and @stop_at(cell) is some(stop)
+          and stop.after(@waters, move) is some(next) {
+        @covers(next)
+      }
+    }
+  }
+}
+
+// Wherever a salmon could go from the start, by any route at all, a complete search has been.
+pub proof fn misses_no_route(search: Search, stops: [Stop]) {
+  require search.is_complete() and is_route_from(search.waters, search.start(), stops)
+  claim search.covers(stops[stops.size - 1])
+
+  if stops.size > 1 {
+    misses_no_route(search, stops[..stops.size - 1])
+    (before, last) = (stops[stops.size - 2], stops[stops.size - 1])
+    if search.stop_at(before.cell) is some(stop) {
+      prove stop.after(search.waters, last.move) is some(next)
+        and next.cell == last.cell
+        and next.fatigue <= last.fatigue
+    }
+  }
+}
+
 pub fn Search.start(self) -> Stop { @visits[0].stop }
 
 // The least tired that a salmon can be in this cell. It's none if it can't get there.
 pub fn Search.stop_at(self, cell: Cell) -> Stop? { @visits[try @freshest[cell]].stop }
 
 pub fn Search.route_to_top(self) -> List<Stop>? {
+  claim if result is none {
+    every cell in 0..cell_count { @stop_at(cell) is none or not is_at_top(cell) }
+  }
+
   claim if result is some(stops) {
     is_route(@waters, stops) and stops[0] == @start() and is_at_top(stops[stops.size - 1].cell)
   }
@@ -103,10 +157,34 @@ fn Search.settle(edit self, index: Size) -> Bool {
 }
 
 fn Search.visits_after(self, index: Size, whim: Int) -> List<Visit> {
+  require index < @visits.size
+  claim every visit in result {
+    visit.parent == index and follows(@waters, @visits[index].stop, visit.stop)
+  }
+
+  claim every move: Move {
+    if move.is_natural() and @visits[index].stop.after(@waters, move) is some(next) {
+      any visit in result { visit.stop == next }
+    }
+  }
+
   from = @visits[index]
   can_leap = @waters.at(from.stop.cell).depth >= moves.rest_depth
   var found = List<Visit>()
-  for move in if can_leap { moves.all } else { moves.swims } {
+  tried = if can_leap { moves.all[..] } else { moves.swims[..] }
+  prove every move: Move {
+    if move.is_natural() and from.stop.after(@waters, move) is not none { tried.has(move) }
+  } by {
+    moves.lists_have(move)
+  }
+
+  for done, move in tried {
+    invariant every it in tried[..done] {
+      if from.stop.after(@waters, it) is some(next) {
+        any visit in found { visit.stop == next }
+      }
+    }
+
     stop = from.stop.after(@waters, move) else continue
     cost = from.cost + distaste(move, @waters.at(stop.cell)) + fancy(stop.cell, whim)
     found.push(Visit { stop, parent: index, cost })
