@@ -2,7 +2,7 @@
 // tells the player most: the leap that came nearest to working, or else the furthest stroke.
 import ./grid { Cell, Heading, cell_count }
 import ./moves { Move, Refusal }
-import ./search { Search }
+import ./search { Search, top_column }
 import ./soundings { Soundings }
 
 // A salmon can get to `cell`, and there it can't make `move`.
@@ -10,24 +10,64 @@ pub data Blockage { cell: Cell, move: Move, reason: Refusal }
 
 const straight_on = Move { heading: Heading { x: 1, y: 0 }, span: 1 }
 
+// The notch of a slanting weir may be this far below the furthest cell in reach. Anything further
+// back is taken for a wave or a heap of water that salmon have got round.
+const columns_behind = 12
+
 pub spec fn is_met_in(blockage: Blockage, search: Search) -> Bool {
   search.stop_at(blockage.cell) is some(stop)
     and stop.obstacle(search.waters, blockage.move) == blockage.reason
 }
 
+// The move doesn't head downstream, and leads to a cell that's out of reach. No salmon gets more
+// than 12 columns, which is 4.8 m, further upstream than where it starts.
+pub spec fn is_at_the_front(blockage: Blockage, search: Search) -> Bool {
+  blockage.move.heading.x >= 0
+    and blockage.move.end(blockage.cell) is some(end)
+    and search.stop_at(end) is none
+    and reaches_no_further(search, grid.column_of(blockage.cell) + 12)
+}
+
+pub spec fn reaches_no_further(search: Search, column: Int) -> Bool {
+  every cell in 0..cell_count {
+    search.stop_at(cell) is none or grid.column_of(cell) <= column
+  }
+}
+
+// It's a leap up into deep water that's out of reach.
+pub spec fn is_missed_leap(search: Search, from: Cell, move: Move) -> Bool {
+  move.is_natural()
+    and move.is_leap()
+    and move.end(from) is some(end)
+    and search.stop_at(end) is none
+    and search.waters.at(end).depth >= 400
+    and search.waters.at(end).level > search.waters.at(from).level + 120
+}
+
 // This is for a search that didn't get to the top.
 pub fn find(search: Search) -> Blockage {
-  claim is_met_in(result, search)
+  proved require search.is_complete() and reaches_no_further(search, top_column - 1)
+  claim is_met_in(result, search) and is_at_the_front(result, search)
+
+  // Only a leap is marked anywhere short of the furthest column.
+  claim is_missed_leap(search, result.cell, result.move)
+    or reaches_no_further(search, grid.column_of(result.cell))
 
   front = furthest_cell(search)
   (cell, move) = nearest_miss(search, front) else (front, straight_on)
-  stop = search.stop_at(cell) else panic("both are cells that the search reached")
-  reason = stop.obstacle(search.waters, move) else panic("the search would have gone on")
+  stop = search.stop_at(cell) else never
+
+  // The move is refused, or the search would have made it.
+  prove stop.obstacle(search.waters, move) is not none
+  reason = stop.obstacle(search.waters, move) else never
   Blockage { cell, move, reason }
 }
 
 // Of the reachable cells that are furthest upstream, the deepest.
 fn furthest_cell(search: Search) -> Cell {
+  proved require search.is_complete()
+  claim search.stop_at(result) is not none and reaches_no_further(search, grid.column_of(result))
+
   var furthest = search.start().cell
   for cell in 0..cell_count {
     if search.stop_at(cell) is none { continue }
@@ -43,11 +83,20 @@ fn progress(waters: Soundings, cell: Cell) -> (Int, Int) {
 
 // The most promising leap into deep water that's out of reach and higher than the `front`.
 fn nearest_miss(search: Search, front: Cell) -> (Cell, Move)? {
+  claim if result is some((cell, move)) {
+    search.stop_at(cell) is not none
+      and is_missed_leap(search, cell, move)
+      and move.heading.x >= 0
+      and grid.column_of(front) <= grid.column_of(cell) + columns_behind
+  }
+
   var nearest: (Cell, Move)? = none, least = Int.max_value()
   for cell in 0..cell_count {
     if search.stop_at(cell) is none { continue }
+    if grid.column_of(cell) < grid.column_of(front) - columns_behind { continue }
     above = max(search.waters.at(front).level, search.waters.at(cell).level) + moves.swim_rise
     for move in moves.leaps {
+      if move.heading.x < 0 { continue }
       end = move.end(cell) else continue
       landing = search.waters.at(end)
       if landing.level <= above or landing.depth < moves.rest_depth { continue }

@@ -4,7 +4,7 @@ import ./blockage
 import ./grid { Cell, cell_count }
 import ./moves
 import ./route { Stop }
-import ./search { Search, is_at_top }
+import ./search { Search, is_at_top, top_column }
 import ./soundings { Soundings }
 
 // The gravel where salmon spawn, in columns.
@@ -39,6 +39,8 @@ fn gravel(search: Search) -> List<Cell> {
 
 // The resting places that are about as near to the blockage as any.
 fn waiting_places(search: Search) -> List<Cell> {
+  proved require search.is_complete() and blockage.reaches_no_further(search, top_column - 1)
+
   mark = grid.center_of(blockage.find(search).cell)
   restful = reached(search).filter(cell => moves.is_restful(search.waters.at(cell)))
   nearest = restful.map(cell => (grid.center_of(cell) - mark).length()).min() else return []

@@ -32,7 +32,12 @@ pub type Search {
     if it is not none and is_at_top(cell) { @arrival is not none }
   }
 
-pub fn is_at_top(cell: Cell) -> Bool { grid.column_of(cell) >= top_column }
+pub fn is_at_top(cell: Cell) -> Bool {
+  // That's over 2 m past the dam, which stands in column 85.
+  claim result == (grid.column_of(cell) >= 91)
+
+  grid.column_of(cell) >= top_column
+}
 
 // Salmon with different `whim`s like slightly different routes. It doesn't change what they reach.
 pub fn Search.from(waters: Soundings, start: Cell, whim: Int = 0) -> Search {

@@ -13,16 +13,9 @@ pub data Survey { climb: Climb, pools: List<Pool> }
 
 pub fn Survey.of(waters: Soundings) -> Survey {
   claim is_true_of(result.climb, waters)
+  claim result.climb.stops[0] == Stop.rested(mouth(waters))
   claim grid.column_of(result.climb.stops[0].cell) == 0
-
-  // The way is never called blocked if a salmon could get past the dam, by any route at all.
-  claim if result.climb.blockage is not none {
-    every stops: List<Stop> {
-      if is_route_from(waters, Stop.rested(mouth(waters)), stops) {
-        not is_at_top(stops[stops.size - 1].cell)
-      }
-    }
-  }
+  claim if result.climb.blockage is some(mark) { stops_all(mark, waters, result.climb.stops[0]) }
 
   search = Search.from(waters, mouth(waters))
   Survey { climb: Climb.of(search), pools: pools.find(search) }
@@ -31,13 +24,7 @@ pub fn Survey.of(waters: Soundings) -> Survey {
 pub fn Climb.of(search: Search) -> Climb {
   proved require search.is_complete()
   claim is_true_of(result, search.waters) and result.stops[0] == search.start()
-  claim if result.blockage is not none {
-    every stops: List<Stop> {
-      if is_route_from(search.waters, search.start(), stops) {
-        not is_at_top(stops[stops.size - 1].cell)
-      }
-    }
-  }
+  claim if result.blockage is some(mark) { stops_all(mark, search.waters, search.start()) }
 
   prove every stops: List<Stop> {
     if is_route_from(search.waters, search.start(), stops) { search.covers(stops[stops.size - 1]) }
@@ -56,6 +43,19 @@ pub spec fn is_true_of(climb: Climb, waters: Soundings) -> Bool {
   is_route(waters, climb.stops) and climb.stops.last() is some(last) and match climb.blockage {
     none => is_at_top(last.cell)
     some(mark) => mark.cell == last.cell and last.obstacle(waters, mark.move) == mark.reason
+  }
+}
+
+// No route at all gets past the dam, or to where the marked move leads, or more than 12 columns
+// (4.8 m) upstream of the mark. The marked move doesn't head downstream.
+pub spec fn stops_all(mark: Blockage, waters: Soundings, start: Stop) -> Bool {
+  mark.move.heading.x >= 0 and every stops: List<Stop> {
+    if is_route_from(waters, start, stops) {
+      end = stops[stops.size - 1].cell
+      not is_at_top(end)
+        and mark.move.end(mark.cell) != some(end)
+        and grid.column_of(end) <= grid.column_of(mark.cell) + 12
+    }
   }
 }
 

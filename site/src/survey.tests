@@ -40,6 +40,36 @@ test "the mark goes to the notch, and not to the dry wall beside it" {
   expect mark_in(waters).cell == midway(19)
 }
 
+// A pool that ends in a riffle at column 39, with a heap of water in it that's too high to leap.
+fn with_heap_at(column: Int) -> Soundings {
+  var waters = flume([pool(40), Stretch { columns: 1, depth: 60, level: 2000 }])
+  waters.cells[midway(column)] = Sounding { depth: 1500, level: 2900, speed: 0 }
+  waters
+}
+
+test "a heap of water that salmon have left far behind doesn't draw the mark" {
+  mark = mark_in(with_heap_at(each(8, 23)))
+  expect (grid.column_of(mark.cell), mark.reason) == (39, :too_shallow(60))
+}
+
+test "the mark is never on a leap that heads downstream" {
+  expect mark_in(with_heap_at(35)).move.heading.x >= 0
+}
+
+test "the mark still goes to a notch at the low end of a slanting weir" {
+  var waters = flume([pool(1)])
+  for cell, edit water in waters.cells {
+    past_foot = grid.column_of(cell) - (20 + grid.row_of(cell) / 4)
+    crest = if grid.row_of(cell) == 2 { 300 } else { 10 }
+    if past_foot >= 0 {
+      water = Sounding { depth: if past_foot < 2 { crest } else { 1000 }, level: 2500, speed: 0 }
+    }
+  }
+
+  expect mark_in(waters).cell == grid.cell_in(19, 2)
+  expect mark_in(waters).reason == :pool_too_shallow(500, 600)
+}
+
 test "a rapid is marked where a salmon's strength gives out" {
   mark = mark_in(flume([pool(10), Stretch { columns: 1, depth: 300, level: 2000, speed: 3000 }]))
   expect (grid.column_of(mark.cell), mark.reason) == (14, :too_tired)

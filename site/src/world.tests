@@ -1,6 +1,7 @@
 import random { Rng }
 import shading { Vec2, vec2 }
 import ./grid
+import ./search { Search }
 
 fn run_for(edit world: World, seconds: Int) {
   for _ in 0..seconds * 60 { world.step() }
@@ -110,6 +111,28 @@ test "whenever it was paused for a change, the river is surveyed within half a s
   expect world.survey is none
   for _ in 0..30 { world.step() }
   expect world.survey is not none
+}
+
+test "in the surge after all the works are swapped, the mark stays near the furthest cell reached" {
+  set_time_limit(3m)
+  (reach, other) = each((Reach.chute, Reach.brook), (Reach.brook, Reach.mill))
+  var world = World(reach, reach.example()), marks = 0
+  for built in [other.as_found(), Works {}, other.example(), reach.as_found()] {
+    world.rebuild(built)
+    for tick in 0..121 {
+      world.step()
+      if tick % 10 != 0 { continue }
+      mark = Survey.of(world.waters).climb.blockage else continue
+      found = Search.from(world.waters, survey.mouth(world.waters))
+      marks += 1
+      expect mark.move.heading.x >= 0
+      expect every cell in 0..grid.cell_count {
+        found.stop_at(cell) is none or grid.center_of(cell).x - grid.center_of(mark.cell).x < 5
+      }
+    }
+  }
+
+  expect marks > 20
 }
 
 fn anywhere(edit rng: Rng) -> Vec2 {
