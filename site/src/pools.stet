@@ -11,7 +11,17 @@ const fewest_cells = 6
 // `heart` is the cell that's nearest to the pool's middle.
 pub data Pool { cells: List<Cell>, heart: Cell, is_reachable: Bool }
 
+// A salmon can rest anywhere in it, and it's in reach just if the search got to its heart.
+pub spec fn Pool.is_found_by(self, search: Search) -> Bool {
+  @cells.size >= 6
+    and @cells.has(@heart)
+    and (every cell in @cells { moves.is_restful(search.waters.at(cell)) })
+    and @is_reachable == (search.stop_at(@heart) is not none)
+}
+
 pub fn find(search: Search) -> List<Pool> {
+  claim every pool in result { pool.is_found_by(search) }
+
   var pools = List<Pool>(), is_taken = List.filled(cell_count, false)
   for cell in 0..cell_count {
     if is_taken[cell] or not moves.is_restful(search.waters.at(cell)) { continue }
@@ -25,6 +35,9 @@ pub fn find(search: Search) -> List<Pool> {
 }
 
 fn spread_from(first: Cell, waters: Soundings, edit is_taken: List<Bool>) -> List<Cell> {
+  proved require moves.is_restful(waters.at(first))
+  claim every cell in result { moves.is_restful(waters.at(cell)) }
+
   var cells = List<Cell>(), edge: List<Cell> = [first]
   is_taken[first] = true
   while edge.pop() is some(cell) {
@@ -43,6 +56,8 @@ fn spread_from(first: Cell, waters: Soundings, edit is_taken: List<Bool>) -> Lis
 }
 
 fn heart_of(cells: [Cell]) -> Cell? {
+  claim if result is some(heart) { cells.has(heart) }
+
   var middle = Vec2.zero()
   for cell in cells { middle += grid.center_of(cell) / F32(cells.size) }
   cells.min_by(cell => (grid.center_of(cell) - middle).length_squared())

@@ -27,10 +27,18 @@ pub fn Report.of(world: World, pointer: Vec2?) -> Report {
   // What's shown as being in the channel is the sum of its cells, and is what entered minus what
   // left.
   claim result.ledger.held == world.river.water.cells.sum()
+  claim result.ledger.entered == world.river.water.entered
   claim result.ledger.held == result.ledger.entered - result.ledger.left
 
-  // The panel has a verdict just when the world has a survey.
+  // The panel has a verdict just when the world has a survey, and it's that survey's.
   claim (result.findings is none) == (world.survey is none)
+  claim if world.survey is some(survey) and result.findings is some(found) {
+    found.blockage == survey.climb.blockage
+      and found.pools == survey.pools.size
+      and found.pools_in_reach == survey.pools.count(pool => pool.is_reachable)
+  }
+
+  claim identical(result.record, world.record)
 
   water = world.river.water
   Report {

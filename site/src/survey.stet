@@ -1,6 +1,7 @@
 // What the river offers a salmon at one moment: which pools it can reach, and how far it can climb.
 import ./blockage { Blockage }
 import ./grid { Cell, columns }
+import ./moves
 import ./pools { Pool }
 import ./route { Stop, is_route, is_route_from }
 import ./search { Search, is_at_top, misses_no_route }
@@ -16,8 +17,37 @@ pub fn Survey.of(waters: Soundings) -> Survey {
   claim result.climb.stops[0] == Stop.rested(mouth(waters))
   claim grid.column_of(result.climb.stops[0].cell) == 0
   claim if result.climb.blockage is some(mark) { stops_all(mark, waters, result.climb.stops[0]) }
+  claim every pool in result.pools {
+    every cell in pool.cells { moves.is_restful(waters.at(cell)) }
+  }
+
+  // A pool is in reach just if there's a route to its heart.
+  claim every pool in result.pools {
+    if pool.is_reachable { leads_to(waters, result.climb.stops[0], pool.heart) }
+  }
+
+  claim every pool in result.pools {
+    every stops: List<Stop> {
+      if is_route_from(waters, result.climb.stops[0], stops)
+          and stops[stops.size - 1].cell == pool.heart {
+        pool.is_reachable
+      }
+    }
+  }
 
   search = Search.from(waters, mouth(waters))
+  prove every stops: List<Stop> {
+    if is_route_from(waters, search.start(), stops) { search.covers(stops[stops.size - 1]) }
+  } by {
+    misses_no_route(search, stops)
+  }
+
+  prove every cell in 0..grid.cell_count {
+    if search.stop_at(cell) is not none { leads_to(waters, search.start(), cell) }
+  } by {
+    prove search.route_to(cell) is some(stops) and stops[stops.size - 1].cell == cell
+  }
+
   Survey { climb: Climb.of(search), pools: pools.find(search) }
 }
 
@@ -56,6 +86,12 @@ pub spec fn stops_all(mark: Blockage, waters: Soundings, start: Stop) -> Bool {
         and mark.move.end(mark.cell) != some(end)
         and grid.column_of(end) <= grid.column_of(mark.cell) + 12
     }
+  }
+}
+
+pub spec fn leads_to(waters: Soundings, start: Stop, cell: Cell) -> Bool {
+  any stops: List<Stop> {
+    is_route(waters, stops) and stops[0] == start and stops[stops.size - 1].cell == cell
   }
 }
 
