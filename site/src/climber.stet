@@ -47,6 +47,8 @@ pub fn Climber.go_on(edit self, waters: Soundings) -> Stride? {
 // Gets its strength back, if it's somewhere that it can.
 pub fn Climber.recover(edit self, waters: Soundings) -> Bool {
   claim @stop.cell == old @stop.cell
+  claim result == (moves.is_restful(waters.at(@stop.cell)) or grid.column_of(@stop.cell) == 0)
+  claim @stop.fatigue == if result { 0 } else { old @stop.fatigue }
 
   if not is_refuge(waters, @stop.cell) { return false }
   @stop.fatigue = 0

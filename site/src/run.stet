@@ -44,6 +44,9 @@ pub fn Run.step(edit self, river: River, waters: Soundings, seconds: F32) {
   proved require waters.are_true_of(river)
   claim before Salmon.step(_, swum_in, _, _, _, _) { identical(swum_in, river) }
 
+  // Once the run has begun, no salmon appears anywhere but at the mouth.
+  claim before Salmon.new(cell, _, _) { grid.column_of(cell) == 0 }
+
   if @rng.chance(F64(seconds) / seconds_between_arrivals) { @admit(waters) }
   for edit splash in @splashes { splash.age += seconds }
   @splashes.retain(splash => splash.age < splash_seconds)
