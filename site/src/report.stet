@@ -76,3 +76,21 @@ pub fn Ledger.text(self) -> Text {
 
 expect Ledger { entered: 5_000_100, left: 1_200_900, held: 3_799_200 }.text()
   == "5,000 L in − 1,201 L out = 3,799 L in the channel"
+
+test "the liters that are shown add up, and each is within a liter of the ledger" (
+  left: u32,
+  held: u32,
+) {
+  entered = Int(left) + held
+  words = Ledger { entered, left, held }.text().replace(",", "").words().list()
+  [shown_in, shown_out, shown_held] =
+    words.filter_map(word => word.to_int()) else panic("it has three figures")
+  expect shown_in - shown_out == shown_held
+  for (liters, milliliters) in [
+    (shown_in, entered),
+    (shown_out, Int(left)),
+    (shown_held, Int(held)),
+  ] {
+    expect (liters * 1000 - milliliters).abs() < 1000
+  }
+}

@@ -1,3 +1,4 @@
+import random
 import ./river { River }
 
 const brook = Valley { slope: 0.1, half_width: 3.6, meander: 1, seed: 1 }
@@ -36,6 +37,24 @@ test "a weir leaves no gap, at whatever slant it's drawn" (slant: i8) {
   works = Works { pieces: [:weir([vec2(20 - lean, 0), vec2(20 + lean, grid.breadth)], 1.2)] }
   expect River(brook, works.beds(brook)).water.held()
     > River(brook, Works {}.beds(brook)).water.held() + 5_000_000
+}
+
+test "measuring to the nearby pieces alone gives the beds that measuring to all of them does" (
+  seed: u32,
+) {
+  var rng = random.new(seed), works = Works {}
+  for _ in 0..3 {
+    line =
+      List.filled_by(3, _ => vec2(F32(rng.float()) * grid.length, F32(rng.float()) * grid.breadth))
+    works.pieces.push(:weir(line, 0.5 + F32(rng.float())))
+    works.pieces.push(:notch(line[0].mix(line[1], F32(rng.float()))))
+    works.pieces.push(:boulder(line[2], 0.45 + F32(rng.float()) * 0.75))
+  }
+
+  for cell, bed in works.beds(brook) {
+    place = grid.center_of(cell)
+    expect bed == F64(max(brook.height(place), works.top_at(brook, place) else -1))
+  }
 }
 
 test "a notch snaps to a weir that's near, and has nowhere to go otherwise" {
