@@ -29,6 +29,7 @@ fn with_spans(spans: [Span]) -> List<Move> {
 // It goes one of the eight ways, and is a swim of one cell or a leap of three to five.
 pub spec fn Move.is_natural(self) -> Bool { @span != 2 and (@heading.x != 0 or @heading.y != 0) }
 
+// The lists that the search goes through leave out no move, and add none.
 pub proof fn lists_have(move: Move) {
   claim all.has(move) == move.is_natural()
   claim swims.has(move) == (move.is_natural() and move.span == 1)

@@ -105,6 +105,7 @@ pub spec fn is_fair_climb(river: River, from: Cell, to: Cell, is_leap: Bool) -> 
   }
 }
 
+// What the soundings allow, the river does too.
 proof fn measured_climb_is_fair(
   river: River,
   waters: Soundings,
