@@ -49,6 +49,20 @@ test "the old works' survey doesn't count toward the new works' 20 seconds" {
   expect world.record.of(:spring) == :passed
 }
 
+test "the tail of a flood doesn't pass the summer, however often it's skipped to" {
+  set_time_limit(2m)
+  var world = as_found(:brook)
+  for _ in 0..4 {
+    world.skip_to(:summer)
+    run_for(edit world, 10)
+    expect world.survey?.climb.blockage is not none
+    world.skip_to(:spring)
+    for _ in 0..90 { world.step() }
+  }
+
+  expect world.record.of(:summer) == :untried
+}
+
 test "each example stays open as the seasons turn" {
   set_time_limit(3m)
   reach = each(Reach.all)
