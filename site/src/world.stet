@@ -147,6 +147,13 @@ pub fn World.step(edit self) {
       and (is_open or @year.seconds > 9)
   }
 
+  // No season is passed until it has lasted 20 seconds at a stretch, long after its flow arrives.
+  claim every season: Season {
+    if @record.of(season) == :passed and (old @record).of(season) != :passed {
+      season == @year.season and @year.seconds >= 20
+    }
+  }
+
   // Time changes nothing that was built, and the ledger carries on.
   claim @reach == old @reach and identical(@built, old @built)
   claim @river.water.entered >= old @river.water.entered
