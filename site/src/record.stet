@@ -9,10 +9,10 @@ const seconds_to_fail = 2.0
 
 pub type Outcome = untried | passed | failed
 
+// The counts of seconds are for the season that's under way.
 pub type Record {
   outcomes: [Outcome; 4] = [:untried; 4],
-  season: Season = :spring,
-  open_seconds: F64 = 0.0,
+  pub readonly open_seconds: F64 = 0.0,
   blocked_seconds: F64 = 0.0,
 }
 
@@ -30,9 +30,16 @@ pub fn Record.is_open_all_year(self) -> Bool {
   @outcomes.all(it => it == :passed)
 }
 
+pub fn Record.begin_season(edit self) {
+  claim @open_seconds == 0 and @blocked_seconds == 0
+  claim every season: Season { @of(season) == (old self).of(season) }
+
+  (@open_seconds, @blocked_seconds) = (0.0, 0.0)
+}
+
 pub fn Record.note(edit self, season: Season, is_open: Bool, seconds: F64) {
-  spec open_for = (if season == old @season { old @open_seconds } else { 0.0 }) + seconds
-  spec blocked_for = (if season == old @season { old @blocked_seconds } else { 0.0 }) + seconds
+  spec open_for = old @open_seconds + seconds
+  spec blocked_for = old @blocked_seconds + seconds
 
   // 20 seconds of open water pass a season, and a block of 2 fails it and starts that count again.
   claim @of(season)
@@ -48,10 +55,6 @@ pub fn Record.note(edit self, season: Season, is_open: Bool, seconds: F64) {
   claim if not is_open { identical(@blocked_seconds, blocked_for) }
   claim if not is_open and blocked_for >= 2 { @open_seconds == 0 }
   claim every other: Season { other == season or @of(other) == (old self).of(other) }
-
-  if season != @season {
-    (@season, @open_seconds, @blocked_seconds) = (season, 0.0, 0.0)
-  }
 
   if is_open {
     (@open_seconds, @blocked_seconds) = (@open_seconds + seconds, 0.0)
@@ -78,10 +81,15 @@ test "a season passes after 20 seconds open, survives a moment's block, and fail
 
 test "time in one season doesn't count toward the next, and a year needs all four" {
   var record = Record()
-  for season in Season.all { record.note(season, true, 15) }
+  for season in Season.all {
+    record.begin_season()
+    record.note(season, true, 15)
+  }
+
   expect Season.all.all(season => record.of(season) == :untried)
   for season in Season.all {
     expect not record.is_open_all_year()
+    record.begin_season()
     record.note(season, true, 20)
   }
 

@@ -30,6 +30,8 @@ pub fn Year.step(edit self, seconds: F64) {
   @wetness += (@season.wetness - @wetness) * seconds * 0.6
 }
 
+pub fn Year.has_just_turned(self) -> Bool { @seconds == 0 }
+
 pub fn Year.skip_to(edit self, season: Season) {
   (@previous, @season, @seconds) = (@season, season, 0.0)
 }

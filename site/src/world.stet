@@ -37,6 +37,8 @@ pub type World {
   claim identical(@river.beds, @reach.beds(@built))
   // The record owes nothing to a survey of other works.
   claim if @is_survey_old { @record.is_blank() }
+  // Nor does it count any time from before this season began.
+  claim 0 <= @record.open_seconds <= @year.seconds
   claim @is_survey_old or @waters.are_true_of(@river)
   claim if @survey is some(found) { is_survey_of(found, @surveyed) }
   // A paused world has no verdict, route or cross that belongs to other works than its own.
@@ -115,9 +117,11 @@ pub fn World.rebuild(edit self, take built: Works) {
 }
 
 pub fn World.skip_to(edit self, season: Season) {
-  claim identical(self, World { ..old self, year: @year })
+  claim identical(self, World { ..old self, year: @year, record: @record })
+  claim every it: Season { @record.of(it) == (old @record).of(it) }
 
   @year.skip_to(season)
+  @record.begin_season()
 }
 
 pub fn World.step(edit self) {
@@ -160,7 +164,6 @@ pub fn World.step(edit self) {
     and @river.water.left >= old @river.water.left
 
   @ticks += 1
-  @year.step(tick_seconds)
   @river.step(@inflow())
   @heaps.step()
   @waters = Soundings.of(@river)
@@ -170,11 +173,26 @@ pub fn World.step(edit self) {
     (@survey, @surveyed, @is_survey_old) = (Survey.of(@waters), proof_only(@river), false)
   }
 
-  if @is_survey_old { return }
+  verdict = if @is_survey_old { none } else { @survey.map(found => found.climb.blockage is none) }
+  pass_tick(edit @year, edit @record, verdict)
+}
+
+// `verdict` is whether the way is open, if the works have been surveyed.
+fn pass_tick(edit year: Year, edit kept: Record, verdict: Bool?) {
+  proved require 0 <= kept.open_seconds <= year.seconds
+  claim 0 <= kept.open_seconds <= year.seconds
+  claim every season: Season {
+    if kept.of(season) == :passed and (old kept).of(season) != :passed {
+      season == year.season and year.seconds >= 20
+    }
+  }
+
+  year.step(tick_seconds)
+  if year.has_just_turned() { return kept.begin_season() }
 
   // A season isn't blamed for a blockage that's left over from the one before.
-  is_open = (@survey else return).climb.blockage is none
-  if is_open or @year.seconds > seasons.changing_seconds {
-    @record.note(@year.season, is_open, tick_seconds)
+  is_open = verdict else return
+  if is_open or year.seconds > seasons.changing_seconds {
+    kept.note(year.season, is_open, tick_seconds)
   }
 }
