@@ -89,6 +89,42 @@ test "the salmon that were waiting go on once the way is mended" {
   expect world.run.home >= 15 and world.run.redds.size == min(world.run.home, 40)
 }
 
+// Boulders from one place to another, with no gap between them.
+fn boulder_wall(from: Vec2, to: Vec2) -> List<works.Piece> {
+  List.filled_by(9, k => :boulder(from.mix(to, F32(k) / 8), 0.6))
+}
+
+// A place that's `aside` meters from the middle of the channel.
+fn midstream(reach: Reach, x: F32, aside: F32 = 0.0) -> Vec2 {
+  vec2(x, reach.valley().middle(x) + aside)
+}
+
+// The example, with a lane along one `side` that leads up from `x` to a wall.
+fn with_dead_end(reach: Reach, x: F32, side: F32) -> Works {
+  corner = midstream(reach, x + 4.4)
+  Works {
+    pieces: reach.example().pieces
+      + boulder_wall(midstream(reach, x), corner)
+      + boulder_wall(corner, midstream(reach, x + 4.4, aside: side * 5)),
+  }
+}
+
+test "salmon that were waiting up a dead end get home once the way past it is opened" {
+  set_time_limit(3m)
+  open = with_dead_end(:brook, 19, 1)
+  barrier = boulder_wall(midstream(:brook, 19), midstream(:brook, 19, aside: -5))
+  var world = World(:brook, Works { pieces: open.pieces + barrier })
+  run_for(edit world, 60)
+  expect world.run.home == 0 and world.run.fish.count(fish => fish.at.x > 20) > 10
+
+  // No two salmon are just the same length.
+  waiting = world.run.fish.map(fish => fish.length)
+  world.rebuild(open)
+  run_for(edit world, 90)
+  expect world.run.fish.count(fish => waiting.has(fish.length)) == 0
+  expect world.run.home >= waiting.size
+}
+
 test "each leap that's seen begins in a deep enough pool, and bodies stay in the water" {
   set_time_limit(2m)
   var world = as_found(:brook), leaps = 0
