@@ -1,6 +1,7 @@
 import random { Rng }
 import shading { Vec2, vec2 }
 import ./grid
+import ./salmon { Salmon }
 import ./search { Search }
 
 fn run_for(edit world: World, seconds: Int) {
@@ -123,6 +124,39 @@ test "salmon that were waiting up a dead end get home once the way past it is op
   run_for(edit world, 90)
   expect world.run.fish.count(fish => waiting.has(fish.length)) == 0
   expect world.run.home >= waiting.size
+}
+
+// Whether a salmon that's put in a cell spawns within five minutes, if the water stays as it is.
+fn gets_home(world: World, cell: Cell, edit rng: Rng) -> Bool {
+  var fish = Salmon(cell, edit rng)
+  for _ in 0..3000 {
+    fish.step(world.river, world.waters, Vec2.zero(), edit rng, 0.1)
+    if fish.activity is :spawning { return true }
+  }
+
+  false
+}
+
+test "whatever is built, if the way is open then a salmon gets home from every pool in reach" {
+  set_time_limit(10m)
+  reach = each(Reach.all)
+  var rng = random.new(Int(reach)), tried = 0
+  for _ in 0..6 {
+    var built =
+      with_dead_end(reach, 6 + F32(rng.float()) * 20, if rng.chance(0.5) { 1 } else { -1 })
+    built.pieces.push(:weir([anywhere(edit rng), anywhere(edit rng)], 0.5 + F32(rng.float())))
+    var world = World(reach, built)
+    world.skip_to(Season.all[rng.below(4)])
+    run_for(edit world, 10)
+    found = world.survey else panic("it's running")
+    if found.climb.blockage is not none { continue }
+    for pool in found.pools.filter(it => it.is_reachable) {
+      expect gets_home(world, pool.heart, edit rng)
+      tried += 1
+    }
+  }
+
+  expect tried >= 10
 }
 
 test "each leap that's seen begins in a deep enough pool, and bodies stay in the water" {
