@@ -5,7 +5,7 @@ import ./moves { Move, is_deep_enough, swim_rise }
 import ./route { Stop }
 import ./soundings { Soundings }
 
-// A salmon that's tired or stranded slides back down with the water.
+// A salmon that's tired, stranded or up a dead end slides back down with the water.
 pub type Stride = swim | leap | slide
 
 // The next move of `plan` is its last.
@@ -59,7 +59,15 @@ pub fn Climber.recover(edit self, waters: Soundings) -> Bool {
 pub fn Climber.retreat(edit self, waters: Soundings) {
   claim @stop == old @stop
 
-  (@plan, @is_retreating) = (way_to_refuge(waters, @stop), true)
+  (@plan, @is_retreating) = (way_down(waters, @stop, cell => is_refuge(waters, cell)), true)
+}
+
+// Plans to drop back to the nearest of these cells. If it can't get to any, it keeps its plan.
+pub fn Climber.drop_back_to(edit self, cells: [Cell], waters: Soundings) {
+  claim @stop == old @stop
+
+  way = way_down(waters, @stop, cell => cells.has(cell))
+  if not way.is_empty() { (@plan, @is_retreating) = (way, true) }
 }
 
 fn slid(from: Stop, waters: Soundings, move: Move) -> Stop? {
@@ -74,11 +82,11 @@ fn is_refuge(waters: Soundings, cell: Cell) -> Bool {
 }
 
 // A search outward by breadth, which gives its moves last first. A slide never heads upstream.
-fn way_to_refuge(waters: Soundings, start: Stop) -> List<Move> {
+fn way_down(waters: Soundings, start: Stop, is_goal: fn(Cell) -> Bool) -> List<Move> {
   var came_by = List<(Cell, Move)?>.filled(cell_count, none), edge = Deque<Stop>()
   edge.push_back(start)
   while edge.pop_front() is some(stop) {
-    if is_refuge(waters, stop.cell) { return traced_back(came_by, stop.cell) }
+    if is_goal(stop.cell) { return traced_back(came_by, stop.cell) }
     for move in moves.swims {
       next = slid(stop, waters, move) else continue
       if move.heading.x > 0 or next.cell == start.cell or came_by[next.cell] is not none {

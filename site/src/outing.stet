@@ -6,6 +6,7 @@ import ./moves
 import ./route { Stop }
 import ./search { Search, is_at_top, top_column }
 import ./soundings { Soundings }
+import ./survey
 
 // The gravel where salmon spawn, in columns.
 const first_redd_column = 92
@@ -21,6 +22,12 @@ pub fn plan(waters: Soundings, from: Cell, edit rng: Rng) -> List<Stop> {
   search = Search.from(waters, from, whim: rng.between(1, 1_000_000))
   places = if search.route_to_top() is not none { gravel(search) } else { waiting_places(search) }
   search.route_to(rng.choice(places) else from) else [Stop.rested(from)]
+}
+
+// The places on the route from the mouth to the top where a salmon is rested, if there's a route.
+pub fn rests_on_open_route(waters: Soundings) -> List<Cell>? {
+  stops = try Search.from(waters, survey.mouth(waters)).route_to_top()
+  stops.filter(stop => stop.fatigue == 0).map(stop => stop.cell)
 }
 
 fn reached(search: Search) -> List<Cell> {

@@ -160,7 +160,15 @@ fn Salmon.think(edit self, waters: Soundings, edit rng: Rng) -> (Activity, F32) 
     return (:sliding, 0.5)
   }
 
-  @climber.follow(outing.plan(waters, cell, edit rng))
+  stops = outing.plan(waters, cell, edit rng)
+  @climber.follow(stops)
+
+  // No route goes down a fall, so a salmon that's up a dead end has to slide back to the open way.
+  if not search.is_at_top(stops[stops.size - 1].cell)
+      and outing.rests_on_open_route(waters) is some(rests) {
+    @climber.drop_back_to(rests, waters)
+  }
+
   (:resting, if grid.column_of(cell) == 0 { 0.3 } else { between(edit rng, 0.8, 4) })
 }
 
