@@ -36,3 +36,11 @@ test "Raven Gorge is open in summer, and its flood wears the salmon out" {
 test "no salmon can climb a bare channel" {
   expect mark_in(each(Reach.all), Works {}, each(Season.spring, Season.summer)) is not none
 }
+
+test "two boulders that touch across a notch block it in the summer" {
+  set_time_limit(120s)
+  jam: List<Piece> = [:boulder(vec2(19.1, 5.3), 0.7), :boulder(vec2(19.9, 4.1), 0.7)]
+  built = Works { pieces: Reach.brook.example().pieces + jam }
+  mark = mark_in(:brook, built, :summer) else panic("it's open")
+  expect 17 < grid.center_of(mark.cell).x < 20
+}
