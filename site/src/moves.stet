@@ -118,6 +118,9 @@ pub fn refusal(waters: Soundings, from: Cell, move: Move) -> Refusal? {
     move.end(from) is some(to) and waters.at(to).depth >= 120 and waters.at(to).speed <= 3500
   }
 
+  // Nor does one take it through a wall.
+  claim if result is none { keeps_to_water(waters, from, move) }
+
   // A salmon can't get round the rule for leaps by swimming up a fall.
   claim if result is none and not move.is_leap() {
     move.end(from) is some(to) and waters.at(to).level - waters.at(from).level <= 120
@@ -198,4 +201,24 @@ pub spec fn is_deep_enough(waters: Soundings, from: Cell, leap: Move) -> Bool {
       height <= 800 and pool.depth * 4 >= height * 5
     }
   }
+}
+
+pub spec fn keeps_to_water(waters: Soundings, from: Cell, move: Move) -> Bool {
+  every cells in 1..=move.span {
+    if move.along(from, cells) is some(under) { has_way_in(waters, under, move.heading) }
+  }
+}
+
+// Water passes only between cells that share a side. This cell is joined in that way to the one
+// behind it, directly or through a third, by water that's 12 cm deep.
+pub spec fn has_way_in(waters: Soundings, cell: Cell, heading: Heading) -> Bool {
+  (column, row) = (grid.column_of(cell), grid.row_of(cell))
+  is_awash(waters, column, row)
+    and (is_awash(waters, column - heading.x, row) or is_awash(waters, column, row - heading.y))
+}
+
+spec fn is_awash(waters: Soundings, column: Int, row: Int) -> Bool {
+  0 <= column < grid.columns
+    and 0 <= row < grid.rows
+    and waters.cells[row * grid.columns + column].depth >= 120
 }
