@@ -76,6 +76,18 @@ pub fn depth_to_leap(height: Int) -> Int {
   max(rest_depth, (height * 5 + 3) / 4)
 }
 
+// The depth of the way into a cell. On a slant, that's by the deeper of the two cells on either
+// hand, since stones that meet at a corner leave no gap.
+pub fn depth_into(waters: Soundings, cell: Cell, heading: Heading) -> Millimeters {
+  claim result <= waters.at(cell).depth
+  claim (result >= 120) == has_way_in(waters, cell, heading)
+
+  if heading.x == 0 or heading.y == 0 { return waters.at(cell).depth }
+  one = grid.beside(cell, Heading { x: -heading.x, y: 0 }).map(it => waters.at(it).depth) else 0
+  other = grid.beside(cell, Heading { x: 0, y: -heading.y }).map(it => waters.at(it).depth) else 0
+  min(waters.at(cell).depth, max(one, other))
+}
+
 // The highest water that a move passes over, measured from where it starts, and the shallowest.
 pub data Hurdle { height: Millimeters, thinnest: Millimeters }
 
@@ -83,7 +95,7 @@ pub fn hurdle(waters: Soundings, from: Cell, move: Move) -> Hurdle {
   claim every cells in 1..=move.span {
     if move.along(from, cells) is some(under) {
       waters.at(under).level - waters.at(from).level <= result.height
-        and waters.at(under).depth >= result.thinnest
+        and depth_into(waters, under, move.heading) >= result.thinnest
     }
   }
 
@@ -94,14 +106,15 @@ pub fn hurdle(waters: Soundings, from: Cell, move: Move) -> Hurdle {
   }
 
   claim result.thinnest == 1_000_000 or any cells in 1..=move.span {
-    move.along(from, cells) is some(under) and waters.at(under).depth == result.thinnest
+    move.along(from, cells) is some(under)
+      and depth_into(waters, under, move.heading) == result.thinnest
   }
 
   var found = Hurdle { height: 0, thinnest: 1_000_000 }
   for cells in 1..=move.span {
-    under = waters.at(move.along(from, cells) else continue)
-    found.height = max(found.height, under.level - waters.at(from).level)
-    found.thinnest = min(found.thinnest, under.depth)
+    under = move.along(from, cells) else continue
+    found.height = max(found.height, waters.at(under).level - waters.at(from).level)
+    found.thinnest = min(found.thinnest, depth_into(waters, under, move.heading))
   }
 
   found
@@ -128,13 +141,14 @@ pub fn refusal(waters: Soundings, from: Cell, move: Move) -> Refusal? {
 
   to = move.end(from) else return :no_water_ahead
   (here, there) = (waters.at(from), waters.at(to))
-  needed = if move.is_leap() { rest_depth } else { swim_depth }
-  if there.depth < needed { return :too_shallow(there.depth) }
   if move.is_leap() {
+    if there.depth < rest_depth { return :too_shallow(there.depth) }
     if there.level - here.level <= swim_rise { return :nothing_to_leap }
     if leap_refusal(here, hurdle(waters, from, move)) is some(reason) { return reason }
-  } else if (there.level - here.level).abs() > swim_rise {
-    return :too_steep((there.level - here.level).abs())
+  } else {
+    (depth, step) = (depth_into(waters, to, move.heading), (there.level - here.level).abs())
+    if depth < swim_depth { return :too_shallow(depth) }
+    if step > swim_rise { return :too_steep(step) }
   }
 
   if there.speed > burst_speed { :too_fast(there.speed) } else { none }
@@ -160,15 +174,11 @@ pub spec fn is_allowed(waters: Soundings, from: Cell, move: Move) -> Bool {
   to = move.end(from) else return false
   (there, rise) = (waters.at(to), waters.at(to).level - waters.at(from).level)
   there.speed <= 3500
+    and keeps_to_water(waters, from, move)
     and if move.span == 1 {
       there.depth >= 120 and -120 <= rise <= 120
     } else {
-      there.depth >= 400
-        and rise > 120
-        and is_deep_enough(waters, from, move)
-        and every cells in 1..=move.span {
-          if move.along(from, cells) is some(under) { waters.at(under).depth >= 120 }
-        }
+      there.depth >= 400 and rise > 120 and is_deep_enough(waters, from, move)
     }
 }
 
@@ -177,7 +187,9 @@ pub spec fn is_truly_told(reason: Refusal, waters: Soundings, from: Cell, move: 
   to = move.end(from) else return reason == :no_water_ahead
   (here, there, over) = (waters.at(from), waters.at(to), hurdle(waters, from, move))
   match reason {
-    :too_shallow(depth) => depth == there.depth and depth < (if move.span == 1 { 120 } else { 400 })
+    :too_shallow(depth) if move.span == 1 =>
+      depth == depth_into(waters, to, move.heading) and depth < 120
+    :too_shallow(depth) => depth == there.depth and depth < 400
     :too_fast(speed) => speed == there.speed and speed > 3500
     :too_steep(step) => move.span == 1 and step == (there.level - here.level).abs() and step > 120
     :too_high(height) => move.span > 1 and height == over.height and height > 800

@@ -61,6 +61,19 @@ test "swimming needs depth, a gentle rise and a current that isn't too strong" {
   expect swim_into(500, 0, 3501) == :too_fast(3501)
 }
 
+test "a slanting move needs water on one hand or the other" {
+  (one, other) = each((midway(19), midway(18) + 100), (midway(18) + 100, midway(19)))
+  slant = Heading { x: 1, y: 1 }
+  (swim, leap) = (Move { heading: slant, span: 1 }, Move { heading: slant, span: 4 })
+  var waters = one_weir(depth: 900, height: 500)
+  waters.cells[one].depth = 0
+  waters.cells[other].depth = 120
+  expect refusal(waters, midway(18), swim) is none and refusal(waters, midway(18), leap) is none
+  waters.cells[other].depth = 119
+  expect refusal(waters, midway(18), swim) == :too_shallow(119)
+  expect refusal(waters, midway(18), leap) == :crest_too_thin(119)
+}
+
 test "no move leaves the grid" {
   waters = one_weir(depth: 900, height: 500)
   expect refusal(waters, midway(99), Move { heading: upstream, span: 1 }) == :no_water_ahead

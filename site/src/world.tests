@@ -26,13 +26,13 @@ test "salmon get home up each example in both the flood and the trickle" {
   expect homes[3] - homes[2] >= 6
 }
 
-test "a year's record shows which season fails, and a change to the works wipes it" {
+test "a year's record shows which seasons fail, and a change to the works wipes it" {
   set_time_limit(2m)
   var world = as_found(:brook)
   run_for(edit world, 68)
   expect world.record.of(:autumn) == :untried
   run_for(edit world, 51)
-  expect Season.all.map(it => world.record.of(it)) == [:passed, :failed, :passed, :passed]
+  expect Season.all.map(it => world.record.of(it)) == [:passed, :failed, :passed, :failed]
   world.rebuild(Reach.brook.example())
   expect world.record.of(:spring) == :untried
 }
