@@ -37,6 +37,21 @@ test "the keys choose tools and undo, and what's built outlasts a reload" {
   expect saved_pieces(tab) == 11
 }
 
+test "Undo brings back what Show me replaced, after a look at another reach" {
+  set_time_limit(10m)
+  tab = open_unseen()
+  tab.click("Boulder")
+  click_at(tab, vec2(31, 9))
+  own = tab.stored(:local, "works")
+  tab.click("Show me")
+  tab.type("Reach", "Mill Bend")
+  expect tab.is_disabled("Undo")
+  tab.type("Reach", "Alder Brook")
+  expect tab.is_enabled("Undo")
+  tab.click("Undo")
+  expect tab.stored(:local, "works") == own
+}
+
 test "a second finger doesn't disturb the first one's weir" {
   set_time_limit(10m)
   (tab, canvas) = (open_unseen(), css("canvas"))
