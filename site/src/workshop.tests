@@ -1,3 +1,4 @@
+import random
 import shading { vec2 }
 import test_tabs { BrowserTab, css, wait }
 import ./visits { open_unseen, point_at }
@@ -50,6 +51,37 @@ test "Undo brings back what Show me replaced, after a look at another reach" {
   expect tab.is_enabled("Undo")
   tab.click("Undo")
   expect tab.stored(:local, "works") == own
+}
+
+fn saved_works(tab: BrowserTab, place: Reach) -> Works {
+  kept = json.decode<Saved>(tab.stored(:local, "works") else return place.as_found())
+  kept.reaches.get(place.name) else place.as_found()
+}
+
+test "whatever is done in whichever reaches, Undo leads back through all that each one has held" {
+  set_time_limit(10m)
+  tab = open_unseen()
+  var rng = random.new(each(0..2)), versions = Reach.all.map(_ => List<Works>())
+  for _ in 0..12 {
+    place = Reach.all[rng.below(4)]
+    tab.type("Reach", place.title)
+    before = saved_works(tab, place)
+    button = ["Show me", "Clear", "Start over", "Boulder"][rng.below(4)]
+    tab.click(button)
+    if button == "Boulder" { click_at(tab, vec2(6 + F32(rng.below(25)), 7)) }
+    if saved_works(tab, place) != before { versions[Int(place)].push(before) }
+  }
+
+  for place in Reach.all {
+    tab.type("Reach", place.title)
+    for version in versions[Int(place)].reversed() {
+      expect tab.is_enabled("Undo")
+      tab.click("Undo")
+      expect saved_works(tab, place) == version
+    }
+
+    expect tab.is_disabled("Undo")
+  }
 }
 
 test "a second finger doesn't disturb the first one's weir" {
