@@ -12,7 +12,7 @@ import ./works { Works }
 data Saved { reaches: Map<Text, Works> = Map() }
 Saved is Json
 
-live saved = storage.slot("works", Saved {}, on.outside_change: @history.clear())
+live saved = storage.slot("works", Saved {}, on.outside_change: forget_histories())
 
 pub var reach = Reach.brook
 pub live built = @saved.value.reaches.get(@reach.name) else @reach.as_found()
@@ -22,15 +22,14 @@ pub var weir_centimeters = 120
 // Where the pointer is, while it's over the river.
 pub var pointer: Vec2? = none
 var stroke: Stroke? = none
-var history = undo.History<Works>.new()
+
+// Each reach has its own Undo.
+var histories = Reach.all.map(_ => undo.History<Works>.new())
 
 pub live is_drawing = @stroke is not none
-pub live can_undo = @history.can_undo()
+pub live can_undo = @histories[Int(@reach)].can_undo()
 
-pub fn go_to(other: Reach) {
-  (@reach, @stroke) = (other, none)
-  @history.clear()
-}
+pub fn go_to(other: Reach) { (@reach, @stroke) = (other, none) }
 
 pub fn choose(chosen: Tool) { (@tool, @stroke) = (chosen, none) }
 
@@ -63,18 +62,23 @@ fn change_by(held: Stroke) -> Change {
 
 pub fn replace_all(with_these: Works) {
   if with_these == @built { return }
-  @history.record(@built)
+  @histories[Int(@reach)].record(@built)
   save(with_these)
 }
 
 pub fn undo_last() {
   var undone = copy @built
-  if @history.undo(edit undone) { save(undone) }
+  if @histories[Int(@reach)].undo(edit undone) { save(undone) }
 }
 
 pub fn redo_last() {
   var redone = copy @built
-  if @history.redo(edit redone) { save(redone) }
+  if @histories[Int(@reach)].redo(edit redone) { save(redone) }
+}
+
+// Undo mustn't erase what another tab has built.
+fn forget_histories() {
+  for edit history in @histories { history.clear() }
 }
 
 fn save(changed: Works) {
