@@ -30,9 +30,15 @@ fn press(event: PointerEvent) {
 view Page() {
   var listener = shortcuts.Listener()
 
+  // The list of reaches counts as a text field, but has no use for any of these keys.
+  fn hear(event: KeyEvent) {
+    key = KeyEvent { ..event, in_text_field: false }
+    if @listener.press(key, hotkeys.commands) is some(order) { hotkeys.obey(order) }
+  }
+
   <main
     class="dark"
-    on.keydown={if @listener.press(event, hotkeys.commands) is some(order) { hotkeys.obey(order) }}
+    on.keydown={hear(event)}
   >
     <canvas
       role="img"
