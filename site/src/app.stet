@@ -36,10 +36,7 @@ view Page() {
     if @listener.press(key, hotkeys.commands) is some(order) { hotkeys.obey(order) }
   }
 
-  <main
-    class="dark"
-    on.keydown={hear(event)}
-  >
+  <main class="dark" on.keydown={hear(event)}>
     <canvas
       role="img"
       aria-label="A steep river seen from above, where salmon leap from pool to pool."

@@ -107,3 +107,13 @@ test "the land comes back after the GPU is lost, even if it skips its first draw
   grass = color_of(tab, vec2(14, 12.3))
   expect grass.g > grass.r + 20 and grass.g > grass.b + 40
 }
+
+test "a season that's been passed is still passed after the GPU is lost" {
+  set_time_limit(10m)
+  tab = visits.open_unseen()
+  wait(21s)
+  expect tab.attribute("Spring", "data-outcome") == "passed"
+  tab.lose_gpu(missing_for: 1s)
+  wait(4s)
+  expect tab.attribute("Spring", "data-outcome") == "passed"
+}
