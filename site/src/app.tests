@@ -117,3 +117,31 @@ test "a season that's been passed is still passed after the GPU is lost" {
   wait(4s)
   expect tab.attribute("Spring", "data-outcome") == "passed"
 }
+
+type Upset = lose_gpu | hide | turn
+
+test "whatever the browser does, a paused river stays as it is, and then goes on from there" {
+  set_time_limit(10m)
+  tab = visits.open_unseen()
+  tab.click("Autumn")
+  wait(3s)
+  tab.click("Pause")
+  wait(300ms)
+  (shown, entered) = (tab.texts(css("header, .ledger")), liters(tab)[0])
+  for upset in [each(Upset.all), each(Upset.all)] {
+    match upset {
+      :lose_gpu => tab.lose_gpu(missing_for: 1s)
+      :hide => tab.hide()
+      :turn => tab.resize(520, 880)
+    }
+
+    wait(3s)
+  }
+
+  tab.show()
+  wait(1s)
+  expect tab.texts(css("header, .ledger")) == shown
+  tab.click("Pause")
+  wait(500ms)
+  expect 0 < liters(tab)[0] - entered < 6000
+}
