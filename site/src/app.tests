@@ -139,6 +139,7 @@ test "whatever the browser does, a paused river stays as it is, and then goes on
   }
 
   tab.show()
+  tab.resize(880, 520)
   wait(1s)
   expect tab.texts(css("header, .ledger")) == shown
   tab.click("Pause")

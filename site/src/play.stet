@@ -27,6 +27,9 @@ pub var report: Report? = none
 pub var pace = Pace.normal
 var wanted_season: Season? = none
 
+// This is kept outside the task that runs it, so that it outlasts the loss of a GPU.
+var kept_world: World? = none
+
 pub fn toggle(other: Pace) {
   @pace = if @pace == other { :normal } else { other }
 }
@@ -52,12 +55,14 @@ task run_river {
   run while @has_gpu == true and @screen is some(canvas)
   restart on workshop.reach
 
-  var world = World(workshop.reach, workshop.built), scene = Scene()
+  if @kept_world?.reach != workshop.reach { @kept_world = World(workshop.reach, workshop.built) }
+  var scene = Scene()
   var last_frame = await Window.next_frame(), last_report = -report_milliseconds
   var unspent = tick_seconds / 4.0
   loop {
     now = await Window.next_frame()
     await scene.check_scenery()
+    edit world = @kept_world else panic("it was made above")
 
     // Steps are all the same length. A hidden tab gets no frames, so the gap is limited.
     seconds = min((now - last_frame) / 1000.0, longest_gap)
