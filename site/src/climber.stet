@@ -29,6 +29,9 @@ pub fn Climber.go_on(edit self, waters: Soundings) -> Stride? {
   claim if result == :leap or result == :swim { route.follows(waters, old @stop, @stop) }
   claim if result is none { @stop == old @stop }
 
+  // A slide gives it no strength back.
+  claim if result == :slide { @stop.fatigue == old @stop.fatigue }
+
   // However it moves, it never gets up a step of over 12 cm except by such a leap.
   claim if waters.at(@stop.cell).level > pool.level + 120 {
     result == :leap and pool.depth * 4 >= (waters.at(@stop.cell).level - pool.level) * 5

@@ -34,6 +34,7 @@ pub fn Report.of(world: World, pointer: Vec2?) -> Report {
   claim (result.findings is none) == (world.survey is none)
   claim if world.survey is some(survey) and result.findings is some(found) {
     found.blockage == survey.climb.blockage
+      and found.leaps == survey.climb.stops.count(stop => stop.move.span > 1)
       and found.pools == survey.pools.size
       and found.pools_in_reach == survey.pools.count(pool => pool.is_reachable)
   }

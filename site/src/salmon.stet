@@ -29,6 +29,8 @@ pub type Salmon {
   duration: F32,
   wants_rest: Bool = false,
 }
+  // No salmon spawns, or leaves the channel, short of the top.
+  claim if @activity is :spawning | :leaving | :gone { search.is_at_top(@climber.stop.cell) }
 
 pub fn Salmon.new(cell: Cell, edit rng: Rng, pause: F32 = 0.01) -> Salmon {
   // A newcomer swims in from beyond the edge.
@@ -73,6 +75,11 @@ pub fn Salmon.step(
 
   // Whatever was measured, no salmon gains height in the river itself that its pool doesn't allow.
   claim is_fair_climb(river, from, @climber.stop.cell, @has_leaped_since(old self))
+
+  // Its strength comes back only where it can rest, or at the mouth.
+  claim if @climber.stop.fatigue < old @climber.stop.fatigue {
+    moves.is_restful(waters.at(@climber.stop.cell)) or grid.column_of(@climber.stop.cell) == 0
+  }
 
   @elapsed += seconds
   if @elapsed >= @duration {
