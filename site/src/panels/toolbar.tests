@@ -1,6 +1,7 @@
 import shading { vec2 }
-import test_tabs { css, open_blank_tab, wait }
+import test_tabs { BrowserTab, css, open_blank_tab, wait }
 import ../view { View }
+import ../visits
 
 test "on a phone the river runs up the screen, and the bars fit and leave it clear" with test_tabs {
   set_time_limit(10m)
@@ -22,4 +23,17 @@ test "on a phone the river runs up the screen, and the bars fit and leave it cle
     expect box.y + box.height < F64(view.pixel_of(vec2(35, 7)).y)
       or box.y > F64(view.pixel_of(vec2(3.5, 7)).y)
   }
+}
+
+fn open_blocked(width: Int, height: Int) -> BrowserTab {
+  tab = visits.open(is_drawn: false, width: width, height: height)
+  tab.type("Reach", "Mill Bend")
+  wait(500ms)
+  tab
+}
+
+test "on a phone that's held sideways, the tools don't cover a blockage's note" with test_tabs {
+  set_time_limit(10m)
+  tab = open_blocked(740, 360)
+  expect not tab.bounding_box(css(".callout")).overlaps(tab.bounding_box(css(".controls")))
 }
