@@ -1,7 +1,10 @@
 import shading { vec2 }
-import test_tabs { BrowserTab, css, open_blank_tab, wait }
+import test_tabs { BoundingBox, BrowserTab, css, open_blank_tab, wait }
+import ../grid
+import ../reaches { Reach }
 import ../view { View }
 import ../visits
+import ../works
 
 test "on a phone the river runs up the screen, and the bars fit and leave it clear" with test_tabs {
   set_time_limit(10m)
@@ -36,4 +39,38 @@ test "on a phone that's held sideways, the tools don't cover a blockage's note" 
   set_time_limit(10m)
   tab = open_blocked(740, 360)
   expect not tab.bounding_box(css(".callout")).overlaps(tab.bounding_box(css(".controls")))
+}
+
+// Whether a box lies over a part of any reach's channel that can be built on.
+fn covers_channel(box: BoundingBox, view: View) -> Bool {
+  any cell in 0..grid.cell_count {
+    place = works.within_site(grid.center_of(cell))
+    pixel = view.pixel_of(place)
+    box.x < F64(pixel.x) < box.x + box.width
+      and box.y < F64(pixel.y) < box.y + box.height
+      and Reach.all.any(reach => reach.valley().inland(place) < 0)
+  }
+}
+
+test "in windows of many sizes, either way up, no panel covers the channel or another"
+    with test_tabs {
+  set_time_limit(10m)
+  (long, short) = each(
+    (667, 375),
+    (740, 360),
+    (844, 390),
+    (932, 430),
+    (800, 500),
+    (800, 600),
+    (1024, 768),
+    (1366, 650),
+  )
+  (width, height) = each((long, short), (short, long))
+  view = View { window: vec2(F32(width), F32(height)) }
+  boxes = open_blocked(width, height).bounding_boxes(css(".panel, .callout"))
+  for k, box in boxes {
+    expect 0 <= box.x <= F64(width) - box.width and 0 <= box.y <= F64(height) - box.height
+    expect not covers_channel(box, view)
+    expect not boxes[..k].any(other => other.overlaps(box))
+  }
 }
