@@ -70,6 +70,7 @@ h1 { margin: 0; font-size: 1.25rem; font-weight: 600; line-height: 1.3; white-sp
   .panel:not(.bar) { padding: 0.3rem 0.55rem; }
   h1 { font-size: 0.9rem; }
   .findings { grid-template-columns: 1fr auto; }
+  .verdict { font-size: 0.9rem; white-space: nowrap; }
   .tally { min-width: 0; font-size: 0.68rem; line-height: 1.1; white-space: normal; }
   .seasons { order: 1; grid-column: span 2; }
   .season { flex: 1; min-width: 0; min-height: 0; padding-block: 0.1rem 0.25rem; }
@@ -80,4 +81,27 @@ h1 { margin: 0; font-size: 1.25rem; font-weight: 600; line-height: 1.3; white-sp
   .controls { gap: 0.25rem; }
   .bar button { padding-inline: 0.45rem; }
   .readings { flex-direction: column; align-items: center; font-size: 0.7rem; }
+}
+
+/* A phone that's held sideways has room for just one thin row above the river, and one below. */
+@media (max-height: 500px) and (orientation: landscape) {
+  main > header { display: flex; gap: 0.3rem; padding: 0.25rem; }
+  main > footer { gap: 0; padding: 0.15rem 0.35rem; }
+  .panel:not(.bar) { padding: 0.15rem 0.55rem; }
+  h1 { font-size: 0.8rem; line-height: 1; }
+  .reach select { height: 1.3rem; min-height: 0; }
+  .findings { flex: none; }
+  .tally { white-space: nowrap; }
+  .seasons { order: 0; flex: 0 1 22rem; min-width: 0; }
+  .season { flex: 1; min-width: 0; font-size: 0.8rem; }
+  .controls { gap: 0.25rem; }
+  .controls .bar { padding-block: 0.1rem; }
+  .controls button { min-height: 0; height: 2rem; padding-inline: 0.3rem; font-size: 0.8rem; }
+  .readings { flex-direction: row; font-size: 0.7rem; }
+}
+
+/* Either way up, a full-sized note would lie over the tools or the foot of the dam. */
+@media (max-height: 500px), (max-width: 500px) {
+  .callout { padding-block: 0.1rem; font-size: 0.72rem; line-height: 1.2; }
+  .callout strong { font-size: inherit; }
 }
