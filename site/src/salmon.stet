@@ -73,6 +73,9 @@ pub fn Salmon.step(
       and @climber.stop.move.end(from) == some(@climber.stop.cell)
   }
 
+  // It begins with the middle of the body over the middle of that water, where it already was.
+  claim if @has_leaped_since(old self) { old @at == grid.center_of(from) and @at == old @at }
+
   // Whatever was measured, no salmon gains height in the river itself that its pool doesn't allow.
   claim is_fair_climb(river, from, @climber.stop.cell, @has_leaped_since(old self))
 

@@ -1,7 +1,8 @@
 // Leaps as the player sees them.
+import random
 import ./draw/fish { Body }
 import ./reaches { Reach }
-import ./world { World }
+import ./world { World, changed }
 
 // Where the body is drawn, and how many millimeters it's going to rise.
 data Takeoff { at: Vec2, height: Int }
@@ -37,4 +38,22 @@ test "for six minutes in each example, salmon leap only from deep water, and ple
 
   expect world.run.home >= fewest_home and leaps > fewest_home * 5
   expect world.record.is_open_all_year()
+}
+
+test "whatever is built and changed, salmon leap only from deep water" {
+  set_time_limit(10m)
+  (reach, seed) = (each(Reach.all), each(0..2))
+  var rng = random.new(seed * 4 + Int(reach)), world = World(reach, reach.example()), leaps = 0
+  for _ in 0..30 {
+    world.rebuild(if rng.chance(0.3) { reach.example() } else { changed(world, edit rng) })
+    for _ in 0..rng.below(300) {
+      world.step()
+      for leap in takeoffs(world) {
+        expect is_from_deep_water(leap, world)
+        leaps += 1
+      }
+    }
+  }
+
+  expect leaps > 40
 }

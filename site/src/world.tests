@@ -241,7 +241,7 @@ test "whatever is dropped into a flood, the water stays calm and all accounted f
 }
 
 // What any tool or button might make of the works.
-fn changed(world: World, edit rng: Rng) -> Works {
+pub fn changed(world: World, edit rng: Rng) -> Works {
   (at, pieces) = (anywhere(edit rng), world.built.pieces)
   piece: works.Piece = match rng.below(8) {
     0 | 1 => :boulder(at, 0.45 + F32(rng.float()) * 0.75)
