@@ -20,6 +20,12 @@ pub fn Climber.follow(edit self, stops: [Stop]) {
   (@plan, @is_retreating) = (stops[1..].map(stop => stop.move).reversed(), false)
 }
 
+// Whether the plan's next move is a leap that it could make now.
+pub fn Climber.is_about_to_leap(self, waters: Soundings) -> Bool {
+  move = @plan.last() else return false
+  move.is_leap() and @stop.after(waters, move) is not none
+}
+
 // Makes the plan's next move. If there's none, or it can't be made, the plan is dropped.
 pub fn Climber.go_on(edit self, waters: Soundings) -> Stride? {
   spec pool = waters.at(old @stop.cell)

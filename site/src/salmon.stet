@@ -10,8 +10,19 @@ import ./river { River }
 import ./search
 import ./soundings { Soundings }
 
+// How fast a salmon swims to the place that it will leap from, in meters a second.
+const run_up_speed: F32 = 2
+
 // `rise` is in meters.
-pub type Activity = resting | swimming | leaping(rise: F32) | sliding | spawning | leaving | gone
+pub type Activity =
+  | resting
+  | swimming
+  | running_up
+  | leaping(rise: F32)
+  | sliding
+  | spawning
+  | leaving
+  | gone
 
 // The climber goes from cell to cell, and the body follows it smoothly. The activity began at
 // `from`, and lasts `duration` seconds. `tail` is the angle that its beat has reached.
@@ -74,7 +85,8 @@ pub fn Salmon.step(
   }
 
   // It begins with the middle of the body over the middle of that water, where it already was.
-  claim if @has_leaped_since(old self) { old @at == grid.center_of(from) and @at == old @at }
+  claim if @has_leaped_since(old self) { old @at == grid.center_of(from) }
+  claim if @has_leaped_since(old self) { @at == old @at }
 
   // Whatever was measured, no salmon gains height in the river itself that its pool doesn't allow.
   claim is_fair_climb(river, from, @climber.stop.cell, @has_leaped_since(old self))
@@ -90,6 +102,11 @@ pub fn Salmon.step(
     (@activity, @duration, @elapsed, @from) = (activity, duration, 0, @at)
   }
 
+  prove is_near_channel(grid.center_of(from))
+  prove if @has_leaped_since(old self) { @elapsed == 0 and @duration == 0.85 }
+  prove if @has_leaped_since(old self) { @progress() == 0 }
+  prove if @has_leaped_since(old self) { @from == grid.center_of(from) }
+  prove if @has_leaped_since(old self) { is_near_channel(@from) }
   before = @at
   @at = @next_place(waters, room, seconds)
   @turn((@at - before) / seconds, river.velocity(@climber.stop.cell), seconds)
@@ -150,6 +167,11 @@ fn Salmon.choose(edit self, waters: Soundings, edit rng: Rng) -> (Activity, F32)
     return (:resting, between(edit rng, 1, 4))
   }
 
+  // The body has to catch up first. This is so brief that the leap is judged afresh at each step.
+  if @at != grid.center_of(@climber.stop.cell) and @climber.is_about_to_leap(waters) {
+    return (:running_up, 0.01)
+  }
+
   stride = @climber.go_on(waters) else return @think(waters, edit rng)
   move = @climber.stop.move
   meters = vec2(F32(move.heading.x), F32(move.heading.y)).length() * grid.cell_meters
@@ -183,9 +205,18 @@ fn Salmon.think(edit self, waters: Soundings, edit rng: Rng) -> (Activity, F32) 
 }
 
 fn Salmon.next_place(self, waters: Soundings, room: Vec2, seconds: F32) -> Vec2 {
+  claim if @activity is :leaping(_) and @progress() == 0 and is_near_channel(@from) {
+    result == @from
+  }
+
   goal = grid.center_of(@climber.stop.cell)
+  prove is_near_channel(goal)
   if @activity is :leaping(_) { return @from.mix(goal, @progress()) }
   if @activity is :leaving | :gone { return @at + vec2(@progress() * 2 * seconds, 0) }
+  if @activity is :running_up {
+    (distance, stroke) = ((goal - @at).length(), run_up_speed * seconds)
+    return if distance <= stroke { goal } else { @at.mix(goal, stroke / distance) }
+  }
 
   // It keeps its snout and its tail off the stones, and makes room only within its own pool.
   var aside = room
@@ -199,6 +230,9 @@ fn Salmon.next_place(self, waters: Soundings, room: Vec2, seconds: F32) -> Vec2 
     eagerness * seconds,
   )
 }
+
+// The prover needs a range before it can follow sums of floats.
+spec fn is_near_channel(place: Vec2) -> Bool { 0 <= place.x <= 41 and 0 <= place.y <= 15 }
 
 fn Salmon.is_in_own_pool(self, waters: Soundings, place: Vec2) -> Bool {
   (own, there) = (waters.at(@climber.stop.cell), waters.at(grid.cell_at(place)))

@@ -42,18 +42,48 @@ test "for six minutes in each example, salmon leap only from deep water, and ple
 
 test "whatever is built and changed, salmon leap only from deep water" {
   set_time_limit(10m)
-  (reach, seed) = (each(Reach.all), each(0..2))
-  var rng = random.new(seed * 4 + Int(reach)), world = World(reach, reach.example()), leaps = 0
-  for _ in 0..30 {
-    world.rebuild(if rng.chance(0.3) { reach.example() } else { changed(world, edit rng) })
-    for _ in 0..rng.below(300) {
-      world.step()
-      for leap in takeoffs(world) {
-        expect is_from_deep_water(leap, world)
-        leaps += 1
+  var leaps = 0
+  for seed in 0..8 {
+    reach = Reach.all[seed % 4]
+    var rng = random.new(seed), world = World(reach, reach.example())
+    for _ in 0..45 {
+      world.rebuild(if rng.chance(0.3) { reach.example() } else { changed(world, edit rng) })
+      for _ in 0..rng.below(300) {
+        world.step()
+        for leap in takeoffs(world) {
+          expect is_from_deep_water(leap, world)
+          leaps += 1
+        }
       }
     }
   }
 
-  expect leaps > 40
+  expect leaps > 800
+}
+
+test "a salmon swims to its leap without a jump, and doesn't wait there" {
+  set_time_limit(10m)
+  reach = each(Reach.all)
+  var world = World(reach, reach.example()), run_ups = 0
+
+  // No two salmon are just the same length, so this is how many steps each has been running up.
+  var steps_of = Map<Text, Int>()
+  for _ in 0..40 * 60 {
+    earlier = copy world.run.fish
+    world.step()
+    for now in world.run.fish {
+      before = earlier.first_where(it => it.length == now.length) else continue
+      edit steps = steps_of.get_or_insert("{now.length}", 0)
+      steps = if now.activity is :running_up { steps + 1 } else { 0 }
+      expect steps < 60
+      if steps == 1 { run_ups += 1 }
+
+      // That's no faster than its burst of 3.5 m/s.
+      if now.activity is :running_up or (now.activity is :leaping(_) and now.progress() == 0) {
+        expect (Body.of(now).at - before.at).length() < 3.5 / 60
+      }
+    }
+  }
+
+  expect run_ups > 50
 }
