@@ -2,6 +2,7 @@
 import random
 import ./draw/fish { Body }
 import ./reaches { Reach }
+import ./works { Piece, Works }
 import ./world { World, changed }
 
 // Where the body is drawn, and how many millimeters it's going to rise.
@@ -86,4 +87,32 @@ test "a salmon swims to its leap without a jump, and doesn't wait there" {
   }
 
   expect run_ups > 50
+}
+
+// Sets a piece, and gives the leaps that begin in the next two seconds from where it raised the
+// bed.
+fn leaps_from_new_stone(take world: World, piece: Piece) -> List<Takeoff> {
+  beds = copy world.river.beds
+  world.rebuild(Works { pieces: world.built.pieces + [piece] })
+  var leaps = List<Takeoff>()
+  for _ in 0..120 {
+    world.step()
+    leaps.append(takeoffs(world))
+  }
+
+  leaps.filter(leap => world.river.beds[grid.cell_at(leap.at)] > beds[grid.cell_at(leap.at)])
+}
+
+test "a salmon that's about to leap doesn't leap from a boulder that's set on it" {
+  set_time_limit(10m)
+  (ahead, radius) = each((F32(0), F32(0.7)), (F32(1), F32(1.2)))
+  var world = World(:gorge, Reach.gorge.example()), tried = 0
+  while tried < 30 {
+    before = copy world
+    world.step()
+    for leap in takeoffs(world) {
+      expect leaps_from_new_stone(before, :boulder(leap.at + vec2(ahead, 0), radius)).is_empty()
+      tried += 1
+    }
+  }
 }
