@@ -89,13 +89,12 @@ test "a salmon swims to its leap without a jump, and doesn't wait there" {
   expect run_ups > 50
 }
 
-// Sets a piece, and gives the leaps that begin in the next two seconds from where it raised the
-// bed.
-fn leaps_from_new_stone(take world: World, piece: Piece) -> List<Takeoff> {
+// Sets a piece, and gives the leaps that begin in the next `steps` from where it raised the bed.
+fn leaps_from_new_stone(take world: World, piece: Piece, steps: Int) -> List<Takeoff> {
   beds = copy world.river.beds
   world.rebuild(Works { pieces: world.built.pieces + [piece] })
   var leaps = List<Takeoff>()
-  for _ in 0..120 {
+  for _ in 0..steps {
     world.step()
     leaps.append(takeoffs(world))
   }
@@ -111,7 +110,30 @@ test "a salmon that's about to leap doesn't leap from a boulder that's set on it
     before = copy world
     world.step()
     for leap in takeoffs(world) {
-      expect leaps_from_new_stone(before, :boulder(leap.at + vec2(ahead, 0), radius)).is_empty()
+      boulder = Piece.boulder(leap.at + vec2(ahead, 0), radius)
+      expect leaps_from_new_stone(before, boulder, 120).is_empty()
+      tried += 1
+    }
+  }
+}
+
+test "whatever is set beside a salmon, and whenever, none leaps from the water that it lifts" {
+  set_time_limit(10m)
+  reach = each(Reach.all)
+  var rng = random.new(Int(reach)), world = World(reach, reach.example()), tried = 0
+  while tried < 100 {
+    world.step()
+    for it in world.run.fish {
+      if it.activity is not :running_up or rng.chance(0.6) { continue }
+      along = shading.direction(between(edit rng, -1.5, 1.5))
+      piece: Piece = if rng.chance(0.5) {
+        :boulder(it.at + along * between(edit rng, 0, 1.2), between(edit rng, 0.45, 1.2))
+      } else {
+        :weir([it.at - along, it.at + along * 3], between(edit rng, 0.5, 1.5))
+      }
+
+      // After a second, a true pool may lie over a low weir.
+      expect leaps_from_new_stone(world, piece, 59).is_empty()
       tried += 1
     }
   }
