@@ -1,5 +1,6 @@
 // Water that a new stone has lifted, and that hasn't had time to run off. It's still in the ledger,
-// but a pause would freeze it as a tower, so this keeps the level at which it stood before.
+// but it's no pool to leap from. A pause would freeze it as a tower, so this keeps the level at
+// which it stood before.
 import ./grid { Cell }
 
 // After a second, even a wall of the largest boulders has only a film left on it.
@@ -21,5 +22,7 @@ pub fn Heaps.step(edit self) {
   for _, edit heap in @cells { heap.steps_left -= 1 }
   @cells.retain((_, heap) => heap.steps_left > 0)
 }
+
+pub fn Heaps.has(self, cell: Cell) -> Bool { @cells.has(cell) }
 
 pub fn Heaps.level_before(self, cell: Cell) -> F64? { @cells.get(cell)?.level }

@@ -2,6 +2,7 @@
 import random { Rng }
 import shading { Vec2, vec2 }
 import ./grid { Cell }
+import ./heaps { Heaps }
 import ./moves
 import ./river { River }
 import ./salmon { Salmon }
@@ -40,9 +41,11 @@ pub fn Run.new(found: Survey) -> Run {
   run
 }
 
-pub fn Run.step(edit self, river: River, waters: Soundings, seconds: F32) {
+pub fn Run.step(edit self, river: River, waters: Soundings, heaps: Heaps, seconds: F32) {
   proved require waters.are_true_of(river)
-  claim before Salmon.step(_, swum_in, _, _, _, _) { identical(swum_in, river) }
+  claim before Salmon.step(_, swum_in, _, lifted, _, _, _) {
+    identical(swum_in, river) and identical(lifted, heaps)
+  }
 
   // Once the run has begun, no salmon appears anywhere but at the mouth.
   claim before Salmon.new(cell, _, _) { grid.column_of(cell) == 0 }
@@ -54,7 +57,7 @@ pub fn Run.step(edit self, river: River, waters: Soundings, seconds: F32) {
   places = @fish.map(fish => fish.at)
   for edit fish in @fish {
     before = fish.activity
-    fish.step(river, waters, room_among(places, fish.at), edit @rng, seconds)
+    fish.step(river, waters, heaps, room_among(places, fish.at), edit @rng, seconds)
     if fish.activity == before { continue }
     if before is :leaping(_) or fish.activity is :leaping(_) {
       @splashes.push(Splash { at: fish.at })

@@ -4,6 +4,7 @@ import random { Rng }
 import shading { Vec2, mix, saturate, vec2 }
 import ./climber { Climber }
 import ./grid { Cell }
+import ./heaps { Heaps }
 import ./moves
 import ./outing
 import ./river { River }
@@ -69,6 +70,7 @@ pub fn Salmon.step(
   edit self,
   river: River,
   waters: Soundings,
+  heaps: Heaps,
   room: Vec2,
   edit rng: Rng,
   seconds: F32,
@@ -88,6 +90,9 @@ pub fn Salmon.step(
   claim if @has_leaped_since(old self) { old @at == grid.center_of(from) }
   claim if @has_leaped_since(old self) { @at == old @at }
 
+  // Water that a new stone has lifted is no pool, however deep it measures.
+  claim if @has_leaped_since(old self) { not heaps.has(from) }
+
   // Whatever was measured, no salmon gains height in the river itself that its pool doesn't allow.
   claim is_fair_climb(river, from, @climber.stop.cell, @has_leaped_since(old self))
 
@@ -98,7 +103,7 @@ pub fn Salmon.step(
 
   @elapsed += seconds
   if @elapsed >= @duration {
-    (activity, duration) = @choose(waters, edit rng)
+    (activity, duration) = @choose(waters, heaps, edit rng)
     (@activity, @duration, @elapsed, @from) = (activity, duration, 0, @at)
   }
 
@@ -157,7 +162,7 @@ proof fn measured_climb_is_fair(
 }
 
 // The next activity, and how long it will last.
-fn Salmon.choose(edit self, waters: Soundings, edit rng: Rng) -> (Activity, F32) {
+fn Salmon.choose(edit self, waters: Soundings, heaps: Heaps, edit rng: Rng) -> (Activity, F32) {
   if @activity is :spawning { return (:leaving, 2.5) }
   if @activity is :leaving | :gone { return (:gone, 1) }
 
@@ -167,10 +172,10 @@ fn Salmon.choose(edit self, waters: Soundings, edit rng: Rng) -> (Activity, F32)
     return (:resting, between(edit rng, 1, 4))
   }
 
-  // The body has to catch up first. This is so brief that the leap is judged afresh at each step.
-  if @at != grid.center_of(@climber.stop.cell) and @climber.is_about_to_leap(waters) {
-    return (:running_up, 0.01)
-  }
+  // A leap waits for the body to catch up, and for any heap to run off. The run-up is so brief that
+  // the leap is judged afresh at each step.
+  is_ready = @at == grid.center_of(@climber.stop.cell) and not heaps.has(@climber.stop.cell)
+  if not is_ready and @climber.is_about_to_leap(waters) { return (:running_up, 0.01) }
 
   stride = @climber.go_on(waters) else return @think(waters, edit rng)
   move = @climber.stop.move

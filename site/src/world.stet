@@ -129,7 +129,9 @@ pub fn World.step(edit self) {
 
   // The salmon move once, in the river as this step leaves it.
   claim Run.step.calls.size == 1
-  claim every Run.step(_, swum_in, _, _) returned _ { identical(swum_in, @river) }
+  claim every Run.step(_, swum_in, _, lifted, _) returned _ {
+    identical(swum_in, @river) and identical(lifted, @heaps)
+  }
 
   // Only a change makes a survey old, and there's a new one twice a second, of the world's own
   // water.
@@ -167,7 +169,7 @@ pub fn World.step(edit self) {
   @river.step(@inflow())
   @heaps.step()
   @waters = Soundings.of(@river)
-  @run.step(@river, @waters, F32(tick_seconds))
+  @run.step(@river, @waters, @heaps, F32(tick_seconds))
   if @ticks % 4 == 1 { @foam.step(@river, @waters, F32(tick_seconds * 4)) }
   if @ticks % ticks_between_surveys == 0 {
     (@survey, @surveyed, @is_survey_old) = (Survey.of(@waters), proof_only(@river), false)

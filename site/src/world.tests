@@ -130,7 +130,7 @@ test "salmon that were waiting up a dead end get home once the way past it is op
 fn gets_home(world: World, cell: Cell, edit rng: Rng) -> Bool {
   var fish = Salmon(cell, edit rng)
   for _ in 0..3000 {
-    fish.step(world.river, world.waters, Vec2.zero(), edit rng, 0.1)
+    fish.step(world.river, world.waters, world.heaps, Vec2.zero(), edit rng, 0.1)
     if fish.activity is :spawning { return true }
   }
 
