@@ -84,6 +84,54 @@ test "whatever is done in whichever reaches, Undo leads back through all that ea
   }
 }
 
+// A river that's paused is quicker to test.
+fn arrive(tab: BrowserTab, place: Reach) {
+  wait(200ms)
+  tab.click("Pause")
+  tab.type("Reach", place.title)
+}
+
+fn reload_in(tab: BrowserTab, place: Reach) {
+  tab.reload()
+  arrive(tab, place)
+}
+
+fn draw_weir(tab: BrowserTab, x: F32) {
+  point_at(tab, vec2(x, 3))
+  tab.pointer_down()
+  point_at(tab, vec2(x, 11))
+  tab.pointer_up()
+}
+
+test "two weirs that a button replaced come back by Undo after a reload, and so does Redo" {
+  set_time_limit(10m)
+  (button, replacement) =
+    each(("Show me", Reach.chute.example()), ("Clear", Works {}), ("Start over", Works {}))
+  tab = open_unseen()
+  arrive(tab, :chute)
+  draw_weir(tab, 12)
+  one = saved_works(tab, :chute)
+  draw_weir(tab, 20)
+  two = saved_works(tab, :chute)
+  expect one.pieces.size == 1 and two.pieces.size == 2
+  tab.click(button)
+
+  reload_in(tab, :chute)
+  expect saved_works(tab, :chute) == replacement
+  for version in [two, one, Works {}] {
+    expect tab.is_enabled("Undo")
+    tab.click("Undo")
+    expect saved_works(tab, :chute) == version
+  }
+
+  expect tab.is_disabled("Undo")
+  reload_in(tab, :chute)
+  for version in [one, two] {
+    tab.press("ctrl+shift+z")
+    expect saved_works(tab, :chute) == version
+  }
+}
+
 test "a second finger doesn't disturb the first one's weir" {
   set_time_limit(10m)
   (tab, canvas) = (open_unseen(), css("canvas"))
