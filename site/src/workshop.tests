@@ -132,6 +132,83 @@ test "two weirs that a button replaced come back by Undo after a reload, and so 
   }
 }
 
+// A plain model of one reach's Undo and Redo, with the nearest step last.
+data Model { undos: List<Works> = [], now: Works, redos: List<Works> = [] }
+
+fn Model.undo(edit self) {
+  if @undos.pop() is some(version) { @redos.push(replace(edit @now, version)) }
+}
+
+fn Model.redo(edit self) {
+  if @redos.pop() is some(version) { @undos.push(replace(edit @now, version)) }
+}
+
+fn Model.change(edit self, take version: Works) {
+  if version == @now { return }
+  @undos.push(replace(edit @now, version))
+  @redos.clear()
+}
+
+test "whatever is done in either of two tabs, and whenever they reload, each reach has one Undo" {
+  set_time_limit(10m)
+  (tabs, places) = ([open_unseen(), open_unseen()], [Reach.brook, Reach.mill])
+  var rng = random.new(each(0..2)), models = places.map(it => Model { now: it.as_found() })
+  var shown = [0, 0]
+  for tab in tabs { arrive(tab, :brook) }
+  for _ in 0..50 {
+    k = rng.below(2)
+    (tab, place) = (tabs[k], places[shown[k]])
+    edit model = models[shown[k]]
+    match rng.below(12) {
+      0 => reload_in(tab, place)
+      1 => {
+        shown[k] = 1 - shown[k]
+        tab.type("Reach", places[shown[k]].title)
+      }
+      2..=4 => {
+        tab.press("ctrl+z")
+        model.undo()
+      }
+      5 | 6 => {
+        tab.press("ctrl+shift+z")
+        model.redo()
+      }
+      7..=9 => {
+        buttons = [
+          ("Show me", place.example()),
+          ("Clear", Works {}),
+          ("Start over", place.as_found()),
+        ]
+        (button, version) = buttons[rng.below(3)]
+        tab.click(button)
+        model.change(version)
+      }
+      else => {
+        tab.click("Boulder")
+        click_at(tab, vec2(6 + F32(rng.below(25)), 7))
+        [boulder] =
+          saved_works(tab, place).pieces[model.now.pieces.size..] else panic("it adds one")
+        model.change(Works { pieces: model.now.pieces + [boulder] })
+      }
+    }
+
+    for at, it in places { expect saved_works(tab, it) == models[at].now }
+    for at, it in tabs {
+      expect it.is_disabled("Undo") == models[shown[at]].undos.is_empty()
+    }
+  }
+
+  for at, place in places {
+    reload_in(tabs[at], place)
+    for version in models[at].undos.reversed() {
+      tabs[at].click("Undo")
+      expect saved_works(tabs[at], place) == version
+    }
+
+    expect tabs[at].is_disabled("Undo")
+  }
+}
+
 test "a second finger doesn't disturb the first one's weir" {
   set_time_limit(10m)
   (tab, canvas) = (open_unseen(), css("canvas"))
