@@ -2,8 +2,8 @@
 import json { Json }
 import shading { Vec2 }
 import storage
-import extra/undo
 import widgets/toasts
+import ./history { History }
 import ./reaches { Reach }
 import ./tools { Change, Stroke, Tool }
 import ./works { Works }
@@ -24,10 +24,11 @@ pub var pointer: Vec2? = none
 var stroke: Stroke? = none
 
 // Each reach has its own Undo.
-var histories = Reach.all.map(_ => undo.History<Works>.new())
+var histories = Map<Reach, History>()
+live history = @histories.get(@reach) else History(@built)
 
 pub live is_drawing = @stroke is not none
-pub live can_undo = @histories[Int(@reach)].can_undo()
+pub live can_undo = @history.can_undo()
 
 pub fn go_to(other: Reach) { (@reach, @stroke) = (other, none) }
 
@@ -60,28 +61,20 @@ fn change_by(held: Stroke) -> Change {
   @tool.change(held, @built, @reach.valley(), F32(@weir_centimeters) / 100)
 }
 
-pub fn replace_all(with_these: Works) {
-  if with_these == @built { return }
-  @histories[Int(@reach)].record(@built)
-  save(with_these)
-}
+pub fn replace_all(with_these: Works) { revise(it => it.change_to(with_these)) }
 
-pub fn undo_last() {
-  var undone = copy @built
-  if @histories[Int(@reach)].undo(edit undone) { save(undone) }
-}
+pub fn undo_last() { revise(it => it.undo()) }
 
-pub fn redo_last() {
-  var redone = copy @built
-  if @histories[Int(@reach)].redo(edit redone) { save(redone) }
-}
+pub fn redo_last() { revise(it => it.redo()) }
 
 // Undo mustn't erase what another tab has built.
-fn forget_histories() {
-  for edit history in @histories { history.clear() }
-}
+fn forget_histories() { @histories.clear() }
 
-fn save(changed: Works) {
-  name = @reach.name
+fn revise(take_step: fn(edit History)) {
+  var revised = copy @history
+  take_step(edit revised)
+  if revised == @history { return }
+  (name, changed) = (@reach.name, revised.present())
   @saved.change(it => it.reaches[name] = changed)
+  @histories[@reach] = revised
 }

@@ -1,0 +1,67 @@
+// The works that one reach has held, for Undo and Redo to step through.
+import ./works { Works }
+
+const most_undos = 1000
+
+// The oldest version is first, and the one that stands is at `at`.
+pub type History { versions: List<Works>, at: Int } where 0 <= at < versions.size
+
+pub fn History.new(take built: Works) -> History {
+  claim identical(result.after(0), some(built))
+  claim every steps: Int { steps == 0 or result.after(steps) is none }
+
+  History { versions: [built], at: 0 }
+}
+
+// What would stand after this many Redos, or Undos if it's negative. It's none if there aren't that
+// many.
+pub spec fn History.after(self, steps: Int) -> Works? {
+  if 0 <= @at + steps < @versions.size { @versions[@at + steps] } else { none }
+}
+
+pub fn History.present(self) -> read Works {
+  claim identical(some(result), @after(0))
+
+  @versions[@at]
+}
+
+pub fn History.can_undo(self) -> Bool {
+  claim result == (@after(-1) is not none)
+
+  @at > 0
+}
+
+pub fn History.change_to(edit self, built: Works) {
+  spec is_change = built != old @present()
+
+  // A change is one step, and it ends Redo.
+  claim if is_change { identical(@after(0), some(built)) and @after(1) is none }
+  claim if not is_change { identical(self, old self) }
+
+  // What it replaces isn't lost, and nor is anything that one of the 999 before it replaced.
+  claim if is_change {
+    every undos in 0..1000 { identical(@after(-undos - 1), (old self).after(-undos)) }
+  }
+
+  if built == @present() { return }
+  @versions.truncate(@at + 1)
+  @versions.push(built)
+  if @at >= most_undos { @versions.remove(0) } else { @at += 1 }
+}
+
+pub fn History.undo(edit self) {
+  claim if old @after(-1) is none { identical(self, old self) } else { @has_moved(old self, -1) }
+
+  if @can_undo() { @at -= 1 }
+}
+
+pub fn History.redo(edit self) {
+  claim if old @after(1) is none { identical(self, old self) } else { @has_moved(old self, 1) }
+
+  if @at + 1 < @versions.size { @at += 1 }
+}
+
+// It has gone this many steps, and has lost no version and gained none.
+spec fn History.has_moved(self, from: History, steps: Int) -> Bool {
+  every further: Int { identical(@after(further), from.after(steps + further)) }
+}
