@@ -1,10 +1,12 @@
 // The works that one reach has held, for Undo and Redo to step through.
+import json { Json }
 import ./works { Works }
 
 const most_undos = 1000
 
 // The oldest version is first, and the one that stands is at `at`.
 pub type History { versions: List<Works>, at: Int } where 0 <= at < versions.size
+pub History is Json { is_saved = true }
 
 pub fn History.new(take built: Works) -> History {
   claim identical(result.after(0), some(built))
@@ -59,6 +61,16 @@ pub fn History.redo(edit self) {
   claim if old @after(1) is none { identical(self, old self) } else { @has_moved(old self, 1) }
 
   if @at + 1 < @versions.size { @at += 1 }
+}
+
+// The same history, without what's over this many steps away.
+pub fn History.nearest(self, most: Size) -> History {
+  claim every steps: Int {
+    identical(result.after(steps), if -most <= steps <= most { @after(steps) } else { none })
+  }
+
+  (undos, redos) = (min(most, @at), min(most, @versions.size - @at - 1))
+  History { versions: @versions[@at - undos..@at + redos + 1], at: undos }
 }
 
 // It has gone this many steps, and has lost no version and gained none.

@@ -5,6 +5,7 @@ import storage
 import widgets/toasts
 import ./history { History }
 import ./reaches { Reach }
+import ./shelf { Shelf }
 import ./tools { Change, Stroke, Tool }
 import ./works { Works }
 
@@ -12,7 +13,7 @@ import ./works { Works }
 data Saved { reaches: Map<Text, Works> = Map() }
 Saved is Json
 
-live saved = storage.slot("works", Saved {}, on.outside_change: forget_histories())
+live saved = storage.slot("works", Saved {})
 
 pub var reach = Reach.brook
 pub live built = @saved.value.reaches.get(@reach.name) else @reach.as_found()
@@ -23,9 +24,10 @@ pub var weir_centimeters = 120
 pub var pointer: Vec2? = none
 var stroke: Stroke? = none
 
-// Each reach has its own Undo.
-var histories = Map<Reach, History>()
-live history = @histories.get(@reach) else History(@built)
+// Each reach has its own Undo, which all tabs share.
+var histories = Shelf()
+live other_tabs = storage.watch(shelf.key_prefix, on.outside_change: catch_up())
+live history = @histories.history_of(@reach, @built)
 
 pub live is_drawing = @stroke is not none
 pub live can_undo = @history.can_undo()
@@ -46,6 +48,7 @@ pub fn move_to(place: Vec2) {
 pub fn cancel() { (@pointer, @stroke) = (none, none) }
 
 pub fn release() {
+  catch_up()
   change = change_by(@stroke.take() else return)
   match change {
     :add(piece) => replace_all(Works { pieces: @built.pieces + [piece] })
@@ -67,14 +70,18 @@ pub fn undo_last() { revise(it => it.undo()) }
 
 pub fn redo_last() { revise(it => it.redo()) }
 
-// Undo mustn't erase what another tab has built.
-fn forget_histories() { @histories.clear() }
+// A tab that was asleep may not have heard what the others did, so each change begins with this.
+fn catch_up() {
+  @saved.read_again()
+  @histories.read_again()
+}
 
 fn revise(take_step: fn(edit History)) {
+  catch_up()
   var revised = copy @history
   take_step(edit revised)
   if revised == @history { return }
   (name, changed) = (@reach.name, revised.present())
   @saved.change(it => it.reaches[name] = changed)
-  @histories[@reach] = revised
+  @histories.put(@reach, revised)
 }

@@ -2,6 +2,7 @@ import random
 import shading { vec2 }
 import test_tabs { BrowserTab, css, wait }
 import ./visits { open_unseen, point_at }
+import ./works { Piece }
 
 with test_tabs
 
@@ -132,6 +133,101 @@ test "two weirs that a button replaced come back by Undo after a reload, and so 
   }
 }
 
+fn set_boulder(tab: BrowserTab, x: F32) {
+  tab.press("3")
+  click_at(tab, vec2(x, 7))
+}
+
+test "after sixty boulders and a reload, there are fifty steps each way, in that reach alone" {
+  set_time_limit(10m)
+  tab = open_unseen()
+  arrive(tab, :mill)
+  for k in 0..60 { set_boulder(tab, 5 + F32(k) * 0.45) }
+  (found, all) = (Reach.mill.as_found().pieces, saved_works(tab, :mill).pieces)
+  expect all.size == found.size + 60
+
+  reload_in(tab, :mill)
+  for _ in 0..50 { tab.click("Undo") }
+  expect saved_works(tab, :mill).pieces == all[..found.size + 10]
+  reload_in(tab, :brook)
+  expect tab.is_disabled("Undo")
+  tab.type("Reach", "Mill Bend")
+  for _ in 0..50 { tab.press("ctrl+shift+z") }
+  expect saved_works(tab, :mill).pieces == all
+}
+
+// This is where one of Alder Brook's weirs runs into the bank.
+fn shows_weir(tab: BrowserTab) -> Bool {
+  visits.draw_frame(tab)
+  color = visits.color_of(tab, vec2(23.85, 2.4))
+  color.r > 130 and color.r > color.b + 20 and color.r > color.g
+}
+
+test "Undo and Redo in one tab take back and bring back what the other did" {
+  set_time_limit(10m)
+  (first, second) = (open_unseen(), open_unseen())
+  set_boulder(first, 31)
+  with_boulder = saved_works(first, :brook)
+  second.click("Clear")
+  expect saved_pieces(first) == 0 and not shows_weir(first)
+
+  first.click("Undo")
+  expect saved_works(first, :brook) == with_boulder and saved_pieces(first) == 12
+  expect shows_weir(first) and shows_weir(second)
+  second.click("Undo")
+  expect saved_works(first, :brook) == Reach.brook.as_found()
+  expect first.is_disabled("Undo") and second.is_disabled("Undo")
+  first.press("ctrl+shift+z")
+  expect saved_works(first, :brook) == with_boulder
+}
+
+// As it was saved before there were any steps.
+const one_weir = `{"reaches":{"brook":{"pieces":[{"weir":[[{"x":9,"y":3},{"x":9,"y":12}],1.2]}]}}}`
+
+test "works that were saved with no steps open with nothing to undo, and then have their own" {
+  set_time_limit(10m)
+  tab = open_unseen()
+  tab.store(:local, "works", one_weir)
+  reload_in(tab, :brook)
+  expect tab.is_disabled("Undo")
+  set_boulder(tab, 31)
+  expect saved_pieces(tab) == 2
+
+  reload_in(tab, :brook)
+  tab.click("Undo")
+  expect saved_works(tab, :brook).pieces == [Piece.weir([vec2(9, 3), vec2(9, 12)], 1.2)]
+  expect tab.is_disabled("Undo")
+}
+
+test "a change that this tab never heard of is a step too, and is built upon" {
+  set_time_limit(10m)
+  tab = open_unseen()
+  tab.click("Show me")
+  tab.store(:local, "works", one_weir, is_heard: false)
+  set_boulder(tab, 31)
+  for pieces in [2, 1, 12] {
+    expect saved_pieces(tab) == pieces
+    tab.click("Undo")
+  }
+
+  expect saved_works(tab, :brook) == Reach.brook.as_found()
+}
+
+test "steps that are spoiled are dropped, and the works still open" {
+  set_time_limit(10m)
+  tab = open_unseen()
+  set_boulder(tab, 31)
+  own = saved_works(tab, :brook)
+  tab.store(:local, "steps/brook", (tab.stored(:local, "steps/brook") else "").first_bytes(999))
+  reload_in(tab, :brook)
+  expect tab.is_disabled("Undo")
+
+  tab.click("Clear")
+  reload_in(tab, :brook)
+  tab.click("Undo")
+  expect saved_works(tab, :brook) == own and tab.is_disabled("Undo")
+}
+
 // A plain model of one reach's Undo and Redo, with the nearest step last.
 data Model { undos: List<Works> = [], now: Works, redos: List<Works> = [] }
 
@@ -184,8 +280,7 @@ test "whatever is done in either of two tabs, and whenever they reload, each rea
         model.change(version)
       }
       else => {
-        tab.click("Boulder")
-        click_at(tab, vec2(6 + F32(rng.below(25)), 7))
+        set_boulder(tab, 6 + F32(rng.below(25)))
         [boulder] =
           saved_works(tab, place).pieces[model.now.pieces.size..] else panic("it adds one")
         model.change(Works { pieces: model.now.pieces + [boulder] })
