@@ -11,7 +11,7 @@ pub const key_prefix = "steps/"
 const most_saved_steps = 50
 
 // `text` is what the browser held when this tab last read or wrote it.
-data Entry { history: History? = none, text: Text? = none }
+data Entry { history: History? = none, text: Text? = none, is_unsaved: Bool = false }
 
 pub type Shelf { entries: List<Entry> }
 
@@ -46,9 +46,71 @@ pub fn Shelf.history_of(self, reach: Reach, built: Works) -> History {
   history
 }
 
-pub fn Shelf.put(edit self, reach: Reach, take history: History) {
+// The works come first. `save_works` saves those that this history ends at, and says if it could.
+// Steps that there's no room for are still remembered by this tab.
+pub fn Shelf.put(edit self, reach: Reach, take history: History, save_works: fn() -> Bool) {
+  @entries[Int(reach)].history = history
+  @entries[Int(reach)].is_unsaved = true
+  if not (save_works() or @give_way_to(save_works)) { return }
+  for it in Reach.all {
+    if @entries[Int(it)].is_unsaved and not @write(it, most_saved_steps) {
+      return @share_room(reach)
+    }
+  }
+}
+
+// Tries the works again with every reach's steps out of the way. If that's no help, they go back.
+fn Shelf.give_way_to(edit self, save_works: fn() -> Bool) -> Bool {
+  for reach in Reach.all {
+    // A browser that refuses even what it already holds would never take it back.
+    if @write_again(reach) { _ = Storage.set(:local, key_of(reach), none) }
+  }
+
+  if save_works() {
+    @remove_all()
+    return true
+  }
+
+  for reach in Reach.all { _ = @write_again(reach) }
+  false
+}
+
+// Saves the same number of each reach's nearest steps, and as many as fit. Any room that's left
+// takes one more, from the `latest` reach first.
+fn Shelf.share_room(edit self, latest: Reach) {
+  var enough = 0, too_many = most_saved_steps + 1
+  while too_many - enough > 1 {
+    steps = (enough + too_many) / 2
+    if @write_all(steps) { enough = steps } else { too_many = steps }
+  }
+
+  _ = @write_all(enough)
+  for reach in Reach.all.sorted_by(it => it != latest) {
+    _ = @write(reach, min(enough + 1, most_saved_steps))
+  }
+}
+
+fn Shelf.write_all(edit self, steps: Size) -> Bool {
+  @remove_all()
+  Reach.all.all(reach => @write(reach, steps))
+}
+
+fn Shelf.remove_all(edit self) {
+  for reach in Reach.all {
+    _ = @write(reach, 0)
+    @entries[Int(reach)].is_unsaved = true
+  }
+}
+
+// With no steps to save, this removes the key.
+fn Shelf.write(edit self, reach: Reach, steps: Size) -> Bool {
   edit entry = @entries[Int(reach)]
-  text = json.encode(history.nearest(most_saved_steps))
-  if Storage.set(:local, key_of(reach), text) { entry.text = text }
-  entry.history = history
+  text = if steps == 0 { none } else { entry.history.map(it => json.encode(it.nearest(steps))) }
+  if not Storage.set(:local, key_of(reach), text) { return false }
+  (entry.text, entry.is_unsaved) = (text, false)
+  true
+}
+
+fn Shelf.write_again(self, reach: Reach) -> Bool {
+  Storage.set(:local, key_of(reach), @entries[Int(reach)].text)
 }

@@ -81,7 +81,13 @@ fn revise(take_step: fn(edit History)) {
   var revised = copy @history
   take_step(edit revised)
   if revised == @history { return }
-  (name, changed) = (@reach.name, revised.present())
+  var kept = copy @histories
+  kept.put(@reach, revised, () => save(revised.present()))
+  @histories = kept
+}
+
+fn save(changed: Works) -> Bool {
+  name = @reach.name
   @saved.change(it => it.reaches[name] = changed)
-  @histories.put(@reach, revised)
+  not @saved.has_failed
 }

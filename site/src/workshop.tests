@@ -228,6 +228,50 @@ test "steps that are spoiled are dropped, and the works still open" {
   expect saved_works(tab, :brook) == own and tab.is_disabled("Undo")
 }
 
+const not_saved = "Your changes couldn't be saved on this device."
+
+// Chromium lets a site store 5,242,880 characters. That counts the keys, which Stet makes longer.
+fn leave_room(tab: BrowserTab, room: Int) {
+  keys = tab.stored_keys(:local)
+  used = keys.sum(key => key.size + (tab.stored(:local, key) else "").size)
+  tab.store(:local, "x", "x".repeat(5_242_880 - used - room - 1))
+}
+
+test "when the browser is full, the furthest steps make way for the works" {
+  set_time_limit(10m)
+  tab = open_unseen()
+  arrive(tab, :brook)
+  for k in 0..5 { set_boulder(tab, 26 + F32(k)) }
+
+  // The chute's works and its one step each take some 2,200, and each of the brook's steps 1,900.
+  leave_room(tab, 1400)
+  tab.type("Reach", "Bare Chute")
+  tab.click("Show me")
+  expect saved_works(tab, :chute) == Reach.chute.example() and not tab.is_visible(not_saved)
+
+  reload_in(tab, :brook)
+  for pieces in [16, 15, 14, 13] {
+    expect saved_pieces(tab) == pieces
+    tab.press("ctrl+z")
+  }
+
+  expect tab.is_disabled("Undo")
+}
+
+test "a browser that saves nothing more says so, keeps its steps, and can still undo" {
+  set_time_limit(10m)
+  tab = open_unseen()
+  set_boulder(tab, 31)
+  tab.set_storage_full(true)
+  tab.click("Clear")
+  expect tab.is_visible(not_saved) and saved_pieces(tab) == 12
+  expect tab.stored_keys(:local) == ["steps/brook", "works"]
+  tab.click("Undo")
+  tab.set_storage_full(false)
+  tab.click("Undo")
+  expect saved_pieces(tab) == 11 and tab.is_disabled("Undo") and not tab.is_visible(not_saved)
+}
+
 // A plain model of one reach's Undo and Redo, with the nearest step last.
 data Model { undos: List<Works> = [], now: Works, redos: List<Works> = [] }
 
