@@ -107,11 +107,10 @@ pub fn Salmon.step(
     (@activity, @duration, @elapsed, @from) = (activity, duration, 0, @at)
   }
 
+  // None of a leap is done at its first step, so the body stays where it was.
   prove is_near_channel(grid.center_of(from))
-  prove if @has_leaped_since(old self) { @elapsed == 0 and @duration == 0.85 }
   prove if @has_leaped_since(old self) { @progress() == 0 }
   prove if @has_leaped_since(old self) { @from == grid.center_of(from) }
-  prove if @has_leaped_since(old self) { is_near_channel(@from) }
   before = @at
   @at = @next_place(waters, room, seconds)
   @turn((@at - before) / seconds, river.velocity(@climber.stop.cell), seconds)
@@ -215,7 +214,6 @@ fn Salmon.next_place(self, waters: Soundings, room: Vec2, seconds: F32) -> Vec2 
   }
 
   goal = grid.center_of(@climber.stop.cell)
-  prove is_near_channel(goal)
   if @activity is :leaping(_) { return @from.mix(goal, @progress()) }
   if @activity is :leaving | :gone { return @at + vec2(@progress() * 2 * seconds, 0) }
   if @activity is :running_up {

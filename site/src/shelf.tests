@@ -1,6 +1,5 @@
 import page
 import random
-import shading { vec2 }
 import ./history { numbered }
 
 // A browser's storage, which holds `room` characters.
