@@ -29,7 +29,9 @@ fn any_near(tab: BrowserTab, place: Vec2, radius: F32, is_it: fn(TestColor) -> B
 test "later on, there are salmon in the air, splashes where they land, and eggs in the gravel" {
   set_time_limit(10m)
   tab = open_river()
-  wait(14s)
+
+  // At this moment a salmon is in the air, and there's a splash that no foam hides.
+  wait(16s)
   tab.click("Pause")
   wait(400ms)
   draw_frame(tab)
