@@ -74,6 +74,7 @@ h1 { margin: 0; font-size: 1.25rem; font-weight: 600; line-height: 1.3; white-sp
   .tally { min-width: 0; font-size: 0.68rem; line-height: 1.1; white-space: normal; }
   .seasons { order: 1; grid-column: span 2; }
   .season { flex: 1; min-width: 0; min-height: 0; padding-block: 0.1rem 0.25rem; }
+  .season span { gap: 0.2rem; }
   .season small { display: none; }
   .height { padding-inline: 0.35rem; }
   .height input { width: 3.4rem; }
@@ -91,9 +92,10 @@ h1 { margin: 0; font-size: 1.25rem; font-weight: 600; line-height: 1.3; white-sp
   h1 { font-size: 0.8rem; line-height: 1; }
   .reach select { height: 1.3rem; min-height: 0; }
   .findings { flex: none; }
-  .tally { white-space: nowrap; }
+  .verdict { line-height: 1.1; }
+  .tally { width: 8rem; min-width: 0; font-size: 0.68rem; line-height: 1.1; white-space: normal; }
   .seasons { order: 0; flex: 0 1 22rem; min-width: 0; }
-  .season { flex: 1; min-width: 0; font-size: 0.8rem; }
+  .season { flex: 1; min-width: 0; padding-inline: 0; font-size: 0.8rem; }
   .controls { gap: 0.25rem; }
   .controls .bar { padding-block: 0.1rem; }
   .controls button { min-height: 0; height: 2rem; padding-inline: 0.3rem; font-size: 0.8rem; }
@@ -104,4 +106,11 @@ h1 { margin: 0; font-size: 1.25rem; font-weight: 600; line-height: 1.3; white-sp
 @media (max-height: 500px), (max-width: 500px) {
   .callout { padding-block: 0.1rem; font-size: 0.72rem; line-height: 1.2; }
   .callout strong { font-size: inherit; }
+}
+
+/* The smallest phones have room for all of the buttons only if the tools go without their pictures. */
+@media (max-width: 430px), (max-width: 760px) and (max-height: 500px) {
+  .tools button { font-size: 0.8rem; }
+  .tools svg { display: none; }
+  .height input { width: 2.8rem; }
 }

@@ -41,7 +41,7 @@ test "the page says that the way is open, draws the route, and its water adds up
   set_time_limit(10m)
   tab = open_river()
   expect tab.texts(css(".verdict")) == ["The way is open"]
-  expect tab.texts(css(".tally")) == ["16 of 16 pools in reach, by 7 leaps"]
+  expect tab.texts(css(".tally")) == ["16 of 16 resting places in reach, by 7 leaps"]
 
   // The route begins with a straight run of dots.
   start = grid.center_of(visits.first_survey(:brook).climb.stops[0].cell)

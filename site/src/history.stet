@@ -33,6 +33,12 @@ pub fn History.can_undo(self) -> Bool {
   @at > 0
 }
 
+pub fn History.can_redo(self) -> Bool {
+  claim result == (@after(1) is not none)
+
+  @at + 1 < @versions.size
+}
+
 pub fn History.change_to(edit self, built: Works) {
   spec is_change = built != old @present()
 
@@ -60,7 +66,7 @@ pub fn History.undo(edit self) {
 pub fn History.redo(edit self) {
   claim if old @after(1) is none { identical(self, old self) } else { @has_moved(old self, 1) }
 
-  if @at + 1 < @versions.size { @at += 1 }
+  if @can_redo() { @at += 1 }
 }
 
 // The same history, without what's over this many steps away.

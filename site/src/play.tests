@@ -99,7 +99,7 @@ test "pausing alone, or a click that builds nothing, leaves the verdict and the 
   tab = open_paused()
   click(tab, vec2(985, 400))
   push(tab, "Start over")
-  expect panel(tab) == ["The way is open", "16 of 16 pools in reach, by 7 leaps"]
+  expect panel(tab) == ["The way is open", "16 of 16 resting places in reach, by 7 leaps"]
   expect gold_dots(tab) >= 5
 }
 

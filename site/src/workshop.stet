@@ -30,7 +30,9 @@ live other_tabs = storage.watch(shelf.key_prefix, on.outside_change: catch_up())
 live history = @histories.history_of(@reach, @built)
 
 pub live is_drawing = @stroke is not none
+pub live is_as_found = @built == @reach.as_found()
 pub live can_undo = @history.can_undo()
+pub live can_redo = @history.can_redo()
 
 pub fn go_to(other: Reach) { (@reach, @stroke) = (other, none) }
 

@@ -334,6 +334,7 @@ test "whatever is done in either of two tabs, and whenever they reload, each rea
     for at, it in places { expect saved_works(tab, it) == models[at].now }
     for at, it in tabs {
       expect it.is_disabled("Undo") == models[shown[at]].undos.is_empty()
+      expect it.is_disabled("Redo") == models[shown[at]].redos.is_empty()
     }
   }
 

@@ -29,7 +29,7 @@ pub view Status(report: Report) {
     </p>
     <p class="tally">
       if report.findings is some(found) {
-        "{found.pools_in_reach} of {found.pools.with_noun("pool", "pools")} in reach, by {found.leaps.with_noun("leap", "leaps")}"
+        "{found.pools_in_reach} of {found.pools.with_noun("resting place", "resting places")} in reach, by {found.leaps.with_noun("leap", "leaps")}"
       } else {
         "Resume to see what the water does."
       }

@@ -8,6 +8,9 @@ pub view Title() {
     <select aria-label="Reach" value={workshop.reach} on.change={workshop.go_to(value)}>
       for reach in Reach.all { <option value={reach.name}>{reach.title}</option> }
     </select>
-    <p class="brief">"{workshop.reach.brief} Keep the way open all year."</p>
+    <p class="brief">
+      if workshop.is_as_found { "{workshop.reach.brief} " }
+      "Keep the way open all year."
+    </p>
   </section>
 }

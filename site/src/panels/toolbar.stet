@@ -12,7 +12,7 @@ table icon_of(tool: Tool) -> icons.Drawing {
 }
 
 pub view Tools() {
-  <div class="panel bar" role="group" aria-label="Tools">
+  <div class="panel bar tools" role="group" aria-label="Tools">
     for tool in Tool.all {
       <button
         class="ghost"
@@ -53,6 +53,15 @@ pub view Edits() {
       on.click={workshop.undo_last()}
     >
       <Icon name={icons.undo_2}/>
+    </button>
+    <button
+      class="ghost icon"
+      aria-label="Redo"
+      data-tip="Redo"
+      disabled={not workshop.can_redo}
+      on.click={workshop.redo_last()}
+    >
+      <Icon name={icons.redo_2}/>
     </button>
     <button
       class="ghost icon"

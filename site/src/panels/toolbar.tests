@@ -67,7 +67,10 @@ test "in windows of many sizes, either way up, no panel covers the channel or an
   )
   (width, height) = each((long, short), (short, long))
   view = View { window: vec2(F32(width), F32(height)) }
-  boxes = open_blocked(width, height).bounding_boxes(css(".panel, .callout"))
+  tab = open_blocked(width, height)
+  buttons = tab.bounding_boxes(css(".season"))
+  for k, name in tab.bounding_boxes(css(".season span")) { expect name.width <= buttons[k].width }
+  boxes = tab.bounding_boxes(css(".panel, .callout"))
   for k, box in boxes {
     expect 0 <= box.x <= F64(width) - box.width and 0 <= box.y <= F64(height) - box.height
     expect not covers_channel(box, view)
