@@ -14,7 +14,7 @@ import ./works { Works }
 // The time that passes for the viewer in one step. The water runs a little faster than life, so
 // that a new pool fills while someone is still watching.
 pub const tick_seconds = 1.0 / 60.0
-const ticks_between_surveys = 30
+pub const ticks_between_surveys = 30
 
 // `surveyed` is the river as it was at the last survey, which is old once the works have changed.
 pub type World {
@@ -175,12 +175,16 @@ pub fn World.step(edit self) {
     (@survey, @surveyed, @is_survey_old) = (Survey.of(@waters), proof_only(@river), false)
   }
 
-  verdict = if @is_survey_old { none } else { @survey.map(found => found.climb.blockage is none) }
-  pass_tick(edit @year, edit @record, verdict)
+  pass_tick(edit @year, edit @record, @verdict())
 }
 
-// `verdict` is whether the way is open, if the works have been surveyed.
-fn pass_tick(edit year: Year, edit kept: Record, verdict: Bool?) {
+// Whether the way is open, if the works have been surveyed.
+pub fn World.verdict(self) -> Bool? {
+  if @is_survey_old { none } else { @survey.map(found => found.climb.blockage is none) }
+}
+
+// The forecast's trial keeps its record by this too.
+pub fn pass_tick(edit year: Year, edit kept: Record, verdict: Bool?) {
   proved require 0 <= kept.open_seconds <= year.seconds
   claim 0 <= kept.open_seconds <= year.seconds
   claim every season: Season {
