@@ -7,7 +7,7 @@ import ./pools
 import ./route { Stop, is_route }
 import ./search { Search }
 import ./soundings { Millimeters, Soundings }
-import ./survey { Climb, is_true_of, stops_all }
+import ./survey { Climb, Survey, is_true_of, stops_all }
 
 // `height` is what the leap has to clear, and `depth` is the water in the cell that it's made from.
 pub data Leap { cell: Cell, move: Move, height: Millimeters, depth: Millimeters }
@@ -20,9 +20,15 @@ pub data Ascent { steps: List<Step>, is_past_dam: Bool }
 pub fn Ascent.of(waters: Soundings) -> Ascent {
   claim every step in result.steps { step.is_true_of(waters) }
 
+  // It lists a blockage just when the survey finds one.
+  claim (result.blockages() == 0) == (Survey.of(waters).climb.blockage is none)
+
   var ascent = Ascent { steps: [], is_past_dam: false }
-  for climb in climbs_in(waters) {
-    for leap in leaps_of(climb.stops, waters) { ascent.steps.push(:leap(leap)) }
+  climbs = climbs_in(waters)
+  for done, climb in climbs {
+    invariant (ascent.blockages() == 0) == (done == 0 or climbs[0].blockage is none)
+
+    ascent.steps.append(leaps_of(climb.stops, waters))
     if climb.blockage is some(mark) { ascent.steps.push(:blockage(mark)) }
     ascent.is_past_dam = climb.blockage is none
   }
@@ -55,16 +61,16 @@ spec fn Leap.is_true_of(self, waters: Soundings) -> Bool {
     and @depth == waters.at(@cell).depth
 }
 
-fn leaps_of(stops: [Stop], waters: Soundings) -> List<Leap> {
+fn leaps_of(stops: [Stop], waters: Soundings) -> List<Step> {
   proved require is_route(waters, stops)
-  claim every leap in result { leap.is_true_of(waters) }
+  claim every step in result { step is :leap(leap) and leap.is_true_of(waters) }
 
-  var leaps = List<Leap>()
+  var leaps = List<Step>()
   for k in 1..stops.size {
     (cell, move) = (stops[k - 1].cell, stops[k].move)
     if not move.is_leap() { continue }
     height = moves.hurdle(waters, cell, move).height
-    leaps.push(Leap { cell, move, height, depth: waters.at(cell).depth })
+    leaps.push(:leap(Leap { cell, move, height, depth: waters.at(cell).depth }))
   }
 
   leaps
@@ -73,6 +79,8 @@ fn leaps_of(stops: [Stop], waters: Soundings) -> List<Leap> {
 // The survey's own climb, and then one from the next pool above each blockage.
 fn climbs_in(waters: Soundings) -> List<Climb> {
   claim every climb in result { is_fair(climb, waters) }
+  claim result.size > 0 and result[0] == Survey.of(waters).climb
+  claim if result[0].blockage is none { result.size == 1 }
 
   var found = Search.from(waters, survey.mouth(waters)), climbs = List<Climb>()
   var out_of_reach = pools.find(found).map(pool => pool.heart)

@@ -11,6 +11,8 @@ import ./survey { Survey }
 import ./works { Works }
 import ./world { World, pass_tick, ticks_between_surveys }
 
+part proofs/trial
+
 // The water of a season's last open survey, and of its last blocked one.
 data Surveys { open: Soundings? = none, blocked: Soundings? = none }
 
@@ -24,8 +26,17 @@ pub type Trial {
   last: List<Surveys> = List.filled(4, Surveys {}),
 } where last.size == 4
   claim 0 <= @record.open_seconds <= @year.seconds
+  claim every it in @last { it.are_sorted() }
+
+spec fn Surveys.are_sorted(self) -> Bool {
+  (if @open is some(waters) { is_way_open(waters) })
+    and (if @blocked is some(waters) { not is_way_open(waters) })
+}
 
 pub fn forecast_for(reach: Reach, built: Works) -> Forecast {
+  // No season is said to pass over a blockage, or not to pass without one to show for it.
+  claim every it in result.outlooks { (it.outcome == :passed) == (it.ascent.blockages() == 0) }
+
   var trial = Trial(reach, built)
   while trial.year.previous != :winter { trial.step() }
   Forecast { outlooks: Season.all.map(season => trial.outlook(season)) }
@@ -52,6 +63,9 @@ fn Trial.step(edit self) {
 fn is_way_open(waters: Soundings) -> Bool { Survey.of(waters).climb.blockage is none }
 
 fn Trial.outlook(self, season: Season) -> Outlook {
+  claim result.outcome == @record.of(season)
+  claim (result.outcome == :passed) == (result.ascent.blockages() == 0)
+
   (outcome, last) = (@record.of(season), @last[Int(season)])
   waters = if outcome == :passed {
     last.open else panic("a season passes only after 20 seconds open")
