@@ -4,13 +4,16 @@
 :root { --font-size: 14px; --font-heading: "Iowan Old Style", Palatino, Georgia, serif; --gold: #ffd45e; --open: #7fe3b0; --blocked: #ff8a8f; }
 html, body { margin: 0; height: 100%; overflow: hidden; background: #10241f; }
 canvas { position: fixed; inset: 0; width: 100%; height: 100%; max-width: none; touch-action: none; cursor: crosshair; }
+/* The middle row is for the forecast. It ends where a blockage's note would begin, or begins there. */
+main { position: fixed; inset: 0; display: grid; grid-template: auto minmax(0, 1fr) minmax(calc(100% - var(--note-top)), auto) / minmax(0, 1fr); }
+main:has(> .under-note) { grid-template-rows: var(--note-top) minmax(0, 1fr) auto; }
 main { color: #f3f6f2; font-variant-numeric: tabular-nums; }
 main p { margin: 0; }
 
 /* The bars let the pointer through to the river, and only their panels catch it. */
-main > header, main > footer { position: fixed; inset-inline: 0; display: flex; gap: 0.6rem; padding: 0.6rem; pointer-events: none; }
-main > header { top: 0; justify-content: space-between; align-items: stretch; }
-main > footer { bottom: 0; flex-direction: column; align-items: center; gap: 0.3rem; }
+main > header, main > footer { position: relative; display: flex; gap: 0.6rem; padding: 0.6rem; pointer-events: none; }
+main > header { grid-row: 1; align-self: start; justify-content: space-between; align-items: stretch; }
+main > footer { grid-row: 3; align-self: end; flex-direction: column; align-items: center; gap: 0.3rem; }
 .panel { padding: 0.45rem 0.85rem; border-radius: 0.75rem; background: rgb(10 24 26 / 0.84); box-shadow: 0 2px 12px rgb(0 0 0 / 0.3); pointer-events: auto; }
 .apology { position: fixed; top: 45%; left: 50%; translate: -50%; }
 
@@ -55,7 +58,37 @@ h1 { margin: 0; font-size: 1.25rem; font-weight: 600; line-height: 1.3; white-sp
 .callout em { font-style: normal; color: var(--gold); }
 .thread { position: fixed; width: 2px; translate: -50%; background: linear-gradient(transparent 1.1rem, #f93a5c 1.1rem); pointer-events: none; transition: left 0.3s, top 0.3s, height 0.3s; }
 
+.forecast { position: relative; grid-row: 2; place-self: start end; display: grid; grid-template: auto auto minmax(0, 1fr) / minmax(0, 1fr); gap: 0.2rem 0.6rem; max-height: calc(100% - var(--above)); --above: 0px; margin: var(--above) 0.35rem 0; background: rgb(10 24 26 / 0.95); font-size: 0.78rem; line-height: 1.25; }
+.forecast.under-note { --above: 4.4rem; }
+.forecast h2 { margin: 0; font-size: 0.9rem; line-height: 1.1; }
+.forecast [role=tablist] { display: grid; grid-template-columns: repeat(4, auto); gap: 0.1rem; margin: 0; overflow: visible; border: 0; box-shadow: none; }
+.forecast [role=tab] { display: grid; gap: 0; align-content: start; justify-items: center; justify-content: center; height: auto; min-height: 0; margin: 0; padding: 0.15rem 0.3rem; border: 0; border-radius: 0.4rem; color: inherit; font-size: 0.75rem; font-weight: 400; line-height: 1.2; white-space: normal; }
+.forecast [role=tab][aria-selected=true] { background: rgb(255 255 255 / 0.16); }
+.forecast [role=tab] .untried { color: var(--gold); opacity: 1; }
+.forecast [role=tabpanel] { margin: 0; padding: 0; overflow: auto; }
+.forecast ::-webkit-scrollbar { width: 6px; }
+.forecast ::-webkit-scrollbar-thumb { border-radius: 3px; background: rgb(255 255 255 / 0.5); }
+.steps { display: flex; flex-direction: column; gap: 0.2rem; margin: 0; padding: 0; list-style: none; }
+.steps li { display: flex; align-items: start; gap: 0.3rem; margin: 0; padding-inline: 0.15rem; }
+.steps .blockage { border-radius: 0.4rem; background: rgb(139 61 240 / 0.3); }
+.steps em { font-style: normal; color: var(--gold); }
+.unjudged { font-style: italic; }
+
+/* The river's own marks are round, and gold or red. */
+.numeral { flex: none; display: grid; place-items: center; min-width: 1.05rem; height: 1.05rem; border-radius: 2px; background: #dcefff; color: #0b2f52; font-size: 0.75rem; font-weight: 700; line-height: 1; }
+.blockage .numeral { background: #7a24e8; color: white; box-shadow: inset 0 0 0 1px white; }
+
+/* Along the bank, the steps run from left to right as the river's do. */
+.forecast.strip { --above: 4.35rem; place-self: end stretch; grid-template: auto minmax(0, 1fr) / auto minmax(0, 1fr); margin-inline: 0.6rem; padding: 0.25rem 0.6rem; font-size: 0.72rem; line-height: 1.2; }
+.strip [role=tablist] { grid-row: 2; align-self: start; }
+.strip [role=tab] { min-width: 4.8rem; white-space: nowrap; }
+.strip [role=tabpanel] { grid-area: 1 / 2 / 3; }
+.strip .steps { flex-flow: row wrap; }
+.strip .steps li { flex: 1 1 4.7rem; max-width: 7rem; }
+.strip .steps .blockage { flex: 4 1 12.5rem; max-width: 21rem; }
+
 @media (max-width: 1080px) {
+  .foresee span { display: none; }
   .reach { grid-template-columns: auto; }
   .brief { display: none; }
   h1 { font-size: 1rem; }
@@ -78,7 +111,7 @@ h1 { margin: 0; font-size: 1.25rem; font-weight: 600; line-height: 1.3; white-sp
   .season small { display: none; }
   .height { padding-inline: 0.35rem; }
   .height input { width: 3.4rem; }
-  .bar button.icon { width: 2rem; min-width: 0; padding: 0; }
+  .bar button:is(.icon, .foresee) { width: 2rem; min-width: 0; padding: 0; }
   .controls { gap: 0.25rem; }
   .bar button { padding-inline: 0.45rem; }
   .readings { flex-direction: column; align-items: center; font-size: 0.7rem; }

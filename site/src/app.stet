@@ -1,16 +1,21 @@
 // The page: a canvas that fills the window, with panels over it.
 import browser
 import shading { Vec2, vec2 }
+import site
 import widgets/shortcuts
 import widgets/toasts
 import widgets/tooltips
+import ./forecaster
 import ./hotkeys
 import ./panels/calendar { Clock, Seasons }
 import ./panels/findings { Callout, Readings, Status }
+import ./panels/outlook { Outlooks }
 import ./panels/title { Title }
 import ./panels/toolbar { Edits, Tools, WeirHeight }
 import ./play
 import ./workshop
+
+const config = site.Config { wasm: ["site/src/trial"] }
 
 fn place_of(event: PointerEvent) -> Vec2 { play.view.place_under(vec2(F32(event.x), F32(event.y))) }
 
@@ -36,7 +41,7 @@ view Page() {
     if @listener.press(key, hotkeys.commands) is some(order) { hotkeys.obey(order) }
   }
 
-  <main class="dark" on.keydown={hear(event)}>
+  <main class="dark" style.--note-top="{play.view.note_top().round()}px" on.keydown={hear(event)}>
     <canvas
       role="img"
       aria-label="A steep river seen from above, where salmon leap from pool to pool."
@@ -55,6 +60,7 @@ view Page() {
         <Status report={report}/>
       </header>
       if report.findings?.blockage is some(mark) { <Callout mark={mark}/> }
+      if forecaster.is_open { <Outlooks/> }
       <footer>
         <div class="controls"><Tools/><WeirHeight/><Edits/><Clock/></div>
         <Readings report={report}/>

@@ -33,13 +33,16 @@ spec fn Surveys.are_sorted(self) -> Bool {
     and (if @blocked is some(waters) { not is_way_open(waters) })
 }
 
-pub fn forecast_for(reach: Reach, built: Works) -> Forecast {
+// The page runs this as Wasm, where it takes a third of the time.
+export fn forecast_for(reach: Reach, built: Works) -> Forecast {
+  claim result.reach == reach and identical(result.built, built)
+
   // No season is said to pass over a blockage, or not to pass without one to show for it.
   claim every it in result.outlooks { (it.outcome == :passed) == (it.ascent.blockages() == 0) }
 
   var trial = Trial(reach, built)
   while trial.year.previous != :winter { trial.step() }
-  Forecast { outlooks: Season.all.map(season => trial.outlook(season)) }
+  Forecast { reach, built, outlooks: Season.all.map(season => trial.outlook(season)) }
 }
 
 fn Trial.new(reach: Reach, built: Works) -> Trial {

@@ -81,6 +81,8 @@ fn watched(reach: Reach, built: Works) -> Forecast {
   }
 
   Forecast {
+    reach,
+    built,
     outlooks: Season.all.map(season => {
       outcome = real.record.of(season)
       (_, _, waters) = seen.last_where(it => it.0 == season and it.1 == (outcome == :passed))

@@ -37,6 +37,12 @@ pub fn View.section_base(self) -> F32 {
   max(@camera().top_left.y + @camera().size.y - 84 / @pixels_per_meter(), 17.4)
 }
 
+// The top of a blockage's note, in pixels. It's out on the bank, where it hides no water. A tall
+// window has no room there, so it goes over the water behind the dam.
+pub fn View.note_top(self) -> F32 {
+  if @is_tall() { 106 } else { @pixel_of(vec2(0, 12.6)).y }
+}
+
 // Takes a point of the window to the same point of the camera's picture. Both run from 0 to 1.
 pub fn View.unturn(self, uv: Vec2) -> Vec2 {
   if @is_tall() { vec2(1 - uv.y, uv.x) } else { uv }

@@ -1,5 +1,6 @@
 // The four seasons, each with how the staircase did in it, and the controls for time.
 import icons { Icon }
+import ../forecaster
 import ../play
 import ../record { Outcome }
 import ../report { Report }
@@ -57,6 +58,17 @@ pub view Clock() {
       on.click={play.toggle(:hurried)}
     >
       <Icon name={icons.fast_forward}/>
+    </button>
+    <button
+      class="ghost foresee"
+      aria-label="Forecast"
+      aria-pressed={forecaster.is_open}
+      data-tip="Forecast the whole year"
+      data-tip-keys="Y"
+      on.click={forecaster.toggle()}
+    >
+      <Icon name={icons.calendar_search}/>
+      <span>"Forecast"</span>
     </button>
   </div>
 }

@@ -1,5 +1,4 @@
 // What the survey says, in words.
-import shading { vec2 }
 import ../blockage { Blockage }
 import ../grid
 import ../play
@@ -52,13 +51,11 @@ pub view Readings(report: Report) {
   </div>
 }
 
-// The note hangs from its mark by a thread, so that it's out on the bank and hides no water. A tall
-// window has no room there, so it goes over the water behind the dam.
+// The note hangs from its mark by a thread.
 pub view Callout(mark: Blockage) {
   advice = words.advice_on(mark.reason)
-  place = grid.center_of(mark.cell)
-  pixel = play.view.pixel_of(place)
-  top = if play.view.is_tall() { 106 } else { play.view.pixel_of(vec2(place.x, 12.6)).y }
+  pixel = play.view.pixel_of(grid.center_of(mark.cell))
+  top = play.view.note_top()
 
   <div
     class="thread"

@@ -1,3 +1,4 @@
+import shading { vec2 }
 import test_tabs { BrowserTab, css, wait }
 import ../pools { Pool }
 import ../visits { color_of, draw_frame, go_to, open_river, push }

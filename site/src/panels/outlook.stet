@@ -1,0 +1,94 @@
+// The forecast: the four seasons side by side, and the steps of one of them.
+import shading { vec2 }
+import widgets/tabs
+import ../ascent { Ascent }
+import ../forecast { Forecast }
+import ../forecaster
+import ../play
+import ../record { Outcome }
+import ../seasons { Season }
+import ../view { View }
+import ../words
+
+table verdict_on(outcome: Outcome) -> Str {
+  :passed  => "Passes"
+  :failed  => "Fails"
+  :untried => "Too close to call"
+}
+
+// Whether there's room along the bank for it, between a blockage's note and one row of tools.
+fn is_strip(view: View) -> Bool {
+  not view.is_tall() and view.window.x >= 1100 and view.window.y - view.note_top() >= 236
+}
+
+// Otherwise it's a column at the right. A tall window may have room for that beside the channel.
+fn column_width(view: View) -> F32 {
+  bank = view.window.x - view.pixel_of(vec2(0, 13)).x
+  is_on_bank = view.is_tall() and (bank >= 250 or view.window.x >= 1280)
+  min(if is_on_bank { bank } else { view.window.x - 12 }, 352)
+}
+
+pub view Outlooks() {
+  <section
+    class="panel forecast"
+    class.strip={is_strip(play.view)}
+    class.under-note={is_strip(play.view) or play.view.is_tall()}
+    style.width={if is_strip(play.view) { "auto" } else { "{column_width(play.view).floor()}px" }}
+    aria-label="The year ahead"
+  >
+    <h2>"Forecast"</h2>
+    if forecaster.current is some(found) {
+      <Year found={found}/>
+    } else if forecaster.has_failed {
+      <p class="progress" role="alert">"It couldn't be made. Close it and open it to try again."</p>
+    } else {
+      <p class="progress" role="status">"Working on it…"</p>
+    }
+  </section>
+}
+
+view Year(found: Forecast) {
+  listed = found.listed(forecaster.chosen)
+
+  // A click on the season that's listed already selects nothing, but it's a choice all the same.
+  <tabs.Tabs
+    id="forecast"
+    aria-label="The season whose steps are listed"
+    items={Season.all}
+    selected={listed}
+    on.select={forecaster.choose(value)}
+    on.pointerup={forecaster.choose(found.listed(forecaster.chosen))}
+  >
+    view label(season) {
+      outlook = found.of(season)
+      <strong>{season.title}</strong>
+      <span class={outlook.outcome.name}>{verdict_on(outlook.outcome)}</span>
+      <span>{outlook.ascent.blockages().with_noun("blockage", "blockages")}</span>
+    }
+  </tabs.Tabs>
+  <tabs.Panel id="forecast"><Steps ascent={found.of(listed).ascent}/></tabs.Panel>
+}
+
+view Steps(ascent: Ascent) {
+  <ol class="steps">
+    for k, step in ascent.steps key k {
+      <li class.blockage={step is :blockage(_)}>
+        <span class="numeral">"{k + 1}"</span>
+        match step {
+          :leap(leap) => <p>{words.describe_leap(leap.height, leap.depth)}</p>
+          :blockage(mark) => {
+            advice = words.advice_on(mark.reason)
+            <div>
+              <p><strong>{advice.fault}</strong></p>
+              <p>{advice.detail}</p>
+              <p><em>{advice.remedy}</em></p>
+            </div>
+          }
+        }
+      </li>
+    }
+    if not ascent.is_past_dam {
+      <li class="unjudged">"The rest couldn't be judged: there's no next pool."</li>
+    }
+  </ol>
+}

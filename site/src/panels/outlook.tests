@@ -1,0 +1,246 @@
+import shading { Vec2, vec2 }
+import test_tabs { BrowserTab, css, wait }
+import ../reaches { Reach }
+import ../visits { draw_frame }
+
+with test_tabs
+
+const wide = View { window: vec2(1280, 720) }
+const working: List<Text> = ["Working on it…"]
+
+const as_found: List<Text> = [
+  "Spring Passes 0 blockages",
+  "Summer Fails 1 blockage",
+  "Autumn Passes 0 blockages",
+  "Winter Fails 1 blockage",
+]
+
+const all_pass = Season.all.map(season => "{season.title} Passes 0 blockages")
+
+fn open_wide() -> BrowserTab { visits.open(is_drawn: false, width: 1280, height: 720) }
+
+// In a test, a worker takes 10 ms by the page's clock.
+fn await_forecast() { wait(100ms) }
+
+fn with_forecast() -> BrowserTab {
+  tab = open_wide()
+  tab.click("Forecast")
+  await_forecast()
+  tab
+}
+
+// The four seasons, or else what's said in their place.
+fn year(tab: BrowserTab) -> List<Text> {
+  tab.texts(css(".forecast [role=tab], .forecast .progress"))
+}
+
+fn steps(tab: BrowserTab) -> List<Text> { tab.texts(css(".steps li")) }
+
+// Each blockage's fault, and "Leap" for each leap.
+fn outline(tab: BrowserTab) -> List<Text> {
+  tab.texts(css(".steps li > p, .steps strong")).map(it => {
+    if it.starts_with("Leap of ") { "Leap" } else { it }
+  })
+}
+
+fn choose(tab: BrowserTab, season: Str) { tab.click(css("[role=tab]", showing: season)) }
+
+fn listed(tab: BrowserTab) -> List<Text> { tab.texts(css("[role=tab][aria-selected=true] strong")) }
+
+fn record_of(tab: BrowserTab) -> List<Text> {
+  Season.all.map(
+    season => tab.attribute(css(".season", showing: season.title), "data-outcome") else ""
+  )
+}
+
+// In Alder Brook's example, counted from the mouth.
+fn notch_of(weir: Int) -> Vec2 {
+  :notch(at) = Reach.brook.example().pieces[weir * 2 - 1] else panic("it follows its weir")
+  wide.pixel_of(at)
+}
+
+fn remove_at(tab: BrowserTab, pixel: Vec2) {
+  tab.click("Remove")
+  tab.point_at(css("canvas"), F64(pixel.x), F64(pixel.y))
+  tab.pointer_down()
+  tab.pointer_up()
+}
+
+const thin = "Too little water on the crest"
+
+test "the forecast starts closed, and then lists Alder Brook's summer while the spring is open" {
+  set_time_limit(10m)
+  tab = open_wide()
+  expect tab.count(css(".forecast")) == 0
+  tab.press("y")
+  expect year(tab) == working
+  await_forecast()
+  expect tab.texts(css(".verdict")) == ["The way is open"]
+  expect year(tab) == as_found and listed(tab) == ["Summer"]
+  expect outline(tab) == ["Leap", "Leap", "Leap", thin, "Leap", "Leap", "Leap"]
+  expect steps(tab)[0] == "1 Leap of 44 cm from 87 cm of water"
+  expect steps(tab)[3]
+    == "4 {thin} A salmon needs 12 cm to aim at, and there's 7 cm. Cut a notch to gather the flow."
+
+  choose(tab, "Spring")
+  expect outline(tab) == List.filled(7, "Leap")
+  tab.press("y")
+  expect tab.count(css(".forecast")) == 0
+  tab.click("Forecast")
+  expect year(tab) == as_found and listed(tab) == ["Spring"]
+}
+
+test "a change withdraws the forecast at once, and the next lists both blockages" {
+  set_time_limit(10m)
+  tab = with_forecast()
+  remove_at(tab, notch_of(2))
+  expect year(tab) == working and steps(tab) == []
+  await_forecast()
+  expect year(tab) == as_found.map(it => it.replace("1 blockage", "2 blockages"))
+  for season in ["Summer", "Winter"] {
+    choose(tab, season)
+    expect outline(tab) == ["Leap", thin, "Leap", thin, "Leap", "Leap", "Leap"]
+  }
+
+  // The real river is still in its spring.
+  wait(300ms)
+  expect tab.texts(css(".season[aria-current=true] span")) == ["Spring"]
+}
+
+test "another reach withdraws it too, and a cleared gorge can't be judged to the top" {
+  set_time_limit(10m)
+  tab = with_forecast()
+  tab.type("Reach", "Raven Gorge")
+  expect year(tab) == working
+  await_forecast()
+  expect year(tab) == ["Spring Fails 1 blockage"] + all_pass[1..]
+  expect outline(tab) == List<Text>.filled(5, "Leap") + ["Nowhere to rest", "Leap", "Leap"]
+  expect steps(tab).size == 8
+
+  tab.click("Clear")
+  await_forecast()
+  expect year(tab) == Season.all.map(season => "{season.title} Fails 1 blockage")
+  expect outline(tab).last() == "Too fast to swim"
+  expect steps(tab).last() == "The rest couldn't be judged: there's no next pool."
+
+  // The same works in another reach have another forecast.
+  tab.type("Reach", "Bare Chute")
+  expect year(tab) == working
+}
+
+test "a season that's chosen stays listed, even if it was listed already" {
+  set_time_limit(10m)
+  tab = with_forecast()
+  choose(tab, "Summer")
+  tab.click("Show me")
+  await_forecast()
+  expect year(tab) == all_pass and listed(tab) == ["Summer"]
+}
+
+test "a forecast that passes all year passes no season of the real river, and brings no news" {
+  set_time_limit(10m)
+  tab = open_wide()
+  tab.type("Reach", each(Reach.all).title)
+  tab.click("Show me")
+  tab.click("Forecast")
+  wait(500ms)
+  expect year(tab) == all_pass and listed(tab) == ["Spring"]
+  expect record_of(tab) == List.filled(4, "untried") and tab.count(css(".toast")) == 0
+}
+
+test "a season that's too close to call is neither passed nor failed by a year of the real river" {
+  set_time_limit(10m)
+  tab = open_wide()
+  tab.click("Show me")
+  remove_at(tab, notch_of(1))
+  tab.click("Forecast")
+  await_forecast()
+  expect tab.texts(css("[role=tab] span[class]"))
+    == ["Passes", "Fails", "Too close to call", "Passes"]
+
+  tab.reload()
+  wait(121s)
+  expect tab.count(css(".forecast")) == 0
+  expect record_of(tab) == ["passed", "failed", "untried", "passed"]
+}
+
+test "it's made while paused, and never says that works which have gone would pass" {
+  set_time_limit(10m)
+  tab = with_forecast()
+  tab.click("Pause")
+  wait(100ms)
+  ledger = tab.texts(css(".ledger"))
+  tab.click("Show me")
+  await_forecast()
+  expect year(tab) == all_pass
+  expect tab.texts(css(".verdict")) == ["Not surveyed yet"] and tab.texts(css(".ledger")) == ledger
+
+  // Each comes before the last one's forecast is ready.
+  for button in ["Undo", "Redo", "Undo"] {
+    tab.click(button)
+    expect year(tab) == working
+    wait(6ms)
+    expect year(tab) == working
+  }
+
+  await_forecast()
+  expect year(tab) == as_found and steps(tab)[0] == "1 Leap of 44 cm from 87 cm of water"
+}
+
+test "Undo and Redo in another tab withdraw it, and a change to another reach doesn't" {
+  set_time_limit(10m)
+  (tab, other) = (with_forecast(), open_wide())
+  for (button, expected) in [("Show me", all_pass), ("Undo", as_found), ("Redo", all_pass)] {
+    other.click(button)
+    expect year(tab) == working
+    await_forecast()
+    expect year(tab) == expected
+  }
+
+  other.type("Reach", "Mill Bend")
+  other.click("Clear")
+  expect year(tab) == all_pass
+}
+
+test "a change while it's closed is forecast only once it's opened" {
+  set_time_limit(10m)
+  tab = with_forecast()
+  tab.click("Forecast")
+  tab.click("Show me")
+  wait(1s)
+  tab.click("Forecast")
+  expect year(tab) == working
+  await_forecast()
+  expect year(tab) == all_pass
+}
+
+// What the panels say after a minute, and the colors all along the water, where the salmon are.
+fn after_a_minute(is_forecast: Bool) -> (List<Text>, List<Text>, List<test_tabs.TestColor>) {
+  tab = open_wide()
+  tab.type("Reach", "Raven Gorge")
+  for k in 0..12 {
+    if is_forecast { tab.press("y") }
+    wait(5s)
+    if is_forecast and k % 2 == 0 { choose(tab, Season.all[k / 2 % 4].title) }
+  }
+
+  draw_frame(tab)
+  colors = List.filled_by(200, k => {
+    tab.color_at(css("canvas"), F64(k / 5) * 32 + 10, F64(k % 5) * 30 + 240)
+  })
+
+  seen = (tab.texts(css("header, .ledger")), record_of(tab), colors)
+  tab.close()
+  seen
+}
+
+test "the real river runs just the same whatever is done with the forecast" {
+  set_time_limit(10m)
+  first = open_wide()
+  first.type("Reach", "Raven Gorge")
+  first.click("Show me")
+  first.close()
+  alone = after_a_minute(false)
+  expect alone.1 == ["passed", "passed", "untried", "untried"]
+  expect after_a_minute(true) == alone
+}
