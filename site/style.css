@@ -71,12 +71,18 @@ h1 { margin: 0; font-size: 1.25rem; font-weight: 600; line-height: 1.3; white-sp
 .steps { display: flex; flex-direction: column; gap: 0.2rem; margin: 0; padding: 0; list-style: none; }
 .steps li { display: flex; align-items: start; gap: 0.3rem; margin: 0; padding-inline: 0.15rem; }
 .steps .blockage { border-radius: 0.4rem; background: rgb(139 61 240 / 0.3); }
+.steps b { font-weight: 600; white-space: nowrap; }
 .steps em { font-style: normal; color: var(--gold); }
 .unjudged { font-style: italic; }
 
 /* The river's own marks are round, and gold or red. */
 .numeral { flex: none; display: grid; place-items: center; min-width: 1.05rem; height: 1.05rem; border-radius: 2px; background: #dcefff; color: #0b2f52; font-size: 0.75rem; font-weight: 700; line-height: 1; }
 .blockage .numeral { background: #7a24e8; color: white; box-shadow: inset 0 0 0 1px white; }
+.flags { position: fixed; inset: 0; pointer-events: none; }
+.flags i { position: absolute; box-shadow: 0 0 0 1px #0b2f52, 0 0 0 2px #dcefff; }
+.flags .blockage i { box-shadow: 0 0 0 1.5px #7a24e8, 0 0 0 2.5px white; }
+.flags .numeral { position: absolute; z-index: 1; min-width: 18px; height: 18px; translate: -50% -50%; outline: 1px solid #0b2f52; }
+.flags .blockage .numeral { min-width: 24px; height: 24px; font-size: 0.95rem; }
 
 /* Along the bank, the steps run from left to right as the river's do. */
 .forecast.strip { --above: 4.35rem; place-self: end stretch; grid-template: auto minmax(0, 1fr) / auto minmax(0, 1fr); margin-inline: 0.6rem; padding: 0.25rem 0.6rem; font-size: 0.72rem; line-height: 1.2; }
@@ -84,8 +90,12 @@ h1 { margin: 0; font-size: 1.25rem; font-weight: 600; line-height: 1.3; white-sp
 .strip [role=tab] { min-width: 4.8rem; white-space: nowrap; }
 .strip [role=tabpanel] { grid-area: 1 / 2 / 3; }
 .strip .steps { flex-flow: row wrap; }
-.strip .steps li { flex: 1 1 4.7rem; max-width: 7rem; }
-.strip .steps .blockage { flex: 4 1 12.5rem; max-width: 21rem; }
+.strip .steps li { flex: 1 1 6.5em; max-width: 10em; }
+.strip .steps .blockage { flex: 4 1 17.5em; max-width: 29em; }
+
+@media (min-width: 1500px) and (min-height: 860px) {
+  .forecast.strip, .strip [role=tab] { font-size: 0.85rem; }
+}
 
 @media (max-width: 1080px) {
   .foresee span { display: none; }

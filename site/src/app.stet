@@ -9,7 +9,7 @@ import ./forecaster
 import ./hotkeys
 import ./panels/calendar { Clock, Seasons }
 import ./panels/findings { Callout, Readings, Status }
-import ./panels/outlook { Outlooks }
+import ./panels/outlook { Numbers, Outlooks }
 import ./panels/title { Title }
 import ./panels/toolbar { Edits, Tools, WeirHeight }
 import ./play
@@ -54,6 +54,7 @@ view Page() {
     ></canvas>
     if play.has_gpu == false { <p class="panel apology">"This page needs WebGPU."</p> }
     if play.report is some(report) {
+      if forecaster.is_open and forecaster.current is some(found) { <Numbers found={found}/> }
       <header>
         <Title/>
         <Seasons report={report}/>

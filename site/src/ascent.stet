@@ -36,6 +36,14 @@ pub fn Ascent.of(waters: Soundings) -> Ascent {
   ascent
 }
 
+// Where the salmon is when it leaps, or is refused.
+pub fn Step.cell(self) -> Cell {
+  match self {
+    :leap(leap) => leap.cell
+    :blockage(mark) => mark.cell
+  }
+}
+
 pub fn Ascent.blockages(self) -> Int { @steps.count(step => step is :blockage(_)) }
 
 // A salmon may make a leap, and its figures are the water's own. A blockage ends a route that a

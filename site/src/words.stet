@@ -47,10 +47,6 @@ pub fn advice_on(reason: Refusal) -> Advice {
   Advice { fault, detail, remedy }
 }
 
-pub fn describe_leap(height: Int, depth: Int) -> Text {
-  "Leap of {rounded_up(height)} from {rounded_down(depth)} of water"
-}
-
 pub fn describe(water: Sounding) -> Text {
   verdict = if water.depth < moves.swim_depth {
     "too shallow to swim"
@@ -66,9 +62,9 @@ pub fn describe(water: Sounding) -> Text {
 }
 
 // What's needed is rounded up and what's there is rounded down, so that they never look equal.
-fn rounded_up(millimeters: Int) -> Text { "{millimeters.ceil_div(10)} cm" }
+pub fn rounded_up(millimeters: Int) -> Text { "{millimeters.ceil_div(10)} cm" }
 
-fn rounded_down(millimeters: Int) -> Text { "{millimeters / 10} cm" }
+pub fn rounded_down(millimeters: Int) -> Text { "{millimeters / 10} cm" }
 
 fn per_second(millimeters: Int) -> Text {
   "{(F64(millimeters.ceil_div(100)) / 10).to_fixed(1)} m/s"
@@ -79,8 +75,6 @@ expect describe(Sounding { depth: 400, level: 0, speed: 700 })
 
 expect describe(Sounding { depth: 400, level: 0, speed: 701 })
   == "40 cm deep, 0.8 m/s: no place to rest"
-
-expect describe_leap(431, 879) == "Leap of 44 cm from 87 cm of water"
 
 expect advice_on(:pool_too_shallow(600, 749)).detail
   == "A leap of 60 cm needs 75 cm of water, and has 74 cm."

@@ -2,6 +2,7 @@
 import shading { vec2 }
 import widgets/tabs
 import ../ascent { Ascent }
+import ../flags
 import ../forecast { Forecast }
 import ../forecaster
 import ../play
@@ -75,7 +76,10 @@ view Steps(ascent: Ascent) {
       <li class.blockage={step is :blockage(_)}>
         <span class="numeral">"{k + 1}"</span>
         match step {
-          :leap(leap) => <p>{words.describe_leap(leap.height, leap.depth)}</p>
+          :leap(leap) => {
+            (height, depth) = (words.rounded_up(leap.height), words.rounded_down(leap.depth))
+            <p>"Leap of " <b>{height}</b> " from " <b>{depth}</b> " of water"</p>
+          }
           :blockage(mark) => {
             advice = words.advice_on(mark.reason)
             <div>
@@ -91,4 +95,31 @@ view Steps(ascent: Ascent) {
       <li class="unjudged">"The rest couldn't be judged: there's no next pool."</li>
     }
   </ol>
+}
+
+// The listed steps' numbers, each at its place on the river.
+pub view Numbers(found: Forecast) {
+  steps = found.of(found.listed(forecaster.chosen)).ascent.steps
+
+  <div class="flags" aria-hidden="true">
+    for k, flag in flags.flags_at(steps.map(step => step.cell()), play.view) key k {
+      pole = flag.top - flag.foot
+      corner = flag.foot.min(flag.top)
+      <div class.blockage={steps[k] is :blockage(_)}>
+        <i
+          style.left="{corner.x.round()}px"
+          style.top="{corner.y.round()}px"
+          style.width="{pole.x.abs().round()}px"
+          style.height="{pole.y.abs().round()}px"
+        ></i>
+        <span
+          class="numeral"
+          style.left="{flag.top.x.round()}px"
+          style.top="{flag.top.y.round()}px"
+        >
+          "{k + 1}"
+        </span>
+      </div>
+    }
+  </div>
 }

@@ -36,6 +36,8 @@ fn year(tab: BrowserTab) -> List<Text> {
 
 fn steps(tab: BrowserTab) -> List<Text> { tab.texts(css(".steps li")) }
 
+fn numbers(tab: BrowserTab) -> List<Text> { tab.texts(css(".flags .numeral")) }
+
 // Each blockage's fault, and "Leap" for each leap.
 fn outline(tab: BrowserTab) -> List<Text> {
   tab.texts(css(".steps li > p, .steps strong")).map(it => {
@@ -84,8 +86,9 @@ test "the forecast starts closed, and then lists Alder Brook's summer while the 
 
   choose(tab, "Spring")
   expect outline(tab) == List.filled(7, "Leap")
+  expect numbers(tab).size == 7 and tab.count(css(".flags .blockage")) == 0
   tab.press("y")
-  expect tab.count(css(".forecast")) == 0
+  expect tab.count(css(".forecast")) == 0 and numbers(tab) == []
   tab.click("Forecast")
   expect year(tab) == as_found and listed(tab) == ["Spring"]
 }
@@ -94,17 +97,35 @@ test "a change withdraws the forecast at once, and the next lists both blockages
   set_time_limit(10m)
   tab = with_forecast()
   remove_at(tab, notch_of(2))
-  expect year(tab) == working and steps(tab) == []
+  expect year(tab) == working and steps(tab) == [] and numbers(tab) == []
   await_forecast()
   expect year(tab) == as_found.map(it => it.replace("1 blockage", "2 blockages"))
   for season in ["Summer", "Winter"] {
     choose(tab, season)
     expect outline(tab) == ["Leap", thin, "Leap", thin, "Leap", "Leap", "Leap"]
+    expect numbers(tab) == ["1", "2", "3", "4", "5", "6", "7"]
+    expect tab.texts(css(".flags .blockage")) == ["2", "4"]
+
+    // The weirs are 153 pixels apart, and a leap is up to 64 long.
+    for k, box in tab.bounding_boxes(css(".flags .numeral"))[..6] {
+      expect 0 < F64(notch_of(k + 1).x) - (box.x + box.width / 2) < 64
+    }
   }
 
   // The real river is still in its spring.
   wait(300ms)
   expect tab.texts(css(".season[aria-current=true] span")) == ["Spring"]
+}
+
+test "a boulder can be set right under a number" {
+  set_time_limit(10m)
+  tab = with_forecast()
+  box = tab.bounding_box(css(".flags .blockage .numeral"))
+  tab.click("Boulder")
+  tab.point_at(css("canvas"), box.x + box.width / 2, box.y + box.height / 2)
+  tab.pointer_down()
+  tab.pointer_up()
+  expect tab.is_enabled("Undo") and year(tab) == working
 }
 
 test "another reach withdraws it too, and a cleared gorge can't be judged to the top" {
