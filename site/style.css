@@ -58,17 +58,18 @@ h1 { margin: 0; font-size: 1.25rem; font-weight: 600; line-height: 1.3; white-sp
 .callout em { font-style: normal; color: var(--gold); }
 .thread { position: fixed; width: 2px; translate: -50%; background: linear-gradient(transparent 1.1rem, #f93a5c 1.1rem); pointer-events: none; transition: left 0.3s, top 0.3s, height 0.3s; }
 
-.forecast { position: relative; grid-row: 2; place-self: start end; display: grid; grid-template: auto auto minmax(0, 1fr) / minmax(0, 1fr); gap: 0.2rem 0.6rem; max-height: calc(100% - var(--above)); --above: 0px; margin: var(--above) 0.35rem 0; background: rgb(10 24 26 / 0.95); font-size: 0.78rem; line-height: 1.25; }
+/* `--above` leaves room for the note. */
+.forecast { --above: 0px; position: relative; grid-row: 2; place-self: start end; display: grid; grid-template: auto auto 1fr / minmax(0, 1fr); gap: 0.2rem 0.6rem; max-height: calc(100% - var(--above)); overflow: auto; margin: var(--above) 0.35rem 0; background: rgb(10 24 26 / 0.95); font-size: 0.78rem; line-height: 1.25; }
 .forecast.under-note { --above: 4.4rem; }
 .forecast h2 { margin: 0; font-size: 0.9rem; line-height: 1.1; }
-.forecast [role=tablist] { display: grid; grid-template-columns: repeat(4, auto); gap: 0.1rem; margin: 0; overflow: visible; border: 0; box-shadow: none; }
-.forecast [role=tab] { display: grid; gap: 0; align-content: start; justify-items: center; justify-content: center; height: auto; min-height: 0; margin: 0; padding: 0.15rem 0.3rem; border: 0; border-radius: 0.4rem; color: inherit; font-size: 0.75rem; font-weight: 400; line-height: 1.2; white-space: normal; }
+.forecast [role=tablist] { display: grid; grid-template-columns: repeat(auto-fit, minmax(3.4rem, 1fr)); gap: 0.1rem; margin: 0; overflow: visible; border: 0; box-shadow: none; }
+.forecast [role=tab] { display: grid; gap: 0; align-content: start; justify-items: center; justify-content: center; height: auto; min-height: 0; margin: 0; padding: 0.15rem; border: 0; border-radius: 0.4rem; color: inherit; font-size: 0.75rem; font-weight: 400; line-height: 1.2; white-space: normal; }
 .forecast [role=tab][aria-selected=true] { background: rgb(255 255 255 / 0.16); }
 .forecast [role=tab] .untried { color: var(--gold); opacity: 1; }
-.forecast [role=tabpanel] { margin: 0; padding: 0; overflow: auto; }
+.forecast [role=tabpanel] { min-height: 3rem; margin: 0; padding: 0; overflow: auto; }
 .forecast ::-webkit-scrollbar { width: 6px; }
 .forecast ::-webkit-scrollbar-thumb { border-radius: 3px; background: rgb(255 255 255 / 0.5); }
-.steps { display: flex; flex-direction: column; gap: 0.2rem; margin: 0; padding: 0; list-style: none; }
+.steps { display: flex; flex-direction: column; gap: 0.2rem; margin: 0; padding: 0 0 1px; list-style: none; }
 .steps li { display: flex; align-items: start; gap: 0.3rem; margin: 0; padding-inline: 0.15rem; }
 .steps .blockage { border-radius: 0.4rem; background: rgb(139 61 240 / 0.3); }
 .steps b { font-weight: 600; white-space: nowrap; }
@@ -86,8 +87,8 @@ h1 { margin: 0; font-size: 1.25rem; font-weight: 600; line-height: 1.3; white-sp
 
 /* Along the bank, the steps run from left to right as the river's do. */
 .forecast.strip { --above: 4.35rem; place-self: end stretch; grid-template: auto minmax(0, 1fr) / auto minmax(0, 1fr); margin-inline: 0.6rem; padding: 0.25rem 0.6rem; font-size: 0.72rem; line-height: 1.2; }
-.strip [role=tablist] { grid-row: 2; align-self: start; }
-.strip [role=tab] { min-width: 4.8rem; white-space: nowrap; }
+.strip [role=tablist] { grid-row: 2; grid-template-columns: repeat(4, auto); align-self: start; }
+.strip [role=tab] { min-width: 4.8rem; padding-inline: 0.3rem; white-space: nowrap; }
 .strip [role=tabpanel] { grid-area: 1 / 2 / 3; }
 .strip .steps { flex-flow: row wrap; }
 .strip .steps li { flex: 1 1 6.5em; max-width: 10em; }

@@ -1,7 +1,8 @@
 import shading { Vec2, vec2 }
-import test_tabs { BrowserTab, css, wait }
+import test_tabs { BoundingBox, BrowserTab, css, wait }
 import ../reaches { Reach }
 import ../visits { draw_frame }
+import ../grid
 
 with test_tabs
 
@@ -264,4 +265,88 @@ test "the real river runs just the same whatever is done with the forecast" {
   alone = after_a_minute(false)
   expect alone.1 == ["passed", "passed", "untried", "untried"]
   expect after_a_minute(true) == alone
+}
+
+// With no notches, the list is long, and the real river has a note to keep clear of.
+fn with_long_list() -> BrowserTab {
+  tab = open_wide()
+  tab.click("Show me")
+  for weir in 1..=6 { remove_at(tab, notch_of(weir)) }
+  tab.click("Summer")
+  wait(12s)
+  tab.click("Pause")
+  tab.click("Forecast")
+  await_forecast()
+  choose(tab, "Summer")
+  expect tab.count(css(".steps .blockage")) == 6 and tab.count(css(".callout")) == 1
+  tab
+}
+
+fn is_within(inner: BoundingBox, outer: BoundingBox) -> Bool {
+  outer.x <= inner.x + 0.5
+    and outer.y <= inner.y + 0.5
+    and inner.x + inner.width <= outer.x + outer.width + 0.5
+    and inner.y + inner.height <= outer.y + outer.height + 0.5
+}
+
+// Whether a box lies over any reach's channel, anywhere from the mouth to the top.
+fn covers_channel(box: BoundingBox, view: View) -> Bool {
+  any cell in 0..grid.cell_count {
+    pixel = view.pixel_of(grid.center_of(cell))
+    box.x < F64(pixel.x) < box.x + box.width
+      and box.y < F64(pixel.y) < box.y + box.height
+      and Reach.all.any(reach => reach.valley().inland(grid.center_of(cell)) < 0)
+  }
+}
+
+const small_windows: List<(Int, Int)> = [
+  (568, 320),
+  (667, 375),
+  (740, 360),
+  (844, 390),
+  (800, 500),
+  (800, 600),
+  (1024, 768),
+  (1100, 720),
+  (1366, 650),
+]
+
+const large_windows: List<(Int, Int)> = [
+  (1280, 720),
+  (2560, 720),
+  (1500, 860),
+  (1920, 1080),
+  (1280, 1400),
+  (1280, 1420),
+  (1440, 2560),
+  (1280, 3400),
+]
+
+test "in any window it covers no panel and can all be read, and in a large one the channel is clear" {
+  set_time_limit(10m)
+  tab = with_long_list()
+  for (width, height) in small_windows + small_windows.map(it => (it.1, it.0)) + large_windows {
+    tab.resize(width, height)
+    wait(200ms)
+    box = tab.bounding_box(css(".forecast"))
+    expect is_within(box, BoundingBox { x: 0, y: 0, width: F64(width), height: F64(height) })
+    for other in tab.bounding_boxes(css(".panel:not(.forecast), .callout, .readings")) {
+      expect not box.overlaps(other)
+    }
+
+    // The note follows the cross, so the forecast keeps out of the whole band that it may be in.
+    expect not box.overlaps(BoundingBox { ..tab.bounding_box(css(".callout")), x: box.x })
+    if width >= 1280 and height >= 720 {
+      expect not covers_channel(box, View { window: vec2(F32(width), F32(height)) })
+    }
+
+    list = tab.bounding_box(css("[role=tabpanel]"))
+    expect tab.bounding_boxes(css("[role=tab] > *, [role=tabpanel]")).all(it => is_within(it, box))
+    expect tab.bounding_boxes(css(".steps li")).all(it => it.height <= list.height + 0.5)
+    expect not tab.overflows_horizontally(css("[role=tabpanel]"))
+    for (distance, end) in [(5000.0, ".steps li:last-child"), (-5000.0, ".steps li:first-child")] {
+      tab.scroll_by(css("[role=tabpanel]"), 0, distance)
+      expect is_within(tab.bounding_box(css(end)), list)
+    }
+  }
 }
