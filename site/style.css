@@ -42,11 +42,11 @@ h1 { margin: 0; font-size: 1.25rem; font-weight: 600; line-height: 1.3; white-sp
 .failed { color: var(--blocked); }
 .untried { opacity: 0.45; }
 
-.findings { display: grid; grid-template-columns: auto auto; align-content: center; column-gap: 1rem; white-space: nowrap; }
+.findings { display: grid; grid-template-columns: minmax(9rem, 16rem) auto; align-content: center; column-gap: 1rem; white-space: nowrap; }
 .verdict { font-weight: 650; color: var(--open); }
 .verdict.blocked { color: var(--blocked); }
 .verdict.unsurveyed { color: inherit; }
-.tally { grid-row: 2; min-width: 12.5rem; font-size: 0.8rem; opacity: 0.8; }
+.tally { grid-row: 2; font-size: 0.8rem; line-height: 1.2; white-space: normal; opacity: 0.8; }
 .home { grid-row: span 2; display: grid; justify-items: center; align-content: center; font-size: 0.75rem; line-height: 1.15; }
 .home strong { font-size: 1.5rem; color: var(--gold); }
 .readings { display: flex; justify-content: space-between; width: min(100%, 46rem); font-size: 0.78rem; text-shadow: 0 1px 3px black; }
@@ -98,8 +98,12 @@ h1 { margin: 0; font-size: 1.25rem; font-weight: 600; line-height: 1.3; white-sp
   .forecast.strip, .strip [role=tab] { font-size: 0.85rem; }
 }
 
-@media (max-width: 1080px) {
+@media (max-width: 1200px) {
   .foresee span { display: none; }
+}
+
+@media (max-width: 1080px) {
+  .bar button:is(.icon, .foresee) { width: 2rem; min-width: 0; padding: 0; }
   .reach { grid-template-columns: auto; }
   .brief { display: none; }
   h1 { font-size: 1rem; }
@@ -115,14 +119,13 @@ h1 { margin: 0; font-size: 1.25rem; font-weight: 600; line-height: 1.3; white-sp
   h1 { font-size: 0.9rem; }
   .findings { grid-template-columns: 1fr auto; }
   .verdict { font-size: 0.9rem; white-space: nowrap; }
-  .tally { min-width: 0; font-size: 0.68rem; line-height: 1.1; white-space: normal; }
+  .tally { font-size: 0.68rem; line-height: 1.1; }
   .seasons { order: 1; grid-column: span 2; }
   .season { flex: 1; min-width: 0; min-height: 0; padding-block: 0.1rem 0.25rem; }
   .season span { gap: 0.2rem; }
   .season small { display: none; }
   .height { padding-inline: 0.35rem; }
   .height input { width: 3.4rem; }
-  .bar button:is(.icon, .foresee) { width: 2rem; min-width: 0; padding: 0; }
   .controls { gap: 0.25rem; }
   .bar button { padding-inline: 0.45rem; }
   .readings { flex-direction: column; align-items: center; font-size: 0.7rem; }
@@ -135,9 +138,9 @@ h1 { margin: 0; font-size: 1.25rem; font-weight: 600; line-height: 1.3; white-sp
   .panel:not(.bar) { padding: 0.15rem 0.55rem; }
   h1 { font-size: 0.8rem; line-height: 1; }
   .reach select { height: 1.3rem; min-height: 0; }
-  .findings { flex: none; }
+  .findings { flex: none; grid-template-columns: auto auto; }
   .verdict { line-height: 1.1; }
-  .tally { width: 8rem; min-width: 0; font-size: 0.68rem; line-height: 1.1; white-space: normal; }
+  .tally { width: 8rem; font-size: 0.68rem; line-height: 1.1; }
   .seasons { order: 0; flex: 0 1 22rem; min-width: 0; }
   .season { flex: 1; min-width: 0; padding-inline: 0; font-size: 0.8rem; }
   .controls { gap: 0.25rem; }

@@ -19,7 +19,7 @@ table verdict_on(outcome: Outcome) -> Str {
 
 // Whether there's room along the bank for it, between a blockage's note and one row of tools.
 fn is_strip(view: View) -> Bool {
-  not view.is_tall() and view.window.x >= 1100 and view.window.y - view.note_top() >= 236
+  not view.is_tall() and view.window.x >= 1000 and view.window.y - view.note_top() >= 236
 }
 
 // Otherwise it's a column at the right. A tall window may have room for that beside the channel.

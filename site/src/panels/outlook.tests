@@ -307,7 +307,7 @@ const small_windows: List<(Int, Int)> = [
   (800, 500),
   (800, 600),
   (1024, 768),
-  (1100, 720),
+  (1000, 640),
   (1366, 650),
 ]
 

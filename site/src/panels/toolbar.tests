@@ -41,6 +41,19 @@ test "on a phone that's held sideways, the tools don't cover a blockage's note" 
   expect not tab.bounding_box(css(".callout")).overlaps(tab.bounding_box(css(".controls")))
 }
 
+test "the tally isn't cut off where the header is at its tightest" with test_tabs {
+  set_time_limit(10m)
+  tab = visits.open_unseen()
+  for (width, height) in [(801, 560), (860, 520), (1081, 520), (1140, 650)] {
+    tab.resize(width, height)
+    wait(200ms)
+    expect not tab.overflows_horizontally(css(".tally"))
+    box = tab.bounding_box(css(".findings"))
+    expect box.x + box.width <= F64(width)
+    expect not covers_channel(box, View { window: vec2(F32(width), F32(height)) })
+  }
+}
+
 // Whether a box lies over a part of any reach's channel that can be built on.
 fn covers_channel(box: BoundingBox, view: View) -> Bool {
   any cell in 0..grid.cell_count {
