@@ -80,7 +80,7 @@ h1 { margin: 0; font-size: 1.25rem; font-weight: 600; line-height: 1.3; white-sp
 .numeral { flex: none; display: grid; place-items: center; min-width: 1.05rem; height: 1.05rem; border-radius: 2px; background: #dcefff; color: #0b2f52; font-size: 0.75rem; font-weight: 700; line-height: 1; }
 .blockage .numeral { background: #7a24e8; color: white; box-shadow: inset 0 0 0 1px white; }
 .flags { position: fixed; inset: 0; pointer-events: none; }
-.flags i { position: absolute; box-shadow: 0 0 0 1px #0b2f52, 0 0 0 2px #dcefff; }
+.flags i { position: absolute; transform-origin: 0 0; box-shadow: 0 0 0 1px #0b2f52, 0 0 0 2px #dcefff; }
 .flags .blockage i { box-shadow: 0 0 0 1.5px #7a24e8, 0 0 0 2.5px white; }
 .flags .numeral { position: absolute; z-index: 1; min-width: 18px; height: 18px; translate: -50% -50%; outline: 1px solid #0b2f52; }
 .flags .blockage .numeral { min-width: 24px; height: 24px; font-size: 0.95rem; }

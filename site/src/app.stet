@@ -6,9 +6,10 @@ import widgets/shortcuts
 import widgets/toasts
 import widgets/tooltips
 import ./forecaster
+import ./grid
 import ./hotkeys
 import ./panels/calendar { Clock, Seasons }
-import ./panels/findings { Callout, Readings, Status }
+import ./panels/findings { Callout, Hanger, Readings, Status }
 import ./panels/outlook { Numbers, Outlooks }
 import ./panels/title { Title }
 import ./panels/toolbar { Edits, Tools, WeirHeight }
@@ -54,7 +55,13 @@ view Page() {
     ></canvas>
     if play.has_gpu == false { <p class="panel apology">"This page needs WebGPU."</p> }
     if play.report is some(report) {
-      if forecaster.is_open and forecaster.current is some(found) { <Numbers found={found}/> }
+      thread = (report.findings?.blockage).map(it => play.view.thread_from(grid.center_of(it.cell)))
+
+      // The thread comes first, so that it passes behind the numbers when it glides to a new place.
+      if thread is some(it) { <Hanger thread={it}/> }
+      if forecaster.is_open and forecaster.current is some(found) {
+        <Numbers found={found} thread={thread}/>
+      }
       <header>
         <Title/>
         <Seasons report={report}/>

@@ -43,6 +43,14 @@ pub fn View.note_top(self) -> F32 {
   if @is_tall() { 106 } else { @pixel_of(vec2(0, 12.6)).y }
 }
 
+// In pixels. It runs straight down from a mark to its note, if that's lower.
+pub data Thread { from: Vec2, length: F32 }
+
+pub fn View.thread_from(self, place: Vec2) -> Thread {
+  from = @pixel_of(place)
+  Thread { from, length: max(@note_top() - from.y, 0) }
+}
+
 // Takes a point of the window to the same point of the camera's picture. Both run from 0 to 1.
 pub fn View.unturn(self, uv: Vec2) -> Vec2 {
   if @is_tall() { vec2(1 - uv.y, uv.x) } else { uv }

@@ -3,6 +3,7 @@ import ../blockage { Blockage }
 import ../grid
 import ../play
 import ../report { Report }
+import ../view { Thread }
 import ../words
 import ../workshop
 
@@ -52,17 +53,20 @@ pub view Readings(report: Report) {
 }
 
 // The note hangs from its mark by a thread.
+pub view Hanger(thread: Thread) {
+  <div
+    class="thread"
+    style.left="{thread.from.x.round()}px"
+    style.top="{thread.from.y.round()}px"
+    style.height="{thread.length.round()}px"
+  ></div>
+}
+
 pub view Callout(mark: Blockage) {
   advice = words.advice_on(mark.reason)
   pixel = play.view.pixel_of(grid.center_of(mark.cell))
   top = play.view.note_top()
 
-  <div
-    class="thread"
-    style.left="{pixel.x.round()}px"
-    style.top="{pixel.y.round()}px"
-    style.height="{max(top - pixel.y, 0).round()}px"
-  ></div>
   <aside
     class="callout"
     style.left="clamp(11.5rem, {pixel.x.round()}px, 100vw - 11.5rem)"

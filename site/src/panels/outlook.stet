@@ -8,7 +8,7 @@ import ../forecaster
 import ../play
 import ../record { Outcome }
 import ../seasons { Season }
-import ../view { View }
+import ../view { Thread, View }
 import ../words
 
 table verdict_on(outcome: Outcome) -> Str {
@@ -98,19 +98,18 @@ view Steps(ascent: Ascent) {
 }
 
 // The listed steps' numbers, each at its place on the river.
-pub view Numbers(found: Forecast) {
+pub view Numbers(found: Forecast, thread: Thread?) {
   steps = found.of(found.listed(forecaster.chosen)).ascent.steps
 
   <div class="flags" aria-hidden="true">
-    for k, flag in flags.flags_at(steps.map(step => step.cell()), play.view) key k {
+    for k, flag in flags.flags_at(steps.map(step => step.cell()), play.view, thread) key k {
       pole = flag.top - flag.foot
-      corner = flag.foot.min(flag.top)
       <div class.blockage={steps[k] is :blockage(_)}>
         <i
-          style.left="{corner.x.round()}px"
-          style.top="{corner.y.round()}px"
-          style.width="{pole.x.abs().round()}px"
-          style.height="{pole.y.abs().round()}px"
+          style.left="{flag.foot.x.round()}px"
+          style.top="{flag.foot.y.round()}px"
+          style.width="{pole.length().round()}px"
+          style.rotate="{pole.y.atan2(pole.x)}rad"
         ></i>
         <span
           class="numeral"

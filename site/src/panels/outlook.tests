@@ -150,6 +150,23 @@ test "another reach withdraws it too, and a cleared gorge can't be judged to the
   expect year(tab) == working
 }
 
+test "the thread of the gorge's note crosses no number, and the 6 stays beside its place" {
+  set_time_limit(10m)
+  tab = with_forecast()
+  tab.type("Reach", "Raven Gorge")
+  wait(5s)
+  expect tab.texts(css(".callout strong")) == ["Nowhere to rest"]
+  expect tab.texts(css(".flags .blockage")) == ["6"]
+  for (width, height) in [(1280, 720), (1920, 1080), (1024, 768), (844, 390)] {
+    tab.resize(width, height)
+    wait(1s)
+    thread = tab.bounding_box(css(".thread"))
+    expect tab.bounding_boxes(css(".flags .numeral")).all(it => not it.overlaps(thread))
+    six = tab.bounding_box(css(".flags .blockage .numeral"))
+    expect 0 < six.x - thread.x < 10 and thread.y < six.y < thread.y + thread.height
+  }
+}
+
 test "a season that's chosen stays listed, even if it was listed already" {
   set_time_limit(10m)
   tab = with_forecast()
