@@ -1,6 +1,7 @@
 // The salmon run: fish come in at the mouth, climb, and spawn in the gravel above the dam.
 import random { Rng }
 import shading { Vec2, vec2 }
+import ./blockage { Blockage }
 import ./grid { Cell }
 import ./heaps { Heaps }
 import ./moves
@@ -9,6 +10,7 @@ import ./salmon { Salmon }
 import ./search
 import ./soundings { Soundings }
 import ./survey { Survey }
+import ./tries
 
 // Once the channel has this many, the rest wait in the lower river.
 pub const most_salmon = 28
@@ -16,14 +18,19 @@ const seconds_between_arrivals = 2.0
 const most_redds = 40
 pub const splash_seconds: F32 = 1.1
 
+// That's 2 seconds.
+const steps_between_tries = 120
+
 pub data Splash { at: Vec2, age: F32 = 0 }
 
-// A redd is the nest of eggs that a salmon leaves. `home` counts those that have spawned.
+// A redd is the nest of eggs that a salmon leaves. `home` counts those that have spawned. `lull`
+// counts the steps since the last try began, or since there has been a step to try.
 pub type Run {
   pub readonly fish: List<Salmon> = [],
   pub readonly home: Size = 0,
   pub readonly redds: List<Vec2> = [],
   pub readonly splashes: List<Splash> = [],
+  lull: Size = 0,
   rng: Rng,
 }
 
@@ -56,12 +63,10 @@ pub fn Run.step(edit self, river: River, waters: Soundings, heaps: Heaps, second
 
   places = @fish.map(fish => fish.at)
   for edit fish in @fish {
-    before = fish.activity
+    (before, was_in_air) = (fish.activity, fish.is_in_air())
     fish.step(river, waters, heaps, room_among(places, fish.at), edit @rng, seconds)
     if fish.activity == before { continue }
-    if before is :leaping(_) or fish.activity is :leaping(_) {
-      @splashes.push(Splash { at: fish.at })
-    }
+    if was_in_air or fish.is_in_air() { @splashes.push(Splash { at: fish.at }) }
 
     if fish.activity is :leaving {
       @home += 1
@@ -71,6 +76,40 @@ pub fn Run.step(edit self, river: River, waters: Soundings, heaps: Heaps, second
 
   @fish.retain(fish => fish.activity is not :gone)
   if @redds.size > most_redds { @redds.remove_range(0, @redds.size - most_redds) }
+}
+
+// Once a step, this lets the salmon take turns at the place where the way is blocked.
+pub fn Run.take_turns(edit self, waters: Soundings, heaps: Heaps, blocked: Blockage?) {
+  if blocked is not some(mark) or not tries.is_step(mark.reason) {
+    for edit fish in @fish { fish.give_up_try() }
+    @lull = 0
+    return
+  }
+
+  @lull += 1
+  if @lull < steps_between_tries { return }
+  next = @fish.find_where(it => it.means_to_try) else return @call_next(waters, mark)
+  if @fish[next].take_off(waters, heaps, mark) {
+    @splashes.push(Splash { at: @fish[next].at })
+    @lull = 0
+  }
+}
+
+// The nearer a salmon is to the cross, the likelier it is to go next.
+fn Run.call_next(edit self, waters: Soundings, mark: Blockage) {
+  // Finding its way takes a search, which is too slow for every step.
+  if not @rng.chance(0.05) { return }
+
+  var next: Size? = none, least = F32.infinity()
+  for k, fish in @fish {
+    is_above =
+      waters.at(fish.climber.stop.cell).level > waters.at(mark.cell).level + moves.swim_rise
+    if fish.activity is not :resting or is_above { continue }
+    reluctance = (fish.at - grid.center_of(mark.cell)).length() + F32(@rng.float()) * 2
+    if reluctance < least { (next, least) = (k, reluctance) }
+  }
+
+  @fish[next else return].set_out_to_try(waters, mark, edit @rng)
 }
 
 fn Run.admit(edit self, waters: Soundings) {

@@ -2,6 +2,7 @@
 import math
 import random { Rng }
 import shading { Vec2, mix, saturate, vec2 }
+import ./blockage { Blockage }
 import ./climber { Climber }
 import ./grid { Cell }
 import ./heaps { Heaps }
@@ -10,6 +11,7 @@ import ./outing
 import ./river { River }
 import ./search
 import ./soundings { Soundings }
+import ./tries { Try }
 
 // How fast a salmon swims to the place that it will leap from, in meters a second.
 const run_up_speed: F32 = 2
@@ -20,6 +22,7 @@ pub type Activity =
   | swimming
   | running_up
   | leaping(rise: F32)
+  | trying(Try)
   | sliding
   | spawning
   | leaving
@@ -40,6 +43,7 @@ pub type Salmon {
   elapsed: F32 = 0,
   duration: F32,
   wants_rest: Bool = false,
+  pub readonly means_to_try: Bool = false,
 }
   // No salmon spawns, or leaves the channel, short of the top.
   claim if @activity is :spawning | :leaving | :gone { search.is_at_top(@climber.stop.cell) }
@@ -59,8 +63,11 @@ pub fn Salmon.new(cell: Cell, edit rng: Rng, pause: F32 = 0.01) -> Salmon {
 // How much of its activity is done, from 0 to 1.
 pub fn Salmon.progress(self) -> F32 { saturate(@elapsed / @duration) }
 
-// How high a leap has carried it above the pool that it left, in meters.
+pub fn Salmon.is_in_air(self) -> Bool { @activity is :leaping(_) | :trying(_) }
+
+// How high a leap or a try has carried it above the pool that it left, in meters.
 pub fn Salmon.height(self) -> F32 {
+  if @activity is :trying(it) { return F32(it.height) / 1000 * 4 * @progress() * (1 - @progress()) }
   :leaping(rise) = @activity else return 0
   rise * @progress() + (0.5 + rise * 0.6) * 4 * @progress() * (1 - @progress())
 }
@@ -101,6 +108,7 @@ pub fn Salmon.step(
     moves.is_restful(waters.at(@climber.stop.cell)) or grid.column_of(@climber.stop.cell) == 0
   }
 
+  was_trying = @activity is :trying(_)
   @elapsed += seconds
   if @elapsed >= @duration {
     (activity, duration) = @choose(waters, heaps, edit rng)
@@ -112,9 +120,31 @@ pub fn Salmon.step(
   prove if @has_leaped_since(old self) { @progress() == 0 }
   prove if @has_leaped_since(old self) { @from == grid.center_of(from) }
   before = @at
-  @at = @next_place(waters, room, seconds)
+  if not was_trying { @at = @next_place(waters, room, seconds) }
   @turn((@at - before) / seconds, river.velocity(@climber.stop.cell), seconds)
   proof measured_climb_is_fair(river, waters, from, @climber.stop.cell, @has_leaped_since(old self))
+}
+
+// Breaks off its rest to go and try the marked step, if it's waiting below it.
+pub fn Salmon.set_out_to_try(edit self, waters: Soundings, mark: Blockage, edit rng: Rng) {
+  require @activity is :resting
+
+  @climber.follow(tries.approach(waters, @climber.stop.cell, mark, edit rng) else return)
+  (@means_to_try, @wants_rest, @elapsed) = (true, false, @duration)
+}
+
+pub fn Salmon.give_up_try(edit self) { @means_to_try = false }
+
+// Jumps at the marked step, once it has swum to its place. The water or the mark may have changed
+// on the way, so the try is judged only now.
+pub fn Salmon.take_off(edit self, waters: Soundings, heaps: Heaps, mark: Blockage) -> Bool {
+  cell = @climber.stop.cell
+  if @activity is not :running_up or @at != grid.center_of(cell) { return false }
+  @means_to_try = false
+  if heaps.has(cell) { return false }
+  attempt = Try.from(cell, waters, mark) else return false
+  (@activity, @duration, @elapsed) = (:trying(attempt), 1, 0)
+  true
 }
 
 pub spec fn Salmon.has_leaped_since(self, before: Salmon) -> Bool {
@@ -164,6 +194,7 @@ proof fn measured_climb_is_fair(
 fn Salmon.choose(edit self, waters: Soundings, heaps: Heaps, edit rng: Rng) -> (Activity, F32) {
   if @activity is :spawning { return (:leaving, 2.5) }
   if @activity is :leaving | :gone { return (:gone, 1) }
+  if @activity is :trying(_) { return (:resting, 0.5) }
 
   here = waters.at(@climber.stop.cell)
   if @wants_rest and moves.is_restful(here) {
@@ -176,7 +207,10 @@ fn Salmon.choose(edit self, waters: Soundings, heaps: Heaps, edit rng: Rng) -> (
   is_ready = @at == grid.center_of(@climber.stop.cell) and not heaps.has(@climber.stop.cell)
   if not is_ready and @climber.is_about_to_leap(waters) { return (:running_up, 0.01) }
 
-  stride = @climber.go_on(waters) else return @think(waters, edit rng)
+  stride = @climber.go_on(waters) else {
+    return if @means_to_try { (:running_up, 0.01) } else { @think(waters, edit rng) }
+  }
+
   move = @climber.stop.move
   meters = vec2(F32(move.heading.x), F32(move.heading.y)).length() * grid.cell_meters
   if @climber.stop.fatigue > 30 or stride is :leap { @wants_rest = true }
@@ -246,6 +280,7 @@ fn Salmon.is_in_own_pool(self, waters: Soundings, place: Vec2) -> Bool {
 fn Salmon.turn(edit self, velocity: Vec2, current: Vec2, seconds: F32) {
   through_water = match @activity {
     :leaping(_) => velocity * 3
+    :trying(it) => it.toward * 4
     :sliding => vec2(1, 0)
     else => velocity - current * 0.6 + vec2(0.12, 0)
   }

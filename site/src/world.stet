@@ -175,6 +175,8 @@ pub fn World.step(edit self) {
     (@survey, @surveyed, @is_survey_old) = (Survey.of(@waters), proof_only(@river), false)
   }
 
+  // This comes after the survey, so that a try goes by the cross that's shown with it.
+  @run.take_turns(@waters, @heaps, if @is_survey_old { none } else { @survey?.climb.blockage })
   pass_tick(edit @year, edit @record, @verdict())
 }
 
