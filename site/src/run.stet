@@ -95,21 +95,21 @@ pub fn Run.take_turns(edit self, waters: Soundings, heaps: Heaps, blocked: Block
   }
 }
 
-// The nearer a salmon is to the cross, the likelier it is to go next.
+// The likeliest to go next is a salmon that's near the cross, but has room for a run at it.
 fn Run.call_next(edit self, waters: Soundings, mark: Blockage) {
   // Finding its way takes a search, which is too slow for every step.
-  if not @rng.chance(0.05) { return }
+  if not @rng.chance(0.1) { return }
 
   var next: Size? = none, least = F32.infinity()
   for k, fish in @fish {
-    is_above =
-      waters.at(fish.climber.stop.cell).level > waters.at(mark.cell).level + moves.swim_rise
+    cell = fish.climber.stop.cell
+    is_above = waters.at(cell).level > waters.at(mark.cell).level + moves.swim_rise
     if fish.activity is not :resting or is_above { continue }
-    reluctance = (fish.at - grid.center_of(mark.cell)).length() + F32(@rng.float()) * 2
+    reluctance = (tries.distance(cell, mark.cell) - 2.2).abs() + F32(@rng.float()) * 2
     if reluctance < least { (next, least) = (k, reluctance) }
   }
 
-  @fish[next else return].set_out_to_try(waters, mark, edit @rng)
+  @fish[next else return].set_out_to_try(waters, mark)
 }
 
 fn Run.admit(edit self, waters: Soundings) {

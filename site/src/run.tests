@@ -36,7 +36,7 @@ fn watch_step(edit world: World, edit seen: List<Sighting>) {
     expect steps.has(note_of(world)) and seen.all(it => world.ticks - it.tick >= 120)
     cross = grid.center_of((world.survey?.climb.blockage else panic("it has a note")).cell)
     expect (fish.at - cross).length() < 2.5
-    for meters in [F32(0), 0.5, 0.85] {
+    for meters in [F32(0), 0.45, 0.85] {
       expect world.waters.at(grid.cell_at(fish.at + toward(fish) * meters)).depth >= 120
     }
 
@@ -209,7 +209,7 @@ test "whatever is built and changed, and whenever, every try keeps its rules" {
   set_time_limit(10m)
   reach = each(Reach.all)
   var rng = random.new(Int(reach)), world = World(reach, reach.example()), seen = List<Sighting>()
-  for _ in 0..30 {
+  for _ in 0..45 {
     // Taking a piece from the example often leaves a step.
     example = reach.example()
     built = if rng.chance(0.4) { example.without(rng.below(8)) } else { changed(world, edit rng) }

@@ -67,7 +67,10 @@ pub fn Salmon.is_in_air(self) -> Bool { @activity is :leaping(_) | :trying(_) }
 
 // How high a leap or a try has carried it above the pool that it left, in meters.
 pub fn Salmon.height(self) -> F32 {
-  if @activity is :trying(it) { return F32(it.height) / 1000 * 4 * @progress() * (1 - @progress()) }
+  if @activity is :trying(it) {
+    return F32(it.height) / 1000 * 4 * @progress() * (1 - @progress())
+  }
+
   :leaping(rise) = @activity else return 0
   rise * @progress() + (0.5 + rise * 0.6) * 4 * @progress() * (1 - @progress())
 }
@@ -126,10 +129,10 @@ pub fn Salmon.step(
 }
 
 // Breaks off its rest to go and try the marked step, if it's waiting below it.
-pub fn Salmon.set_out_to_try(edit self, waters: Soundings, mark: Blockage, edit rng: Rng) {
+pub fn Salmon.set_out_to_try(edit self, waters: Soundings, mark: Blockage) {
   require @activity is :resting
 
-  @climber.follow(tries.approach(waters, @climber.stop.cell, mark, edit rng) else return)
+  @climber.follow(tries.approach(waters, @climber.stop.cell, mark) else return)
   (@means_to_try, @wants_rest, @elapsed) = (true, false, @duration)
 }
 

@@ -1,5 +1,4 @@
 // A try is a jump at a step that can't be passed. This says where one may be made, and how high.
-import random { Rng }
 import shading { Vec2 }
 import ./blockage { Blockage }
 import ./grid { Cell, cell_count }
@@ -9,8 +8,10 @@ import ./search { Search }
 import ./soundings { Sounding, Soundings }
 
 // In meters: how far from the cross a salmon may take off, and how far forward it gets in the air.
+// Any nearer, and the cross would hide it.
+const nearest_takeoff: F32 = 1
 const furthest_takeoff: F32 = 2.4
-pub const lunge: F32 = 0.5
+pub const lunge: F32 = 0.45
 
 // `pool` is the water as it was at the takeoff, and `height` is in millimeters above that.
 pub data Try { pool: Sounding, height: Int, toward: Vec2 }
@@ -26,13 +27,13 @@ pub fn Try.from(cell: Cell, waters: Soundings, mark: Blockage) -> Try? {
 
   (pool, place, above) = (waters.at(cell), grid.center_of(cell), try mark.move.end(mark.cell))
   if not is_step(mark.reason) or pool.depth < moves.rest_depth { return none }
-  if (place - grid.center_of(mark.cell)).length() > furthest_takeoff { return none }
+  if not (nearest_takeoff <= distance(cell, mark.cell) <= furthest_takeoff) { return none }
   if not is_level(pool, waters.at(mark.cell)) { return none }
   if waters.at(above).level - pool.level <= moves.swim_rise { return none }
 
-  // There has to be water for its snout to come down in, as well as its middle.
+  // It stays over its own pool, and has room there for its snout as well as its middle.
   toward = try (grid.center_of(above) - place).normalize()
-  for meters in [lunge, 0.85] {
+  for meters in [lunge, 0.85, 1.1] {
     ahead = waters.at(grid.cell_at(place + toward * meters))
     if ahead.depth < moves.swim_depth or not is_level(pool, ahead) { return none }
   }
@@ -57,20 +58,21 @@ spec fn allows(depth: Int, height: Int) -> Bool {
 
 fn is_level(a: Sounding, b: Sounding) -> Bool { (a.level - b.level).abs() <= moves.swim_rise }
 
-// A swim to one of the nearest places to the step that it can be tried from. A salmon that would
-// have to leap on the way isn't waiting below that step.
-pub fn approach(waters: Soundings, from: Cell, mark: Blockage, edit rng: Rng) -> List<Stop>? {
-  claim if result is some(stops) { stops.size > 0 }
+pub fn distance(a: Cell, b: Cell) -> F32 { (grid.center_of(a) - grid.center_of(b)).length() }
 
-  cells = List<Cell>.filled_by(cell_count, cell => cell)
-  takeoffs = cells.filter(cell => Try.from(cell, waters, mark) is not none)
+// A swim toward the cross, to a place that's close to the step and not far out of the way. A salmon
+// that would have to leap to get there isn't waiting below that step.
+pub fn approach(waters: Soundings, from: Cell, mark: Blockage) -> List<Stop>? {
+  above = try mark.move.end(mark.cell)
+  takeoffs = List<Cell>.filled_by(cell_count, cell => cell).filter(cell => {
+    Try.from(cell, waters, mark) is not none
+      and distance(cell, mark.cell) < distance(from, mark.cell)
+  })
+
   if takeoffs.is_empty() { return none }
-
   search = Search.from(waters, from)
-  swims = takeoffs
+  takeoffs
+    .sorted_by(cell => distance(cell, above) * 2 + distance(cell, from))
     .filter_map(cell => search.route_to(cell))
-    .filter(it => not it.any(stop => stop.move.is_leap()))
-  above = grid.center_of(try mark.move.end(mark.cell))
-  nearest = swims.sorted_by(it => (grid.center_of(it[it.size - 1].cell) - above).length())
-  rng.choice(nearest[..min(nearest.size, 4)])
+    .first_where(stops => not stops.any(stop => stop.move.is_leap()))
 }
