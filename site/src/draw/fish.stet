@@ -1,7 +1,9 @@
 // Salmon as they look from above. They come in silver, and turn red as they climb.
+import math
 import shading { Quad, Rgb, Rgba, Vec2, noise, rgb, saturate, sin, smoothstep, vec2 }
 import ./patterns { coverage, shadow_per_meter }
 import ../salmon { Salmon }
+import ../tries { Try }
 
 // `along` reaches from the middle to the snout. `lift` is its height above the water.
 pub data Body {
@@ -16,6 +18,11 @@ pub data Body {
 }
 
 pub fn Body.of(fish: Salmon) -> Body {
+  body = Body.going_along(fish)
+  if fish.activity is :trying(it) { body.rearing(it, fish.progress()) } else { body }
+}
+
+fn Body.going_along(fish: Salmon) -> Body {
   lift = if fish.activity is :leaping(rise) { fish.height() - rise * fish.progress() } else { 0 }
 
   // It looks larger as it comes nearer, and shorter while it points steeply up or down.
@@ -33,6 +40,18 @@ pub fn Body.of(fish: Salmon) -> Body {
     } else {
       smoothstep(-1, -0.2, fish.at.x)
     },
+  }
+}
+
+// A leap arcs over, head first. In a try the salmon lunges, rears up on its tail and thrashes, and
+// then slips back tail first.
+fn Body.rearing(self, attempt: Try, progress: F32) -> Body {
+  arc = 4 * progress * (1 - progress)
+  Body {
+    ..self,
+    at: @at + attempt.toward * (tries.lunge * arc),
+    bend: @bend + sin(progress * math.tau * 2) * 1.5 * arc.sqrt(),
+    lift: F32(attempt.height) / 1000 * arc,
   }
 }
 

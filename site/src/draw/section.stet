@@ -11,6 +11,7 @@ import ./stage { Stage }
 import ./stones
 import ../grid
 import ../salmon { Salmon }
+import ../tries { Try }
 import ../valley { Valley }
 import ../view { section_scale }
 import ../world { World }
@@ -20,18 +21,24 @@ const haze_height: F32 = 4.4
 // `base` is the y at which a height of 0 is drawn.
 pub data Section { valley: Valley, base: F32, stage: Stage }
 
-// The stonework comes last, and hides a salmon that's beside it.
+// The stonework hides a salmon that's beside it, unless that one is trying it.
 pub fn Section.draw(self, edit pass: g.RenderPass, world: World) {
   @stage.confine(edit pass, @base - (@valley.floor(grid.length) + haze_height) * section_scale, 1e6)
   pass.fill_with_alpha(:alpha, pixel => @water_at(pixel.position_2d()))
+  others = world.run.fish.filter(it => it.activity is not :trying(_))
+  @draw_bodies(edit pass, others.map(it => @body_of(it, world)))
+  pass.fill_with_alpha(:alpha, pixel => @solid_at(pixel.position_2d()))
+  @draw_bodies(edit pass, world.run.fish.filter_map(it => @body_in_try(it)))
+  @stage.release(edit pass)
+}
+
+fn Section.draw_bodies(self, edit pass: g.RenderPass, bodies: [Body]) {
   pass.draw_quads(
-    gpu.Buffer.of(world.run.fish.map(it => @body_of(it, world))),
+    gpu.Buffer.of(bodies),
     :alpha,
     it => it.quad(),
     (pixel, it) => it.color_at(pixel.uv, @stage.pixel_size),
   )
-  pass.fill_with_alpha(:alpha, pixel => @solid_at(pixel.position_2d()))
-  @stage.release(edit pass)
 }
 
 fn Section.height_of(self, place: Vec2) -> F32 { (@base - place.y) / section_scale }
@@ -99,7 +106,7 @@ fn Section.body_of(self, fish: Salmon, world: World) -> Body {
   }
 
   level = F32(world.shown_level(if rise > 0 { cell } else { grid.cell_at(fish.at) }))
-  keel = min(F32(world.river.depth(cell)) / 2, (fish.length - 1) * 0.8)
+  keel = keel_of(fish, F32(world.river.depth(cell)))
   height = level
     - rise
     + fish.height()
@@ -113,3 +120,20 @@ fn Section.body_of(self, fish: Salmon, world: World) -> Body {
     lift: 0,
   }
 }
+
+// In a try it never noses down. It goes by the pool as it was, whatever has been built there since.
+fn Section.body_in_try(self, fish: Salmon) -> Body? {
+  :trying(Try { pool, .. }) = fish.activity else return none
+  (body, arc) = (Body.of(fish), 4 * fish.progress() * (1 - fish.progress()))
+  keel = keel_of(fish, F32(pool.depth) / 1000)
+  height = F32(pool.level) / 1000 + fish.height() - keel * (1 - arc).powi(2)
+  Body {
+    ..body,
+    at: vec2(body.at.x, @base - height * section_scale),
+    along: shading.direction(-1.1 * arc.sqrt()) * (fish.length * 0.33),
+    lift: 0,
+  }
+}
+
+// How far under the surface a salmon swims, in water of this depth.
+fn keel_of(fish: Salmon, depth: F32) -> F32 { min(depth / 2, (fish.length - 1) * 0.8) }

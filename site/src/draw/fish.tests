@@ -1,0 +1,104 @@
+// Tries on the page, in a window of 1280 by 720.
+import test_tabs { BrowserTab, TestColor, css, wait }
+import ../reaches { Reach }
+import ../report { Report }
+import ../view { View, section_scale }
+import ../visits { draw_frame }
+import ../world { World }
+import ../grid
+
+with test_tabs
+
+const wide = View { window: vec2(1280, 720) }
+
+// Winter is clicked in a pause, so that a twin can begin it at the same step.
+fn winter_at_once() -> (BrowserTab, World) {
+  tab = visits.open(is_drawn: false, width: 1280, height: 720)
+  var twin = World(:brook, Reach.brook.as_found())
+  pause(tab, edit twin)
+  tab.click("Winter")
+  wait(100ms)
+  twin.skip_to(:winter)
+  (tab, twin)
+}
+
+// The twin steps on until it has let in as much water as the page.
+fn pause(tab: BrowserTab, edit twin: World) {
+  tab.click("Pause")
+  wait(100ms)
+  ledger = tab.texts(css(".ledger"))[0]
+  while Report.of(twin, none).ledger.text() != ledger {
+    expect twin.seconds() < 30
+    twin.step()
+  }
+}
+
+fn trying(world: World) -> Salmon? { world.run.fish.first_where(it => it.activity is :trying(_)) }
+
+// How long it will be until a try is near the top of its jump.
+fn time_to_try(take world: World) -> Duration {
+  start = world.ticks
+  while (trying(world)?.progress() else 0) < 0.5 { world.step() }
+  Duration.from_ms((world.ticks - start) * 1000 / 60)
+}
+
+fn is_salmon_near(tab: BrowserTab, place: Vec2) -> Bool {
+  any k in 0..12 {
+    pixel = wide.pixel_of(place + shading.direction(F32(k) * 2.4) * (F32(k) / 60))
+    color = tab.color_at(css("canvas"), F64(pixel.x), F64(pixel.y))
+    color.r > 170 and color.r > color.g + 50 and color.r > color.b + 50
+  }
+}
+
+// The place in the section that's so many meters above the water at `at`.
+fn in_section(world: World, at: Vec2, height: F32) -> Vec2 {
+  level = F32(world.river.level(grid.cell_at(at)))
+  vec2(at.x, wide.section_base() - (level + height) * section_scale)
+}
+
+test "a pause holds a try above the pool, from above and in the section, and then it drops back" {
+  set_time_limit(10m)
+  var (tab, twin) = winter_at_once()
+  times = each(1, 3)
+
+  // With fewer frames, the page would hurry less.
+  tab.set_frame_rate(40)
+  tab.click(if times == 1 { "Pause" } else { "Hurry" })
+  wait(time_to_try(twin) / times)
+  pause(tab, edit twin)
+  fish = trying(twin) else panic("it's in the air")
+  at = Body.of(fish).at
+  expect fish.height() > 0.4 and twin.waters.at(grid.cell_at(at)).depth >= 400
+
+  overhead = in_section(twin, at, fish.height())
+  for _ in 0..2 {
+    draw_frame(tab)
+    expect is_salmon_near(tab, at) and is_salmon_near(tab, overhead)
+    wait(3s)
+  }
+
+  tab.click("Pause")
+  wait(800ms)
+  pause(tab, edit twin)
+  draw_frame(tab)
+  expect trying(twin) is none and twin.run.splashes.any(it => it.at == fish.at)
+  expect not is_salmon_near(tab, overhead)
+  expect tab.texts(css(".tally"))[0].ends_with("by 3 leaps")
+}
+
+test "a try is drawn going out toward the step and back, with no jump" {
+  set_time_limit(2m)
+  var world = World(:brook, Reach.brook.as_found())
+  world.skip_to(:winter)
+  while trying(world) is none { world.step() }
+  start = (trying(world) else panic("it has begun")).at
+  var places = List<Vec2>()
+  while trying(world) is some(fish) {
+    places.push(Body.of(fish).at)
+    world.step()
+  }
+
+  places.push(start)
+  expect places[0] == start and places.any(it => it.x > start.x + 0.2)
+  expect every k in 1..places.size { (places[k] - places[k - 1]).length() < 3.5 / 60 }
+}
