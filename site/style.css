@@ -53,7 +53,12 @@ h1 { margin: 0; font-size: 1.25rem; font-weight: 600; line-height: 1.3; white-sp
 .probe { color: var(--gold); }
 .ledger { opacity: 0.8; }
 
-.callout { position: fixed; display: grid; width: max-content; max-width: 22.5rem; padding: 0.3rem 0.7rem; translate: -50%; border-top: 3px solid #f93a5c; border-radius: 0.5rem; background: rgb(30 10 14 / 0.82); font-size: 0.8rem; line-height: 1.35; pointer-events: none; transition: left 0.3s, top 0.3s; }
+.callout { position: fixed; display: grid; width: max-content; max-width: 22.5rem; padding: 0.3rem 0.7rem; translate: -50%; border-top: 3px solid #f93a5c; border-radius: 0.5rem; background: rgb(30 10 14 / 0.82); font-size: 0.8rem; line-height: 1.35; pointer-events: none; transition: left 0.3s, top 0.3s, translate 0.3s; }
+.callout.upstream { translate: var(--arm); border-top-left-radius: 0; }
+.callout.downstream { translate: calc(-100% - var(--arm)); border-top-right-radius: 0; }
+.callout::before { content: ""; position: absolute; top: -3px; right: 100%; width: calc(var(--arm) + 1px); height: 3px; }
+.callout.upstream::before { background: #f93a5c; }
+.callout.downstream::before { right: auto; left: 100%; background: #f93a5c; }
 .callout strong { font-size: 0.9rem; }
 .callout em { font-style: normal; color: var(--gold); }
 .thread { position: fixed; width: 2px; translate: -50%; background: linear-gradient(transparent 1.1rem, #f93a5c 1.1rem); pointer-events: none; transition: left 0.3s, top 0.3s, height 0.3s; }

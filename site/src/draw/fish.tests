@@ -1,5 +1,5 @@
 // Tries on the page, in a window of 1280 by 720.
-import test_tabs { BrowserTab, TestColor, css, wait }
+import test_tabs { BoundingBox, BrowserTab, css, wait }
 import ../reaches { Reach }
 import ../report { Report }
 import ../view { View, section_scale }
@@ -84,6 +84,33 @@ test "a pause holds a try above the pool, from above and in the section, and the
   expect trying(twin) is none and twin.run.splashes.any(it => it.at == fish.at)
   expect not is_salmon_near(tab, overhead)
   expect tab.texts(css(".tally"))[0].ends_with("by 3 leaps")
+}
+
+test "the note doesn't hide a try in the section, even in a low window" {
+  set_time_limit(10m)
+  var (tab, twin) = winter_at_once()
+  tab.click("Pause")
+  wait(time_to_try(twin))
+  pause(tab, edit twin)
+  fish = trying(twin) else panic("it's in the air")
+  at = Body.of(fish).at
+  for (width, height) in [(1920, 1080), (1280, 720), (1366, 650), (880, 520), (844, 390)] {
+    tab.resize(width, height)
+    wait(1s)
+    view = View { window: vec2(F32(width), F32(height)) }
+    level = F32(twin.river.level(grid.cell_at(at))) + fish.height()
+    middle = view.pixel_of(vec2(at.x, view.section_base() - level * section_scale))
+    half = F64(view.pixels_per_meter()) * 0.55
+    body = BoundingBox {
+      x: F64(middle.x) - half,
+      y: F64(middle.y) - half,
+      width: half * 2,
+      height: half * 2,
+    }
+
+    note = tab.bounding_box(css(".callout"))
+    expect not note.overlaps(body) and 0 <= note.x and note.x + note.width <= F64(width)
+  }
 }
 
 test "a try is drawn going out toward the step and back, with no jump" {

@@ -3,7 +3,8 @@ import ../blockage { Blockage }
 import ../grid
 import ../play
 import ../report { Report }
-import ../view { Thread }
+import ../tries
+import ../view { Hang, Thread }
 import ../words
 import ../workshop
 
@@ -64,12 +65,27 @@ pub view Hanger(thread: Thread) {
 
 pub view Callout(mark: Blockage) {
   advice = words.advice_on(mark.reason)
-  pixel = play.view.pixel_of(grid.center_of(mark.cell))
+  place = grid.center_of(mark.cell)
+  pixel = play.view.pixel_of(place)
   top = play.view.note_top()
+  hang: Hang = if tries.is_step(mark.reason) {
+    play.view.hang_clear_of_try(place.x, workshop.reach.valley().floor(place.x))
+  } else {
+    :centered
+  }
+
+  // This is the margin that keeps a centered note in the window, and the arm of any other.
+  (margin, arm) = match hang {
+    :centered => (11.5, F32(0))
+    :upstream(it) | :downstream(it) => (0.0, it)
+  }
 
   <aside
     class="callout"
-    style.left="clamp(11.5rem, {pixel.x.round()}px, 100vw - 11.5rem)"
+    class.upstream={hang is :upstream(_)}
+    class.downstream={hang is :downstream(_)}
+    style.--arm="{arm.round()}px"
+    style.left="clamp({margin}rem, {pixel.x.round()}px, 100vw - {margin}rem)"
     style.top="{top.round()}px"
   >
     <p><strong>{advice.fault}</strong></p>
