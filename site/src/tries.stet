@@ -60,8 +60,9 @@ fn is_level(a: Sounding, b: Sounding) -> Bool { (a.level - b.level).abs() <= mov
 
 pub fn distance(a: Cell, b: Cell) -> F32 { (grid.center_of(a) - grid.center_of(b)).length() }
 
-// A swim toward the cross, to a place that's close to the step and not far out of the way. A salmon
-// that would have to leap to get there isn't waiting below that step.
+// A swim toward the cross, to a place that's close to the step, beside the cross rather than behind
+// it, and not far out of the way. A salmon that would have to leap to get there isn't waiting below
+// that step.
 pub fn approach(waters: Soundings, from: Cell, mark: Blockage) -> List<Stop>? {
   above = try mark.move.end(mark.cell)
   takeoffs = List<Cell>.filled_by(cell_count, cell => cell).filter(cell => {
@@ -72,7 +73,9 @@ pub fn approach(waters: Soundings, from: Cell, mark: Blockage) -> List<Stop>? {
   if takeoffs.is_empty() { return none }
   search = Search.from(waters, from)
   takeoffs
-    .sorted_by(cell => distance(cell, above) * 2 + distance(cell, from))
+    .sorted_by(
+      cell => distance(cell, above) * 3 - distance(cell, mark.cell) * 2 + distance(cell, from)
+    )
     .filter_map(cell => search.route_to(cell))
     .first_where(stops => not stops.any(stop => stop.move.is_leap()))
 }

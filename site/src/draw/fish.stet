@@ -50,6 +50,7 @@ fn Body.rearing(self, attempt: Try, progress: F32) -> Body {
   Body {
     ..self,
     at: @at + attempt.toward * (tries.lunge * arc),
+    along: @along * (1 + arc * 0.15),
     bend: @bend + sin(progress * math.tau * 2) * 1.5 * arc.sqrt(),
     lift: F32(attempt.height) / 1000 * arc,
   }
