@@ -56,6 +56,7 @@ pub fn Run.step(edit self, river: River, waters: Soundings, heaps: Heaps, second
 
   // Once the run has begun, no salmon appears anywhere but at the mouth.
   claim before Salmon.new(cell, _, _) { grid.column_of(cell) == 0 }
+  claim @lull == old @lull
 
   if @rng.chance(F64(seconds) / seconds_between_arrivals) { @admit(waters) }
   for edit splash in @splashes { splash.age += seconds }
@@ -80,6 +81,24 @@ pub fn Run.step(edit self, river: River, waters: Soundings, heaps: Heaps, second
 
 // Once a step, this lets the salmon take turns at the place where the way is blocked.
 pub fn Run.take_turns(edit self, waters: Soundings, heaps: Heaps, blocked: Blockage?) {
+  // It moves no salmon, and does nothing to a try that's in the air.
+  claim @fish.size == old @fish.size and @home == old @home
+  claim every k, fish in @fish {
+    fish.is_placed_as((old @fish)[k]) and fish.keeps_try_of((old @fish)[k])
+  }
+
+  // A try begins only at the marked step, alone, and 120 steps or more after the last.
+  claim @lull <= old @lull + 1
+  claim every k, fish in @fish {
+    if fish.has_tried_since((old @fish)[k]) {
+      blocked is some(mark)
+        and fish.is_trying_fairly(waters, heaps, mark)
+        and old @lull + 1 >= 120
+        and @lull == 0
+        and every j, other in @fish { j == k or not other.has_tried_since((old @fish)[j]) }
+    }
+  }
+
   if blocked is not some(mark) or not tries.is_step(mark.reason) {
     for edit fish in @fish { fish.give_up_try() }
     @lull = 0

@@ -111,6 +111,19 @@ pub fn Salmon.step(
     moves.is_restful(waters.at(@climber.stop.cell)) or grid.column_of(@climber.stop.cell) == 0
   }
 
+  // A try gets it nowhere, and ends in a rest when its time is up, whatever the water has done.
+  claim if old @activity is :trying(_) {
+    @is_placed_as(old self)
+      and if old @elapsed + seconds >= old @duration {
+        @activity is :resting
+      } else {
+        identical(@activity, old @activity) and identical(@duration, old @duration)
+      }
+  }
+
+  // Only take_off begins one.
+  claim if @activity is :trying(_) { old @activity is :trying(_) }
+
   was_trying = @activity is :trying(_)
   @elapsed += seconds
   if @elapsed >= @duration {
@@ -130,7 +143,8 @@ pub fn Salmon.step(
 
 // Breaks off its rest to go and try the marked step, if it's waiting below it.
 pub fn Salmon.set_out_to_try(edit self, waters: Soundings, mark: Blockage) {
-  require @activity is :resting
+  proved require @activity is :resting
+  claim @is_placed_as(old self) and @activity is :resting
 
   @climber.follow(tries.approach(waters, @climber.stop.cell, mark) else return)
   (@means_to_try, @wants_rest, @elapsed) = (true, false, @duration)
@@ -141,6 +155,13 @@ pub fn Salmon.give_up_try(edit self) { @means_to_try = false }
 // Jumps at the marked step, once it has swum to its place. The water or the mark may have changed
 // on the way, so the try is judged only now.
 pub fn Salmon.take_off(edit self, waters: Soundings, heaps: Heaps, mark: Blockage) -> Bool {
+  claim @is_placed_as(old self)
+  claim if result {
+    @has_tried_since(old self) and @is_trying_fairly(waters, heaps, mark)
+  } else {
+    identical(self, Salmon { ..old self, means_to_try: @means_to_try })
+  }
+
   cell = @climber.stop.cell
   if @activity is not :running_up or @at != grid.center_of(cell) { return false }
   @means_to_try = false
@@ -148,6 +169,31 @@ pub fn Salmon.take_off(edit self, waters: Soundings, heaps: Heaps, mark: Blockag
   attempt = Try.from(cell, waters, mark) else return false
   (@activity, @duration, @elapsed) = (:trying(attempt), 1, 0)
   true
+}
+
+pub spec fn Salmon.is_placed_as(self, before: Salmon) -> Bool {
+  @climber.stop == before.climber.stop and identical(@at, before.at)
+}
+
+pub spec fn Salmon.has_tried_since(self, before: Salmon) -> Bool {
+  @activity is :trying(_) and before.activity is not :trying(_)
+}
+
+// As for a leap, its body is over the middle of the water that counts, which no new stone has
+// lifted.
+pub spec fn Salmon.is_trying_fairly(self, waters: Soundings, heaps: Heaps, mark: Blockage) -> Bool {
+  cell = @climber.stop.cell
+  @activity is :trying(it)
+    and it.is_fair(cell, waters, mark)
+    and @at == grid.center_of(cell)
+    and not heaps.has(cell)
+}
+
+// Nothing has changed how high it is in a try, or how long it has to go.
+pub spec fn Salmon.keeps_try_of(self, before: Salmon) -> Bool {
+  if before.activity is :trying(_) {
+    identical((@activity, @elapsed, @duration), (before.activity, before.elapsed, before.duration))
+  }
 }
 
 pub spec fn Salmon.has_leaped_since(self, before: Salmon) -> Bool {

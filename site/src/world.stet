@@ -133,6 +133,14 @@ pub fn World.step(edit self) {
     identical(swum_in, @river) and identical(lifted, @heaps)
   }
 
+  // They may try only the blockage of the standing works' own survey, in the water as it is now.
+  claim Run.take_turns.calls.size == 1
+  claim every Run.take_turns(_, waters, lifted, blocked) returned _ {
+    waters.are_true_of(@river)
+      and identical(lifted, @heaps)
+      and if blocked is not none { not @is_survey_old and @survey?.climb.blockage == blocked }
+  }
+
   // Only a change makes a survey old, and there's a new one twice a second, of the world's own
   // water.
   claim if @is_survey_old { old @is_survey_old }
