@@ -62,3 +62,62 @@ These keep README.md's rules, but could mislead a player.
 
 That no route goes down a fall did no harm that I could find. In 289 blocked surveys of 200
 staircases, most with a dead-end lane, allowing it would have opened none.
+
+## 2027-01-09, at b348351
+I looked where the review above didn't: whether the note tells the truth about a step, whether salmon
+keep moving and trying, and the browser's own ways of failing. Natively, I ran 480 random staircases
+and 143 examples, most with pieces taken out, for two years each, and read their forecasts' lists. I
+ran each example for 15 years. In Chromium, with its GPU in software, I tried 299 sizes of window,
+other keyboards, a held key, a second mouse button, forbidden storage, a forecast whose files fail to
+load and then come back, and a scribbled weir of 900 moves. Nothing panicked. In the 202 runs that
+ended with every season passed, at least four salmon got home in each season of the second year.
+Each bug below was seen in the page. Pixels are in a window of 1280 by 720.
+
+### Bugs
+1. **A step of a meter is reported as a leap of 16 cm that lacks 3 cm of water.**
+   - Input: in Alder Brook, click Show me, and remove the first and third weirs, at (172, 300) and
+     (478, 230). Click Spring, and wait 10 seconds.
+   - Right answer: the step that stops the salmon. The water stands at 1.44 m below the lowest weir
+     and 2.44 m above it, and in autumn the note says "This step is 99 cm". README.md allows for a
+     mark on a passing wave in the surge after a change, but this water has settled.
+   - Seen: "Pool too shallow. A leap of 16 cm needs 40 cm of water, and has 37 cm", for as long as
+     spring is held, and as step 1 of the forecast's spring. That leap goes sideways along the foot
+     of the weir, so 3 cm more wouldn't get a salmon over. Natively, it's the same without the second
+     and fourth weirs, or the fourth and sixth, and in Bare Chute without the first and third.
+2. **No salmon tries a step that's marked "Pool too shallow", though there's a pool to try it from.**
+   - Input: bug 1's. Or in Raven Gorge, click Show me, remove the top weir at (958, 215), and click
+     Winter every 25 seconds.
+   - Right answer: a try now and then, as the ticket and README.md say. Both have water that's over
+     40 cm deep, 1 to 2.4 m from the cross, with a meter of its own pool ahead.
+   - Seen: no try in 75 seconds of the brook's spring, with some 20 salmon lying calmly under the
+     weir. They do try it in autumn. There's none in 100 seconds of the gorge's winter, either. There,
+     nearly all 28 salmon end up heaped within a meter of the cross, where it and a boulder hide
+     them, so that the river looks almost empty.
+3. **Remove takes away the weir beside the one that's clicked.**
+   - Input: in Bare Chute, draw a weir from (600, 100) to (600, 500), and then one from (628, 100) to
+     (628, 500). They don't touch. Choose Remove, and click the first one's stones at (607, 300).
+   - Right answer: the first weir goes, since the pointer is on it.
+   - Seen: the second goes, and the first stays. With a mouse, the red ghost shows this beforehand,
+     and Undo brings it back.
+4. **A salmon is pinned under a fall for the whole flood, while the way is open.**
+   - Input: in Raven Gorge, click Show me, and remove the top notch at (959, 306). Go to another reach
+     and back, and let it run into its second spring. Look at (660, 270), beside the boulder.
+   - Right answer: it swims on or is washed down. It needs a rest before its strength runs out, and
+     this water runs at 2.3 m/s, with slack water a meter downstream.
+   - Seen: it stays on that spot until the flood ends. With Spring held, it was still there after 2
+     minutes, while 54 others got home, and natively after 200 seconds. Natively, it also happens in
+     the unchanged example's tenth spring, and a salmon was stuck for 30 seconds or more in 13 of the
+     480 random staircases.
+5. **On the smallest phones, the note and the count of salmon home can't be read.**
+   - Input: open Raven Gorge in a window of 568 by 320, and then 320 by 568.
+   - Right answer: the reason for the blockage, and the count, as at 667 by 375. README.md gives no
+     least size, and the forecast is tested at 568 by 320.
+   - Seen: sideways, the tools cover all of the note but its heading, and the seasons' names are cut
+     to "ummer" and "utumn". Upright, the count is beyond the window's right edge.
+
+### For the owner to decide
+- **Should the warning that saving failed cover Undo?** With the site's storage forbidden, click
+  Clear. "Your changes couldn't be saved on this device" lies over Undo, Redo, Start over, Remove and
+  the weir's height until it's dismissed. After that, the next unsaved change brings no warning.
+- **Should the forecast hide the tries in the section?** README.md says that it lies over the
+  section. At 1280 by 720, that's nearly all of the section below Alder Brook's fourth weir.
