@@ -3,15 +3,13 @@ import shading { Vec2, vec2 }
 import test_tabs { BrowserTab, TestColor, css, wait }
 import ./grid
 import ./works { Piece }
-import ./visits { draw_frame, go_to, is_stone, is_water, push }
+import ./visits { draw_frame, go_to, is_stone, is_water, open_wide, push }
 import ./reaches { Reach }
 
 with test_tabs
 
 const wide = View { window: vec2(1280, 720) }
 const unsurveyed: List<Text> = ["Not surveyed yet", "Resume to see what the water does."]
-
-fn open_wide() -> BrowserTab { visits.open(is_drawn: false, width: 1280, height: 720) }
 
 fn open_paused() -> BrowserTab {
   tab = open_wide()

@@ -14,6 +14,9 @@ pub fn open_river() -> BrowserTab { open(is_drawn: true) }
 // This is quicker, for a test that reads the panels and never looks at the picture.
 pub fn open_unseen() -> BrowserTab { open(is_drawn: false) }
 
+// This is unseen too, in a window of 1280 by 720.
+pub fn open_wide() -> BrowserTab { open(is_drawn: false, width: 1280, height: 720) }
+
 pub fn open(is_drawn: Bool = true, width: Int = 880, height: Int = 520) -> BrowserTab {
   tab = open_blank_tab()
   tab.add_gpu()
@@ -75,6 +78,12 @@ pub fn touch(tab: BrowserTab, place: Vec2) {
   point_at(tab, place)
   tab.pointer_down()
   let_go(tab)
+}
+
+pub fn click_pixel(tab: BrowserTab, pixel: Vec2) {
+  tab.point_at(css("canvas"), F64(pixel.x), F64(pixel.y))
+  tab.pointer_down()
+  tab.pointer_up()
 }
 
 pub fn push(tab: BrowserTab, button: Str) {

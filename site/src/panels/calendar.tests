@@ -1,6 +1,6 @@
 import shading { vec2 }
-import test_tabs { css, wait }
-import ../visits { color_of, draw_frame, open_river }
+import test_tabs { BrowserTab, css, wait }
+import ../visits { color_of, draw_frame, open_river, open_wide }
 
 with test_tabs
 
@@ -42,4 +42,71 @@ test "autumn turns the trees, and drops their leaves on the water" {
     color = color_of(tab, vec2(0.5 + F32(k % 30) * 0.11, 5.2 + F32(k / 30) * 0.25))
     color.r > 150 and color.g < 175 and color.b < 70
   }
+}
+
+// The example stands from the moment that the reach is opened, which is 200 ms ago.
+fn with_example_standing() -> BrowserTab {
+  tab = open_wide()
+  tab.click("Show me")
+  tab.reload()
+  wait(200ms)
+  tab
+}
+
+fn result_of(tab: BrowserTab, season: Str) -> Text { tab.attribute(season, "data-outcome") else "" }
+
+fn has_news(tab: BrowserTab) -> Bool {
+  tab.is_visible("Open all year round") or tab.count(css(".toast")) > 0
+}
+
+test "a staircase that's blocked late in summer never passes it, and isn't called open all year" {
+  set_time_limit(10m)
+  tab = open_wide()
+  tab.click("Show me")
+  tab.click("Notch")
+  visits.click_pixel(tab, vec2(635, 271))
+  wait(5s)
+  tab.click("Autumn")
+  wait(500ms)
+  for season in ["Autumn", "Winter", "Spring"] {
+    wait(29s)
+    expect result_of(tab, season) == "untried"
+    wait(1s)
+    expect result_of(tab, season) == "passed"
+  }
+
+  for _ in 0..58 {
+    wait(500ms)
+    expect result_of(tab, "Summer") != "passed" and not has_news(tab)
+  }
+
+  expect result_of(tab, "Summer") == "failed"
+  wait(2s)
+  expect result_of(tab, "Summer") == "failed" and not has_news(tab)
+}
+
+test "spring is passed as it ends, and the news comes as winter does" {
+  set_time_limit(10m)
+  tab = with_example_standing()
+  wait(29s)
+  expect result_of(tab, "Spring") == "untried"
+  wait(2s)
+  expect result_of(tab, "Spring") == "passed"
+  for _ in 31..119 {
+    wait(1s)
+    expect not has_news(tab)
+  }
+
+  wait(2s)
+  expect tab.is_visible("Open all year round")
+  expect tab.is_visible("Alder Brook is open in all four seasons.")
+}
+
+test "a spring that's left early, or begun afresh, has no result" {
+  set_time_limit(10m)
+  tab = with_example_standing()
+  wait(25s)
+  tab.click(each("Summer", "Spring"))
+  wait(7s)
+  expect result_of(tab, "Spring") == "untried"
 }

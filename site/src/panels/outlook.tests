@@ -1,7 +1,7 @@
 import shading { Vec2, vec2 }
 import test_tabs { BoundingBox, BrowserTab, css, wait }
 import ../reaches { Reach }
-import ../visits { draw_frame }
+import ../visits { draw_frame, open_wide }
 import ../grid
 
 with test_tabs
@@ -17,8 +17,6 @@ const as_found: List<Text> = [
 ]
 
 const all_pass = Season.all.map(season => "{season.title} Passes 0 blockages")
-
-fn open_wide() -> BrowserTab { visits.open(is_drawn: false, width: 1280, height: 720) }
 
 // In a test, a worker takes 10 ms by the page's clock.
 fn await_forecast() { wait(100ms) }
@@ -64,9 +62,7 @@ fn notch_of(weir: Int) -> Vec2 {
 
 fn remove_at(tab: BrowserTab, pixel: Vec2) {
   tab.click("Remove")
-  tab.point_at(css("canvas"), F64(pixel.x), F64(pixel.y))
-  tab.pointer_down()
-  tab.pointer_up()
+  visits.click_pixel(tab, pixel)
 }
 
 const thin = "Too little water on the crest"
