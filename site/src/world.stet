@@ -161,10 +161,10 @@ pub fn World.step(edit self) {
       and (is_open or @year.seconds > 9)
   }
 
-  // No season is passed until it has lasted 20 seconds at a stretch, long after its flow arrives.
+  // No season is passed before it has run its whole length.
   claim every season: Season {
     if @record.of(season) == :passed and (old @record).of(season) != :passed {
-      season == @year.season and @year.seconds >= 20
+      season == old @year.season and old @year.seconds + tick_seconds >= 30
     }
   }
 
@@ -199,7 +199,7 @@ pub fn pass_tick(edit year: Year, edit kept: Record, verdict: Bool?) {
   claim 0 <= kept.open_seconds <= year.seconds
   claim every season: Season {
     if kept.of(season) == :passed and (old kept).of(season) != :passed {
-      season == year.season and year.seconds >= 20
+      season == old year.season and old year.seconds + tick_seconds >= 30
     }
   }
 
