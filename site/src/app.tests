@@ -111,7 +111,7 @@ test "the land comes back after the GPU is lost, even if it skips its first draw
 test "a season that's been passed is still passed after the GPU is lost" {
   set_time_limit(10m)
   tab = visits.open_unseen()
-  wait(21s)
+  wait(31s)
   expect tab.attribute("Spring", "data-outcome") == "passed"
   tab.lose_gpu(missing_for: 1s)
   wait(4s)

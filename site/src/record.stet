@@ -1,7 +1,7 @@
 // How the staircase has done in each season, since it was last changed.
 import ./seasons { Season }
 
-// A season's flow takes a while to arrive, so it's passed only after a long spell of being open.
+// A season's flow takes a while to arrive, so it needs a long spell of being open.
 const seconds_to_pass = 20.0
 
 // A wave may close the way for a moment, and that does no harm.
@@ -37,20 +37,23 @@ pub fn Record.begin_season(edit self) {
   (@open_seconds, @blocked_seconds) = (0.0, 0.0)
 }
 
+// This is for a season that has run its whole length, and nothing else passes one.
+pub fn Record.end_season(edit self, season: Season) {
+  claim @of(season) == if old @open_seconds >= 20 { :passed } else { (old self).of(season) }
+  claim every other: Season { other == season or @of(other) == (old self).of(other) }
+  claim @open_seconds == 0 and @blocked_seconds == 0
+
+  if @open_seconds >= seconds_to_pass { @outcomes[Int(season)] = :passed }
+  @begin_season()
+}
+
 pub fn Record.note(edit self, season: Season, is_open: Bool, seconds: F64) {
   spec open_for = old @open_seconds + seconds
   spec blocked_for = old @blocked_seconds + seconds
 
-  // 20 seconds of open water pass a season, and a block of 2 fails it and starts that count again.
+  // A block of 2 seconds fails a season, and starts the count of open water again.
   claim @of(season)
-    == if is_open and open_for >= 20 {
-      :passed
-    } else if not is_open and blocked_for >= 2 {
-      :failed
-    } else {
-      (old self).of(season)
-    }
-
+    == if not is_open and blocked_for >= 2 { :failed } else { (old self).of(season) }
   claim if is_open { identical(@open_seconds, open_for) and @blocked_seconds == 0 }
   claim if not is_open { identical(@blocked_seconds, blocked_for) }
   claim if not is_open and blocked_for >= 2 { @open_seconds == 0 }
@@ -58,7 +61,6 @@ pub fn Record.note(edit self, season: Season, is_open: Bool, seconds: F64) {
 
   if is_open {
     (@open_seconds, @blocked_seconds) = (@open_seconds + seconds, 0.0)
-    if @open_seconds >= seconds_to_pass { @outcomes[Int(season)] = :passed }
   } else {
     @blocked_seconds += seconds
     if @blocked_seconds >= seconds_to_fail {
@@ -67,30 +69,47 @@ pub fn Record.note(edit self, season: Season, is_open: Bool, seconds: F64) {
   }
 }
 
-test "a season passes after 20 seconds open, survives a moment's block, and fails at a longer one" {
+test "a season passes as it ends with 20 seconds open, in spite of a moment's block" {
   var record = Record()
   record.note(:summer, true, 19)
-  expect record.of(:summer) == :untried
   record.note(:summer, false, 1)
   record.note(:summer, true, 1)
+  expect record.of(:summer) == :untried
+  record.end_season(:summer)
   expect record.of(:summer) == :passed and record.of(:spring) == :untried
+}
+
+test "a longer block fails a season at once, and a result stands until the next" {
+  var record = Record()
+  record.note(:summer, true, 20)
+  record.end_season(:summer)
+  record.note(:summer, true, 5)
+  record.end_season(:summer)
+  expect record.of(:summer) == :passed
+
+  record.note(:summer, true, 20)
   record.note(:summer, false, 2)
-  record.note(:summer, true, 19)
   expect record.of(:summer) == :failed
+  record.note(:summer, true, 19)
+  record.end_season(:summer)
+  record.note(:summer, true, 20)
+  expect record.of(:summer) == :failed
+  record.end_season(:summer)
+  expect record.of(:summer) == :passed
 }
 
 test "time in one season doesn't count toward the next, and a year needs all four" {
   var record = Record()
   for season in Season.all {
-    record.begin_season()
     record.note(season, true, 15)
+    record.end_season(season)
   }
 
   expect Season.all.all(season => record.of(season) == :untried)
   for season in Season.all {
     expect not record.is_open_all_year()
-    record.begin_season()
     record.note(season, true, 20)
+    record.end_season(season)
   }
 
   expect record.is_open_all_year()

@@ -168,6 +168,12 @@ pub fn World.step(edit self) {
     }
   }
 
+  // As it ends, it's passed if it has had 20 seconds of open water, and otherwise keeps its result.
+  claim if old @year.seconds + tick_seconds >= 30 {
+    @record.of(old @year.season)
+      == if old @record.open_seconds >= 20 { :passed } else { (old @record).of(old @year.season) }
+  }
+
   // Time changes nothing that was built, and the ledger carries on.
   claim @reach == old @reach and identical(@built, old @built)
   claim @river.water.entered >= old @river.water.entered
@@ -204,7 +210,7 @@ pub fn pass_tick(edit year: Year, edit kept: Record, verdict: Bool?) {
   }
 
   year.step(tick_seconds)
-  if year.has_just_turned() { return kept.begin_season() }
+  if year.has_just_turned() { return kept.end_season(year.previous) }
 
   // A season isn't blamed for a blockage that's left over from the one before.
   is_open = verdict else return

@@ -1,6 +1,7 @@
 import random { Rng }
 import shading { Vec2, vec2 }
 import ./grid
+import ./record { Outcome }
 import ./salmon { Salmon }
 import ./search { Search }
 
@@ -40,14 +41,16 @@ test "a year's record shows which seasons fail, and a change to the works wipes 
 test "the old works' survey doesn't count toward the new works' 20 seconds" {
   set_time_limit(2m)
   var world = as_found(:brook)
-  world.rebuild(Reach.brook.example())
+  for _ in 0..15 { world.step() }
+  world.skip_to(:spring)
 
-  // The first survey of the new works comes after half a second.
-  run_for(edit world, 20)
-  for _ in 0..25 { world.step() }
-  expect world.record.of(:spring) == :untried
-  for _ in 0..10 { world.step() }
-  expect world.record.of(:spring) == :passed
+  // Spring has a little over 20 seconds to go. The first survey of the new works comes with the
+  // next step, or else after half a second.
+  (ticks, outcome) = each((599, Outcome.passed), (600, Outcome.untried))
+  while world.ticks < ticks { world.step() }
+  world.rebuild(Reach.brook.example())
+  run_for(edit world, 21)
+  expect world.year.season == :summer and world.record.of(:spring) == outcome
 }
 
 test "the tail of a flood doesn't pass the summer, however often it's skipped to" {
