@@ -166,6 +166,44 @@ test "a step that's too high is tried, and so is one whose pool is too shallow" 
   expect watch(edit world, 30 * 60).any(it => it.note == note)
 }
 
+// The height that the note gives, in millimeters.
+fn marked_height(world: World) -> Int {
+  match (world.survey?.climb.blockage else panic("it's open")).reason {
+    :too_high(height) | :pool_too_shallow(height, _) => height
+    else => panic("it gives none")
+  }
+}
+
+// Show me is clicked, two weirs are removed, counted from the mouth, and Spring is clicked.
+fn spring_without(reach: Reach, lower: Int, upper: Int) -> World {
+  var world = World(reach, reach.as_found())
+  world.rebuild(reach.example().without(upper * 2 - 2).without(lower * 2 - 2))
+  world.skip_to(:spring)
+  world
+}
+
+test "where an example has lost two weirs, the flood's note gives the whole step that's left" {
+  set_time_limit(5m)
+  (reach, lower, upper) =
+    each((Reach.brook, 1, 3), (Reach.brook, 2, 4), (Reach.brook, 4, 6), (Reach.chute, 1, 3))
+  var world = spring_without(reach, lower, upper)
+  for tick in 0..29 * 60 {
+    world.step()
+    if tick >= 15 * 60 { expect marked_height(world) > 700 }
+  }
+}
+
+test "while spring is held, salmon try the step of a meter that the first and third weirs leave" {
+  set_time_limit(5m)
+  var world = spring_without(:brook, 1, 3), seen = List<Sighting>()
+  for _ in 0..3 {
+    for _ in 0..25 * 60 { watch_step(edit world, edit seen) }
+    world.skip_to(:spring)
+  }
+
+  expect seen.count(it => it.has_landed and is_below(2, it.at)) >= 10
+}
+
 // A salmon's height at each step until it's down.
 fn flight(take world: World, take seen: List<Sighting>) -> List<F32> {
   var heights = List<F32>()

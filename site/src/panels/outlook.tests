@@ -114,6 +114,28 @@ test "a change withdraws the forecast at once, and the next lists both blockages
   expect tab.texts(css(".season[aria-current=true] span")) == ["Spring"]
 }
 
+// The first figure in a blockage's detail, in centimeters.
+fn height_in(detail: Str) -> Int {
+  expect detail.starts_with("This step is ") or detail.starts_with("A leap of ")
+  detail.words().list().filter_map(word => word.to_int())[0]
+}
+
+test "a weir that holds back a meter of water is given as that step, in the note and the list" {
+  set_time_limit(10m)
+  tab = open_wide()
+  tab.click("Show me")
+  for pixel in [vec2(172, 300), vec2(478, 230)] { remove_at(tab, pixel) }
+  tab.click("Spring")
+  wait(15s)
+  expect 0 < F64(notch_of(2).x) - tab.bounding_box(css(".thread")).x < 64
+  expect 79 <= height_in(tab.texts(css(".callout p"))[1]) <= 123
+
+  tab.click("Forecast")
+  await_forecast()
+  expect listed(tab) == ["Spring"]
+  expect 79 <= height_in(tab.texts(css(".steps li:first-child p"))[1]) <= 123
+}
+
 test "a boulder can be set right under a number" {
   set_time_limit(10m)
   tab = with_forecast()
