@@ -1,4 +1,7 @@
+import random { Rng }
+import ./ascent { Ascent }
 import ./blockage { Blockage }
+import ./grid { Cell }
 import ./seasons { Season }
 import ./soundings { Soundings }
 import ./survey { Survey }
@@ -43,4 +46,60 @@ test "two boulders that touch across a notch block it in the summer" {
   built = Works { pieces: Reach.brook.example().pieces + jam }
   mark = mark_in(:brook, built, :summer) else panic("it's open")
   expect 17 < grid.center_of(mark.cell).x < 20
+}
+
+// The example with some pieces gone, or else weirs of any height, bow and spacing.
+fn drawn_staircase(reach: Reach, edit rng: Rng) -> Works {
+  if rng.chance(0.5) {
+    var built = reach.example()
+    for _ in 0..=rng.below(4) { built = built.without(rng.below(built.pieces.size)) }
+    return built
+  }
+
+  var built = Works {}, x = 5 + F32(rng.float()) * 3
+  while x < 32 {
+    (height, bow) = (0.5 + F32(rng.float()), F32(rng.float()) * 3 - 1)
+    built.pieces.push(weir_across(reach.valley(), x, height, bow: bow))
+    if built.notch_site(reach.place(x, F32(rng.float()) * 4 - 2)) is some(at) {
+      built.pieces.push(:notch(at))
+    }
+
+    x += 3 + F32(rng.float()) * 7
+  }
+
+  built
+}
+
+// How many meters a cell is below each weir's stones. It's negative if it's on or above them.
+fn meters_below_weirs(built: Works, cell: Cell) -> List<F32> {
+  at = grid.center_of(cell)
+  built.pieces.filter_map(piece => {
+    :weir(line, _) = piece else return none
+    crest = try works.finely_divided(line).min_by(it => (it - at).length())
+    (crest - at).length() * (if crest.x > at.x { 1 } else { -1 }) - works.wall_radius - 0.01
+  })
+}
+
+test "whatever is built, a marked leap that ends near a weir's foot has got over another weir" {
+  set_time_limit(10m)
+  reach = each(Reach.all)
+  var rng = random.new(Int(reach)), leaps = 0
+  for _ in 0..15 {
+    built = drawn_staircase(reach, edit rng)
+    with_dam = Works { pieces: reach.dam().pieces + built.pieces }
+    var river = reach.flooded(built)
+    for season in [Season.spring, :autumn] {
+      for _ in 0..600 { river.step(reach.inflow(season.wetness)) }
+      for step in Ascent.of(Soundings.of(river)).steps {
+        if step is not :blockage(mark) or not mark.move.is_leap() { continue }
+        end = mark.move.end(mark.cell) else panic("it lands somewhere")
+        (from, to) = (meters_below_weirs(with_dam, mark.cell), meters_below_weirs(with_dam, end))
+        gets_over = any k in 0..to.size { from[k] > -2 * works.wall_radius and to[k] < 0 }
+        expect gets_over or not to.any(it => 0 < it < 2)
+        leaps += 1
+      }
+    }
+  }
+
+  expect leaps >= 20
 }
