@@ -14,6 +14,9 @@ const straight_on = Move { heading: Heading { x: 1, y: 0 }, span: 1 }
 // back is taken for a wave or a heap of water that salmon have got round.
 const columns_behind = 12
 
+// A leap that ends this near below a weir, and hasn't got over another, is only a hop.
+const columns_ahead = 12
+
 pub spec fn is_met_in(blockage: Blockage, search: Search) -> Bool {
   search.stop_at(blockage.cell) is some(stop)
     and stop.obstacle(search.waters, blockage.move) == blockage.reason
@@ -90,6 +93,7 @@ fn nearest_miss(search: Search, front: Cell) -> (Cell, Move)? {
       and grid.column_of(front) <= grid.column_of(cell) + columns_behind
   }
 
+  highest = highest_level(search)
   var nearest: (Cell, Move)? = none, least = Int.max_value()
   for cell in 0..cell_count {
     if search.stop_at(cell) is none { continue }
@@ -102,11 +106,44 @@ fn nearest_miss(search: Search, front: Cell) -> (Cell, Move)? {
       if landing.level <= above or landing.depth < moves.rest_depth { continue }
       if search.stop_at(end) is not none { continue }
       missed_by = shortfall(search.waters, cell, move)
-      if missed_by < least { (nearest, least) = ((cell, move), missed_by) }
+      if missed_by < least and not is_hop(search.waters, cell, move, end, highest) {
+        (nearest, least) = ((cell, move), missed_by)
+      }
     }
   }
 
   nearest
+}
+
+fn highest_level(search: Search) -> Int {
+  var highest = 0
+  for cell in 0..cell_count {
+    if search.stop_at(cell) is not none { highest = max(highest, search.waters.at(cell).level) }
+  }
+
+  highest
+}
+
+// A flood churns the water at a weir's foot into troughs and mounds. A leap from one to another is
+// often the nearest to working, but it would leave a salmon still below the weir. So would one over
+// a drowned weir, to water that's no higher than the `highest` in reach.
+fn is_hop(waters: Soundings, from: Cell, leap: Move, end: Cell, highest: Int) -> Bool {
+  landing = waters.at(end)
+  if landing.level > highest and crosses_stone(waters, from, leap) { return false }
+  for columns in 1..=columns_ahead {
+    ahead = waters.at(grid.cell_in(grid.column_of(end) + columns, grid.row_of(end)) else break)
+    if ahead.is_on_stone and ahead.level > landing.level + moves.swim_rise { return true }
+  }
+
+  false
+}
+
+fn crosses_stone(waters: Soundings, from: Cell, leap: Move) -> Bool {
+  for cells in 1..=leap.span {
+    if leap.along(from, cells) is some(under) and waters.at(under).is_on_stone { return true }
+  }
+
+  waters.at(from).is_on_stone
 }
 
 // Roughly how many millimeters of water a leap is short of. A crest that's nearly dry counts for

@@ -3,13 +3,14 @@ import ./grid { Cell, cell_count }
 import ./soundings { Sounding, Soundings }
 
 // `columns` cells of the same water.
-pub data Stretch { columns: Int, depth: Int, level: Int, speed: Int = 0 }
+pub data Stretch { columns: Int, depth: Int, level: Int, speed: Int = 0, is_on_stone: Bool = false }
 
 // The stretches run upstream from the mouth, and the last goes on to the top.
 pub fn flume(stretches: [Stretch]) -> Soundings {
   var profile = List<Sounding>()
   for it in stretches {
-    profile.grow_by(it.columns, Sounding { depth: it.depth, level: it.level, speed: it.speed })
+    Stretch { columns, depth, level, speed, is_on_stone } = it
+    profile.grow_by(columns, Sounding { depth, level, speed, is_on_stone })
   }
 
   Soundings {

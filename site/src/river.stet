@@ -7,14 +7,16 @@ import ./water { Water, milliliters_per_millimeter }
 
 const milliliters_per_meter = 1000.0 * F64(milliliters_per_millimeter)
 
-// `beds` has the height of each cell's bottom, in meters. Water enters by the cells of `inlet`.
+// `beds` has the height of each cell's bottom, in meters, and `ground` what that would be with
+// nothing built. Water enters by the cells of `inlet`.
 pub type River {
   pub readonly water: Water,
   pub readonly beds: List<F64>,
+  ground: List<F64>,
   current: Current = Current(),
   inlet: List<Cell>,
   tailwater: F64,
-} where beds.size == cell_count
+} where beds.size == cell_count and ground.size == cell_count
   claim every cell in @inlet { grid.column_of(cell) == columns - 1 }
 
 // A river whose hollows are full, and which hasn't begun to flow.
@@ -26,7 +28,8 @@ pub fn River.new(valley: Valley, take beds: List<F64>) -> River {
   tailwater = F64(valley.tailwater())
   levels = spill_levels(beds, tailwater)
   water = Water(List.filled_by(cell_count, cell => milliliters(levels[cell] - beds[cell])))
-  River { water, beds, inlet, tailwater }
+  ground = List.filled_by(cell_count, cell => F64(valley.height(grid.center_of(cell))))
+  River { water, beds, ground, inlet, tailwater }
 }
 
 // Water that stood where a stone is set is lifted with the bed, and runs off.
@@ -62,6 +65,9 @@ pub fn River.step(edit self, inflow: F64) {
 pub fn River.depth(self, cell: Cell) -> F64 { F64(@water.cells[cell]) / milliliters_per_meter }
 
 pub fn River.level(self, cell: Cell) -> F64 { @beds[cell] + @depth(cell) }
+
+// Whether the cell's bottom is a weir, a boulder or the dam.
+pub fn River.has_stone(self, cell: Cell) -> Bool { @beds[cell] > @ground[cell] }
 
 // In meters a second. A film of water counts as a little deeper than it is, or it would seem to
 // race.

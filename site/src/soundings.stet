@@ -6,7 +6,12 @@ import ./water { milliliters_per_millimeter }
 pub type Millimeters = Int where 0 <= it <= 1_000_000
 
 // `level` is the height of the surface, and `speed` is in millimeters a second.
-pub data Sounding { depth: Millimeters, level: Millimeters, speed: Millimeters }
+pub data Sounding {
+  depth: Millimeters,
+  level: Millimeters,
+  speed: Millimeters,
+  is_on_stone: Bool = false,
+}
 
 pub data Soundings { cells: List<Sounding> } where cells.size == cell_count
 
@@ -48,7 +53,12 @@ fn sound(river: River, cell: Cell) -> Sounding {
 
   depth = min(river.water.cells[cell] / milliliters_per_millimeter, 1_000_000)
   speed = if depth == 0 { 0 } else { millimeters(F64(river.velocity(cell).length())) }
-  Sounding { depth, level: millimeters(river.level(cell)), speed }
+  Sounding {
+    depth,
+    level: millimeters(river.level(cell)),
+    speed,
+    is_on_stone: river.has_stone(cell),
+  }
 }
 
 pub fn millimeters(meters: F64) -> Millimeters { (meters * 1000).to_int_clamped(0, 1_000_000) }

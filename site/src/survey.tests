@@ -70,6 +70,31 @@ test "the mark still goes to a notch at the low end of a slanting weir" {
   expect mark_in(waters).reason == :pool_too_shallow(500, 600)
 }
 
+test "a mound in the trough at a weir's foot doesn't draw the mark, even over a drowned weir" {
+  var waters = flume([
+    pool(16),
+    Stretch { columns: 1, depth: 500, level: 1900 },
+    Stretch { columns: 3, depth: 380, level: 1800, is_on_stone: each(false, true) },
+    Stretch { columns: 2, depth: 200, level: 2900, is_on_stone: true },
+    Stretch { columns: 1, depth: 1400, level: 2900 },
+  ])
+
+  waters.cells[midway(19)] = Sounding { depth: 450, level: 1960, speed: 3000 }
+  expect mark_in(waters).reason == :too_high(1100)
+}
+
+test "the mark goes to the lower of two weirs, however close the next stands above it" {
+  mark = mark_in(flume([
+    pool(20),
+    Stretch { columns: 2, depth: 200, level: 2500, is_on_stone: true },
+    Stretch { columns: 1, depth: 1000, level: 2500 },
+    Stretch { columns: 2, depth: 200, level: 3400, is_on_stone: true },
+    Stretch { columns: 1, depth: 1000, level: 3400 },
+  ]))
+
+  expect (grid.column_of(mark.cell), mark.reason) == (19, :pool_too_shallow(500, 600))
+}
+
 test "a rapid is marked where a salmon's strength gives out" {
   mark = mark_in(flume([pool(10), Stretch { columns: 1, depth: 300, level: 2000, speed: 3000 }]))
   expect (grid.column_of(mark.cell), mark.reason) == (14, :too_tired)

@@ -127,7 +127,9 @@ test "a weir that holds back a meter of water is given as that step, in the note
   for pixel in [vec2(172, 300), vec2(478, 230)] { remove_at(tab, pixel) }
   tab.click("Spring")
   wait(15s)
-  expect 0 < F64(notch_of(2).x) - tab.bounding_box(css(".thread")).x < 64
+
+  // A leap is up to 64 pixels long, and may end on the crest's near edge, 10 short of its middle.
+  expect 0 < F64(notch_of(2).x) - tab.bounding_box(css(".thread")).x < 74
   expect 79 <= height_in(tab.texts(css(".callout p"))[1]) <= 123
 
   tab.click("Forecast")
