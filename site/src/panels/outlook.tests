@@ -138,6 +138,25 @@ test "a weir that holds back a meter of water is given as that step, in the note
   expect 79 <= height_in(tab.texts(css(".steps li:first-child p"))[1]) <= 123
 }
 
+const one_notch = "Give each weir just one notch, to gather the flow."
+
+test "a weir with three notches isn't told to have another, and one with none is told the same" {
+  set_time_limit(10m)
+  tab = with_forecast()
+
+  // The note wavers between two faults until the pools have drained.
+  tab.click("Summer")
+  wait(25s)
+  expect tab.texts(css(".callout strong, .callout em")) == [thin, one_notch]
+
+  tab.click("Show me")
+  tab.click("Notch")
+  for pixel in [vec2(170, 264), vec2(170, 306)] { visits.click_pixel(tab, pixel) }
+  await_forecast()
+  expect listed(tab) == ["Summer"]
+  expect tab.texts(css(".steps li:first-child :is(strong, em)")) == [thin, one_notch]
+}
+
 test "a boulder can be set right under a number" {
   set_time_limit(10m)
   tab = with_forecast()
