@@ -5,6 +5,7 @@ import ./grid { Cell }
 import ./seasons { Season }
 import ./soundings { Soundings }
 import ./survey { Survey }
+import ./words
 
 // What stops the salmon once the river has settled from its flood to a season's flow.
 fn mark_in(reach: Reach, built: Works, season: Season) -> Blockage? {
@@ -102,4 +103,37 @@ test "whatever is built, a marked leap that ends near a weir's foot has got over
   }
 
   expect leaps >= 20
+}
+
+// The example, with so many notches in its first weir.
+fn with_notches(reach: Reach, count: Int) -> Works {
+  var built = reach.example().without(1)
+  for aside in [F32(1.3), -1.3, 0, 2.4, -2.4][..count] {
+    site = built.notch_site(reach.place(5.3, aside)) else panic("it's on the weir")
+    built.pieces.push(:notch(site))
+  }
+
+  built
+}
+
+// How many notches a weir has once a player has done as the note says.
+fn notches_after(remedy: Str, count: Int) -> Int {
+  if remedy.starts_with("Cut a notch") { return count + 1 }
+  expect remedy.contains("just one notch")
+  1
+}
+
+test "however many notches a weir has, doing what a thin crest's note says opens the way" {
+  set_time_limit(5m)
+  reach = each(Reach.brook, Reach.mill, Reach.chute)
+  var followed = 0
+  for count in 0..=4 {
+    mark = mark_in(reach, with_notches(reach, count), :summer) else continue
+    if mark.reason is not :crest_too_thin(_) { continue }
+    advised = notches_after(words.advice_on(mark.reason).remedy, count)
+    expect mark_in(reach, with_notches(reach, advised), :summer) is none
+    followed += 1
+  }
+
+  expect followed >= 2
 }
