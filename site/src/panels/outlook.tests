@@ -302,6 +302,8 @@ fn after_a_minute(is_forecast: Bool) -> (List<Text>, List<Text>, List<test_tabs.
     if is_forecast and k % 2 == 0 { choose(tab, Season.all[k / 2 % 4].title) }
   }
 
+  // Summer is passed only once it's over.
+  wait(1s)
   draw_frame(tab)
   colors = List.filled_by(200, k => {
     tab.color_at(css("canvas"), F64(k / 5) * 32 + 10, F64(k % 5) * 30 + 240)
