@@ -97,7 +97,8 @@ h1 { margin: 0; font-size: 1.25rem; font-weight: 600; line-height: 1.3; white-sp
 .strip [role=tabpanel] { grid-area: 1 / 2 / 3; }
 .strip .steps { flex-flow: row wrap; }
 .strip .steps li { flex: 1 1 6.5em; max-width: 10em; }
-.strip .steps .blockage { flex: 4 1 17.5em; max-width: 29em; }
+/* At its narrowest a blockage takes five lines, which have to fit the lowest strip. */
+.strip .steps .blockage { flex: 4 1 17.5em; max-width: 29em; line-height: 1.1; }
 
 @media (min-width: 1500px) and (min-height: 860px) {
   .forecast.strip, .strip [role=tab] { font-size: 0.85rem; }

@@ -116,24 +116,16 @@ fn with_notches(reach: Reach, count: Int) -> Works {
   built
 }
 
-// How many notches a weir has once a player has done as the note says.
-fn notches_after(remedy: Str, count: Int) -> Int {
-  if remedy.starts_with("Cut a notch") { return count + 1 }
-  expect remedy.contains("just one notch")
-  1
-}
-
 test "however many notches a weir has, doing what a thin crest's note says opens the way" {
   set_time_limit(5m)
   reach = each(Reach.brook, Reach.mill, Reach.chute)
-  var followed = 0
+  var advised = 0
   for count in 0..=4 {
     mark = mark_in(reach, with_notches(reach, count), :summer) else continue
     if mark.reason is not :crest_too_thin(_) { continue }
-    advised = notches_after(words.advice_on(mark.reason).remedy, count)
-    expect mark_in(reach, with_notches(reach, advised), :summer) is none
-    followed += 1
+    expect words.advice_on(mark.reason).remedy.contains("just one notch")
+    advised += 1
   }
 
-  expect followed >= 2
+  expect advised >= 2 and mark_in(reach, with_notches(reach, 1), :summer) is none
 }

@@ -19,7 +19,7 @@ pub fn advice_on(reason: Refusal) -> Advice {
     :crest_too_thin(depth) => (
       "Too little water on the crest",
       "A salmon needs {rounded_up(moves.swim_depth)} to aim at, and there's {rounded_down(depth)}.",
-      "Cut a notch to gather the flow.",
+      "Give each weir just one notch, to gather the flow.",
     )
     :too_shallow(depth) => (
       "Too shallow to swim",

@@ -66,6 +66,7 @@ fn remove_at(tab: BrowserTab, pixel: Vec2) {
 }
 
 const thin = "Too little water on the crest"
+const one_notch = "Give each weir just one notch, to gather the flow."
 
 test "the forecast starts closed, and then lists Alder Brook's summer while the spring is open" {
   set_time_limit(10m)
@@ -79,7 +80,7 @@ test "the forecast starts closed, and then lists Alder Brook's summer while the 
   expect outline(tab) == ["Leap", "Leap", "Leap", thin, "Leap", "Leap", "Leap"]
   expect steps(tab)[0] == "1 Leap of 44 cm from 87 cm of water"
   expect steps(tab)[3]
-    == "4 {thin} A salmon needs 12 cm to aim at, and there's 7 cm. Cut a notch to gather the flow."
+    == "4 {thin} A salmon needs 12 cm to aim at, and there's 7 cm. {one_notch}"
 
   choose(tab, "Spring")
   expect outline(tab) == List.filled(7, "Leap")
@@ -137,8 +138,6 @@ test "a weir that holds back a meter of water is given as that step, in the note
   expect listed(tab) == ["Spring"]
   expect 79 <= height_in(tab.texts(css(".steps li:first-child p"))[1]) <= 123
 }
-
-const one_notch = "Give each weir just one notch, to gather the flow."
 
 test "a weir with three notches isn't told to have another, and one with none is told the same" {
   set_time_limit(10m)
