@@ -188,6 +188,26 @@ test "when everything is torn out, the salmon are washed back down and none is l
   expect world.run.fish.all(fish => fish.at.x < 14 or fish.at.x > 34)
 }
 
+test "in the year after Mill Bend is cleared, no salmon is out of the water for 15 seconds" {
+  set_time_limit(5m)
+  (found, example) = (Reach.mill.as_found(), Reach.mill.example())
+  (is_example, seconds) = each((false, 5), (false, 15), (true, 10), (true, 15))
+  var world = World(:mill, if is_example { example } else { found })
+  run_for(edit world, seconds)
+  world.rebuild(Works {})
+
+  // No two salmon are just the same length, so this is how many steps each has been out.
+  var steps_of = Map<Text, Int>()
+  for _ in 0..120 * 60 {
+    world.step()
+    for fish in world.run.fish {
+      edit steps = steps_of.get_or_insert("{fish.length}", 0)
+      steps = if world.waters.at(grid.cell_at(fish.at)).depth < 120 { steps + 1 } else { 0 }
+      expect steps < 15 * 60
+    }
+  }
+}
+
 test "whenever it was paused for a change, the river is surveyed within half a second of resuming" {
   set_time_limit(2m)
   var world = as_found(:brook)
