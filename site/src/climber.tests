@@ -1,5 +1,7 @@
+import random
 import ./flumes { Stretch, flume, midway, one_weir }
 import ./search { Search }
+import ./soundings { Sounding }
 
 fn setting_out(waters: Soundings) -> Climber {
   var climber = Climber(midway(0))
@@ -40,4 +42,57 @@ test "with no pool anywhere, a salmon drops back to the lower river" {
   var climber = Climber(midway(30))
   climber.retreat(waters)
   expect strides(edit climber, waters).size == 30 and climber.recover(waters)
+}
+
+// Rough ground by the mouth, between high walls, with puddles of every depth and speed.
+fn foreshore(seed: u32) -> Soundings {
+  var rng = random.new(seed)
+  cells = List.filled_by(cell_count, cell => {
+    if grid.column_of(cell) >= 8 or grid.row_of(cell) >= 8 {
+      return Sounding { depth: 0, level: 9000, speed: 0 }
+    }
+
+    depth = if rng.chance(0.15) { rng.below(600) } else { 0 }
+    Sounding { depth, level: 2000 + rng.below(600), speed: rng.below(1400) }
+  })
+
+  Soundings { cells }
+}
+
+// The cells that have water, and all from which some chain of slides leads to one.
+fn with_way_back(waters: Soundings, cells: [Cell]) -> List<Cell> {
+  var found = cells.filter(cell => waters.at(cell).depth >= 120)
+  loop {
+    more = cells.filter(
+      cell => not found.has(cell) and grid.headings.any(heading => {
+        grid.beside(cell, heading) is some(next)
+          and found.has(next)
+          and waters.at(next).level <= waters.at(cell).level + 120
+      })
+    )
+
+    if more.is_empty() { return found }
+    found.append(more)
+  }
+}
+
+test "wherever a salmon is left, it ends in water if it has any way to some, or else lies still" (
+  seed: u32,
+) {
+  waters = foreshore(seed)
+  cells = List<Cell>.filled_by(64, k => k / 8 * grid.columns + k % 8)
+  hopeful = with_way_back(waters, cells)
+  for cell in cells {
+    var climber = Climber(cell)
+    if not climber.recover(waters) {
+      climber.retreat(waters)
+      expect strides(edit climber, waters).all(it => it == :slide)
+    }
+
+    if hopeful.has(cell) {
+      expect waters.at(climber.stop.cell).depth >= 120
+    } else {
+      expect climber.stop.cell == cell and not climber.recover(waters)
+    }
+  }
 }

@@ -111,6 +111,11 @@ pub fn Salmon.step(
     moves.is_restful(waters.at(@climber.stop.cell)) or grid.column_of(@climber.stop.cell) == 0
   }
 
+  // It never gets any back out of the water.
+  claim if @climber.stop.fatigue < old @climber.stop.fatigue {
+    waters.at(@climber.stop.cell).depth >= 120
+  }
+
   // A try gets it nowhere, and ends in a rest when its time is up, whatever the water has done.
   claim if old @activity is :trying(_) {
     @is_placed_as(old self)
