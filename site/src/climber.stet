@@ -8,6 +8,9 @@ import ./soundings { Soundings }
 // A salmon that's tired, stranded or up a dead end slides back down with the water.
 pub type Stride = swim | leap | slide
 
+// These are the ways that it slides, unless that would leave it out of the water.
+const downstream = moves.swims.filter(move => move.heading.x <= 0)
+
 // The next move of `plan` is its last.
 pub type Climber { pub readonly stop: Stop, plan: List<Move> = [], is_retreating: Bool = false }
 
@@ -55,8 +58,11 @@ pub fn Climber.go_on(edit self, waters: Soundings) -> Stride? {
 
 // Gets its strength back, if it's somewhere that it can.
 pub fn Climber.recover(edit self, waters: Soundings) -> Bool {
+  spec here = waters.at(old @stop.cell)
+
   claim @stop.cell == old @stop.cell
-  claim result == (moves.is_restful(waters.at(@stop.cell)) or grid.column_of(@stop.cell) == 0)
+  claim result
+    == (moves.is_restful(here) or (grid.column_of(@stop.cell) == 0 and here.depth >= 120))
   claim @stop.fatigue == if result { 0 } else { old @stop.fatigue }
 
   if not is_refuge(waters, @stop.cell) { return false }
@@ -64,18 +70,24 @@ pub fn Climber.recover(edit self, waters: Soundings) -> Bool {
   true
 }
 
-// Plans to drop back to the nearest place where it can recover.
+// Plans to drop back to the nearest place where it can recover. If there's none, any water will do,
+// whichever way it lies. A salmon that can't get to any stays where it is.
 pub fn Climber.retreat(edit self, waters: Soundings) {
   claim @stop == old @stop
 
-  (@plan, @is_retreating) = (way_down(waters, @stop, cell => is_refuge(waters, cell)), true)
+  var way = slide_to(waters, @stop, downstream, cell => is_refuge(waters, cell))
+  if way.is_empty() {
+    way = slide_to(waters, @stop, moves.swims, cell => has_water(waters, cell))
+  }
+
+  (@plan, @is_retreating) = (way, true)
 }
 
 // Plans to drop back to the nearest of these cells. If it can't get to any, it keeps its plan.
 pub fn Climber.drop_back_to(edit self, cells: [Cell], waters: Soundings) {
   claim @stop == old @stop
 
-  way = way_down(waters, @stop, cell => cells.has(cell))
+  way = slide_to(waters, @stop, downstream, cell => cells.has(cell))
   if not way.is_empty() { (@plan, @is_retreating) = (way, true) }
 }
 
@@ -85,23 +97,22 @@ fn slid(from: Stop, waters: Soundings, move: Move) -> Stop? {
   Stop { cell, move, fatigue: from.fatigue }
 }
 
-// Below the mouth there's always the lower river.
+// Below the water at the mouth there's always the lower river.
 fn is_refuge(waters: Soundings, cell: Cell) -> Bool {
-  moves.is_restful(waters.at(cell)) or grid.column_of(cell) == 0
+  moves.is_restful(waters.at(cell)) or (grid.column_of(cell) == 0 and has_water(waters, cell))
 }
 
-// A search outward by breadth, which gives its moves last first. A slide never heads upstream.
-fn way_down(waters: Soundings, start: Stop, is_goal: fn(Cell) -> Bool) -> List<Move> {
+fn has_water(waters: Soundings, cell: Cell) -> Bool { waters.at(cell).depth >= moves.swim_depth }
+
+// A search outward by breadth, by these `ways` alone, which gives its moves last first.
+fn slide_to(waters: Soundings, start: Stop, ways: [Move], is_goal: fn(Cell) -> Bool) -> List<Move> {
   var came_by = List<(Cell, Move)?>.filled(cell_count, none), edge = Deque<Stop>()
   edge.push_back(start)
   while edge.pop_front() is some(stop) {
     if is_goal(stop.cell) { return traced_back(came_by, stop.cell) }
-    for move in moves.swims {
+    for move in ways {
       next = slid(stop, waters, move) else continue
-      if move.heading.x > 0 or next.cell == start.cell or came_by[next.cell] is not none {
-        continue
-      }
-
+      if next.cell == start.cell or came_by[next.cell] is not none { continue }
       came_by[next.cell] = (stop.cell, move)
       edge.push_back(next)
     }

@@ -44,6 +44,19 @@ test "with no pool anywhere, a salmon drops back to the lower river" {
   expect strides(edit climber, waters).size == 30 and climber.recover(waters)
 }
 
+test "a salmon that's stranded behind a wall slides upstream, if that's where the water is" {
+  waters = flume([
+    Stretch { columns: 10, depth: 600, level: 2000 },
+    Stretch { columns: 2, depth: 0, level: 3000 },
+    Stretch { columns: 3, depth: 0, level: 2200 },
+    Stretch { columns: 1, depth: 200, level: 2250 },
+  ])
+
+  var climber = Climber(midway(12))
+  climber.retreat(waters)
+  expect strides(edit climber, waters).size == 3 and climber.stop.cell == midway(15)
+}
+
 // Rough ground by the mouth, between high walls, with puddles of every depth and speed.
 fn foreshore(seed: u32) -> Soundings {
   var rng = random.new(seed)
