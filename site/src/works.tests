@@ -1,4 +1,4 @@
-import random
+import random { Rng }
 import ./river { River }
 
 const brook = Valley { slope: 0.1, half_width: 3.6, meander: 1, seed: 1 }
@@ -77,4 +77,34 @@ test "a notch is removed before its weir, and a weir takes its own notches with 
   expect works.piece_at(vec2(20, 4)) == 0
   expect works.piece_at(vec2(15, 4)) is none
   expect works.without(0).pieces == [:weir([vec2(10, 2), vec2(10, 12)], 1), :notch(vec2(10, 7))]
+}
+
+// Somewhere in a square of three meters, so that pieces often touch and overlap.
+fn in_huddle(edit rng: Rng) -> Vec2 { vec2(F32(rng.float()), F32(rng.float())) * 3 }
+
+test "however pieces are huddled, a touch takes the one that it's on, or else the nearest" (
+  seed: u32,
+) {
+  var rng = random.new(seed), pieces = List<Piece>()
+  for _ in 0..rng.below(6) {
+    at = in_huddle(edit rng)
+    pieces.push(match rng.below(4) {
+      0 => :notch(at)
+      1 => :boulder(at, 0.45 + F32(rng.float()) * 0.75)
+      else => :weir([at, in_huddle(edit rng)], 1)
+    })
+  }
+
+  for _ in 0..20 {
+    place = in_huddle(edit rng)
+    (gaps, taken) = (pieces.map(it => it.distance_to(place)), Works { pieces }.piece_at(place))
+    under = List.filled_by(pieces.size, k => k).filter(k => gaps[k] <= 0)
+    if under.last() is some(newest) {
+      expect taken == (under.last_where(k => pieces[k] is not :weir(_, _)) else newest)
+    } else if gaps.min() is some(least) and least < 0.4 {
+      expect taken is some(k) and gaps[k] == least
+    } else {
+      expect taken is none
+    }
+  }
 }
