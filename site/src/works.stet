@@ -80,12 +80,14 @@ pub fn Works.notch_site(self, place: Vec2) -> Vec2? {
   if (site - place).length() < 1.2 { site } else { none }
 }
 
-// The piece that a touch here would remove. A notch or a boulder goes before the weir that it's on.
+// The piece that a touch here would remove: the one that it's on, or else the nearest within reach.
+// Where pieces overlap, a notch or a boulder goes before a weir, and then the newest.
 pub fn Works.piece_at(self, place: Vec2) -> Int? {
-  small =
-    @pieces.find_last_where(piece => piece is not :weir(_, _) and piece.distance_to(place) < 0.1)
-  if small is not none { return small }
-  @pieces.find_last_where(piece => piece.distance_to(place) < 0.4)
+  gaps = @pieces.map(piece => max(piece.distance_to(place), 0))
+  List
+    .filled_by(gaps.size, k => k)
+    .filter(k => gaps[k] < 0.4)
+    .min_by(k => (gaps[k], @pieces[k] is :weir(_, _), -k))
 }
 
 // A weir takes its notches with it.
