@@ -1,5 +1,8 @@
 # Reviews
 
+The owner has settled the seven questions below as the program stands. README.md lists the bugs that
+remain, under "Known limits", and the rest are fixed.
+
 ## 2027-01-09, at 0100ae2
 I ran the world natively for one to four years at a time: the four reaches and their examples, about
 700 random staircases (500 against their forecasts), and 80 runs with stones set at random. I drove
