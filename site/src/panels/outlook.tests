@@ -79,8 +79,7 @@ test "the forecast starts closed, and then lists Alder Brook's summer while the 
   expect year(tab) == as_found and listed(tab) == ["Summer"]
   expect outline(tab) == ["Leap", "Leap", "Leap", thin, "Leap", "Leap", "Leap"]
   expect steps(tab)[0] == "1 Leap of 44 cm from 87 cm of water"
-  expect steps(tab)[3]
-    == "4 {thin} A salmon needs 12 cm to aim at, and there's 7 cm. {one_notch}"
+  expect steps(tab)[3] == "4 {thin} A salmon needs 12 cm to aim at, and there's 7 cm. {one_notch}"
 
   choose(tab, "Spring")
   expect outline(tab) == List.filled(7, "Leap")
