@@ -1,9 +1,9 @@
 import shading { vec2 }
 import test_tabs { BrowserTab, TestColor, css, open_tab, wait }
-import ./grid
 import ./reaches { Reach }
 import ./visits {
-  color_of, draw_frame, is_stone, is_water, let_go, open_river, point_at, push, touch, usual_color,
+  begin_drag, click_at, color_of, draw_frame, gold_dots, is_stone, is_water, open_river, point_at,
+  push, result_of, small, usual_color,
 }
 import ./world { World }
 
@@ -42,11 +42,7 @@ test "the page says that the way is open, draws the route, and its water adds up
   tab = open_river()
   expect tab.texts(css(".verdict")) == ["The way is open"]
   expect tab.texts(css(".tally")) == ["16 of 16 resting places in reach, by 7 leaps"]
-
-  // The route begins with a straight run of dots.
-  start = grid.center_of(visits.first_survey(:brook).climb.stops[0].cell)
-  dots = List.filled_by(8, k => color_of(tab, start + vec2(F32(k) * 0.42, 0)))
-  expect dots.count(it => it.r > 170 and it.g > 140 and it.b < it.r - 50) >= 5
+  expect gold_dots(tab, small) >= 5
 
   first = liters(tab)
   wait(2s)
@@ -66,8 +62,9 @@ test "a boulder is drawn where it's set, and Undo takes it away" {
   (tab, place) = (open_river(), vec2(30.8, 10.2))
   expect is_water(usual_color(tab, place)) and tab.is_disabled("Undo")
   tab.click("Boulder")
-  touch(tab, place)
-  point_at(tab, vec2(10, 14))
+  click_at(tab, small.pixel_of(place))
+  draw_frame(tab)
+  point_at(tab, small.pixel_of(vec2(10, 14)))
   wait(1s)
   draw_frame(tab)
   expect is_stone(usual_color(tab, place))
@@ -81,18 +78,18 @@ test "a weir shows as a ghost while it's drawn, and a click that builds nothing 
   set_time_limit(10m)
   (tab, place) = (open_river(), vec2(30.8, 10.2))
   expect tab.texts(css(".probe")) == ["Weir: drag from bank to bank"]
-  touch(tab, place)
+  click_at(tab, small.pixel_of(place))
+  draw_frame(tab)
   wait(300ms)
   expect tab.has_text(css(".probe"), "m/s: a place to rest")
   expect tab.is_visible("To draw a weir, drag across the channel below the dam.")
   expect is_water(usual_color(tab, place)) and tab.is_disabled("Undo")
 
-  point_at(tab, vec2(30.8, 2))
-  tab.pointer_down()
-  point_at(tab, vec2(30.8, 13))
+  begin_drag(tab, small.pixel_of(vec2(30.8, 2)), small.pixel_of(vec2(30.8, 13)))
   draw_frame(tab)
   expect is_stone(usual_color(tab, place))
-  let_go(tab)
+  tab.pointer_up()
+  draw_frame(tab)
   expect tab.is_enabled("Undo")
 }
 
@@ -112,10 +109,10 @@ test "a season that's been passed is still passed after the GPU is lost" {
   set_time_limit(10m)
   tab = visits.open_unseen()
   wait(31s)
-  expect tab.attribute("Spring", "data-outcome") == "passed"
+  expect result_of(tab, "Spring") == "passed"
   tab.lose_gpu(missing_for: 1s)
   wait(4s)
-  expect tab.attribute("Spring", "data-outcome") == "passed"
+  expect result_of(tab, "Spring") == "passed"
 }
 
 type Upset = lose_gpu | hide | turn

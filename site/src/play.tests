@@ -1,40 +1,21 @@
 // Building while the river is paused. Points are pixels in a window of 1280 by 720.
 import shading { Vec2, vec2 }
 import test_tabs { BrowserTab, TestColor, css, wait }
-import ./grid
-import ./works { Piece }
-import ./visits { draw_frame, go_to, is_stone, is_water, open_wide, push }
+import ./visits {
+  click_at, color_at, drag, draw_frame, go_to, gold_dots, is_stone, is_water, open_paused,
+  open_wide, point_at, point_at_bank, push, weir_color, wide,
+}
 import ./reaches { Reach }
+import ./works { Works }
 
 with test_tabs
 
-const wide = View { window: vec2(1280, 720) }
 const unsurveyed: List<Text> = ["Not surveyed yet", "Resume to see what the water does."]
-
-fn open_paused() -> BrowserTab {
-  tab = open_wide()
-  push(tab, "Pause")
-  tab
-}
-
-// The pointer ends up on the bank, so that the next piece's ghost hides nothing.
-fn drag(tab: BrowserTab, from: Vec2, to: Vec2) {
-  tab.point_at(css("canvas"), F64(from.x), F64(from.y))
-  tab.pointer_down()
-  tab.point_at(css("canvas"), F64(to.x), F64(to.y))
-  tab.pointer_up()
-  tab.point_at(css("canvas"), 20, 520)
-}
-
-fn click(tab: BrowserTab, pixel: Vec2) { drag(tab, pixel, pixel) }
 
 fn set_wall(tab: BrowserTab, x: F32 = 550.0) {
   tab.click("Boulder")
   for y in 130..=434 by 38 { drag(tab, vec2(x, F32(y)), vec2(x + 35, F32(y))) }
-}
-
-fn seen_at(tab: BrowserTab, pixel: Vec2) -> TestColor {
-  tab.color_at(css("canvas"), F64(pixel.x), F64(pixel.y))
+  point_at_bank(tab)
 }
 
 fn panel(tab: BrowserTab) -> List<Text> { tab.texts(css(".verdict, .tally")) }
@@ -44,14 +25,6 @@ fn verdict(tab: BrowserTab) -> Text { panel(tab)[0] }
 // All that moves with time.
 fn clocks(tab: BrowserTab) -> List<Text> { tab.texts(css(".season small, .home, .ledger")) }
 
-// Alder Brook's first route begins with a straight run of eight dots.
-fn gold_dots(tab: BrowserTab) -> Int {
-  start = grid.center_of(visits.first_survey(:brook).climb.stops[0].cell)
-  List
-    .filled_by(8, k => seen_at(tab, wide.pixel_of(start + vec2(F32(k) * 0.42, 0))))
-    .count(it => it.r > 170 and it.g > 140 and it.b < it.r - 50)
-}
-
 // The top of the note's thread is the middle of the cross.
 fn cross_at(tab: BrowserTab) -> Vec2 {
   thread = tab.bounding_box(css(".thread"))
@@ -60,7 +33,7 @@ fn cross_at(tab: BrowserTab) -> Vec2 {
 
 // The disk is red between the arms of its white cross.
 fn has_cross(tab: BrowserTab, center: Vec2) -> Bool {
-  disk = seen_at(tab, center + vec2(10, 0))
+  disk = color_at(tab, center + vec2(10, 0))
   disk.r > 200 and disk.g < 130
 }
 
@@ -69,9 +42,10 @@ test "a boulder set while paused takes the survey away, and another reach brings
   tab = open_paused()
   before = clocks(tab)
   tab.click("Boulder")
-  click(tab, vec2(985, 400))
+  click_at(tab, vec2(985, 400))
+  point_at_bank(tab)
   draw_frame(tab)
-  expect panel(tab) == unsurveyed and gold_dots(tab) == 0
+  expect panel(tab) == unsurveyed and gold_dots(tab, wide) == 0
   expect clocks(tab) == before
 
   go_to(tab, "Mill Bend")
@@ -95,10 +69,11 @@ test "a wall set while paused has no verdict until the river runs, and then bloc
 test "pausing alone, or a click that builds nothing, leaves the verdict and the route" {
   set_time_limit(10m)
   tab = open_paused()
-  click(tab, vec2(985, 400))
+  click_at(tab, vec2(985, 400))
+  point_at_bank(tab)
   push(tab, "Start over")
   expect panel(tab) == ["The way is open", "16 of 16 resting places in reach, by 7 leaps"]
-  expect gold_dots(tab) >= 5
+  expect gold_dots(tab, wide) >= 5
 }
 
 test "Show me takes the cross away while paused, and Undo doesn't bring it back" {
@@ -128,7 +103,7 @@ test "a pause that comes between a change and its survey shows no verdict" {
   wait(100ms)
   expect verdict(tab) == "The way is open"
   push(tab, "Pause")
-  expect panel(tab) == unsurveyed and gold_dots(tab) == 0
+  expect panel(tab) == unsurveyed and gold_dots(tab, wide) == 0
 }
 
 test "however soon the pause comes after a wall is set, the way isn't called open" {
@@ -161,27 +136,28 @@ fn is_boulder(color: TestColor) -> Bool {
 // How many of twelve pixels above the section's `surface` are water or salmon.
 fn heaped_in_section(tab: BrowserTab, x: F32, surface: F32) -> Int {
   List
-    .filled_by(12, k => seen_at(tab, vec2(x, surface - 4 - F32(k) * 4)))
+    .filled_by(12, k => color_at(tab, vec2(x, surface - 4 - F32(k) * 4)))
     .count(it => (is_water(it) and it.b > 110) or it.r > it.g + 60)
 }
 
 test "a boulder set while paused is seen at once, with no water or salmon on it" {
   set_time_limit(10m)
   (tab, place) = (open_paused(), vec2(985, 400))
-  expect not is_boulder(seen_at(tab, place))
+  expect not is_boulder(color_at(tab, place))
   tab.click("Boulder")
-  click(tab, place)
+  click_at(tab, place)
+  point_at_bank(tab)
   draw_frame(tab)
   for x in [-12.0, -6.0, 0.0, 6.0] {
     for y in [-8.0, 0.0, 8.0] {
-      expect is_boulder(seen_at(tab, place + vec2(F32(x), F32(y))))
+      expect is_boulder(color_at(tab, place + vec2(F32(x), F32(y))))
     }
   }
 
   // A salmon was resting there.
   expect heaped_in_section(tab, 970, surface: 533) == 0
 
-  tab.point_at(css("canvas"), 985, 400)
+  point_at(tab, place)
   wait(300ms)
   expect tab.texts(css(".probe")) == ["Boulder: click, or drag to size it"]
 }
@@ -197,18 +173,13 @@ test "a wall is seen from bank to bank with no tower of water, if it's set in a 
   }
 
   draw_frame(tab)
-  for y in 130..=396 by 19 { expect is_boulder(seen_at(tab, vec2(550, F32(y)))) }
-  expect is_stone(seen_at(tab, vec2(550, 556)))
+  for y in 130..=396 by 19 { expect is_boulder(color_at(tab, vec2(550, F32(y)))) }
+  expect is_stone(color_at(tab, vec2(550, 556)))
   expect heaped_in_section(tab, 550, surface: 546) == 0
 }
 
-// Of nine places along a weir, the one that's middling in red. Water takes the red out of a stone,
-// so that says how plain it is.
-fn middling_color(tab: BrowserTab, piece: Piece) -> TestColor {
-  :weir(line, _) = piece else panic("it's a weir")
-  points = works.finely_divided(line).filter(at => 5 < at.y < 9)
-  colors = List.filled_by(9, k => seen_at(tab, wide.pixel_of(points[k * points.size / 9])))
-  colors.sorted_by(it => it.r)[4]
+fn weir_lines(built: Works) -> List<List<Vec2>> {
+  built.pieces.filter_map(piece => if piece is :weir(line, _) { line } else { none })
 }
 
 test "a weir drawn while paused is as plain as its neighbors, and has no spike of water" {
@@ -217,12 +188,13 @@ test "a weir drawn while paused is as plain as its neighbors, and has no spike o
   tab.type("Weir height", each("120", "50"))
   (from, to) = (vec2(700, 110), vec2(700, 470))
   drag(tab, from, to)
+  point_at_bank(tab)
   draw_frame(tab)
-  found = Reach.brook.as_found().pieces
-  neighbors = min(middling_color(tab, found[6]).r, middling_color(tab, found[7]).r)
-  drawn = Piece.weir([wide.place_under(from), wide.place_under(to)], 0)
-  expect middling_color(tab, drawn).r >= neighbors - 10
-  expect is_stone(seen_at(tab, vec2(700, 580)))
+  lines = weir_lines(Reach.brook.as_found())
+  neighbors = min(weir_color(tab, lines[3]).r, weir_color(tab, lines[4]).r)
+  drawn = [wide.place_under(from), wide.place_under(to)]
+  expect weir_color(tab, drawn).r >= neighbors - 10
+  expect is_stone(color_at(tab, vec2(700, 580)))
   expect heaped_in_section(tab, 700, surface: 554) == 0
 }
 
@@ -230,16 +202,16 @@ test "Show me's seven weirs are seen at once in a paused chute, and go with Undo
   set_time_limit(10m)
   tab = open_paused()
   go_to(tab, "Bare Chute")
-  weirs = Reach.chute.example().pieces.filter(piece => piece is :weir(_, _))
+  weirs = weir_lines(Reach.chute.example())
   push(tab, "Show me")
-  expect weirs.count(weir => is_stone(middling_color(tab, weir))) == 7
+  expect weirs.count(weir => is_stone(weir_color(tab, weir))) == 7
   push(tab, "Undo")
-  expect weirs.count(weir => is_stone(middling_color(tab, weir))) == 0
+  expect weirs.count(weir => is_stone(weir_color(tab, weir))) == 0
 }
 
 // The ghost of a piece that would be removed is red.
 fn has_ghost(tab: BrowserTab, x: F32) -> Bool {
-  colors = List.filled_by(9, k => seen_at(tab, vec2(x, 220 + F32(k) * 15)))
+  colors = List.filled_by(9, k => color_at(tab, vec2(x, 220 + F32(k) * 15)))
   colors.count(it => it.r > it.g + 45) >= 5
 }
 
@@ -250,18 +222,19 @@ test "of two weirs side by side, Remove and its ghost take the one that's under 
   for x in [F32(600), 628] { drag(tab, vec2(x, 100), vec2(x, 500)) }
   tab.click("Remove")
   for (x, taken, left) in [(607, 600, 628), (612, 600, 628), (616, 628, 600), (621, 628, 600)] {
-    tab.point_at(css("canvas"), F64(x), 300)
+    point_at(tab, vec2(F32(x), 300))
     draw_frame(tab)
     expect has_ghost(tab, F32(taken)) and not has_ghost(tab, F32(left))
 
-    click(tab, vec2(F32(x), 300))
+    click_at(tab, vec2(F32(x), 300))
+    point_at_bank(tab)
     draw_frame(tab)
-    expect is_stone(middling_color(tab, upright(left)))
-    expect not is_stone(middling_color(tab, upright(taken)))
+    expect is_stone(weir_color(tab, upright(left)))
+    expect not is_stone(weir_color(tab, upright(taken)))
     tab.click("Undo")
   }
 }
 
-fn upright(x: Int) -> Piece {
-  :weir([wide.place_under(vec2(F32(x), 100)), wide.place_under(vec2(F32(x), 500))], 0)
+fn upright(x: Int) -> List<Vec2> {
+  [wide.place_under(vec2(F32(x), 100)), wide.place_under(vec2(F32(x), 500))]
 }

@@ -1,16 +1,10 @@
 import random
 import shading { vec2 }
 import test_tabs { BrowserTab, css, wait }
-import ./visits { open_unseen, point_at }
+import ./visits { click_at, drag, open_unseen, result_of, small }
 import ./works { Piece }
 
 with test_tabs
-
-fn click_at(tab: BrowserTab, place: Vec2) {
-  point_at(tab, place)
-  tab.pointer_down()
-  tab.pointer_up()
-}
 
 fn saved_pieces(tab: BrowserTab) -> Int {
   kept = json.decode<Saved>(tab.stored(:local, "works") else return -1)
@@ -21,10 +15,10 @@ test "the keys choose tools and undo, and what's built outlasts a reload" {
   set_time_limit(10m)
   tab = open_unseen()
   tab.press("3")
-  click_at(tab, vec2(31, 9))
+  click_at(tab, small.pixel_of(vec2(31, 9)))
   expect saved_pieces(tab) == 12
   tab.press("4")
-  click_at(tab, vec2(5.3, 6))
+  click_at(tab, small.pixel_of(vec2(5.3, 6)))
   expect saved_pieces(tab) == 10
   tab.press("ctrl+z")
   expect saved_pieces(tab) == 12
@@ -43,7 +37,7 @@ test "Undo brings back what Show me replaced, after a look at another reach" {
   set_time_limit(10m)
   tab = open_unseen()
   tab.click("Boulder")
-  click_at(tab, vec2(31, 9))
+  click_at(tab, small.pixel_of(vec2(31, 9)))
   own = tab.stored(:local, "works")
   tab.click("Show me")
   tab.type("Reach", "Mill Bend")
@@ -69,7 +63,10 @@ test "whatever is done in whichever reaches, Undo leads back through all that ea
     before = saved_works(tab, place)
     button = ["Show me", "Clear", "Start over", "Boulder"][rng.below(4)]
     tab.click(button)
-    if button == "Boulder" { click_at(tab, vec2(6 + F32(rng.below(25)), 7)) }
+    if button == "Boulder" {
+      click_at(tab, small.pixel_of(vec2(6 + F32(rng.below(25)), 7)))
+    }
+
     if saved_works(tab, place) != before { versions[Int(place)].push(before) }
   }
 
@@ -98,10 +95,7 @@ fn reload_in(tab: BrowserTab, place: Reach) {
 }
 
 fn draw_weir(tab: BrowserTab, x: F32) {
-  point_at(tab, vec2(x, 3))
-  tab.pointer_down()
-  point_at(tab, vec2(x, 11))
-  tab.pointer_up()
+  drag(tab, small.pixel_of(vec2(x, 3)), small.pixel_of(vec2(x, 11)))
 }
 
 test "two weirs that a button replaced come back by Undo after a reload, and so does Redo" {
@@ -135,7 +129,7 @@ test "two weirs that a button replaced come back by Undo after a reload, and so 
 
 fn set_boulder(tab: BrowserTab, x: F32) {
   tab.press("3")
-  click_at(tab, vec2(x, 7))
+  click_at(tab, small.pixel_of(vec2(x, 7)))
 }
 
 test "after sixty boulders and a reload, there are fifty steps each way, in that reach alone" {
@@ -370,10 +364,10 @@ test "one notch mends Alder Brook, and a year that's open leads on to the next r
   tab.click("Summer")
   wait(16s)
   expect tab.is_visible("Too little water on the crest")
-  expect tab.attribute("Summer", "data-outcome") == "failed"
+  expect result_of(tab, "Summer") == "failed"
 
   tab.click("Notch")
-  click_at(tab, vec2(19.8, 5))
+  click_at(tab, small.pixel_of(vec2(19.8, 5)))
   wait(110s)
   expect tab.texts(css(".verdict")) == ["The way is open"]
   wait(28s)

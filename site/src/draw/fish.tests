@@ -1,19 +1,16 @@
 // Tries on the page, in a window of 1280 by 720.
 import test_tabs { BoundingBox, BrowserTab, css, wait }
 import ../reaches { Reach }
-import ../report { Report }
 import ../view { View, section_scale }
-import ../visits { draw_frame }
+import ../visits { catch_up, color_at, draw_frame, open_wide, wide }
 import ../world { World }
 import ../grid
 
 with test_tabs
 
-const wide = View { window: vec2(1280, 720) }
-
 // Winter is clicked in a pause, so that a twin can begin it at the same step.
 fn winter_at_once() -> (BrowserTab, World) {
-  tab = visits.open(is_drawn: false, width: 1280, height: 720)
+  tab = open_wide()
   var twin = World(:brook, Reach.brook.as_found())
   pause(tab, edit twin)
   tab.click("Winter")
@@ -22,15 +19,10 @@ fn winter_at_once() -> (BrowserTab, World) {
   (tab, twin)
 }
 
-// The twin steps on until it has let in as much water as the page.
 fn pause(tab: BrowserTab, edit twin: World) {
   tab.click("Pause")
   wait(100ms)
-  ledger = tab.texts(css(".ledger"))[0]
-  while Report.of(twin, none).ledger.text() != ledger {
-    expect twin.seconds() < 30
-    twin.step()
-  }
+  catch_up(edit twin, tab)
 }
 
 fn trying(world: World) -> Salmon? { world.run.fish.first_where(it => it.activity is :trying(_)) }
@@ -45,7 +37,7 @@ fn time_to_try(take world: World) -> Duration {
 fn is_salmon_near(tab: BrowserTab, place: Vec2) -> Bool {
   any k in 0..12 {
     pixel = wide.pixel_of(place + shading.direction(F32(k) * 2.4) * (F32(k) / 60))
-    color = tab.color_at(css("canvas"), F64(pixel.x), F64(pixel.y))
+    color = color_at(tab, pixel)
     color.r > 170 and color.r > color.g + 50 and color.r > color.b + 50
   }
 }

@@ -1,11 +1,11 @@
 import test_tabs
 import ../reaches { Reach }
-import ../visits { color_of, draw_frame, open_river, window }
+import ../visits { color_of, draw_frame, open_river, small }
 
 test "the section shows earth, pools, weirs and salmon at their heights" with test_tabs {
   set_time_limit(10m)
   tab = open_river()
-  (base, valley) = (window.section_base(), Reach.brook.valley())
+  (base, valley) = (small.section_base(), Reach.brook.valley())
 
   soil = color_of(tab, vec2(32, base - (valley.floor(32) - 1) * section_scale))
   expect 90 > soil.r > soil.g > soil.b

@@ -1,24 +1,10 @@
 import shading { vec2 }
 import test_tabs { BrowserTab, TestColor, css, wait }
 import ../reaches { Reach }
-import ../report { Report }
-import ../visits { color_of, draw_frame, open_river }
+import ../visits { catch_up, color_of, draw_frame, open_river }
 import ../world { World }
 
 with test_tabs
-
-// The same steps always give the same world. So a twin that has let in as much water as the paused
-// page knows where everything in the picture should be.
-fn twin_of(tab: BrowserTab) -> World {
-  ledger = tab.texts(css(".ledger"))[0]
-  var twin = World(:brook, Reach.brook.as_found())
-  while Report.of(twin, none).ledger.text() != ledger {
-    expect twin.seconds() < 29
-    twin.step()
-  }
-
-  twin
-}
 
 fn any_near(tab: BrowserTab, place: Vec2, radius: F32, is_it: fn(TestColor) -> Bool) -> Bool {
   any k in 0..12 {
@@ -35,7 +21,8 @@ test "later on, there are salmon in the air, splashes where they land, and eggs 
   tab.click("Pause")
   wait(400ms)
   draw_frame(tab)
-  twin = twin_of(tab)
+  var twin = World(:brook, Reach.brook.as_found())
+  catch_up(edit twin, tab)
   expect tab.texts(css(".home strong")) == ["{twin.run.home}"]
 
   leapers =

@@ -1,6 +1,6 @@
 import shading { vec2 }
 import test_tabs { BrowserTab, css, wait }
-import ../visits { color_of, draw_frame, open_river, open_wide }
+import ../visits { click_at, color_of, draw_frame, open_river, open_wide, result_of }
 
 with test_tabs
 
@@ -53,8 +53,6 @@ fn with_example_standing() -> BrowserTab {
   tab
 }
 
-fn result_of(tab: BrowserTab, season: Str) -> Text { tab.attribute(season, "data-outcome") else "" }
-
 fn has_news(tab: BrowserTab) -> Bool {
   tab.is_visible("Open all year round") or tab.count(css(".toast")) > 0
 }
@@ -64,7 +62,7 @@ test "a staircase that's blocked late in summer never passes it, and isn't calle
   tab = open_wide()
   tab.click("Show me")
   tab.click("Notch")
-  visits.click_pixel(tab, vec2(635, 271))
+  click_at(tab, vec2(635, 271))
   wait(5s)
   tab.click("Autumn")
   wait(500ms)

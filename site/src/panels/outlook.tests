@@ -1,12 +1,12 @@
 import shading { Vec2, vec2 }
 import test_tabs { BoundingBox, BrowserTab, css, wait }
 import ../reaches { Reach }
-import ../visits { draw_frame, open_wide }
-import ../grid
+import ../visits {
+  click_at, color_at, covers_channel, draw_frame, open_wide, record_of, remove_at, wide,
+}
 
 with test_tabs
 
-const wide = View { window: vec2(1280, 720) }
 const working: List<Text> = ["Working on it…"]
 
 const as_found: List<Text> = [
@@ -48,21 +48,10 @@ fn choose(tab: BrowserTab, season: Str) { tab.click(css("[role=tab]", showing: s
 
 fn listed(tab: BrowserTab) -> List<Text> { tab.texts(css("[role=tab][aria-selected=true] strong")) }
 
-fn record_of(tab: BrowserTab) -> List<Text> {
-  Season.all.map(
-    season => tab.attribute(css(".season", showing: season.title), "data-outcome") else ""
-  )
-}
-
 // In Alder Brook's example, counted from the mouth.
 fn notch_of(weir: Int) -> Vec2 {
   :notch(at) = Reach.brook.example().pieces[weir * 2 - 1] else panic("it follows its weir")
   wide.pixel_of(at)
-}
-
-fn remove_at(tab: BrowserTab, pixel: Vec2) {
-  tab.click("Remove")
-  visits.click_pixel(tab, pixel)
 }
 
 const thin = "Too little water on the crest"
@@ -149,7 +138,7 @@ test "a weir with three notches isn't told to have another, and one with none is
 
   tab.click("Show me")
   tab.click("Notch")
-  for pixel in [vec2(170, 264), vec2(170, 306)] { visits.click_pixel(tab, pixel) }
+  for pixel in [vec2(170, 264), vec2(170, 306)] { click_at(tab, pixel) }
   await_forecast()
   expect listed(tab) == ["Summer"]
   expect tab.texts(css(".steps li:first-child :is(strong, em)")) == [thin, one_notch]
@@ -160,9 +149,7 @@ test "a boulder can be set right under a number" {
   tab = with_forecast()
   box = tab.bounding_box(css(".flags .blockage .numeral"))
   tab.click("Boulder")
-  tab.point_at(css("canvas"), box.x + box.width / 2, box.y + box.height / 2)
-  tab.pointer_down()
-  tab.pointer_up()
+  click_at(tab, vec2(F32(box.x + box.width / 2), F32(box.y + box.height / 2)))
   expect tab.is_enabled("Undo") and year(tab) == working
 }
 
@@ -303,9 +290,8 @@ fn after_a_minute(is_forecast: Bool) -> (List<Text>, List<Text>, List<test_tabs.
   // Summer is passed only once it's over.
   wait(1s)
   draw_frame(tab)
-  colors = List.filled_by(200, k => {
-    tab.color_at(css("canvas"), F64(k / 5) * 32 + 10, F64(k % 5) * 30 + 240)
-  })
+  colors =
+    List.filled_by(200, k => color_at(tab, vec2(F32(k / 5 * 32 + 10), F32(k % 5 * 30 + 240))))
 
   seen = (tab.texts(css("header, .ledger")), record_of(tab), colors)
   tab.close()
@@ -343,16 +329,6 @@ fn is_within(inner: BoundingBox, outer: BoundingBox) -> Bool {
     and outer.y <= inner.y + 0.5
     and inner.x + inner.width <= outer.x + outer.width + 0.5
     and inner.y + inner.height <= outer.y + outer.height + 0.5
-}
-
-// Whether a box lies over any reach's channel, anywhere from the mouth to the top.
-fn covers_channel(box: BoundingBox, view: View) -> Bool {
-  any cell in 0..grid.cell_count {
-    pixel = view.pixel_of(grid.center_of(cell))
-    box.x < F64(pixel.x) < box.x + box.width
-      and box.y < F64(pixel.y) < box.y + box.height
-      and Reach.all.any(reach => reach.valley().inland(grid.center_of(cell)) < 0)
-  }
 }
 
 const small_windows: List<(Int, Int)> = [

@@ -1,5 +1,6 @@
+import shading { vec2 }
 import test_tabs { BrowserTab, css, wait }
-import ../visits
+import ../visits { drag, open_wide }
 
 with test_tabs
 
@@ -7,7 +8,7 @@ const aim = "Keep the way open all year."
 
 // Only a wide window has room for the sentence.
 fn open_in(place: Reach) -> BrowserTab {
-  tab = visits.open(is_drawn: false, width: 1280, height: 720)
+  tab = open_wide()
   tab.click("Pause")
   tab.type("Reach", place.title)
   tab
@@ -19,10 +20,7 @@ test "a bare chute's opening sentence goes with a weir, and follows the Undo and
   set_time_limit(10m)
   tab = open_in(:chute)
   expect heading(tab) == "Nothing has been built here yet. {aim}" and tab.is_disabled("Redo")
-  tab.point_at(css("canvas"), 400, 160)
-  tab.pointer_down()
-  tab.point_at(css("canvas"), 400, 440)
-  tab.pointer_up()
+  drag(tab, vec2(400, 160), vec2(400, 440))
   with_weir = tab.stored(:local, "works")
   expect heading(tab) == aim
 

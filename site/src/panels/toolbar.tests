@@ -1,10 +1,7 @@
 import shading { vec2 }
-import test_tabs { BoundingBox, BrowserTab, css, open_blank_tab, wait }
-import ../grid
-import ../reaches { Reach }
+import test_tabs { BrowserTab, css, open_blank_tab, wait }
 import ../view { View }
-import ../visits
-import ../works
+import ../visits { color_at, covers_building_site }
 
 test "on a phone the river runs up the screen, and the bars fit and leave it clear" with test_tabs {
   set_time_limit(10m)
@@ -16,9 +13,8 @@ test "on a phone the river runs up the screen, and the bars fit and leave it cle
   wait(200ms)
 
   view = View { window: vec2(390, 800) }
-  (top, bank) = (view.pixel_of(vec2(37.5, 8.6)), view.pixel_of(vec2(14, 12.3)))
-  water = tab.color_at(css("canvas"), F64(top.x), F64(top.y))
-  grass = tab.color_at(css("canvas"), F64(bank.x), F64(bank.y))
+  water = color_at(tab, view.pixel_of(vec2(37.5, 8.6)))
+  grass = color_at(tab, view.pixel_of(vec2(14, 12.3)))
   expect water.b > water.r + 40 and grass.g > grass.b + 30
 
   for box in tab.bounding_boxes(css(".panel")) {
@@ -50,18 +46,7 @@ test "the tally isn't cut off where the header is at its tightest" with test_tab
     expect not tab.overflows_horizontally(css(".tally"))
     box = tab.bounding_box(css(".findings"))
     expect box.x + box.width <= F64(width)
-    expect not covers_channel(box, View { window: vec2(F32(width), F32(height)) })
-  }
-}
-
-// Whether a box lies over a part of any reach's channel that can be built on.
-fn covers_channel(box: BoundingBox, view: View) -> Bool {
-  any cell in 0..grid.cell_count {
-    place = works.within_site(grid.center_of(cell))
-    pixel = view.pixel_of(place)
-    box.x < F64(pixel.x) < box.x + box.width
-      and box.y < F64(pixel.y) < box.y + box.height
-      and Reach.all.any(reach => reach.valley().inland(place) < 0)
+    expect not covers_building_site(box, View { window: vec2(F32(width), F32(height)) })
   }
 }
 
@@ -86,7 +71,7 @@ test "in windows of many sizes, either way up, no panel covers the channel or an
   boxes = tab.bounding_boxes(css(".panel, .callout"))
   for k, box in boxes {
     expect 0 <= box.x <= F64(width) - box.width and 0 <= box.y <= F64(height) - box.height
-    expect not covers_channel(box, view)
+    expect not covers_building_site(box, view)
     expect not boxes[..k].any(other => other.overlaps(box))
   }
 }
