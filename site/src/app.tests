@@ -1,11 +1,10 @@
 import shading { vec2 }
 import test_tabs { BrowserTab, TestColor, css, open_tab, wait }
-import ./reaches { Reach }
+import ./staircases { as_found }
 import ./visits {
   begin_drag, click_at, color_of, draw_frame, gold_dots, is_stone, is_water, open_river, point_at,
   push, result_of, small, usual_color,
 }
-import ./world { World }
 
 with test_tabs
 
@@ -30,7 +29,7 @@ test "the first screen has green banks, firs, stone weirs, blue pools, white fal
   expect falls.count(it => min(it.r, min(it.g, it.b)) > 200) >= 3
 
   // The page's world begins just as this one does, and its salmon are still resting.
-  salmon = World(:brook, Reach.brook.as_found()).run.fish.filter(fish => fish.at.x > 16)
+  salmon = as_found(:brook).run.fish.filter(fish => fish.at.x > 16)
   expect salmon.size >= 5
   for fish in salmon { expect is_red(color_of(tab, fish.at)) }
 }

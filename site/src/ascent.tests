@@ -3,9 +3,9 @@ import ./soundings { Sounding }
 import ./survey { Survey }
 import ./words
 
-fn pool(level: Int, depth: Int = 1000) -> Stretch { Stretch { columns: 10, depth, level } }
+fn pool_at(level: Int, depth: Int = 1000) -> Stretch { Stretch { columns: 10, depth, level } }
 
-fn riffle(level: Int) -> Stretch { Stretch { columns: 10, depth: 60, level } }
+fn riffle_at(level: Int) -> Stretch { Stretch { columns: 10, depth: 60, level } }
 
 // Each leap's height and depth, and each blockage's column and reason.
 fn outline(waters: Soundings) -> List<Text> {
@@ -19,35 +19,40 @@ fn outline(waters: Soundings) -> List<Text> {
 }
 
 test "level water has no steps, and a dry channel is blocked at its mouth" {
-  expect outline(flume([pool(2000)])) == []
-  expect outline(flume([riffle(2000)])) == ["0: Too shallow to swim", "unjudged"]
+  expect outline(flume([pool_at(2000)])) == []
+  expect outline(flume([riffle_at(2000)])) == ["0: Too shallow to swim", "unjudged"]
 }
 
 test "a leap's height is that of the crest, where that stands above the pool beyond" {
   crest = Stretch { columns: 2, depth: 200, level: 2600 }
-  expect outline(flume([pool(2000, depth: 900), crest, pool(2500)])) == ["600 from 900"]
+  expect outline(flume([pool_at(2000, depth: 900), crest, pool_at(2500)])) == ["600 from 900"]
 }
 
 test "the list goes on above each blockage, from the mouth up" {
-  waters = flume([pool(2000), pool(2400), pool(3400, depth: 500), pool(3900), pool(4200)])
+  waters =
+    flume([pool_at(2000), pool_at(2400), pool_at(3400, depth: 500), pool_at(3900), pool_at(4200)])
   expect outline(waters)
     == ["400 from 1000", "19: Too high to leap", "29: Pool too shallow", "300 from 1000"]
   expect Ascent.of(waters).blockages() == 2
 }
 
 test "the next pool has to be over 12 cm above the water at the mark" {
-  expect outline(flume([pool(2000), riffle(2000), pool(2120)]))
+  expect outline(flume([pool_at(2000), riffle_at(2000), pool_at(2120)]))
     == ["9: Too shallow to swim", "unjudged"]
-  expect outline(flume([pool(2000), riffle(2000), pool(2121)])) == ["9: Too shallow to swim"]
+  expect outline(flume([pool_at(2000), riffle_at(2000), pool_at(2121)]))
+    == ["9: Too shallow to swim"]
 }
 
 test "the next pool is the lowest, even if a higher one is nearer" {
-  waters = flume([pool(2000), riffle(2000), pool(2900), riffle(2900), pool(2500), pool(2800)])
+  waters = flume([
+    pool_at(2000), riffle_at(2000), pool_at(2900), riffle_at(2900), pool_at(2500), pool_at(2800),
+  ])
   expect outline(waters) == ["9: Too shallow to swim", "300 from 1000"]
 }
 
 test "of two pools at one level, the next is the one nearer the mouth" {
-  var waters = flume([pool(2000), riffle(2000), pool(2500), riffle(2500), pool(2500)])
+  var waters =
+    flume([pool_at(2000), riffle_at(2000), pool_at(2500), riffle_at(2500), pool_at(2500)])
 
   // Pools are found row by row, so this puts the further one first.
   for column in 20..30 {
@@ -58,7 +63,9 @@ test "of two pools at one level, the next is the one nearer the mouth" {
 }
 
 test "a pool that an earlier route has reached isn't the next, however high it is" {
-  var waters = flume([pool(2000), pool(2000), riffle(2000), pool(2200), riffle(2200), pool(3000)])
+  var waters = flume([
+    pool_at(2000), pool_at(2000), riffle_at(2000), pool_at(2200), riffle_at(2200), pool_at(3000),
+  ])
 
   // A salmon can leap into this from the first pool, and it leads nowhere.
   for row in 10..14 {
@@ -72,14 +79,14 @@ test "a pool that an earlier route has reached isn't the next, however high it i
 
 test "a salmon that's carried past a rapid is rested" {
   rapid = Stretch { columns: 10, depth: 300, level: 2100, speed: 3000 }
-  waters = flume([pool(2000), rapid, pool(2221), pool(2700)])
+  waters = flume([pool_at(2000), rapid, pool_at(2221), pool_at(2700)])
   expect outline(waters) == ["14: Nowhere to rest", "479 from 1000"]
 }
 
 test "in any channel, the list begins as the survey does, and ends past the dam or at a blockage" (
   steps: List<(u8, u8, u8)>,
 ) {
-  var stretches: List<Stretch> = [pool(2000)], level = 2000
+  var stretches: List<Stretch> = [pool_at(2000)], level = 2000
   for (depth, rise, speed) in steps {
     level = (level + (Int(rise) - 60) * 5).clamp(0, 900_000)
     stretches.push(Stretch { columns: 6, depth: Int(depth) * 6, level, speed: Int(speed) * 4 })

@@ -1,6 +1,8 @@
 // Made-up water for tests, which is the same all the way across the channel.
+import ./blockage { Blockage }
 import ./grid { Cell, cell_count }
 import ./soundings { Sounding, Soundings }
+import ./survey { Survey }
 
 // `columns` cells of the same water.
 pub data Stretch { columns: Int, depth: Int, level: Int, speed: Int = 0, is_on_stone: Bool = false }
@@ -18,6 +20,8 @@ pub fn flume(stretches: [Stretch]) -> Soundings {
   }
 }
 
+pub fn pool(columns: Int) -> Stretch { Stretch { columns, depth: 600, level: 2000 } }
+
 // A pool that ends at column 19, a crest two cells wide, and a deep pool above it.
 pub fn one_weir(depth: Int, height: Int, crest: Int = 200) -> Soundings {
   flume([
@@ -28,3 +32,7 @@ pub fn one_weir(depth: Int, height: Int, crest: Int = 200) -> Soundings {
 }
 
 pub fn midway(column: Int) -> Cell { 18 * grid.columns + column }
+
+pub fn mark_in(waters: Soundings) -> Blockage {
+  Survey.of(waters).climb.blockage else panic("it's open")
+}

@@ -6,7 +6,7 @@ import ./visits {
   open_wide, point_at, point_at_bank, push, weir_color, wide,
 }
 import ./reaches { Reach }
-import ./works { Works }
+import ./staircases { line_of }
 
 with test_tabs
 
@@ -178,10 +178,6 @@ test "a wall is seen from bank to bank with no tower of water, if it's set in a 
   expect heaped_in_section(tab, 550, surface: 546) == 0
 }
 
-fn weir_lines(built: Works) -> List<List<Vec2>> {
-  built.pieces.filter_map(piece => if piece is :weir(line, _) { line } else { none })
-}
-
 test "a weir drawn while paused is as plain as its neighbors, and has no spike of water" {
   set_time_limit(10m)
   tab = open_paused()
@@ -190,8 +186,8 @@ test "a weir drawn while paused is as plain as its neighbors, and has no spike o
   drag(tab, from, to)
   point_at_bank(tab)
   draw_frame(tab)
-  lines = weir_lines(Reach.brook.as_found())
-  neighbors = min(weir_color(tab, lines[3]).r, weir_color(tab, lines[4]).r)
+  found = Reach.brook.as_found()
+  neighbors = min(weir_color(tab, line_of(found, 4)).r, weir_color(tab, line_of(found, 5)).r)
   drawn = [wide.place_under(from), wide.place_under(to)]
   expect weir_color(tab, drawn).r >= neighbors - 10
   expect is_stone(color_at(tab, vec2(700, 580)))
@@ -202,7 +198,7 @@ test "Show me's seven weirs are seen at once in a paused chute, and go with Undo
   set_time_limit(10m)
   tab = open_paused()
   go_to(tab, "Bare Chute")
-  weirs = weir_lines(Reach.chute.example())
+  weirs = List.filled_by(7, k => line_of(Reach.chute.example(), k + 1))
   push(tab, "Show me")
   expect weirs.count(weir => is_stone(weir_color(tab, weir))) == 7
   push(tab, "Undo")

@@ -48,9 +48,8 @@ pub fn Reach.flooded(self, built: Works) -> River {
 // What the player finds on arriving.
 pub fn Reach.as_found(self) -> Works {
   match self {
-    // Each weir is followed by its notch.
-    :brook => @example().without(7)
-    :mill => @example().without(6).without(4)
+    :brook => @example().without_notch(weir: 4)
+    :mill => @example().without_weir(4).without_weir(3)
     :gorge => Works { pieces: @example().pieces.filter(piece => piece is not :boulder(_, _)) }
     :chute => Works {}
   }
@@ -58,7 +57,7 @@ pub fn Reach.as_found(self) -> Works {
 
 pub fn Reach.next(self) -> Reach? { Reach.all.get(Int(self) + 1) }
 
-// One way to keep the reach open all year.
+// One way to keep the reach open all year. Its weirs are numbered from the mouth up.
 pub fn Reach.example(self) -> Works {
   match self {
     :brook => @staircase(6, first: 5.5, aside: 1.3)

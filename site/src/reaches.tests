@@ -1,51 +1,43 @@
 import random { Rng }
 import ./ascent { Ascent }
-import ./blockage { Blockage }
 import ./grid { Cell }
 import ./seasons { Season }
 import ./soundings { Soundings }
-import ./survey { Survey }
+import ./staircases { settled_mark }
 import ./words
-
-// What stops the salmon once the river has settled from its flood to a season's flow.
-fn mark_in(reach: Reach, built: Works, season: Season) -> Blockage? {
-  var river = reach.flooded(built)
-  for _ in 0..1500 { river.step(reach.inflow(season.wetness)) }
-  Survey.of(Soundings.of(river)).climb.blockage
-}
 
 test "each reach's example is open in each season" {
   set_time_limit(120s)
   (reach, season) = (each(Reach.all), each(Season.all))
-  expect mark_in(reach, reach.example(), season) is none
+  expect settled_mark(reach, reach.example(), season) is none
 }
 
 test "Alder Brook is open in spring, and fails in summer at the weir that has no notch" {
-  expect mark_in(:brook, Reach.brook.as_found(), :spring) is none
-  mark = mark_in(:brook, Reach.brook.as_found(), :summer) else panic("it's open")
+  expect settled_mark(:brook, Reach.brook.as_found(), :spring) is none
+  mark = settled_mark(:brook, Reach.brook.as_found(), :summer) else panic("it's open")
   expect mark.reason is :crest_too_thin(_)
   expect 18 < grid.center_of(mark.cell).x < 20
 }
 
 test "Mill Bend fails where its weirs are gone" {
-  mark = mark_in(:mill, Reach.mill.as_found(), each(Season.all)) else panic("it's open")
+  mark = settled_mark(:mill, Reach.mill.as_found(), each(Season.all)) else panic("it's open")
   expect 12 < grid.center_of(mark.cell).x < 29
 }
 
 test "Raven Gorge is open in summer, and its flood wears the salmon out" {
-  expect mark_in(:gorge, Reach.gorge.as_found(), :summer) is none
-  expect mark_in(:gorge, Reach.gorge.as_found(), :spring)?.reason == :too_tired
+  expect settled_mark(:gorge, Reach.gorge.as_found(), :summer) is none
+  expect settled_mark(:gorge, Reach.gorge.as_found(), :spring)?.reason == :too_tired
 }
 
 test "no salmon can climb a bare channel" {
-  expect mark_in(each(Reach.all), Works {}, each(Season.spring, Season.summer)) is not none
+  expect settled_mark(each(Reach.all), Works {}, each(Season.spring, Season.summer)) is not none
 }
 
 test "two boulders that touch across a notch block it in the summer" {
   set_time_limit(120s)
   jam: List<Piece> = [:boulder(vec2(19.1, 5.3), 0.7), :boulder(vec2(19.9, 4.1), 0.7)]
   built = Works { pieces: Reach.brook.example().pieces + jam }
-  mark = mark_in(:brook, built, :summer) else panic("it's open")
+  mark = settled_mark(:brook, built, :summer) else panic("it's open")
   expect 17 < grid.center_of(mark.cell).x < 20
 }
 
@@ -107,7 +99,7 @@ test "whatever is built, a marked leap that ends near a weir's foot has got over
 
 // The example, with so many notches in its first weir.
 fn with_notches(reach: Reach, count: Int) -> Works {
-  var built = reach.example().without(1)
+  var built = reach.example().without_notch(weir: 1)
   for aside in [F32(1.3), -1.3, 0, 2.4, -2.4][..count] {
     site = built.notch_site(reach.place(5.3, aside)) else panic("it's on the weir")
     built.pieces.push(:notch(site))
@@ -121,11 +113,11 @@ test "however many notches a weir has, doing what a thin crest's note says opens
   reach = each(Reach.brook, Reach.mill, Reach.chute)
   var advised = 0
   for count in 0..=4 {
-    mark = mark_in(reach, with_notches(reach, count), :summer) else continue
+    mark = settled_mark(reach, with_notches(reach, count), :summer) else continue
     if mark.reason is not :crest_too_thin(_) { continue }
     expect words.advice_on(mark.reason).remedy.contains("just one notch")
     advised += 1
   }
 
-  expect advised >= 2 and mark_in(reach, with_notches(reach, 1), :summer) is none
+  expect advised >= 2 and settled_mark(reach, with_notches(reach, 1), :summer) is none
 }

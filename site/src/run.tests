@@ -3,14 +3,14 @@ import random
 import ./reaches { Reach }
 import ./report { Report }
 import ./seasons { Season }
+import ./staircases { as_found, changed, line_of, thin }
 import ./words
 import ./works { Piece, Works }
-import ./world { World, changed }
+import ./world { World }
 
 // No two salmon are just the same length. `note` is what the river's note said at the takeoff.
 pub data Sighting { tick: Int, length: F32, at: Vec2, note: Text, has_landed: Bool = false }
 
-const thin = "Too little water on the crest"
 const steps: List<Text> = [thin, "Too high to leap", "Pool too shallow"]
 
 fn note_of(world: World) -> Text {
@@ -80,7 +80,7 @@ fn winter_at_once(built: Works, delay: Int = 0) -> World {
 
 // Whether it's in the pool below one of Alder Brook's weirs, counted from the mouth.
 fn is_below(weir: Int, at: Vec2) -> Bool {
-  :weir(line, _) = Reach.brook.example().pieces[weir * 2 - 2] else panic("every other one is")
+  line = line_of(Reach.brook.example(), weir)
   crest = works.finely_divided(line).min_by(it => (it.y - at.y).abs()) else panic("it's long")
   works.wall_radius < crest.x - at.x < 3
 }
@@ -108,7 +108,7 @@ test "in winter Alder Brook is open for 12 seconds, and then its fourth weir is 
 test "with the second weir's notch removed too, that weir is tried and the fourth isn't" {
   set_time_limit(5m)
   var world = winter_at_once(Reach.brook.as_found(), delay: each(0, 12, 30))
-  world.rebuild(world.built.without(3))
+  world.rebuild(world.built.without_notch(weir: 2))
   seen = watch(edit world, 30 * 60)
   expect seen.count(it => it.has_landed) >= 3 and seen.all(it => is_below(2, it.at))
   expect world.run.fish.any(fish => is_below(4, fish.at))
@@ -136,7 +136,7 @@ test "after Show me a try still comes down, no other begins, and those that wait
 
 test "no salmon tries in Raven Gorge's spring, where there's nowhere to rest" {
   set_time_limit(5m)
-  var world = World(:gorge, Reach.gorge.as_found())
+  var world = as_found(:gorge)
   for _ in 0..30 * 60 {
     expect watch(edit world, 1).is_empty() and note_of(world) == "Nowhere to rest"
   }
@@ -150,7 +150,7 @@ test "a year of Alder Brook's example has no try" {
 
 test "a year of Alder Brook as it's found has tries, and the ledger and record that it had without" {
   set_time_limit(5m)
-  var world = World(:brook, Reach.brook.as_found())
+  var world = as_found(:brook)
   seen = watch(edit world, 7200)
   expect seen.count(it => it.tick > 5400) >= 3
   expect Set.of(seen.map(it => "{it.length}")).size >= 3
@@ -162,7 +162,7 @@ test "a year of Alder Brook as it's found has tries, and the ledger and record t
 test "a step that's too high is tried, and so is one whose pool is too shallow" {
   set_time_limit(5m)
   (reach, note) = each((Reach.mill, "Too high to leap"), (Reach.chute, "Pool too shallow"))
-  var world = World(reach, reach.as_found())
+  var world = as_found(reach)
   expect watch(edit world, 30 * 60).any(it => it.note == note)
 }
 
@@ -176,8 +176,8 @@ fn marked_height(world: World) -> Int {
 
 // Show me is clicked, two weirs are removed, counted from the mouth, and Spring is clicked.
 fn spring_without(reach: Reach, lower: Int, upper: Int) -> World {
-  var world = World(reach, reach.as_found())
-  world.rebuild(reach.example().without(upper * 2 - 2).without(lower * 2 - 2))
+  var world = as_found(reach)
+  world.rebuild(reach.example().without_weir(upper).without_weir(lower))
   world.skip_to(:spring)
   world
 }

@@ -2,8 +2,9 @@
 import random
 import ./draw/fish { Body }
 import ./reaches { Reach }
+import ./staircases { changed }
 import ./works { Piece, Works }
-import ./world { World, changed }
+import ./world { World }
 
 // Where the body is drawn, and how many millimeters it's going to rise.
 data Takeoff { at: Vec2, height: Int }

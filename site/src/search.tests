@@ -1,9 +1,7 @@
 import random
-import ./flumes { Stretch, flume, midway, one_weir }
+import ./flumes { Stretch, flume, midway, one_weir, pool }
 
 fn is_open(waters: Soundings) -> Bool { Search.from(waters, midway(0)).route_to_top() is not none }
-
-fn pool(columns: Int) -> Stretch { Stretch { columns, depth: 600, level: 2000 } }
 
 // Each cell of this costs 19 of a salmon's 100.
 fn rapid(columns: Int) -> Stretch { Stretch { columns, depth: 300, level: 2000, speed: 3000 } }

@@ -1,11 +1,5 @@
-import ./flumes { Stretch, flume, midway, one_weir }
+import ./flumes { Stretch, flume, mark_in, midway, one_weir, pool }
 import ./soundings { Sounding }
-
-fn mark_in(waters: Soundings) -> Blockage {
-  Survey.of(waters).climb.blockage else panic("it's open")
-}
-
-fn pool(length: Int) -> Stretch { Stretch { columns: length, depth: 600, level: 2000 } }
 
 test "both pools can be reached when the leap between them can be made" {
   survey = Survey.of(one_weir(depth: 800, height: 500))

@@ -2,8 +2,9 @@ import random
 import ./ascent { Step }
 import ./grid
 import ./record { Outcome }
+import ./staircases { changed, notch_of, thin }
 import ./words
-import ./world { World, changed }
+import ./world { World }
 
 fn outcomes(found: Forecast) -> List<Outcome> { found.outlooks.map(it => it.outcome) }
 
@@ -14,11 +15,9 @@ fn outline(found: Forecast, season: Season) -> List<Text> {
   })
 }
 
-const thin = "Too little water on the crest"
-
 // Whether a step is a blockage within a leap of one of Alder Brook's weirs, counted from the mouth.
 fn is_at_weir(step: Step, number: Int) -> Bool {
-  :notch(notch) = Reach.brook.example().pieces[number * 2 - 1] else panic("it follows its weir")
+  notch = notch_of(Reach.brook.example(), number)
   step is :blockage(mark) and 0 < notch.x - grid.center_of(mark.cell).x < 2
 }
 
@@ -37,7 +36,7 @@ test "Alder Brook as found fails in summer and winter, at its fourth weir alone"
 
 test "without its second notch too, Alder Brook lists both blockages" {
   set_time_limit(3m)
-  found = forecast_for(:brook, Reach.brook.as_found().without(3))
+  found = forecast_for(:brook, Reach.brook.as_found().without_notch(weir: 2))
   expect outcomes(found) == [:passed, :failed, :passed, :failed]
   for season in [Season.summer, Season.winter] {
     expect outline(found, season) == ["leap", thin, "leap", thin, "leap", "leap", "leap"]
@@ -94,7 +93,7 @@ fn watched(reach: Reach, built: Works) -> Forecast {
 
 test "without its first notch, Alder Brook's example leaves autumn neither passed nor failed" {
   set_time_limit(3m)
-  built = Reach.brook.example().without(1)
+  built = Reach.brook.example().without_notch(weir: 1)
   found = forecast_for(:brook, built)
   expect outcomes(found) == [:passed, :failed, :untried, :passed]
   expect found == watched(:brook, built)

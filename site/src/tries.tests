@@ -1,9 +1,4 @@
-import ./flumes { Stretch, flume, midway, one_weir }
-import ./survey { Survey }
-
-fn mark_in(waters: Soundings) -> Blockage {
-  Survey.of(waters).climb.blockage else panic("it's open")
-}
+import ./flumes { Stretch, flume, mark_in, midway, one_weir }
 
 // The cell that's so many columns below the cross.
 fn below(mark: Blockage, columns: Int) -> Cell { mark.cell - columns }

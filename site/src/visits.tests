@@ -5,6 +5,7 @@ import ./grid
 import ./reaches { Reach }
 import ./report { Report }
 import ./seasons { Season }
+import ./staircases { as_found }
 import ./survey { Survey }
 import ./view { View }
 import ./works
@@ -157,7 +158,7 @@ fn covers_water_at(place: Vec2, box: BoundingBox, view: View) -> Bool {
 
 // The page's world begins just as this one does.
 pub fn first_survey(reach: Reach) -> Survey {
-  World(reach, reach.as_found()).survey else panic("a new world is surveyed")
+  as_found(reach).survey else panic("a new world is surveyed")
 }
 
 // The same ticks always give the same world. So once a twin has let in as much water as the paused

@@ -102,6 +102,22 @@ pub fn Works.without(self, index: Int) -> Works {
   }
 }
 
+// Weirs are numbered from 1, in the order that they were built.
+pub fn Works.index_of_weir(self, weir: Int) -> Int {
+  List.filled_by(@pieces.size, k => k).filter(k => @pieces[k] is :weir(_, _))[weir - 1]
+}
+
+// The first notch that was cut in that weir.
+pub fn Works.index_of_notch(self, weir: Int) -> Int {
+  wall = @pieces[@index_of_weir(weir)]
+  @pieces.find_where(piece => piece is :notch(at) and wall.distance_to(at) < 0)
+    else panic("that weir has no notch")
+}
+
+pub fn Works.without_weir(self, weir: Int) -> Works { @without(@index_of_weir(weir)) }
+
+pub fn Works.without_notch(self, weir: Int) -> Works { @without(@index_of_notch(weir)) }
+
 pub fn Works.is_notched(self, place: Vec2) -> Bool {
   @pieces.any(piece => piece is :notch(_) and piece.distance_to(place) < 0)
 }

@@ -79,6 +79,22 @@ test "a notch is removed before its weir, and a weir takes its own notches with 
   expect works.without(0).pieces == [:weir([vec2(10, 2), vec2(10, 12)], 1), :notch(vec2(10, 7))]
 }
 
+test "a weir and its notch are found by the weir's number, whatever lies between them" {
+  (first, second) = ([vec2(10, 2), vec2(10, 12)], [vec2(20, 2), vec2(20, 12)])
+  works = Works {
+    pieces: [
+      :boulder(vec2(15, 7), 0.7),
+      :weir(first, 1),
+      :weir(second, 1),
+      :notch(vec2(20, 7)),
+      :notch(vec2(10, 7)),
+    ],
+  }
+
+  expect [1, 2].map(weir => works.index_of_weir(weir)) == [1, 2]
+  expect [1, 2].map(weir => works.index_of_notch(weir)) == [4, 3]
+}
+
 // Somewhere in a square of three meters, so that pieces often touch and overlap.
 fn in_huddle(edit rng: Rng) -> Vec2 { vec2(F32(rng.float()), F32(rng.float())) * 3 }
 

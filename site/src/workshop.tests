@@ -1,6 +1,7 @@
 import random
 import shading { vec2 }
 import test_tabs { BrowserTab, css, wait }
+import ./staircases { thin }
 import ./visits { click_at, drag, open_unseen, result_of, small }
 import ./works { Piece }
 
@@ -363,7 +364,7 @@ test "one notch mends Alder Brook, and a year that's open leads on to the next r
   tab = open_unseen()
   tab.click("Summer")
   wait(16s)
-  expect tab.is_visible("Too little water on the crest")
+  expect tab.is_visible(thin)
   expect result_of(tab, "Summer") == "failed"
 
   tab.click("Notch")

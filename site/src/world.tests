@@ -4,12 +4,7 @@ import ./grid
 import ./record { Outcome }
 import ./salmon { Salmon }
 import ./search { Search }
-
-fn run_for(edit world: World, seconds: Int) {
-  for _ in 0..seconds * 60 { world.step() }
-}
-
-fn as_found(reach: Reach) -> World { World(reach, reach.as_found()) }
+import ./staircases { anywhere, as_found, changed, run_for }
 
 test "salmon get home up each example in both the flood and the trickle" {
   set_time_limit(3m)
@@ -242,10 +237,6 @@ test "in the surge after all the works are swapped, the mark stays near the furt
   expect marks > 20
 }
 
-fn anywhere(edit rng: Rng) -> Vec2 {
-  works.within_site(vec2(F32(rng.float()) * grid.length, F32(rng.float()) * grid.breadth))
-}
-
 test "whatever is dropped into a flood, the water stays calm and all accounted for" {
   set_time_limit(3m)
   var rng = random.new(each(0..12)), world = as_found(:gorge), built = Works {}
@@ -261,21 +252,6 @@ test "whatever is dropped into a flood, the water stays calm and all accounted f
     expect world.waters.cells.all(it => it.depth < 4000)
     expect world.run.fish.all(fish => fish.at.is_finite())
   }
-}
-
-// What any tool or button might make of the works.
-pub fn changed(world: World, edit rng: Rng) -> Works {
-  (at, pieces) = (anywhere(edit rng), world.built.pieces)
-  piece: works.Piece = match rng.below(8) {
-    0 | 1 => :boulder(at, 0.45 + F32(rng.float()) * 0.75)
-    2 | 3 => :weir([at, anywhere(edit rng)], 0.5 + F32(rng.float()))
-    4 => :notch(world.built.notch_site(at) else at)
-    5 if pieces.size > 0 => return world.built.without(rng.below(pieces.size))
-    6 => return Works {}
-    else => return world.reach.example()
-  }
-
-  Works { pieces: pieces + [piece] }
 }
 
 test "whatever is built while paused, the water is shown where it stood, less what stone displaces" {

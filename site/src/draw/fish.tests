@@ -1,7 +1,7 @@
 // Tries on the page, in a window of 1280 by 720.
 import test_tabs { BoundingBox, BrowserTab, css, wait }
-import ../reaches { Reach }
 import ../view { View, section_scale }
+import ../staircases { as_found }
 import ../visits { catch_up, color_at, draw_frame, open_wide, wide }
 import ../world { World }
 import ../grid
@@ -9,9 +9,9 @@ import ../grid
 with test_tabs
 
 // Winter is clicked in a pause, so that a twin can begin it at the same step.
-fn winter_at_once() -> (BrowserTab, World) {
+fn winter_with_twin() -> (BrowserTab, World) {
   tab = open_wide()
-  var twin = World(:brook, Reach.brook.as_found())
+  var twin = as_found(:brook)
   pause(tab, edit twin)
   tab.click("Winter")
   wait(100ms)
@@ -50,7 +50,7 @@ fn in_section(world: World, at: Vec2, height: F32) -> Vec2 {
 
 test "a pause holds a try above the pool, from above and in the section, and then it drops back" {
   set_time_limit(10m)
-  var (tab, twin) = winter_at_once()
+  var (tab, twin) = winter_with_twin()
   times = each(1, 3)
 
   // With fewer frames, the page would hurry less.
@@ -80,7 +80,7 @@ test "a pause holds a try above the pool, from above and in the section, and the
 
 test "the note doesn't hide a try in the section, even in a low window" {
   set_time_limit(10m)
-  var (tab, twin) = winter_at_once()
+  var (tab, twin) = winter_with_twin()
   tab.click("Pause")
   wait(time_to_try(twin))
   pause(tab, edit twin)
@@ -107,7 +107,7 @@ test "the note doesn't hide a try in the section, even in a low window" {
 
 test "a try is drawn going out toward the step and back, with no jump" {
   set_time_limit(2m)
-  var world = World(:brook, Reach.brook.as_found())
+  var world = as_found(:brook)
   world.skip_to(:winter)
   while trying(world) is none { world.step() }
   start = (trying(world) else panic("it has begun")).at

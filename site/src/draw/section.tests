@@ -1,5 +1,6 @@
 import test_tabs
 import ../reaches { Reach }
+import ../staircases { as_found }
 import ../visits { color_of, draw_frame, open_river, small }
 
 test "the section shows earth, pools, weirs and salmon at their heights" with test_tabs {
@@ -15,7 +16,7 @@ test "the section shows earth, pools, weirs and salmon at their heights" with te
   expect dam.r > 110 and dam.r > dam.b
 
   // Salmon that are resting behind the dam are a little way under the surface.
-  world = World(:brook, Reach.brook.as_found())
+  world = as_found(:brook)
   fish = world.run.fish.first_where(it => it.at.x > 35) else panic("some begin there")
   surface = base - F32(world.river.level(fish.climber.stop.cell)) * section_scale
   colors = List.filled_by(8, k => color_of(tab, vec2(fish.at.x, surface + F32(k) * 0.08)))

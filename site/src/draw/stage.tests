@@ -1,8 +1,7 @@
 import shading { vec2 }
 import test_tabs { BrowserTab, TestColor, css, wait }
-import ../reaches { Reach }
+import ../staircases { as_found }
 import ../visits { catch_up, color_of, draw_frame, open_river }
-import ../world { World }
 
 with test_tabs
 
@@ -21,7 +20,7 @@ test "later on, there are salmon in the air, splashes where they land, and eggs 
   tab.click("Pause")
   wait(400ms)
   draw_frame(tab)
-  var twin = World(:brook, Reach.brook.as_found())
+  var twin = as_found(:brook)
   catch_up(edit twin, tab)
   expect tab.texts(css(".home strong")) == ["{twin.run.home}"]
 

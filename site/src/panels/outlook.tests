@@ -1,6 +1,7 @@
 import shading { Vec2, vec2 }
 import test_tabs { BoundingBox, BrowserTab, css, wait }
 import ../reaches { Reach }
+import ../staircases { notch_of, thin }
 import ../visits {
   click_at, color_at, covers_channel, draw_frame, open_wide, record_of, remove_at, wide,
 }
@@ -49,12 +50,8 @@ fn choose(tab: BrowserTab, season: Str) { tab.click(css("[role=tab]", showing: s
 fn listed(tab: BrowserTab) -> List<Text> { tab.texts(css("[role=tab][aria-selected=true] strong")) }
 
 // In Alder Brook's example, counted from the mouth.
-fn notch_of(weir: Int) -> Vec2 {
-  :notch(at) = Reach.brook.example().pieces[weir * 2 - 1] else panic("it follows its weir")
-  wide.pixel_of(at)
-}
+fn notch_pixel(weir: Int) -> Vec2 { wide.pixel_of(notch_of(Reach.brook.example(), weir)) }
 
-const thin = "Too little water on the crest"
 const one_notch = "Give each weir just one notch, to gather the flow."
 
 test "the forecast starts closed, and then lists Alder Brook's summer while the spring is open" {
@@ -82,7 +79,7 @@ test "the forecast starts closed, and then lists Alder Brook's summer while the 
 test "a change withdraws the forecast at once, and the next lists both blockages" {
   set_time_limit(10m)
   tab = with_forecast()
-  remove_at(tab, notch_of(2))
+  remove_at(tab, notch_pixel(2))
   expect year(tab) == working and steps(tab) == [] and numbers(tab) == []
   await_forecast()
   expect year(tab) == as_found.map(it => it.replace("1 blockage", "2 blockages"))
@@ -94,7 +91,7 @@ test "a change withdraws the forecast at once, and the next lists both blockages
 
     // The weirs are 153 pixels apart, and a leap is up to 64 long.
     for k, box in tab.bounding_boxes(css(".flags .numeral"))[..6] {
-      expect 0 < F64(notch_of(k + 1).x) - (box.x + box.width / 2) < 64
+      expect 0 < F64(notch_pixel(k + 1).x) - (box.x + box.width / 2) < 64
     }
   }
 
@@ -118,7 +115,7 @@ test "a weir that holds back a meter of water is given as that step, in the note
   wait(15s)
 
   // A leap is up to 64 pixels long, and may end on the crest's near edge, 10 short of its middle.
-  expect 0 < F64(notch_of(2).x) - tab.bounding_box(css(".thread")).x < 74
+  expect 0 < F64(notch_pixel(2).x) - tab.bounding_box(css(".thread")).x < 74
   expect 79 <= height_in(tab.texts(css(".callout p"))[1]) <= 123
 
   tab.click("Forecast")
@@ -215,7 +212,7 @@ test "a season that's too close to call is neither passed nor failed by a year o
   set_time_limit(10m)
   tab = open_wide()
   tab.click("Show me")
-  remove_at(tab, notch_of(1))
+  remove_at(tab, notch_pixel(1))
   tab.click("Forecast")
   await_forecast()
   expect tab.texts(css("[role=tab] span[class]"))
@@ -313,7 +310,7 @@ test "the real river runs just the same whatever is done with the forecast" {
 fn with_long_list() -> BrowserTab {
   tab = open_wide()
   tab.click("Show me")
-  for weir in 1..=6 { remove_at(tab, notch_of(weir)) }
+  for weir in 1..=6 { remove_at(tab, notch_pixel(weir)) }
   tab.click("Summer")
   wait(12s)
   tab.click("Pause")
