@@ -1,5 +1,6 @@
+import shading { vec2 }
 import test_tabs
-import ./visits { open_unseen }
+import ./visits { begin_drag, open_unseen, open_wide }
 
 with test_tabs
 
@@ -26,6 +27,28 @@ test "the keys work whichever control has the focus" {
     for (key, button) in [("f", "Hurry"), ("p", "Pause")] {
       tab.press(key)
       expect tab.attribute(button, "aria-pressed") == "true"
+    }
+  }
+}
+
+test "Escape drops the weir that's being drawn" {
+  set_time_limit(10m)
+  tab = open_wide()
+  begin_drag(tab, vec2(400, 160), vec2(400, 440))
+  tab.press("escape")
+  tab.pointer_up()
+  expect tab.stored(:local, "works") is none and tab.is_disabled("Undo")
+}
+
+test "Pause and Hurry each turn the other off, and a second P turns Pause off" {
+  set_time_limit(10m)
+  tab = open_wide()
+  for (key, turned_on) in [
+    ("f", "Hurry"), ("p", "Pause"), ("p", ""), ("p", "Pause"), ("f", "Hurry"),
+  ] {
+    tab.press(key)
+    for button in ["Pause", "Hurry"] {
+      expect (tab.attribute(button, "aria-pressed") == "true") == (button == turned_on)
     }
   }
 }

@@ -2,7 +2,7 @@ import random
 import shading { vec2 }
 import test_tabs { BrowserTab, css, wait }
 import ./staircases { thin }
-import ./visits { click_at, drag, open_unseen, result_of, small }
+import ./visits { click_at, drag, open_unseen, open_wide, remove_at, result_of, small }
 import ./works { Piece }
 
 with test_tabs
@@ -342,6 +342,24 @@ test "whatever is done in either of two tabs, and whenever they reload, each rea
 
     expect tabs[at].is_disabled("Undo")
   }
+}
+
+test "the dam can't be removed" {
+  set_time_limit(10m)
+  tab = open_wide()
+  remove_at(tab, vec2(1094, 400))
+  expect tab.is_visible("There's nothing of yours to remove there.") and tab.is_disabled("Undo")
+}
+
+test "a weir has the height that was set when it was drawn" {
+  set_time_limit(10m)
+  tab = open_wide()
+  tab.type("Reach", "Bare Chute")
+  drag(tab, vec2(400, 160), vec2(400, 440))
+  tab.type("Weir height", "150")
+  drag(tab, vec2(600, 160), vec2(600, 440))
+  [:weir(_, first), :weir(_, second)] = saved_works(tab, :chute).pieces else panic("there are two")
+  expect first == 1.2 and second == 1.5
 }
 
 test "a second finger doesn't disturb the first one's weir" {

@@ -6,6 +6,20 @@ import ./salmon { Salmon }
 import ./search { Search }
 import ./staircases { anywhere, as_found, changed, run_for }
 
+test "a year of each example brings just so many salmon home, and so much water in and out" {
+  set_time_limit(3m)
+  (reach, home, entered, left) = each(
+    (Reach.brook, 51, 1_142_989_379, 875_170_694),
+    (Reach.mill, 44, 1_105_189_006, 870_347_665),
+    (Reach.gorge, 32, 1_846_053_261, 1_638_584_700),
+    (Reach.chute, 46, 1_279_680_378, 1_028_724_153),
+  )
+  var world = World(reach, reach.example())
+  run_for(edit world, 120)
+  expect world.ticks == 7200 and world.run.home == home
+  expect world.river.water.entered == entered and world.river.water.left == left
+}
+
 test "salmon get home up each example in both the flood and the trickle" {
   set_time_limit(3m)
   (reach, season) = (each(Reach.all), each(Season.spring, Season.summer))

@@ -1,6 +1,6 @@
 import shading { vec2 }
 import test_tabs { BrowserTab, css, wait }
-import ../visits { click_at, color_of, draw_frame, open_river, open_wide, result_of }
+import ../visits { click_at, color_of, draw_frame, open_river, open_wide, record_of, result_of }
 
 with test_tabs
 
@@ -107,4 +107,33 @@ test "a spring that's left early, or begun afresh, has no result" {
   tab.click(each("Summer", "Spring"))
   wait(7s)
   expect result_of(tab, "Spring") == "untried"
+}
+
+test "a look at another reach wipes the record and the count of salmon home" {
+  set_time_limit(10m)
+  tab = open_wide()
+  wait(35s)
+  expect result_of(tab, "Spring") == "passed" and tab.texts(css(".home strong")) != ["0"]
+  tab.type("Reach", "Mill Bend")
+  wait(1s)
+  tab.type("Reach", "Alder Brook")
+  wait(500ms)
+  expect tab.texts(css(".season[aria-current=true] span")) == ["Spring"]
+  expect result_of(tab, "Spring") == "untried" and tab.texts(css(".home strong")) == ["0"]
+}
+
+test "a staircase that's built in a dry summer fails until its pools have filled" {
+  set_time_limit(10m)
+  tab = open_wide()
+  tab.type("Reach", "Bare Chute")
+  tab.click("Summer")
+  wait(15s)
+  tab.click("Summer")
+  tab.click("Show me")
+  wait(61s)
+  expect record_of(tab) == ["untried", "failed", "failed", "untried"]
+  wait(30s)
+  expect record_of(tab) == ["untried", "failed", "failed", "passed"]
+  wait(30s)
+  expect record_of(tab) == ["passed", "failed", "failed", "passed"]
 }

@@ -197,6 +197,23 @@ test "a season that's chosen stays listed, even if it was listed already" {
   expect year(tab) == all_pass and listed(tab) == ["Summer"]
 }
 
+test "a season that's chosen stays listed in another reach, until the page is reloaded" {
+  set_time_limit(10m)
+  tab = with_forecast()
+  choose(tab, "Winter")
+  tab.type("Reach", "Mill Bend")
+  await_forecast()
+  expect listed(tab) == ["Winter"] and steps(tab).size == 4
+  expect steps(tab)[2]
+    .starts_with("3 Too high to leap This step is 100 cm, and a salmon clears 80 cm.")
+
+  tab.reload()
+  wait(200ms)
+  tab.click("Forecast")
+  await_forecast()
+  expect tab.value("Reach") == "brook" and year(tab) == as_found and listed(tab) == ["Summer"]
+}
+
 test "a forecast that passes all year passes no season of the real river, and brings no news" {
   set_time_limit(10m)
   tab = open_wide()
