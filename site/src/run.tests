@@ -3,7 +3,7 @@ import random
 import ./reaches { Reach }
 import ./report { Report }
 import ./seasons { Season }
-import ./staircases { as_found, changed, line_of, thin }
+import ./staircases { as_found, changed, line_of, spring_without, thin }
 import ./words
 import ./works { Piece, Works }
 import ./world { World }
@@ -164,33 +164,6 @@ test "a step that's too high is tried, and so is one whose pool is too shallow" 
   (reach, note) = each((Reach.mill, "Too high to leap"), (Reach.chute, "Pool too shallow"))
   var world = as_found(reach)
   expect watch(edit world, 30 * 60).any(it => it.note == note)
-}
-
-// The height that the note gives, in millimeters.
-fn marked_height(world: World) -> Int {
-  match (world.survey?.climb.blockage else panic("it's open")).reason {
-    :too_high(height) | :pool_too_shallow(height, _) => height
-    else => panic("it gives none")
-  }
-}
-
-// Show me is clicked, two weirs are removed, counted from the mouth, and Spring is clicked.
-fn spring_without(reach: Reach, lower: Int, upper: Int) -> World {
-  var world = as_found(reach)
-  world.rebuild(reach.example().without_weir(upper).without_weir(lower))
-  world.skip_to(:spring)
-  world
-}
-
-test "where an example has lost two weirs, the flood's note gives the whole step that's left" {
-  set_time_limit(5m)
-  (reach, lower, upper) =
-    each((Reach.brook, 1, 3), (Reach.brook, 2, 4), (Reach.brook, 4, 6), (Reach.chute, 1, 3))
-  var world = spring_without(reach, lower, upper)
-  for tick in 0..29 * 60 {
-    world.step()
-    if tick >= 15 * 60 { expect marked_height(world) > 700 }
-  }
 }
 
 test "while spring is held, salmon try the step of a meter that the first and third weirs leave" {

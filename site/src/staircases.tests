@@ -54,3 +54,16 @@ pub fn settled_mark(reach: Reach, built: Works, season: Season) -> Blockage? {
   for _ in 0..1500 { river.step(reach.inflow(season.wetness)) }
   Survey.of(Soundings.of(river)).climb.blockage
 }
+
+// Show me is clicked, two weirs are removed, counted from the mouth, and Spring is clicked.
+pub fn spring_without(reach: Reach, lower: Int, upper: Int) -> World {
+  var world = as_found(reach)
+  world.rebuild(reach.example().without_weir(upper).without_weir(lower))
+  world.skip_to(:spring)
+  world
+}
+
+// A place that's `aside` meters from the middle of the channel.
+pub fn midstream(reach: Reach, x: F32, aside: F32 = 0.0) -> Vec2 {
+  vec2(x, reach.valley().middle(x) + aside)
+}

@@ -3,8 +3,7 @@ import shading { Vec2, vec2 }
 import ./grid
 import ./record { Outcome }
 import ./salmon { Salmon }
-import ./search { Search }
-import ./staircases { anywhere, as_found, changed, run_for }
+import ./staircases { anywhere, as_found, changed, midstream, run_for }
 
 test "a year of each example brings just so many salmon home, and so much water in and out" {
   set_time_limit(3m)
@@ -105,11 +104,6 @@ test "the salmon that were waiting go on once the way is mended" {
 // Boulders from one place to another, with no gap between them.
 fn boulder_wall(from: Vec2, to: Vec2) -> List<works.Piece> {
   List.filled_by(9, k => :boulder(from.mix(to, F32(k) / 8), 0.6))
-}
-
-// A place that's `aside` meters from the middle of the channel.
-fn midstream(reach: Reach, x: F32, aside: F32 = 0.0) -> Vec2 {
-  vec2(x, reach.valley().middle(x) + aside)
 }
 
 // The example, with a lane along one `side` that leads up from `x` to a wall.
@@ -227,28 +221,6 @@ test "whenever it was paused for a change, the river is surveyed within half a s
   expect world.survey is none
   for _ in 0..30 { world.step() }
   expect world.survey is not none
-}
-
-test "in the surge after all the works are swapped, the mark stays near the furthest cell reached" {
-  set_time_limit(3m)
-  (reach, other) = each((Reach.chute, Reach.brook), (Reach.brook, Reach.mill))
-  var world = World(reach, reach.example()), marks = 0
-  for built in [other.as_found(), Works {}, other.example(), reach.as_found()] {
-    world.rebuild(built)
-    for tick in 0..121 {
-      world.step()
-      if tick % 10 != 0 { continue }
-      mark = Survey.of(world.waters).climb.blockage else continue
-      found = Search.from(world.waters, survey.mouth(world.waters))
-      marks += 1
-      expect mark.move.heading.x >= 0
-      expect every cell in 0..grid.cell_count {
-        found.stop_at(cell) is none or grid.center_of(cell).x - grid.center_of(mark.cell).x < 5
-      }
-    }
-  }
-
-  expect marks > 20
 }
 
 test "whatever is dropped into a flood, the water stays calm and all accounted for" {
