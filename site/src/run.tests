@@ -1,233 +1,133 @@
-// Tries, as someone on the bank would see them.
+// Whether salmon get home, and where they wait when they can't.
 import random
 import ./reaches { Reach }
-import ./report { Report }
 import ./seasons { Season }
-import ./staircases { as_found, changed, line_of, spring_without, thin }
-import ./words
-import ./works { Piece, Works }
+import ./staircases { anywhere, as_found, midstream, run_for }
+import ./works { Works }
 import ./world { World }
 
-// No two salmon are just the same length. `note` is what the river's note said at the takeoff.
-pub data Sighting { tick: Int, length: F32, at: Vec2, note: Text, has_landed: Bool = false }
+test "salmon get home up each example in both the flood and the trickle" {
+  set_time_limit(3m)
+  (reach, season) = (each(Reach.all), each(Season.spring, Season.summer))
+  var world = World(reach, reach.example())
 
-const steps: List<Text> = [thin, "Too high to leap", "Pool too shallow"]
-
-fn note_of(world: World) -> Text {
-  if world.verdict() is none { return "Not surveyed yet" }
-  (world.survey?.climb.blockage).map(mark => words.advice_on(mark.reason).fault) else "Open"
-}
-
-// Takes one step, and checks what has to be true of every try.
-fn watch_step(edit world: World, edit seen: List<Sighting>) {
-  world.step()
-  for edit it in seen {
-    if it.has_landed { continue }
-    fish = salmon_of(it, world)
-    expect fish.at == it.at and fish.climber.stop.cell == grid.cell_at(it.at)
-    it.has_landed = fish.activity is not :trying(_)
-    if it.has_landed {
-      expect fish.activity is :resting and world.run.splashes.has(Splash { at: it.at })
-    }
+  // Those that began in the channel are home by the third round, so it counts only newcomers.
+  var homes = List<Int>()
+  for _ in 0..4 {
+    world.skip_to(season)
+    run_for(edit world, 28)
+    homes.push(world.run.home)
   }
 
-  for fish in world.run.fish {
-    if fish.activity is not :trying(_) or fish.progress() > 0 { continue }
-    expect steps.has(note_of(world)) and seen.all(it => world.ticks - it.tick >= 120)
-    cross = grid.center_of((world.survey?.climb.blockage else panic("it has a note")).cell)
-    expect (fish.at - cross).length() < 2.5
-    for meters in [F32(0), 0.45, 0.85] {
-      expect world.waters.at(grid.cell_at(fish.at + toward(fish) * meters)).depth >= 120
-    }
-
-    seen.push(Sighting {
-      tick: world.ticks,
-      length: fish.length,
-      at: fish.at,
-      note: note_of(world),
-    })
-  }
-
-  for fish in world.run.fish {
-    if fish.activity is :trying(it) {
-      expect it.pool.depth >= 400 and fish.height() <= min(F32(it.pool.depth) / 1250, 0.8) + 0.001
-    }
-  }
+  expect homes[3] - homes[2] >= 6
 }
 
-fn toward(fish: Salmon) -> Vec2 {
-  :trying(it) = fish.activity else panic("it's trying")
-  it.toward
+test "salmon gather below a blockage, and none gets past it" {
+  set_time_limit(2m)
+  var world = as_found(:mill)
+  run_for(edit world, 90)
+  expect world.run.home == 0 and world.run.fish.size == most_salmon
+  mark = grid.center_of((world.survey?.climb.blockage else panic("it's open")).cell)
+  expect world.run.fish.count(fish => 0 < mark.x - fish.at.x < 8) > 20
 }
 
-fn salmon_of(it: Sighting, world: World) -> Salmon {
-  world.run.fish.first_where(fish => fish.length == it.length) else panic("it's still here")
+test "the salmon that were waiting go on once the way is mended" {
+  set_time_limit(2m)
+  var world = as_found(:mill)
+  run_for(edit world, 40)
+  world.rebuild(Reach.mill.example())
+  run_for(edit world, 70)
+  expect world.run.home >= 15 and world.run.redds.size == min(world.run.home, 40)
 }
 
-fn watch(edit world: World, ticks: Int) -> List<Sighting> {
-  var seen = List<Sighting>()
-  for _ in 0..ticks { watch_step(edit world, edit seen) }
-  seen
+// Boulders from one place to another, with no gap between them.
+fn boulder_wall(from: Vec2, to: Vec2) -> List<works.Piece> {
+  List.filled_by(9, k => :boulder(from.mix(to, F32(k) / 8), 0.6))
 }
 
-// Winter is clicked after so many steps.
-fn winter_at_once(built: Works, delay: Int = 0) -> World {
-  var world = World(:brook, built)
-  for _ in 0..delay { world.step() }
-  world.skip_to(:winter)
-  world
-}
-
-// Whether it's in the pool below one of Alder Brook's weirs, counted from the mouth.
-fn is_below(weir: Int, at: Vec2) -> Bool {
-  line = line_of(Reach.brook.example(), weir)
-  crest = works.finely_divided(line).min_by(it => (it.y - at.y).abs()) else panic("it's long")
-  works.wall_radius < crest.x - at.x < 3
-}
-
-// Steps on until the next try has been in the air for so many steps.
-fn until_in_air(edit world: World, edit seen: List<Sighting>, ticks: Int) {
-  earlier = seen.size
-  while seen.size == earlier {
-    expect world.seconds() < 60
-    watch_step(edit world, edit seen)
-  }
-
-  for _ in 0..ticks { watch_step(edit world, edit seen) }
-}
-
-test "in winter Alder Brook is open for 12 seconds, and then its fourth weir is tried" {
-  set_time_limit(5m)
-  var world = winter_at_once(Reach.brook.as_found(), delay: each(0, 12, 30))
-  expect watch(edit world, 12 * 60).is_empty()
-  seen = watch(edit world, 18 * 60)
-  expect seen.count(it => it.has_landed) >= 3
-  expect seen.all(it => it.note == thin and is_below(4, it.at))
-}
-
-test "with the second weir's notch removed too, that weir is tried and the fourth isn't" {
-  set_time_limit(5m)
-  var world = winter_at_once(Reach.brook.as_found(), delay: each(0, 12, 30))
-  world.rebuild(world.built.without_notch(weir: 2))
-  seen = watch(edit world, 30 * 60)
-  expect seen.count(it => it.has_landed) >= 3 and seen.all(it => is_below(2, it.at))
-  expect world.run.fish.any(fish => is_below(4, fish.at))
-}
-
-test "after Show me a try still comes down, no other begins, and those that waited leap the weir" {
-  set_time_limit(5m)
-  var world = winter_at_once(Reach.brook.as_found()), seen = List<Sighting>()
-  (nth, ticks) = each((1, 0), (1, 55), (3, 30))
-  for _ in 0..nth { until_in_air(edit world, edit seen, ticks) }
-  waiting = world.run.fish.filter(fish => is_below(4, fish.at)).map(fish => fish.length)
-  world.rebuild(Reach.brook.example())
-  var has_leaped = false
-  for tick in 0..20 * 60 {
-    watch_step(edit world, edit seen)
-    if tick >= 10 * 60 { continue }
-    if world.run.fish.any(fish => waiting.has(fish.length) and is_below(5, fish.at)) {
-      has_leaped = true
-    }
-  }
-
-  expect has_leaped and note_of(world) == "Open"
-  expect seen.size == nth and seen.all(it => it.has_landed)
-}
-
-test "no salmon tries in Raven Gorge's spring, where there's nowhere to rest" {
-  set_time_limit(5m)
-  var world = as_found(:gorge)
-  for _ in 0..30 * 60 {
-    expect watch(edit world, 1).is_empty() and note_of(world) == "Nowhere to rest"
+// The example, with a lane along one `side` that leads up from `x` to a wall.
+fn with_dead_end(reach: Reach, x: F32, side: F32) -> Works {
+  corner = midstream(reach, x + 4.4)
+  Works {
+    pieces: reach.example().pieces
+      + boulder_wall(midstream(reach, x), corner)
+      + boulder_wall(corner, midstream(reach, x + 4.4, aside: side * 5)),
   }
 }
 
-test "a year of Alder Brook's example has no try" {
-  set_time_limit(5m)
-  var world = World(:brook, Reach.brook.example())
-  expect watch(edit world, 7200).is_empty()
+test "salmon that were waiting up a dead end get home once the way past it is opened" {
+  set_time_limit(3m)
+  open = with_dead_end(:brook, 19, 1)
+  barrier = boulder_wall(midstream(:brook, 19), midstream(:brook, 19, aside: -5))
+  var world = World(:brook, Works { pieces: open.pieces + barrier })
+  run_for(edit world, 60)
+  expect world.run.home == 0 and world.run.fish.count(fish => fish.at.x > 20) > 10
+
+  // No two salmon are just the same length.
+  waiting = world.run.fish.map(fish => fish.length)
+  world.rebuild(open)
+  run_for(edit world, 90)
+  expect world.run.fish.count(fish => waiting.has(fish.length)) == 0
+  expect world.run.home >= waiting.size
 }
 
-test "a year of Alder Brook as it's found has tries, and the ledger and record that it had without" {
-  set_time_limit(5m)
-  var world = as_found(:brook)
-  seen = watch(edit world, 7200)
-  expect seen.count(it => it.tick > 5400) >= 3
-  expect Set.of(seen.map(it => "{it.length}")).size >= 3
-  expect Report.of(world, none).ledger.text()
-    == "1,153,923 L in − 883,906 L out = 270,017 L in the channel"
-  expect Season.all.map(it => world.record.of(it)) == [:passed, :failed, :passed, :failed]
-}
-
-test "a step that's too high is tried, and so is one whose pool is too shallow" {
-  set_time_limit(5m)
-  (reach, note) = each((Reach.mill, "Too high to leap"), (Reach.chute, "Pool too shallow"))
-  var world = as_found(reach)
-  expect watch(edit world, 30 * 60).any(it => it.note == note)
-}
-
-test "while spring is held, salmon try the step of a meter that the first and third weirs leave" {
-  set_time_limit(5m)
-  var world = spring_without(:brook, 1, 3), seen = List<Sighting>()
-  for _ in 0..3 {
-    for _ in 0..25 * 60 { watch_step(edit world, edit seen) }
-    world.skip_to(:spring)
+// Whether a salmon that's put in a cell spawns within five minutes, if the water stays as it is.
+fn gets_home(world: World, cell: Cell, edit rng: Rng) -> Bool {
+  var fish = Salmon(cell, edit rng)
+  for _ in 0..3000 {
+    fish.step(world.river, world.waters, Heaps(), Vec2.zero(), edit rng, 0.1)
+    if fish.activity is :spawning { return true }
   }
 
-  expect seen.count(it => it.has_landed and is_below(2, it.at)) >= 10
+  false
 }
 
-// A salmon's height at each step until it's down.
-fn flight(take world: World, take seen: List<Sighting>) -> List<F32> {
-  var heights = List<F32>()
-  while not seen[seen.size - 1].has_landed {
-    watch_step(edit world, edit seen)
-    heights.push(salmon_of(seen[seen.size - 1], world).height())
-  }
-
-  heights
-}
-
-test "a try goes as high as its pool allows, and ends the same whatever is built under it" {
-  set_time_limit(5m)
-  var world = winter_at_once(Reach.brook.as_found()), seen = List<Sighting>()
-  until_in_air(edit world, edit seen, 0)
-  (at, alone) = (seen[0].at, flight(world, seen))
-  expect (alone.max() else 0).is_near(F32(world.river.depth(grid.cell_at(at))) * 0.8, 0.005)
-  for pieces in [List<Piece>(), world.built.pieces + [:boulder(at, 1.2)]] {
-    var rebuilt = copy world
-    rebuilt.rebuild(Works { pieces })
-    expect flight(rebuilt, seen) == alone
-  }
-}
-
-test "a change just before a takeoff stops it, even one that leaves the step as it was" {
-  set_time_limit(5m)
-  var world = winter_at_once(Reach.brook.as_found()), seen = List<Sighting>(), before = copy world
-  while seen.is_empty() {
-    before = copy world
-    watch_step(edit world, edit seen)
-  }
-
-  before.rebuild(Works {
-    pieces: world.built.pieces + [:boulder(each(seen[0].at, vec2(8, 7)), 0.7)],
-  })
-
-  expect watch(edit before, 60).is_empty()
-}
-
-test "whatever is built and changed, and whenever, every try keeps its rules" {
+test "whatever is built, if the way is open then a salmon gets home from every pool in reach" {
   set_time_limit(10m)
   reach = each(Reach.all)
-  var rng = random.new(Int(reach)), world = World(reach, reach.example()), seen = List<Sighting>()
-  for _ in 0..45 {
-    // Taking a piece from the example often leaves a step.
-    example = reach.example()
-    built = if rng.chance(0.4) { example.without(rng.below(8)) } else { changed(world, edit rng) }
-    world.rebuild(built)
-    if rng.chance(0.3) { world.skip_to(Season.all[rng.below(4)]) }
-    for _ in 0..rng.below(900) { watch_step(edit world, edit seen) }
+  var rng = random.new(Int(reach)), tried = 0
+  for _ in 0..6 {
+    var built =
+      with_dead_end(reach, 6 + F32(rng.float()) * 20, if rng.chance(0.5) { 1 } else { -1 })
+    built.pieces.push(:weir([anywhere(edit rng), anywhere(edit rng)], 0.5 + F32(rng.float())))
+    var world = World(reach, built)
+    world.skip_to(Season.all[rng.below(4)])
+    run_for(edit world, 10)
+    found = world.survey else panic("it's running")
+    if found.climb.blockage is not none { continue }
+    for pool in found.pools.filter(it => it.is_reachable) {
+      expect gets_home(world, pool.heart, edit rng)
+      tried += 1
+    }
   }
 
-  expect seen.size >= 10
+  expect tried >= 10
+}
+
+test "when everything is torn out, the salmon are washed back down and none is left stranded" {
+  set_time_limit(2m)
+  var world = as_found(:brook)
+  world.rebuild(Works {})
+  run_for(edit world, 40)
+  expect world.run.fish.all(fish => fish.at.x < 14 or fish.at.x > 34)
+}
+
+test "in the year after Mill Bend is cleared, no salmon is out of the water for 15 seconds" {
+  set_time_limit(5m)
+  (found, example) = (Reach.mill.as_found(), Reach.mill.example())
+  (is_example, seconds) = each((false, 5), (false, 15), (true, 10), (true, 15))
+  var world = World(:mill, if is_example { example } else { found })
+  run_for(edit world, seconds)
+  world.rebuild(Works {})
+
+  // No two salmon are just the same length, so this is how many steps each has been out.
+  var steps_of = Map<Text, Int>()
+  for _ in 0..120 * 60 {
+    world.step()
+    for fish in world.run.fish {
+      edit steps = steps_of.get_or_insert("{fish.length}", 0)
+      steps = if world.waters.at(grid.cell_at(fish.at)).depth < 120 { steps + 1 } else { 0 }
+      expect steps < 15 * 60
+    }
+  }
 }

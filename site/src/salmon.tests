@@ -2,7 +2,7 @@
 import random
 import ./draw/fish { Body }
 import ./reaches { Reach }
-import ./staircases { changed }
+import ./staircases { as_found, changed }
 import ./works { Piece, Works }
 import ./world { World }
 
@@ -138,4 +138,22 @@ test "whatever is set beside a salmon, and whenever, none leaps from the water t
       tried += 1
     }
   }
+}
+
+test "each leap that's seen begins in a deep enough pool, and bodies stay in the water" {
+  set_time_limit(2m)
+  var world = as_found(:brook), leaps = 0
+  for _ in 0..3600 {
+    world.step()
+    for fish in world.run.fish {
+      water = world.waters.at(grid.cell_at(fish.at))
+      if fish.activity is :resting { expect water.depth > 0 }
+      if fish.activity is :leaping(rise) and fish.progress() == 0 {
+        leaps += 1
+        expect F32(water.depth) / 1000 >= rise
+      }
+    }
+  }
+
+  expect leaps > 60
 }
