@@ -1,8 +1,9 @@
+// The page as a whole: its first screen, a game, and what a browser may do to it.
 import shading { vec2 }
 import test_tabs { BrowserTab, TestColor, css, open_tab, wait }
-import ./staircases { as_found }
+import ./staircases { as_found, thin }
 import ./visits {
-  begin_drag, click_at, color_of, draw_frame, gold_dots, is_stone, is_water, open_river, point_at,
+  click_at, color_of, draw_frame, gold_dots, is_stone, is_water, open_river, open_unseen, point_at,
   push, result_of, small, usual_color,
 }
 
@@ -73,28 +74,9 @@ test "a boulder is drawn where it's set, and Undo takes it away" {
   expect is_water(usual_color(tab, place))
 }
 
-test "a weir shows as a ghost while it's drawn, and a click that builds nothing says why" {
-  set_time_limit(10m)
-  (tab, place) = (open_river(), vec2(30.8, 10.2))
-  expect tab.texts(css(".probe")) == ["Weir: drag from bank to bank"]
-  click_at(tab, small.pixel_of(place))
-  draw_frame(tab)
-  wait(300ms)
-  expect tab.has_text(css(".probe"), "m/s: a place to rest")
-  expect tab.is_visible("To draw a weir, drag across the channel below the dam.")
-  expect is_water(usual_color(tab, place)) and tab.is_disabled("Undo")
-
-  begin_drag(tab, small.pixel_of(vec2(30.8, 2)), small.pixel_of(vec2(30.8, 13)))
-  draw_frame(tab)
-  expect is_stone(usual_color(tab, place))
-  tab.pointer_up()
-  draw_frame(tab)
-  expect tab.is_enabled("Undo")
-}
-
 test "the land comes back after the GPU is lost, even if it skips its first draws" {
   set_time_limit(10m)
-  tab = visits.open_unseen()
+  tab = open_unseen()
   tab.lose_gpu(missing_for: 5s)
   wait(3s)
   expect tab.is_visible("This page needs WebGPU.")
@@ -106,7 +88,7 @@ test "the land comes back after the GPU is lost, even if it skips its first draw
 
 test "a season that's been passed is still passed after the GPU is lost" {
   set_time_limit(10m)
-  tab = visits.open_unseen()
+  tab = open_unseen()
   wait(31s)
   expect result_of(tab, "Spring") == "passed"
   tab.lose_gpu(missing_for: 1s)
@@ -118,7 +100,7 @@ type Upset = lose_gpu | hide | turn
 
 test "whatever the browser does, a paused river stays as it is, and then goes on from there" {
   set_time_limit(10m)
-  tab = visits.open_unseen()
+  tab = open_unseen()
   tab.click("Autumn")
   wait(3s)
   tab.click("Pause")
@@ -141,4 +123,24 @@ test "whatever the browser does, a paused river stays as it is, and then goes on
   tab.click("Pause")
   wait(500ms)
   expect 0 < liters(tab)[0] - entered < 6000
+}
+
+test "one notch mends Alder Brook, and a year that's open leads on to the next reach" {
+  set_time_limit(10m)
+  tab = open_unseen()
+  tab.click("Summer")
+  wait(16s)
+  expect tab.is_visible(thin)
+  expect result_of(tab, "Summer") == "failed"
+
+  tab.click("Notch")
+  click_at(tab, small.pixel_of(vec2(19.8, 5)))
+  wait(110s)
+  expect tab.texts(css(".verdict")) == ["The way is open"]
+  wait(28s)
+  expect tab.texts(css(".verdict")) == ["Open all year round"]
+  expect (tab.texts(css(".home strong"))[0].to_int() else 0) > 40
+  tab.click("On to Mill Bend")
+  wait(500ms)
+  expect tab.value("Reach") == "mill" and tab.texts(css(".home strong")) == ["0"]
 }

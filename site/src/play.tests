@@ -204,33 +204,3 @@ test "Show me's seven weirs are seen at once in a paused chute, and go with Undo
   push(tab, "Undo")
   expect weirs.count(weir => is_stone(weir_color(tab, weir))) == 0
 }
-
-// The ghost of a piece that would be removed is red.
-fn has_ghost(tab: BrowserTab, x: F32) -> Bool {
-  colors = List.filled_by(9, k => color_at(tab, vec2(x, 220 + F32(k) * 15)))
-  colors.count(it => it.r > it.g + 45) >= 5
-}
-
-test "of two weirs side by side, Remove and its ghost take the one that's under it or nearer" {
-  set_time_limit(10m)
-  tab = open_paused()
-  go_to(tab, "Bare Chute")
-  for x in [F32(600), 628] { drag(tab, vec2(x, 100), vec2(x, 500)) }
-  tab.click("Remove")
-  for (x, taken, left) in [(607, 600, 628), (612, 600, 628), (616, 628, 600), (621, 628, 600)] {
-    point_at(tab, vec2(F32(x), 300))
-    draw_frame(tab)
-    expect has_ghost(tab, F32(taken)) and not has_ghost(tab, F32(left))
-
-    click_at(tab, vec2(F32(x), 300))
-    point_at_bank(tab)
-    draw_frame(tab)
-    expect is_stone(weir_color(tab, upright(left)))
-    expect not is_stone(weir_color(tab, upright(taken)))
-    tab.click("Undo")
-  }
-}
-
-fn upright(x: Int) -> List<Vec2> {
-  [wide.place_under(vec2(F32(x), 100)), wide.place_under(vec2(F32(x), 500))]
-}

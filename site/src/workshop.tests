@@ -1,8 +1,8 @@
+// Building with the tools, and keeping the works and their Undo in the browser.
 import random
 import shading { vec2 }
 import test_tabs { BrowserTab, css, wait }
-import ./staircases { thin }
-import ./visits { click_at, drag, open_unseen, open_wide, remove_at, result_of, small }
+import ./visits { click_at, drag, open_unseen, open_wide, remove_at, small }
 import ./works { Piece }
 
 with test_tabs
@@ -375,39 +375,4 @@ test "a second finger doesn't disturb the first one's weir" {
   kept = json.decode<Saved>(tab.stored(:local, "works") else "")
   [:weir(line, _)] = kept.reaches["brook"].pieces else panic("there's one weir")
   expect line.size > 2 and line.all(point => point.x.is_near(20, 0.01))
-}
-
-test "one notch mends Alder Brook, and a year that's open leads on to the next reach" {
-  set_time_limit(10m)
-  tab = open_unseen()
-  tab.click("Summer")
-  wait(16s)
-  expect tab.is_visible(thin)
-  expect result_of(tab, "Summer") == "failed"
-
-  tab.click("Notch")
-  click_at(tab, small.pixel_of(vec2(19.8, 5)))
-  wait(110s)
-  expect tab.texts(css(".verdict")) == ["The way is open"]
-  wait(28s)
-  expect tab.texts(css(".verdict")) == ["Open all year round"]
-  expect (tab.texts(css(".home strong"))[0].to_int() else 0) > 40
-  tab.click("On to Mill Bend")
-  wait(500ms)
-  expect tab.value("Reach") == "mill" and tab.texts(css(".home strong")) == ["0"]
-}
-
-test "the news of an open year goes when the works change, in the last reach too" {
-  set_time_limit(10m)
-  tab = open_unseen()
-  tab.click("Pause")
-  tab.type("Reach", "Bare Chute")
-  tab.click("Show me")
-  tab.click("Pause")
-  news = "Bare Chute is open in all four seasons."
-  expect test_tabs.becomes_true(150s, () => tab.is_visible(news))
-  tab.click("Pause")
-  tab.press("ctrl+z")
-  wait(500ms)
-  expect tab.texts(css(".verdict")) == ["Not surveyed yet"] and not tab.is_visible(news)
 }

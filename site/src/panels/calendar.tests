@@ -1,6 +1,9 @@
+// The seasons on the page, their results, and the news of an open year.
 import shading { vec2 }
 import test_tabs { BrowserTab, css, wait }
-import ../visits { click_at, color_of, draw_frame, open_river, open_wide, record_of, result_of }
+import ../visits {
+  click_at, color_of, draw_frame, open_river, open_unseen, open_wide, record_of, result_of,
+}
 
 with test_tabs
 
@@ -136,4 +139,19 @@ test "a staircase that's built in a dry summer fails until its pools have filled
   expect record_of(tab) == ["untried", "failed", "failed", "passed"]
   wait(30s)
   expect record_of(tab) == ["passed", "failed", "failed", "passed"]
+}
+
+test "the news of an open year goes when the works change, in the last reach too" {
+  set_time_limit(10m)
+  tab = open_unseen()
+  tab.click("Pause")
+  tab.type("Reach", "Bare Chute")
+  tab.click("Show me")
+  tab.click("Pause")
+  news = "Bare Chute is open in all four seasons."
+  expect test_tabs.becomes_true(150s, () => tab.is_visible(news))
+  tab.click("Pause")
+  tab.press("ctrl+z")
+  wait(500ms)
+  expect tab.texts(css(".verdict")) == ["Not surveyed yet"] and not tab.is_visible(news)
 }

@@ -1,9 +1,12 @@
+// Where the panels lie, in windows of many sizes.
 import shading { vec2 }
 import test_tabs { BrowserTab, css, open_blank_tab, wait }
 import ../view { View }
 import ../visits { color_at, covers_building_site }
 
-test "on a phone the river runs up the screen, and the bars fit and leave it clear" with test_tabs {
+with test_tabs
+
+test "on a phone the river runs up the screen, and the bars fit and leave it clear" {
   set_time_limit(10m)
   tab = open_blank_tab()
   tab.add_gpu()
@@ -31,13 +34,13 @@ fn open_blocked(width: Int, height: Int) -> BrowserTab {
   tab
 }
 
-test "on a phone that's held sideways, the tools don't cover a blockage's note" with test_tabs {
+test "on a phone that's held sideways, the tools don't cover a blockage's note" {
   set_time_limit(10m)
   tab = open_blocked(740, 360)
   expect not tab.bounding_box(css(".callout")).overlaps(tab.bounding_box(css(".controls")))
 }
 
-test "the tally isn't cut off where the header is at its tightest" with test_tabs {
+test "the tally isn't cut off where the header is at its tightest" {
   set_time_limit(10m)
   tab = visits.open_unseen()
   for (width, height) in [(801, 560), (860, 520), (1081, 520), (1140, 650)] {
@@ -50,8 +53,7 @@ test "the tally isn't cut off where the header is at its tightest" with test_tab
   }
 }
 
-test "in windows of many sizes, either way up, no panel covers the channel or another"
-    with test_tabs {
+test "in windows of many sizes, either way up, no panel covers the channel or another" {
   set_time_limit(10m)
   (long, short) = each(
     (667, 375),
