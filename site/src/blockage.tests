@@ -113,7 +113,7 @@ test "where an example has lost two weirs, the flood's note gives the whole step
     each((Reach.brook, 1, 3), (Reach.brook, 2, 4), (Reach.brook, 4, 6), (Reach.chute, 1, 3))
   var world = spring_without(reach, lower, upper)
   for tick in 0..29 * 60 {
-    world.step()
+    world.advance()
     if tick >= 15 * 60 { expect marked_height(world) > 700 }
   }
 }
@@ -125,7 +125,7 @@ test "in the surge after all the works are swapped, the mark stays near the furt
   for built in [other.as_found(), Works {}, other.example(), reach.as_found()] {
     world.rebuild(built)
     for tick in 0..121 {
-      world.step()
+      world.advance()
       if tick % 10 != 0 { continue }
       mark = Survey.of(world.waters).climb.blockage else continue
       found = Search.from(world.waters, survey.mouth(world.waters))
@@ -181,7 +181,7 @@ test "whatever is built, a marked leap that ends near a weir's foot has got over
     with_dam = Works { pieces: reach.dam().pieces + built.pieces }
     var river = reach.flooded(built)
     for season in [Season.spring, :autumn] {
-      for _ in 0..600 { river.step(reach.inflow(season.wetness)) }
+      for _ in 0..600 { river.advance(reach.inflow(season.wetness)) }
       for step in Ascent.of(Soundings.of(river)).steps {
         if step is not :blockage(mark) or not mark.move.is_leap() { continue }
         end = mark.move.end(mark.cell) else panic("it lands somewhere")

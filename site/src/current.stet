@@ -3,8 +3,8 @@
 import ./grid { Cell, cell_count, cell_meters, columns }
 import ./water { Water }
 
-// The time that passes for the water in one step.
-pub const step_seconds = 0.04
+// The time that passes for the water in one tick.
+pub const water_seconds = 0.04
 
 const gravity = 9.81
 const bed_friction = 0.04
@@ -13,14 +13,14 @@ const top_speed = 5.0
 // Water that's thinner than this, in meters, clings to the stones.
 const film = 0.004
 
-// A wave in water deeper than this would cross more than a cell in a step, and grow without limit.
+// A wave in water deeper than this would cross more than a cell in a tick, and grow without limit.
 const deepest_wave = 2.2
 
-// Eddies too small for the grid share this much of a face's speed with each neighbor in a step.
+// Eddies too small for the grid share this much of a face's speed with each neighbor in a tick.
 const stirring = 0.012
 
-// The milliliters that cross a face in one step, for each square meter a second of `flow`.
-const milliliters_per_flow = cell_meters * step_seconds * 1e6
+// The milliliters that cross a face in one tick, for each square meter a second of `flow`.
+const milliliters_per_flow = cell_meters * water_seconds * 1e6
 
 // The faces between each cell and the one that's `stride` further on. `speed` is in meters a
 // second, and `flow` is that times the depth of the water that crossed.
@@ -39,7 +39,7 @@ pub fn Current.new() -> Current {
 }
 
 // `beds` and `depths` are in meters, for each cell.
-pub fn Current.step(edit self, edit water: Water, beds: [F64], depths: [F64]) {
+pub fn Current.advance(edit self, edit water: Water, beds: [F64], depths: [F64]) {
   // The current only moves water about. None enters or leaves by it.
   claim water.entered == old water.entered and water.left == old water.left
 
@@ -78,11 +78,11 @@ fn Faces.next_speeds(self, across: Faces, beds: [F64], depths: [F64]) -> List<F6
     head = max(near_head, far_head)
     if head < film { continue }
 
-    push = gravity * (near_head - far_head) / cell_meters * step_seconds
+    push = gravity * (near_head - far_head) / cell_meters * water_seconds
     speed = @traded_speed(near, across, (depths[near] + depths[far]) / 2) + push
     sideways = (across.speed[near] + across.speed[far - across.stride]) / 2
     drag = bed_friction * (speed * speed + sideways * sideways).sqrt() / head
-    speeds[near] = (speed / (1 + drag * step_seconds)).clamp(-top_speed, top_speed)
+    speeds[near] = (speed / (1 + drag * water_seconds)).clamp(-top_speed, top_speed)
   }
 
   speeds
@@ -105,9 +105,9 @@ fn Faces.traded_speed(self, face: Cell, across: Faces, depth: F64) -> F64 {
   momentum / (depth + from_behind + from_ahead + from_left + from_right)
 }
 
-// The depth of water that arrives in a step, given the sum of the two flows that bring it.
+// The depth of water that arrives in a tick, given the sum of the two flows that bring it.
 fn arriving(flows: F64, depth: F64) -> F64 {
-  max(flows, 0.0) * (step_seconds / cell_meters / 2) + depth * stirring
+  max(flows, 0.0) * (water_seconds / cell_meters / 2) + depth * stirring
 }
 
 fn Faces.carry(edit self, edit water: Water, take speeds: List<F64>, beds: [F64], depths: [F64]) {

@@ -12,11 +12,11 @@ pub type Foam { pub readonly cover: List<F32> } where cover.size == cell_count
 // The foam that a river has after flowing like this for a while.
 pub fn Foam.new(river: River, waters: Soundings) -> Foam {
   var foam = Foam { cover: List.filled(cell_count, 0) }
-  for _ in 0..30 { foam.step(river, waters, 0.1) }
+  for _ in 0..30 { foam.advance(river, waters, 0.1) }
   foam
 }
 
-pub fn Foam.step(edit self, river: River, waters: Soundings, seconds: F32) {
+pub fn Foam.advance(edit self, river: River, waters: Soundings, seconds: F32) {
   @cover = List.filled_by(cell_count, cell => {
     if waters.at(cell).depth < 3 { return 0 }
     drifted = @between(grid.center_of(cell) - river.velocity(cell) * seconds)

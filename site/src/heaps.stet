@@ -4,10 +4,10 @@
 import ./grid { Cell }
 
 // After a second, even a wall of the largest boulders has only a film left on it.
-const steps_to_run_off = 60
+const ticks_to_run_off = 60
 
 // `level` is in meters.
-data Heap { level: F64, steps_left: Int = steps_to_run_off }
+data Heap { level: F64, ticks_left: Int = ticks_to_run_off }
 
 pub type Heaps { cells: Map<Cell, Heap> }
 
@@ -18,9 +18,9 @@ pub fn Heaps.lift(edit self, cell: Cell, level: F64) {
   @cells[cell] = Heap { level: min(level, @level_before(cell) else level) }
 }
 
-pub fn Heaps.step(edit self) {
-  for _, edit heap in @cells { heap.steps_left -= 1 }
-  @cells.retain((_, heap) => heap.steps_left > 0)
+pub fn Heaps.advance(edit self) {
+  for _, edit heap in @cells { heap.ticks_left -= 1 }
+  @cells.retain((_, heap) => heap.ticks_left > 0)
 }
 
 pub fn Heaps.has(self, cell: Cell) -> Bool { @cells.has(cell) }

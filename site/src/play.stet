@@ -1,4 +1,4 @@
-// Steps the world 60 times a second, draws it on each frame, and reports on it to the page.
+// Advances the world 60 times a second, draws it on each frame, and reports on it to the page.
 import browser
 import gpu
 import graphics
@@ -64,7 +64,7 @@ task run_river {
     await scene.check_scenery()
     edit world = @kept_world else panic("it was made above")
 
-    // Steps are all the same length. A hidden tab gets no frames, so the gap is limited.
+    // Ticks are all the same length. A hidden tab gets no frames, so the gap is limited.
     seconds = min((now - last_frame) / 1000.0, longest_gap)
     last_frame = now
     world.set_paused(@pace == :paused)
@@ -74,7 +74,7 @@ task run_river {
     // A slow machine hurries less, so that its frames don't get longer and longer.
     unspent += min(seconds * @pace.times, longest_gap)
     while unspent >= tick_seconds {
-      world.step()
+      world.advance()
       unspent -= tick_seconds
     }
 

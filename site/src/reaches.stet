@@ -40,8 +40,8 @@ pub fn Reach.flooded(self, built: Works) -> River {
   claim identical(result.beds, @beds(built))
 
   var river = River(@valley(), @beds(built))
-  for _ in 0..300 { river.step(@flood * 1.6) }
-  for _ in 0..300 { river.step(@flood) }
+  for _ in 0..300 { river.advance(@flood * 1.6) }
+  for _ in 0..300 { river.advance(@flood) }
   river
 }
 

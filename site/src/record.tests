@@ -62,13 +62,13 @@ test "a year's record shows which seasons fail, and a change to the works wipes 
 test "the old works' survey doesn't count toward the new works' 20 seconds" {
   set_time_limit(2m)
   var world = as_found(:brook)
-  for _ in 0..15 { world.step() }
+  for _ in 0..15 { world.advance() }
   world.skip_to(:spring)
 
   // Spring has a little over 20 seconds to go. The first survey of the new works comes with the
-  // next step, or else after half a second.
+  // next tick, or else after half a second.
   (ticks, outcome) = each((599, Outcome.passed), (600, Outcome.untried))
-  while world.ticks < ticks { world.step() }
+  while world.ticks < ticks { world.advance() }
   world.rebuild(Reach.brook.example())
   run_for(edit world, 21)
   expect world.year.season == :summer and world.record.of(:spring) == outcome
@@ -82,7 +82,7 @@ test "the tail of a flood doesn't pass the summer, however often it's skipped to
     run_for(edit world, 10)
     expect world.survey?.climb.blockage is not none
     world.skip_to(:spring)
-    for _ in 0..90 { world.step() }
+    for _ in 0..90 { world.advance() }
   }
 
   expect world.record.of(:summer) == :untried

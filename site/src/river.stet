@@ -1,6 +1,6 @@
 // The river: water enters at the top, runs down over the bed, and leaves at the mouth.
 import shading { Vec2, vec2 }
-import ./current { Current, step_seconds }
+import ./current { Current, water_seconds }
 import ./grid { Cell, cell_count, columns, rows }
 import ./valley { Valley }
 import ./water { Water, milliliters_per_millimeter }
@@ -41,17 +41,17 @@ pub fn River.reshape(edit self, take beds: List<F64>) {
 }
 
 // `inflow` is in cubic meters a second.
-pub fn River.step(edit self, inflow: F64) {
+pub fn River.advance(edit self, inflow: F64) {
   claim identical(@beds, old @beds)
 
   // The ledger is never started afresh.
   claim @water.entered >= old @water.entered and @water.left >= old @water.left
 
-  share = inflow * step_seconds * 1e6 / F64(@inlet.size)
+  share = inflow * water_seconds * 1e6 / F64(@inlet.size)
   for cell in @inlet { @water.pour_in(cell, share.to_int_clamped(0, 1_000_000)) }
 
   depths = List.filled_by(cell_count, cell => @depth(cell))
-  @current.step(edit @water, @beds, depths)
+  @current.advance(edit @water, @beds, depths)
 
   // The lower river swells in a flood too.
   outside = @tailwater + inflow * 0.03

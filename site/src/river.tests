@@ -4,7 +4,7 @@ const brook = Valley { slope: 0.1, half_width: 3.6, meander: 1, seed: 1 }
 
 fn flowing(inflow: F64, seconds: Int) -> River {
   var river = River(brook, Works {}.beds(brook))
-  for _ in 0..seconds * 25 { river.step(inflow) }
+  for _ in 0..seconds * 25 { river.advance(inflow) }
   river
 }
 
@@ -24,7 +24,7 @@ test "once it has settled, as much leaves in a second as enters" {
   inflow = each(0.5, 7.0)
   var river = flowing(inflow, 90)
   (entered, left) = (river.water.entered, river.water.left)
-  for _ in 0..250 { river.step(inflow) }
+  for _ in 0..250 { river.advance(inflow) }
   expect F64(river.water.entered - entered).is_near(inflow * 1e7, inflow * 1e4)
   expect F64(river.water.left - left).is_near(inflow * 1e7, inflow * 2e5)
 }

@@ -19,12 +19,12 @@ const most_redds = 40
 pub const splash_seconds: F32 = 1.1
 
 // That's 2 seconds.
-const steps_between_tries = 120
+const ticks_between_tries = 120
 
 pub data Splash { at: Vec2, age: F32 = 0 }
 
 // A redd is the nest of eggs that a salmon leaves. `home` counts those that have spawned. `lull`
-// counts the steps since the last try began, or since there has been a step to try.
+// counts the ticks since the last try began, or since there has been a step to try.
 pub type Run {
   pub readonly fish: List<Salmon> = [],
   pub readonly home: Size = 0,
@@ -48,9 +48,9 @@ pub fn Run.new(found: Survey) -> Run {
   run
 }
 
-pub fn Run.step(edit self, river: River, waters: Soundings, heaps: Heaps, seconds: F32) {
+pub fn Run.advance(edit self, river: River, waters: Soundings, heaps: Heaps, seconds: F32) {
   proved require waters.are_true_of(river)
-  claim before Salmon.step(_, swum_in, _, lifted, _, _, _) {
+  claim before Salmon.advance(_, swum_in, _, lifted, _, _, _) {
     identical(swum_in, river) and identical(lifted, heaps)
   }
 
@@ -65,7 +65,7 @@ pub fn Run.step(edit self, river: River, waters: Soundings, heaps: Heaps, second
   places = @fish.map(fish => fish.at)
   for edit fish in @fish {
     (before, was_in_air) = (fish.activity, fish.is_in_air())
-    fish.step(river, waters, heaps, room_among(places, fish.at), edit @rng, seconds)
+    fish.advance(river, waters, heaps, room_among(places, fish.at), edit @rng, seconds)
     if fish.activity == before { continue }
     if was_in_air or fish.is_in_air() { @splashes.push(Splash { at: fish.at }) }
 
@@ -79,7 +79,7 @@ pub fn Run.step(edit self, river: River, waters: Soundings, heaps: Heaps, second
   if @redds.size > most_redds { @redds.remove_range(0, @redds.size - most_redds) }
 }
 
-// Once a step, this lets the salmon take turns at the place where the way is blocked.
+// Once a tick, this lets the salmon take turns at the place where the way is blocked.
 pub fn Run.take_turns(edit self, waters: Soundings, heaps: Heaps, blocked: Blockage?) {
   // It moves no salmon, and does nothing to a try that's in the air.
   claim @fish.size == old @fish.size and @home == old @home
@@ -87,7 +87,7 @@ pub fn Run.take_turns(edit self, waters: Soundings, heaps: Heaps, blocked: Block
     fish.is_placed_as((old @fish)[k]) and fish.keeps_try_of((old @fish)[k])
   }
 
-  // A try begins only at the marked step, alone, and 120 steps or more after the last.
+  // A try begins only at the marked step, alone, and 120 ticks or more after the last.
   claim @lull <= old @lull + 1
   claim every k, fish in @fish {
     if fish.has_tried_since((old @fish)[k]) {
@@ -106,7 +106,7 @@ pub fn Run.take_turns(edit self, waters: Soundings, heaps: Heaps, blocked: Block
   }
 
   @lull += 1
-  if @lull < steps_between_tries { return }
+  if @lull < ticks_between_tries { return }
   next = @fish.find_where(it => it.means_to_try) else return @call_next(waters, mark)
   if @fish[next].take_off(waters, heaps, mark) {
     @splashes.push(Splash { at: @fish[next].at })
@@ -116,7 +116,7 @@ pub fn Run.take_turns(edit self, waters: Soundings, heaps: Heaps, blocked: Block
 
 // The likeliest to go next is a salmon that's near the cross, but has room for a run at it.
 fn Run.call_next(edit self, waters: Soundings, mark: Blockage) {
-  // Finding its way takes a search, which is too slow for every step.
+  // Finding its way takes a search, which is too slow for every tick.
   if not @rng.chance(0.1) { return }
 
   var next: Size? = none, least = F32.infinity()

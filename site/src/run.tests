@@ -75,7 +75,7 @@ test "salmon that were waiting up a dead end get home once the way past it is op
 fn gets_home(world: World, cell: Cell, edit rng: Rng) -> Bool {
   var fish = Salmon(cell, edit rng)
   for _ in 0..3000 {
-    fish.step(world.river, world.waters, Heaps(), Vec2.zero(), edit rng, 0.1)
+    fish.advance(world.river, world.waters, Heaps(), Vec2.zero(), edit rng, 0.1)
     if fish.activity is :spawning { return true }
   }
 
@@ -120,14 +120,14 @@ test "in the year after Mill Bend is cleared, no salmon is out of the water for 
   run_for(edit world, seconds)
   world.rebuild(Works {})
 
-  // No two salmon are just the same length, so this is how many steps each has been out.
-  var steps_of = Map<Text, Int>()
+  // No two salmon are just the same length, so this is how many ticks each has been out.
+  var ticks_of = Map<Text, Int>()
   for _ in 0..120 * 60 {
-    world.step()
+    world.advance()
     for fish in world.run.fish {
-      edit steps = steps_of.get_or_insert("{fish.length}", 0)
-      steps = if world.waters.at(grid.cell_at(fish.at)).depth < 120 { steps + 1 } else { 0 }
-      expect steps < 15 * 60
+      edit ticks = ticks_of.get_or_insert("{fish.length}", 0)
+      ticks = if world.waters.at(grid.cell_at(fish.at)).depth < 120 { ticks + 1 } else { 0 }
+      expect ticks < 15 * 60
     }
   }
 }

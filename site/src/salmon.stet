@@ -76,7 +76,7 @@ pub fn Salmon.height(self) -> F32 {
 }
 
 // `room` is the way that it would rather be, to keep clear of its neighbors.
-pub fn Salmon.step(
+pub fn Salmon.advance(
   edit self,
   river: River,
   waters: Soundings,
@@ -85,7 +85,7 @@ pub fn Salmon.step(
   edit rng: Rng,
   seconds: F32,
 ) {
-  // Measurements that are even a step old won't do.
+  // Measurements that are even a tick old won't do.
   proved require waters.are_true_of(river)
 
   spec from = old @climber.stop.cell
@@ -136,7 +136,7 @@ pub fn Salmon.step(
     (@activity, @duration, @elapsed, @from) = (activity, duration, 0, @at)
   }
 
-  // None of a leap is done at its first step, so the body stays where it was.
+  // None of a leap is done at its first tick, so the body stays where it was.
   prove is_near_channel(grid.center_of(from))
   prove if @has_leaped_since(old self) { @progress() == 0 }
   prove if @has_leaped_since(old self) { @from == grid.center_of(from) }
@@ -257,7 +257,7 @@ fn Salmon.choose(edit self, waters: Soundings, heaps: Heaps, edit rng: Rng) -> (
   }
 
   // A leap waits for the body to catch up, and for any heap to run off. The run-up is so brief that
-  // the leap is judged afresh at each step.
+  // the leap is judged afresh at each tick.
   is_ready = @at == grid.center_of(@climber.stop.cell) and not heaps.has(@climber.stop.cell)
   if not is_ready and @climber.is_about_to_leap(waters) { return (:running_up, 0.01) }
 

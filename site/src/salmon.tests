@@ -9,7 +9,7 @@ import ./world { World }
 // Where the body is drawn, and how many millimeters it's going to rise.
 data Takeoff { at: Vec2, height: Int }
 
-// The leaps that began in the world's last step.
+// The leaps that began in the world's last tick.
 fn takeoffs(world: World) -> List<Takeoff> {
   world.run.fish.filter_map(it => match it.activity {
     :leaping(rise) if it.progress() == 0 => Takeoff {
@@ -31,7 +31,7 @@ test "for six minutes in each example, salmon leap only from deep water, and ple
     each((Reach.gorge, 105), (Reach.brook, 130), (Reach.mill, 130), (Reach.chute, 120))
   var world = World(reach, reach.example()), leaps = 0
   for _ in 0..6 * 60 * 60 {
-    world.step()
+    world.advance()
     for leap in takeoffs(world) {
       expect is_from_deep_water(leap, world)
       leaps += 1
@@ -51,7 +51,7 @@ test "whatever is built and changed, salmon leap only from deep water" {
     for _ in 0..45 {
       world.rebuild(if rng.chance(0.3) { reach.example() } else { changed(world, edit rng) })
       for _ in 0..rng.below(300) {
-        world.step()
+        world.advance()
         for leap in takeoffs(world) {
           expect is_from_deep_water(leap, world)
           leaps += 1
@@ -68,17 +68,17 @@ test "a salmon swims to its leap without a jump, and doesn't wait there" {
   reach = each(Reach.all)
   var world = World(reach, reach.example()), run_ups = 0
 
-  // No two salmon are just the same length, so this is how many steps each has been running up.
-  var steps_of = Map<Text, Int>()
+  // No two salmon are just the same length, so this is how many ticks each has been running up.
+  var ticks_of = Map<Text, Int>()
   for _ in 0..40 * 60 {
     earlier = copy world.run.fish
-    world.step()
+    world.advance()
     for now in world.run.fish {
       before = earlier.first_where(it => it.length == now.length) else continue
-      edit steps = steps_of.get_or_insert("{now.length}", 0)
-      steps = if now.activity is :running_up { steps + 1 } else { 0 }
-      expect steps < 60
-      if steps == 1 { run_ups += 1 }
+      edit ticks = ticks_of.get_or_insert("{now.length}", 0)
+      ticks = if now.activity is :running_up { ticks + 1 } else { 0 }
+      expect ticks < 60
+      if ticks == 1 { run_ups += 1 }
 
       // That's no faster than its burst of 3.5 m/s.
       if now.activity is :running_up or (now.activity is :leaping(_) and now.progress() == 0) {
@@ -90,13 +90,13 @@ test "a salmon swims to its leap without a jump, and doesn't wait there" {
   expect run_ups > 50
 }
 
-// Sets a piece, and gives the leaps that begin in the next `steps` from where it raised the bed.
-fn leaps_from_new_stone(take world: World, piece: Piece, steps: Int) -> List<Takeoff> {
+// Sets a piece, and gives the leaps that begin in the next `ticks` from where it raised the bed.
+fn leaps_from_new_stone(take world: World, piece: Piece, ticks: Int) -> List<Takeoff> {
   beds = copy world.river.beds
   world.rebuild(Works { pieces: world.built.pieces + [piece] })
   var leaps = List<Takeoff>()
-  for _ in 0..steps {
-    world.step()
+  for _ in 0..ticks {
+    world.advance()
     leaps.append(takeoffs(world))
   }
 
@@ -109,7 +109,7 @@ test "a salmon that's about to leap doesn't leap from a boulder that's set on it
   var world = World(:gorge, Reach.gorge.example()), tried = 0
   while tried < 30 {
     before = copy world
-    world.step()
+    world.advance()
     for leap in takeoffs(world) {
       boulder = Piece.boulder(leap.at + vec2(ahead, 0), radius)
       expect leaps_from_new_stone(before, boulder, 120).is_empty()
@@ -123,7 +123,7 @@ test "whatever is set beside a salmon, and whenever, none leaps from the water t
   reach = each(Reach.all)
   var rng = random.new(Int(reach)), world = World(reach, reach.example()), tried = 0
   while tried < 100 {
-    world.step()
+    world.advance()
     for it in world.run.fish {
       if it.activity is not :running_up or rng.chance(0.6) { continue }
       along = shading.direction(between(edit rng, -1.5, 1.5))
@@ -144,7 +144,7 @@ test "each leap that's seen begins in a deep enough pool, and bodies stay in the
   set_time_limit(2m)
   var world = as_found(:brook), leaps = 0
   for _ in 0..3600 {
-    world.step()
+    world.advance()
     for fish in world.run.fish {
       water = world.waters.at(grid.cell_at(fish.at))
       if fish.activity is :resting { expect water.depth > 0 }

@@ -24,7 +24,7 @@ pub type Year {
 
 pub fn Year.new() -> Year { Year {} }
 
-pub fn Year.step(edit self, seconds: F64) {
+pub fn Year.advance(edit self, seconds: F64) {
   @seconds += seconds
   if @seconds >= season_seconds { @skip_to(@season.next()) }
   @wetness += (@season.wetness - @wetness) * seconds * 0.6
@@ -38,10 +38,10 @@ pub fn Year.skip_to(edit self, season: Season) {
 
 test "the flood eases to a trickle in summer, and comes again after winter" {
   var year = Year()
-  for _ in 0..310 { year.step(0.1) }
+  for _ in 0..310 { year.advance(0.1) }
   expect year.season == :summer and 0.3 < year.wetness < 0.8
-  for _ in 0..100 { year.step(0.1) }
+  for _ in 0..100 { year.advance(0.1) }
   expect year.wetness < 0.01
-  for _ in 0..900 { year.step(0.1) }
+  for _ in 0..900 { year.advance(0.1) }
   expect year.season == :spring and year.wetness > 0.99
 }

@@ -7,7 +7,7 @@ test "the surface is always on the scale that the levels are proved for" {
   var river = reach.flooded(each(Works {}, reach.example()))
   for _ in 0..3 {
     expect every cell in 0..cell_count { 0 < river.level(cell) < 20 }
-    for _ in 0..300 { river.step(reach.trickle) }
+    for _ in 0..300 { river.advance(reach.trickle) }
   }
 }
 

@@ -26,7 +26,7 @@ pub fn notch_of(built: Works, weir: Int) -> Vec2 {
 pub fn as_found(reach: Reach) -> World { World(reach, reach.as_found()) }
 
 pub fn run_for(edit world: World, seconds: Int) {
-  for _ in 0..seconds * 60 { world.step() }
+  for _ in 0..seconds * 60 { world.advance() }
 }
 
 pub fn anywhere(edit rng: Rng) -> Vec2 {
@@ -51,7 +51,7 @@ pub fn changed(world: World, edit rng: Rng) -> Works {
 // What stops the salmon once the river has settled from its flood to a season's flow.
 pub fn settled_mark(reach: Reach, built: Works, season: Season) -> Blockage? {
   var river = reach.flooded(built)
-  for _ in 0..1500 { river.step(reach.inflow(season.wetness)) }
+  for _ in 0..1500 { river.advance(reach.inflow(season.wetness)) }
   Survey.of(Soundings.of(river)).climb.blockage
 }
 

@@ -41,7 +41,7 @@ export fn forecast_for(reach: Reach, built: Works) -> Forecast {
   claim every it in result.outlooks { (it.outcome == :passed) == (it.ascent.blockages() == 0) }
 
   var trial = Trial(reach, built)
-  while trial.year.previous != :winter { trial.step() }
+  while trial.year.previous != :winter { trial.advance() }
   Forecast { reach, built, outlooks: Season.all.map(season => trial.outlook(season)) }
 }
 
@@ -50,9 +50,9 @@ fn Trial.new(reach: Reach, built: Works) -> Trial {
   Trial { reach, is_open: is_way_open(Soundings.of(river)), river }
 }
 
-fn Trial.step(edit self) {
+fn Trial.advance(edit self) {
   @ticks += 1
-  @river.step(@reach.inflow(@year.wetness))
+  @river.advance(@reach.inflow(@year.wetness))
   if @ticks % ticks_between_surveys == 0 {
     waters = Soundings.of(@river)
     @is_open = is_way_open(waters)

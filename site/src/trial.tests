@@ -74,7 +74,7 @@ test "each example passes all four seasons, with no blockages" {
 fn watched(reach: Reach, built: Works) -> Forecast {
   var real = World(reach, built), seen = List<(Season, Bool, Soundings)>()
   for tick in 1..=120 * 60 + 10 {
-    real.step()
+    real.advance()
     if tick % 30 != 0 { continue }
     seen.push((real.year.season, real.survey?.climb.blockage is none, real.waters))
   }

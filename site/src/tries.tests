@@ -62,16 +62,16 @@ test "only a salmon in the pool below the step has a way to try it, which ends n
 // No two salmon are just the same length. `note` is what the river's note said at the takeoff.
 data Sighting { tick: Int, length: F32, at: Vec2, note: Text, has_landed: Bool = false }
 
-const steps: List<Text> = [thin, "Too high to leap", "Pool too shallow"]
+const notes_at_steps: List<Text> = [thin, "Too high to leap", "Pool too shallow"]
 
 fn note_of(world: World) -> Text {
   if world.verdict() is none { return "Not surveyed yet" }
   (world.survey?.climb.blockage).map(mark => words.advice_on(mark.reason).fault) else "Open"
 }
 
-// Takes one step, and checks what has to be true of every try.
-fn watch_step(edit world: World, edit seen: List<Sighting>) {
-  world.step()
+// Goes on by a tick, and checks what has to be true of every try.
+fn watch_tick(edit world: World, edit seen: List<Sighting>) {
+  world.advance()
   for edit it in seen {
     if it.has_landed { continue }
     fish = salmon_of(it, world)
@@ -84,7 +84,7 @@ fn watch_step(edit world: World, edit seen: List<Sighting>) {
 
   for fish in world.run.fish {
     if fish.activity is not :trying(_) or fish.progress() > 0 { continue }
-    expect steps.has(note_of(world)) and seen.all(it => world.ticks - it.tick >= 120)
+    expect notes_at_steps.has(note_of(world)) and seen.all(it => world.ticks - it.tick >= 120)
     cross = grid.center_of((world.survey?.climb.blockage else panic("it has a note")).cell)
     expect (fish.at - cross).length() < 2.5
     for meters in [F32(0), 0.45, 0.85] {
@@ -117,14 +117,14 @@ fn salmon_of(it: Sighting, world: World) -> Salmon {
 
 fn watch(edit world: World, ticks: Int) -> List<Sighting> {
   var seen = List<Sighting>()
-  for _ in 0..ticks { watch_step(edit world, edit seen) }
+  for _ in 0..ticks { watch_tick(edit world, edit seen) }
   seen
 }
 
-// Winter is clicked after so many steps.
+// Winter is clicked after so many ticks.
 fn winter_at_once(built: Works, delay: Int = 0) -> World {
   var world = World(:brook, built)
-  for _ in 0..delay { world.step() }
+  for _ in 0..delay { world.advance() }
   world.skip_to(:winter)
   world
 }
@@ -136,15 +136,15 @@ fn is_below(weir: Int, at: Vec2) -> Bool {
   works.wall_radius < crest.x - at.x < 3
 }
 
-// Steps on until the next try has been in the air for so many steps.
+// Goes on until the next try has been in the air for so many ticks.
 fn until_in_air(edit world: World, edit seen: List<Sighting>, ticks: Int) {
   earlier = seen.size
   while seen.size == earlier {
     expect world.seconds() < 60
-    watch_step(edit world, edit seen)
+    watch_tick(edit world, edit seen)
   }
 
-  for _ in 0..ticks { watch_step(edit world, edit seen) }
+  for _ in 0..ticks { watch_tick(edit world, edit seen) }
 }
 
 test "in winter Alder Brook is open for 12 seconds, and then its fourth weir is tried" {
@@ -174,7 +174,7 @@ test "after Show me a try still comes down, no other begins, and those that wait
   world.rebuild(Reach.brook.example())
   var has_leaped = false
   for tick in 0..20 * 60 {
-    watch_step(edit world, edit seen)
+    watch_tick(edit world, edit seen)
     if tick >= 10 * 60 { continue }
     if world.run.fish.any(fish => waiting.has(fish.length) and is_below(5, fish.at)) {
       has_leaped = true
@@ -221,18 +221,18 @@ test "while spring is held, salmon try the step of a meter that the first and th
   set_time_limit(5m)
   var world = spring_without(:brook, 1, 3), seen = List<Sighting>()
   for _ in 0..3 {
-    for _ in 0..25 * 60 { watch_step(edit world, edit seen) }
+    for _ in 0..25 * 60 { watch_tick(edit world, edit seen) }
     world.skip_to(:spring)
   }
 
   expect seen.count(it => it.has_landed and is_below(2, it.at)) >= 10
 }
 
-// A salmon's height at each step until it's down.
+// A salmon's height at each tick until it's down.
 fn flight(take world: World, take seen: List<Sighting>) -> List<F32> {
   var heights = List<F32>()
   while not seen[seen.size - 1].has_landed {
-    watch_step(edit world, edit seen)
+    watch_tick(edit world, edit seen)
     heights.push(salmon_of(seen[seen.size - 1], world).height())
   }
 
@@ -257,7 +257,7 @@ test "a change just before a takeoff stops it, even one that leaves the step as 
   var world = winter_at_once(Reach.brook.as_found()), seen = List<Sighting>(), before = copy world
   while seen.is_empty() {
     before = copy world
-    watch_step(edit world, edit seen)
+    watch_tick(edit world, edit seen)
   }
 
   before.rebuild(Works {
@@ -277,7 +277,7 @@ test "whatever is built and changed, and whenever, every try keeps its rules" {
     built = if rng.chance(0.4) { example.without(rng.below(8)) } else { changed(world, edit rng) }
     world.rebuild(built)
     if rng.chance(0.3) { world.skip_to(Season.all[rng.below(4)]) }
-    for _ in 0..rng.below(900) { watch_step(edit world, edit seen) }
+    for _ in 0..rng.below(900) { watch_tick(edit world, edit seen) }
   }
 
   expect seen.size >= 10

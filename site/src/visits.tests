@@ -167,6 +167,6 @@ pub fn catch_up(edit twin: World, tab: BrowserTab) {
   ledger = tab.texts(css(".ledger"))[0]
   while Report.of(twin, none).ledger.text() != ledger {
     expect twin.seconds() < 29
-    twin.step()
+    twin.advance()
   }
 }

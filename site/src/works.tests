@@ -7,7 +7,7 @@ fn midstream(x: F32, aside: F32 = 0.0) -> Vec2 { vec2(x, brook.middle(20) + asid
 
 fn flowing(works: Works, inflow: F64) -> River {
   var river = River(brook, works.beds(brook))
-  for _ in 0..2000 { river.step(inflow) }
+  for _ in 0..2000 { river.advance(inflow) }
   river
 }
 

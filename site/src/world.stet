@@ -11,7 +11,7 @@ import ./soundings { Soundings }
 import ./survey { Survey }
 import ./works { Works }
 
-// The time that passes for the viewer in one step. The water runs a little faster than life, so
+// The time that passes for the viewer in one tick. The water runs a little faster than life, so
 // that a new pool fills while someone is still watching.
 pub const tick_seconds = 1.0 / 60.0
 pub const ticks_between_surveys = 30
@@ -105,7 +105,7 @@ pub fn World.rebuild(edit self, take built: Works) {
   claim identical(@river.water, old @river.water)
   claim identical(@year, old @year) and identical(@run, old @run)
 
-  // The soundings are from the last step, so they hold however many changes a pause has seen.
+  // The soundings are from the last tick, so they hold however many changes a pause has seen.
   beds = @reach.beds(built)
   for cell, bed in beds {
     if bed > @river.beds[cell] { @heaps.lift(cell, F64(@waters.at(cell).level) / 1000) }
@@ -124,12 +124,12 @@ pub fn World.skip_to(edit self, season: Season) {
   @record.begin_season()
 }
 
-pub fn World.step(edit self) {
+pub fn World.advance(edit self) {
   require not @is_paused
 
-  // The salmon move once, in the river as this step leaves it.
-  claim Run.step.calls.size == 1
-  claim every Run.step(_, swum_in, _, lifted, _) returned _ {
+  // The salmon move once, in the river as this tick leaves it.
+  claim Run.advance.calls.size == 1
+  claim every Run.advance(_, swum_in, _, lifted, _) returned _ {
     identical(swum_in, @river) and identical(lifted, @heaps)
   }
 
@@ -180,11 +180,11 @@ pub fn World.step(edit self) {
     and @river.water.left >= old @river.water.left
 
   @ticks += 1
-  @river.step(@inflow())
-  @heaps.step()
+  @river.advance(@inflow())
+  @heaps.advance()
   @waters = Soundings.of(@river)
-  @run.step(@river, @waters, @heaps, F32(tick_seconds))
-  if @ticks % 4 == 1 { @foam.step(@river, @waters, F32(tick_seconds * 4)) }
+  @run.advance(@river, @waters, @heaps, F32(tick_seconds))
+  if @ticks % 4 == 1 { @foam.advance(@river, @waters, F32(tick_seconds * 4)) }
   if @ticks % ticks_between_surveys == 0 {
     (@survey, @surveyed, @is_survey_old) = (Survey.of(@waters), proof_only(@river), false)
   }
@@ -209,7 +209,7 @@ pub fn pass_tick(edit year: Year, edit kept: Record, verdict: Bool?) {
     }
   }
 
-  year.step(tick_seconds)
+  year.advance(tick_seconds)
   if year.has_just_turned() { return kept.end_season(year.previous) }
 
   // A season isn't blamed for a blockage that's left over from the one before.

@@ -20,12 +20,12 @@ test "a year of each example brings just so many salmon home, and so much water 
 test "whenever it was paused for a change, the river is surveyed within half a second of resuming" {
   set_time_limit(2m)
   var world = as_found(:brook)
-  for _ in 0..each(0, 1, 29) { world.step() }
+  for _ in 0..each(0, 1, 29) { world.advance() }
   world.set_paused(true)
   world.rebuild(Works {})
   world.set_paused(false)
   expect world.survey is none
-  for _ in 0..30 { world.step() }
+  for _ in 0..30 { world.advance() }
   expect world.survey is not none
 }
 
@@ -76,7 +76,7 @@ test "a pause that catches water running off new stones shows none of it above w
     run_for(edit world, 1)
     stood = copy world.river
     world.rebuild(changed(world, edit rng))
-    for _ in 0..rng.below(45) { world.step() }
+    for _ in 0..rng.below(45) { world.advance() }
     for cell in 0..grid.cell_count {
       expect world.shown_level(cell) == world.river.level(cell)
       expect world.shown_depth(cell) == world.river.depth(cell)

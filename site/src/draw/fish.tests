@@ -8,7 +8,7 @@ import ../grid
 
 with test_tabs
 
-// Winter is clicked in a pause, so that a twin can begin it at the same step.
+// Winter is clicked in a pause, so that a twin can begin it at the same tick.
 fn winter_with_twin() -> (BrowserTab, World) {
   tab = open_wide()
   var twin = as_found(:brook)
@@ -30,7 +30,7 @@ fn trying(world: World) -> Salmon? { world.run.fish.first_where(it => it.activit
 // How long it will be until a try is near the top of its jump.
 fn time_to_try(take world: World) -> Duration {
   start = world.ticks
-  while (trying(world)?.progress() else 0) < 0.5 { world.step() }
+  while (trying(world)?.progress() else 0) < 0.5 { world.advance() }
   Duration.from_ms((world.ticks - start) * 1000 / 60)
 }
 
@@ -109,12 +109,12 @@ test "a try is drawn going out toward the step and back, with no jump" {
   set_time_limit(2m)
   var world = as_found(:brook)
   world.skip_to(:winter)
-  while trying(world) is none { world.step() }
+  while trying(world) is none { world.advance() }
   start = (trying(world) else panic("it has begun")).at
   var places = List<Vec2>()
   while trying(world) is some(fish) {
     places.push(Body.of(fish).at)
-    world.step()
+    world.advance()
   }
 
   places.push(start)

@@ -26,7 +26,7 @@ pub fn Flecks.new() -> Flecks {
 
 fn somewhere(seed: Vec2) -> Vec2 { scatter(seed) * vec2(grid.length, grid.breadth) }
 
-pub fn Flecks.step(edit self, water: Surface, seconds: F32, time: F32) {
+pub fn Flecks.advance(edit self, water: Surface, seconds: F32, time: F32) {
   @all.each((_, edit fleck) => {
     fleck.velocity = water.at(fleck.at).velocity
     fleck.at += fleck.velocity * seconds

@@ -43,7 +43,7 @@ pub fn Scene.check_scenery(edit self) {
 // `seconds` have passed since the last frame, and the world has gone `pace` times as fast.
 pub fn Scene.follow(edit self, world: World, seconds: F32, pace: F32) {
   @water.update(world)
-  @drifting.step(@water, seconds * pace, clock_of(world))
+  @drifting.advance(@water, seconds * pace, clock_of(world))
   @guide.follow(world.survey, seconds, world.is_paused)
 }
 

@@ -1,5 +1,5 @@
 // A trial begins as a reach does when it's opened, and keeps pace with it for as long as both run.
-// So it has the same water and the same record after any number of steps. Nothing calls these.
+// So it has the same water and the same record after any number of ticks. Nothing calls these.
 part of trial
 
 spec fn Trial.mirrors(self, real: World) -> Bool {
@@ -23,7 +23,7 @@ pub fn keeps_pace_with_the_river(take tried: Trial, take real: World) -> ProofOn
   proved require tried.mirrors(real)
   claim result
 
-  tried.step()
-  real.step()
+  tried.advance()
+  real.advance()
   proof_only(tried.mirrors(real))
 }
