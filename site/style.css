@@ -74,11 +74,11 @@ h1 { margin: 0; font-size: 1.25rem; font-weight: 600; line-height: 1.3; white-sp
 .forecast [role=tabpanel] { min-height: 3rem; margin: 0; padding: 0; overflow: auto; }
 .forecast ::-webkit-scrollbar { width: 6px; }
 .forecast ::-webkit-scrollbar-thumb { border-radius: 3px; background: rgb(255 255 255 / 0.5); }
-.steps { display: flex; flex-direction: column; gap: 0.2rem; margin: 0; padding: 0 0 1px; list-style: none; }
-.steps li { display: flex; align-items: start; gap: 0.3rem; margin: 0; padding-inline: 0.15rem; }
-.steps .blockage { border-radius: 0.4rem; background: rgb(139 61 240 / 0.3); }
-.steps b { font-weight: 600; white-space: nowrap; }
-.steps em { font-style: normal; color: var(--gold); }
+.waypoints { display: flex; flex-direction: column; gap: 0.2rem; margin: 0; padding: 0 0 1px; list-style: none; }
+.waypoints li { display: flex; align-items: start; gap: 0.3rem; margin: 0; padding-inline: 0.15rem; }
+.waypoints .blockage { border-radius: 0.4rem; background: rgb(139 61 240 / 0.3); }
+.waypoints b { font-weight: 600; white-space: nowrap; }
+.waypoints em { font-style: normal; color: var(--gold); }
 .unjudged { font-style: italic; }
 
 /* The river's own marks are round, and gold or red. */
@@ -90,15 +90,15 @@ h1 { margin: 0; font-size: 1.25rem; font-weight: 600; line-height: 1.3; white-sp
 .flags .numeral { position: absolute; z-index: 1; min-width: 18px; height: 18px; translate: -50% -50%; outline: 1px solid #0b2f52; }
 .flags .blockage .numeral { min-width: 24px; height: 24px; font-size: 0.95rem; }
 
-/* Along the bank, the steps run from left to right as the river's do. */
+/* Along the bank, the waypoints run from left to right as the river's do. */
 .forecast.strip { --above: 4.35rem; place-self: end stretch; grid-template: auto minmax(0, 1fr) / auto minmax(0, 1fr); margin-inline: 0.6rem; padding: 0.25rem 0.6rem; font-size: 0.72rem; line-height: 1.2; }
 .strip [role=tablist] { grid-row: 2; grid-template-columns: repeat(4, auto); align-self: start; }
 .strip [role=tab] { min-width: 4.8rem; padding-inline: 0.3rem; white-space: nowrap; }
 .strip [role=tabpanel] { grid-area: 1 / 2 / 3; }
-.strip .steps { flex-flow: row wrap; }
-.strip .steps li { flex: 1 1 6.5em; max-width: 10em; }
+.strip .waypoints { flex-flow: row wrap; }
+.strip .waypoints li { flex: 1 1 6.5em; max-width: 10em; }
 /* At its narrowest a blockage takes five lines, which have to fit the lowest strip. */
-.strip .steps .blockage { flex: 4 1 17.5em; max-width: 29em; line-height: 1.1; }
+.strip .waypoints .blockage { flex: 4 1 17.5em; max-width: 29em; line-height: 1.1; }
 
 @media (min-width: 1500px) and (min-height: 860px) {
   .forecast.strip, .strip [role=tab] { font-size: 0.85rem; }

@@ -10,7 +10,7 @@ import ./grid
 import ./hotkeys
 import ./panels/calendar { Clock, Seasons }
 import ./panels/findings { Callout, Hanger, Readings, Status }
-import ./panels/outlook { Numbers, Outlooks }
+import ./panels/outlook { Flags, ForecastPanel }
 import ./panels/title { Title }
 import ./panels/toolbar { Edits, Tools, WeirHeight }
 import ./play
@@ -57,10 +57,10 @@ view Page() {
     if play.report is some(report) {
       thread = (report.findings?.blockage).map(it => play.view.thread_from(grid.center_of(it.cell)))
 
-      // The thread comes first, so that it passes behind the numbers when it glides to a new place.
+      // The thread comes first, so that it passes behind the flags when it glides to a new place.
       if thread is some(it) { <Hanger thread={it}/> }
       if forecaster.is_open and forecaster.current is some(found) {
-        <Numbers found={found} thread={thread}/>
+        <Flags found={found} thread={thread}/>
       }
       <header>
         <Title/>
@@ -68,7 +68,7 @@ view Page() {
         <Status report={report}/>
       </header>
       if report.findings?.blockage is some(mark) { <Callout mark={mark}/> }
-      if forecaster.is_open { <Outlooks/> }
+      if forecaster.is_open { <ForecastPanel/> }
       <footer>
         <div class="controls"><Tools/><WeirHeight/><Edits/><Clock/></div>
         <Readings report={report}/>

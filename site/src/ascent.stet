@@ -12,24 +12,25 @@ import ./survey { Climb, Survey, is_true_of, stops_all }
 // `height` is what the leap has to clear, and `depth` is the water in the cell that it's made from.
 pub data Leap { cell: Cell, move: Move, height: Millimeters, depth: Millimeters }
 
-pub type Step = leap(Leap) | blockage(Blockage)
+// One line of the forecast, which also has a number at its place on the river.
+pub type Waypoint = leap(Leap) | blockage(Blockage)
 
 // It ends at a blockage if there was no pool to go on from.
-pub data Ascent { steps: List<Step>, is_past_dam: Bool }
+pub data Ascent { waypoints: List<Waypoint>, is_past_dam: Bool }
 
 pub fn Ascent.of(waters: Soundings) -> Ascent {
-  claim every step in result.steps { step.is_true_of(waters) }
+  claim every waypoint in result.waypoints { waypoint.is_true_of(waters) }
 
   // It lists a blockage just when the survey finds one.
   claim (result.blockages() == 0) == (Survey.of(waters).climb.blockage is none)
 
-  var ascent = Ascent { steps: [], is_past_dam: false }
+  var ascent = Ascent { waypoints: [], is_past_dam: false }
   climbs = climbs_in(waters)
   for done, climb in climbs {
     invariant (ascent.blockages() == 0) == (done == 0 or climbs[0].blockage is none)
 
-    ascent.steps.append(leaps_of(climb.stops, waters))
-    if climb.blockage is some(mark) { ascent.steps.push(:blockage(mark)) }
+    ascent.waypoints.append(leaps_of(climb.stops, waters))
+    if climb.blockage is some(mark) { ascent.waypoints.push(:blockage(mark)) }
     ascent.is_past_dam = climb.blockage is none
   }
 
@@ -37,18 +38,18 @@ pub fn Ascent.of(waters: Soundings) -> Ascent {
 }
 
 // Where the salmon is when it leaps, or is refused.
-pub fn Step.cell(self) -> Cell {
+pub fn Waypoint.cell(self) -> Cell {
   match self {
     :leap(leap) => leap.cell
     :blockage(mark) => mark.cell
   }
 }
 
-pub fn Ascent.blockages(self) -> Int { @steps.count(step => step is :blockage(_)) }
+pub fn Ascent.blockages(self) -> Int { @waypoints.count(waypoint => waypoint is :blockage(_)) }
 
 // A salmon may make a leap, and its figures are the water's own. A blockage ends a route that a
 // salmon could take, and there it's refused for the reason that's given.
-pub spec fn Step.is_true_of(self, waters: Soundings) -> Bool {
+pub spec fn Waypoint.is_true_of(self, waters: Soundings) -> Bool {
   match self {
     :leap(leap) => leap.is_true_of(waters)
     :blockage(mark) => any climb: Climb { climb.blockage == mark and is_fair(climb, waters) }
@@ -69,11 +70,11 @@ spec fn Leap.is_true_of(self, waters: Soundings) -> Bool {
     and @depth == waters.at(@cell).depth
 }
 
-fn leaps_of(stops: [Stop], waters: Soundings) -> List<Step> {
+fn leaps_of(stops: [Stop], waters: Soundings) -> List<Waypoint> {
   proved require is_route(waters, stops)
-  claim every step in result { step is :leap(leap) and leap.is_true_of(waters) }
+  claim every waypoint in result { waypoint is :leap(leap) and leap.is_true_of(waters) }
 
-  var leaps = List<Step>()
+  var leaps = List<Waypoint>()
   for k in 1..stops.size {
     (cell, move) = (stops[k - 1].cell, stops[k].move)
     if not move.is_leap() { continue }

@@ -10,7 +10,7 @@ fn riffle_at(level: Int) -> Stretch { Stretch { columns: 10, depth: 60, level } 
 // Each leap's height and depth, and each blockage's column and reason.
 fn outline(waters: Soundings) -> List<Text> {
   ascent = Ascent.of(waters)
-  lines = ascent.steps.map(step => match step {
+  lines = ascent.waypoints.map(waypoint => match waypoint {
     :leap(leap) => "{leap.height} from {leap.depth}"
     :blockage(mark) => "{grid.column_of(mark.cell)}: {words.advice_on(mark.reason).fault}"
   })
@@ -18,7 +18,7 @@ fn outline(waters: Soundings) -> List<Text> {
   if ascent.is_past_dam { lines } else { lines + ["unjudged"] }
 }
 
-test "level water has no steps, and a dry channel is blocked at its mouth" {
+test "level water has no waypoints, and a dry channel is blocked at its mouth" {
   expect outline(flume([pool_at(2000)])) == []
   expect outline(flume([riffle_at(2000)])) == ["0: Too shallow to swim", "unjudged"]
 }
@@ -84,10 +84,10 @@ test "a salmon that's carried past a rapid is rested" {
 }
 
 test "in any channel, the list begins as the survey does, and ends past the dam or at a blockage" (
-  steps: List<(u8, u8, u8)>,
+  drawn: List<(u8, u8, u8)>,
 ) {
   var stretches: List<Stretch> = [pool_at(2000)], level = 2000
-  for (depth, rise, speed) in steps {
+  for (depth, rise, speed) in drawn {
     level = (level + (Int(rise) - 60) * 5).clamp(0, 900_000)
     stretches.push(Stretch { columns: 6, depth: Int(depth) * 6, level, speed: Int(speed) * 4 })
   }
@@ -95,7 +95,7 @@ test "in any channel, the list begins as the survey does, and ends past the dam 
   waters = flume(stretches)
   (ascent, climb) = (Ascent.of(waters), Survey.of(waters).climb)
   leaps = climb.stops.count(stop => stop.move.is_leap())
-  expect ascent.steps[..leaps].all(step => step is :leap(_))
-  expect ascent.steps.get(leaps) == climb.blockage.map(mark => Step.blockage(mark))
-  expect ascent.is_past_dam or ascent.steps.last() is some(:blockage(_))
+  expect ascent.waypoints[..leaps].all(waypoint => waypoint is :leap(_))
+  expect ascent.waypoints.get(leaps) == climb.blockage.map(mark => Waypoint.blockage(mark))
+  expect ascent.is_past_dam or ascent.waypoints.last() is some(:blockage(_))
 }

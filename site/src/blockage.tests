@@ -182,8 +182,8 @@ test "whatever is built, a marked leap that ends near a weir's foot has got over
     var river = reach.flooded(built)
     for season in [Season.spring, :autumn] {
       for _ in 0..600 { river.advance(reach.inflow(season.wetness)) }
-      for step in Ascent.of(Soundings.of(river)).steps {
-        if step is not :blockage(mark) or not mark.move.is_leap() { continue }
+      for waypoint in Ascent.of(Soundings.of(river)).waypoints {
+        if waypoint is not :blockage(mark) or not mark.move.is_leap() { continue }
         end = mark.move.end(mark.cell) else panic("it lands somewhere")
         (from, to) = (meters_below_weirs(with_dam, mark.cell), meters_below_weirs(with_dam, end))
         gets_over = any k in 0..to.size { from[k] > -2 * works.wall_radius and to[k] < 0 }

@@ -22,9 +22,9 @@ pub fn flags_at(cells: [Cell], view: View, thread: Thread?) -> List<Flag> {
     // A pole leans across the river toward its middle, away from the panels.
     foot = view.pixel_of(place)
     meter = view.pixel_of(place + vec2(0, if place.y < grid.breadth / 2 { 1 } else { -1 })) - foot
-    step = meter.normalize_or_zero() * spacing / 2
-    var top = foot + meter / 2 + step
-    while flags.any(other => are_crowded(other.top, clear_of(thread, top))) { top += step }
+    stretch = meter.normalize_or_zero() * spacing / 2
+    var top = foot + meter / 2 + stretch
+    while flags.any(other => are_crowded(other.top, clear_of(thread, top))) { top += stretch }
     flags.push(Flag { foot, top: clear_of(thread, top) })
   }
 

@@ -1,4 +1,4 @@
-// How each season would go for some works, and the steps that a salmon would meet in it.
+// How each season would go for some works, and the waypoints that a salmon would meet in it.
 import ./ascent { Ascent }
 import ./reaches { Reach }
 import ./record { Outcome }
@@ -11,7 +11,7 @@ pub data Forecast { reach: Reach, built: Works, outlooks: List<Outlook> } where 
 
 pub fn Forecast.of(self, season: Season) -> read Outlook { @outlooks[Int(season)] }
 
-// The season whose steps are listed, given the one that the player last chose.
+// The season whose waypoints are listed, given the one that the player last chose.
 pub fn Forecast.listed(self, chosen: Season?) -> Season {
   chosen else Season.all.first_where(season => @of(season).outcome != :passed) else :spring
 }

@@ -1,5 +1,5 @@
 fn with_outcomes(outcomes: [Outcome]) -> Forecast {
-  ascent = Ascent { steps: [], is_past_dam: true }
+  ascent = Ascent { waypoints: [], is_past_dam: true }
   outlooks = outcomes.map(outcome => Outlook { outcome, ascent })
   Forecast { reach: :brook, built: Works {}, outlooks }
 }

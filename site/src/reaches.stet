@@ -71,14 +71,14 @@ pub fn Reach.example(self) -> Works {
 // boulder stands beside a notch, and shelters a corner of the pool below.
 fn Reach.staircase(
   self,
-  steps: Int,
+  weirs: Int,
   first: F32 = 5.0,
   aside: F32 = 1.0,
   has_boulders: Bool = false,
 ) -> Works {
   var built = Works {}
-  spacing = (dam_x - first) / F32(steps)
-  for k in 0..steps {
+  spacing = (dam_x - first) / F32(weirs)
+  for k in 0..weirs {
     (x, side) = (first + spacing * F32(k), F32(1 - k % 2 * 2))
     built.pieces.push(weir_across(@valley(), x, 1.2, bow: 1.1))
     built.pieces.push(

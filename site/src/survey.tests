@@ -25,9 +25,9 @@ test "water that's deep but fast isn't a pool" {
   expect Survey.of(waters).pools.map(it => it.cells.size) == [10 * 36]
 }
 
-test "any channel is either open or marked" (steps: List<(u8, u8, u8)>) {
+test "any channel is either open or marked" (drawn: List<(u8, u8, u8)>) {
   var stretches: List<Stretch> = [pool(3)], level = 2000
-  for (depth, rise, speed) in steps {
+  for (depth, rise, speed) in drawn {
     level = (level + (Int(rise) - 60) * 3).clamp(0, 900_000)
     stretches.push(Stretch { columns: 3, depth: Int(depth) * 6, level, speed: Int(speed) * 15 })
   }

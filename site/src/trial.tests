@@ -1,5 +1,5 @@
 import random
-import ./ascent { Step }
+import ./ascent { Waypoint }
 import ./grid
 import ./record { Outcome }
 import ./staircases { changed, notch_of, thin }
@@ -9,16 +9,17 @@ import ./world { World }
 fn outcomes(found: Forecast) -> List<Outcome> { found.outlooks.map(it => it.outcome) }
 
 fn outline(found: Forecast, season: Season) -> List<Text> {
-  found.of(season).ascent.steps.map(step => match step {
+  found.of(season).ascent.waypoints.map(waypoint => match waypoint {
     :leap(_) => "leap"
     :blockage(mark) => words.advice_on(mark.reason).fault
   })
 }
 
-// Whether a step is a blockage within a leap of one of Alder Brook's weirs, counted from the mouth.
-fn is_at_weir(step: Step, number: Int) -> Bool {
+// Whether a waypoint is a blockage within a leap of one of Alder Brook's weirs, counted from the
+// mouth.
+fn is_at_weir(waypoint: Waypoint, number: Int) -> Bool {
   notch = notch_of(Reach.brook.example(), number)
-  step is :blockage(mark) and 0 < notch.x - grid.center_of(mark.cell).x < 2
+  waypoint is :blockage(mark) and 0 < notch.x - grid.center_of(mark.cell).x < 2
 }
 
 test "Alder Brook as found fails in summer and winter, at its fourth weir alone" {
@@ -28,10 +29,10 @@ test "Alder Brook as found fails in summer and winter, at its fourth weir alone"
   expect outline(found, :spring) == List.filled(7, "leap")
   expect outline(found, :summer) == ["leap", "leap", "leap", thin, "leap", "leap", "leap"]
 
-  steps = found.of(:summer).ascent.steps
-  expect steps[0] is :leap(leap) and 430 < leap.height <= 440 and 870 <= leap.depth < 880
-  expect steps[3] is :blockage(mark) and mark.reason is :crest_too_thin(70..=79)
-  expect is_at_weir(steps[3], 4)
+  waypoints = found.of(:summer).ascent.waypoints
+  expect waypoints[0] is :leap(leap) and 430 < leap.height <= 440 and 870 <= leap.depth < 880
+  expect waypoints[3] is :blockage(mark) and mark.reason is :crest_too_thin(70..=79)
+  expect is_at_weir(waypoints[3], 4)
 }
 
 test "without its second notch too, Alder Brook lists both blockages" {
@@ -40,8 +41,8 @@ test "without its second notch too, Alder Brook lists both blockages" {
   expect outcomes(found) == [:passed, :failed, :passed, :failed]
   for season in [Season.summer, Season.winter] {
     expect outline(found, season) == ["leap", thin, "leap", thin, "leap", "leap", "leap"]
-    steps = found.of(season).ascent.steps
-    expect is_at_weir(steps[1], 2) and is_at_weir(steps[3], 4)
+    waypoints = found.of(season).ascent.waypoints
+    expect is_at_weir(waypoints[1], 2) and is_at_weir(waypoints[3], 4)
   }
 }
 

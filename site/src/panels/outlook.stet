@@ -1,4 +1,4 @@
-// The forecast: the four seasons side by side, and the steps of one of them.
+// The forecast: the four seasons side by side, and the waypoints of one of them.
 import shading { vec2 }
 import widgets/tabs
 import ../ascent { Ascent }
@@ -11,7 +11,7 @@ import ../seasons { Season }
 import ../view { Thread, View }
 import ../words
 
-table verdict_on(outcome: Outcome) -> Str {
+table words_for(outcome: Outcome) -> Str {
   :passed  => "Passes"
   :failed  => "Fails"
   :untried => "Too close to call"
@@ -29,7 +29,7 @@ fn column_width(view: View) -> F32 {
   min(if is_on_bank { bank } else { view.window.x - 12 }, 352)
 }
 
-pub view Outlooks() {
+pub view ForecastPanel() {
   <section
     class="panel forecast"
     class.strip={is_strip(play.view)}
@@ -39,7 +39,7 @@ pub view Outlooks() {
   >
     <h2>"Forecast"</h2>
     if forecaster.current is some(found) {
-      <Year found={found}/>
+      <Outlooks found={found}/>
     } else if forecaster.has_failed {
       <p class="progress" role="alert">"It couldn't be made. Close it and open it to try again."</p>
     } else {
@@ -48,7 +48,7 @@ pub view Outlooks() {
   </section>
 }
 
-view Year(found: Forecast) {
+view Outlooks(found: Forecast) {
   listed = found.listed(forecaster.chosen)
 
   // A click on the season that's listed already selects nothing, but it's a choice all the same.
@@ -63,19 +63,19 @@ view Year(found: Forecast) {
     view label(season) {
       outlook = found.of(season)
       <strong>{season.title}</strong>
-      <span class={outlook.outcome.name}>{verdict_on(outlook.outcome)}</span>
+      <span class={outlook.outcome.name}>{words_for(outlook.outcome)}</span>
       <span>{outlook.ascent.blockages().with_noun("blockage", "blockages")}</span>
     }
   </tabs.Tabs>
-  <tabs.Panel id="forecast"><Steps ascent={found.of(listed).ascent}/></tabs.Panel>
+  <tabs.Panel id="forecast"><Waypoints ascent={found.of(listed).ascent}/></tabs.Panel>
 }
 
-view Steps(ascent: Ascent) {
-  <ol class="steps">
-    for k, step in ascent.steps key k {
-      <li class.blockage={step is :blockage(_)}>
+view Waypoints(ascent: Ascent) {
+  <ol class="waypoints">
+    for k, waypoint in ascent.waypoints key k {
+      <li class.blockage={waypoint is :blockage(_)}>
         <span class="numeral">"{k + 1}"</span>
-        match step {
+        match waypoint {
           :leap(leap) => {
             (height, depth) = (words.rounded_up(leap.height), words.rounded_down(leap.depth))
             <p>"Leap of " <b>{height}</b> " from " <b>{depth}</b> " of water"</p>
@@ -97,14 +97,14 @@ view Steps(ascent: Ascent) {
   </ol>
 }
 
-// The listed steps' numbers, each at its place on the river.
-pub view Numbers(found: Forecast, thread: Thread?) {
-  steps = found.of(found.listed(forecaster.chosen)).ascent.steps
+// The listed waypoints' numbers, each at its place on the river.
+pub view Flags(found: Forecast, thread: Thread?) {
+  waypoints = found.of(found.listed(forecaster.chosen)).ascent.waypoints
 
   <div class="flags" aria-hidden="true">
-    for k, flag in flags.flags_at(steps.map(step => step.cell()), play.view, thread) key k {
+    for k, flag in flags.flags_at(waypoints.map(it => it.cell()), play.view, thread) key k {
       pole = flag.top - flag.foot
-      <div class.blockage={steps[k] is :blockage(_)}>
+      <div class.blockage={waypoints[k] is :blockage(_)}>
         <i
           style.left="{flag.foot.x.round()}px"
           style.top="{flag.foot.y.round()}px"

@@ -30,17 +30,17 @@ fn with_forecast() -> BrowserTab {
 }
 
 // The four seasons, or else what's said in their place.
-fn year(tab: BrowserTab) -> List<Text> {
+fn outlooks(tab: BrowserTab) -> List<Text> {
   tab.texts(css(".forecast [role=tab], .forecast .progress"))
 }
 
-fn steps(tab: BrowserTab) -> List<Text> { tab.texts(css(".steps li")) }
+fn waypoints(tab: BrowserTab) -> List<Text> { tab.texts(css(".waypoints li")) }
 
 fn numbers(tab: BrowserTab) -> List<Text> { tab.texts(css(".flags .numeral")) }
 
 // Each blockage's fault, and "Leap" for each leap.
 fn outline(tab: BrowserTab) -> List<Text> {
-  tab.texts(css(".steps li > p, .steps strong")).map(it => {
+  tab.texts(css(".waypoints li > p, .waypoints strong")).map(it => {
     if it.starts_with("Leap of ") { "Leap" } else { it }
   })
 }
@@ -59,13 +59,14 @@ test "the forecast starts closed, and then lists Alder Brook's summer while the 
   tab = open_wide()
   expect tab.count(css(".forecast")) == 0
   tab.press("y")
-  expect year(tab) == working
+  expect outlooks(tab) == working
   await_forecast()
   expect tab.texts(css(".verdict")) == ["The way is open"]
-  expect year(tab) == as_found and listed(tab) == ["Summer"]
+  expect outlooks(tab) == as_found and listed(tab) == ["Summer"]
   expect outline(tab) == ["Leap", "Leap", "Leap", thin, "Leap", "Leap", "Leap"]
-  expect steps(tab)[0] == "1 Leap of 44 cm from 87 cm of water"
-  expect steps(tab)[3] == "4 {thin} A salmon needs 12 cm to aim at, and there's 7 cm. {one_notch}"
+  expect waypoints(tab)[0] == "1 Leap of 44 cm from 87 cm of water"
+  expect waypoints(tab)[3]
+    == "4 {thin} A salmon needs 12 cm to aim at, and there's 7 cm. {one_notch}"
 
   choose(tab, "Spring")
   expect outline(tab) == List.filled(7, "Leap")
@@ -73,16 +74,16 @@ test "the forecast starts closed, and then lists Alder Brook's summer while the 
   tab.press("y")
   expect tab.count(css(".forecast")) == 0 and numbers(tab) == []
   tab.click("Forecast")
-  expect year(tab) == as_found and listed(tab) == ["Spring"]
+  expect outlooks(tab) == as_found and listed(tab) == ["Spring"]
 }
 
 test "a change withdraws the forecast at once, and the next lists both blockages" {
   set_time_limit(10m)
   tab = with_forecast()
   remove_at(tab, notch_pixel(2))
-  expect year(tab) == working and steps(tab) == [] and numbers(tab) == []
+  expect outlooks(tab) == working and waypoints(tab) == [] and numbers(tab) == []
   await_forecast()
-  expect year(tab) == as_found.map(it => it.replace("1 blockage", "2 blockages"))
+  expect outlooks(tab) == as_found.map(it => it.replace("1 blockage", "2 blockages"))
   for season in ["Summer", "Winter"] {
     choose(tab, season)
     expect outline(tab) == ["Leap", thin, "Leap", thin, "Leap", "Leap", "Leap"]
@@ -121,7 +122,7 @@ test "a weir that holds back a meter of water is given as that step, in the note
   tab.click("Forecast")
   await_forecast()
   expect listed(tab) == ["Spring"]
-  expect 79 <= height_in(tab.texts(css(".steps li:first-child p"))[1]) <= 123
+  expect 79 <= height_in(tab.texts(css(".waypoints li:first-child p"))[1]) <= 123
 }
 
 test "a weir with three notches isn't told to have another, and one with none is told the same" {
@@ -138,7 +139,7 @@ test "a weir with three notches isn't told to have another, and one with none is
   for pixel in [vec2(170, 264), vec2(170, 306)] { click_at(tab, pixel) }
   await_forecast()
   expect listed(tab) == ["Summer"]
-  expect tab.texts(css(".steps li:first-child :is(strong, em)")) == [thin, one_notch]
+  expect tab.texts(css(".waypoints li:first-child :is(strong, em)")) == [thin, one_notch]
 }
 
 test "a boulder can be set right under a number" {
@@ -147,28 +148,28 @@ test "a boulder can be set right under a number" {
   box = tab.bounding_box(css(".flags .blockage .numeral"))
   tab.click("Boulder")
   click_at(tab, vec2(F32(box.x + box.width / 2), F32(box.y + box.height / 2)))
-  expect tab.is_enabled("Undo") and year(tab) == working
+  expect tab.is_enabled("Undo") and outlooks(tab) == working
 }
 
 test "another reach withdraws it too, and a cleared gorge can't be judged to the top" {
   set_time_limit(10m)
   tab = with_forecast()
   tab.type("Reach", "Raven Gorge")
-  expect year(tab) == working
+  expect outlooks(tab) == working
   await_forecast()
-  expect year(tab) == ["Spring Fails 1 blockage"] + all_pass[1..]
+  expect outlooks(tab) == ["Spring Fails 1 blockage"] + all_pass[1..]
   expect outline(tab) == List<Text>.filled(5, "Leap") + ["Nowhere to rest", "Leap", "Leap"]
-  expect steps(tab).size == 8
+  expect waypoints(tab).size == 8
 
   tab.click("Clear")
   await_forecast()
-  expect year(tab) == Season.all.map(season => "{season.title} Fails 1 blockage")
+  expect outlooks(tab) == Season.all.map(season => "{season.title} Fails 1 blockage")
   expect outline(tab).last() == "Too fast to swim"
-  expect steps(tab).last() == "The rest couldn't be judged: there's no next pool."
+  expect waypoints(tab).last() == "The rest couldn't be judged: there's no next pool."
 
   // The same works in another reach have another forecast.
   tab.type("Reach", "Bare Chute")
-  expect year(tab) == working
+  expect outlooks(tab) == working
 }
 
 test "the thread of the gorge's note crosses no number, and the 6 stays beside its place" {
@@ -194,7 +195,7 @@ test "a season that's chosen stays listed, even if it was listed already" {
   choose(tab, "Summer")
   tab.click("Show me")
   await_forecast()
-  expect year(tab) == all_pass and listed(tab) == ["Summer"]
+  expect outlooks(tab) == all_pass and listed(tab) == ["Summer"]
 }
 
 test "a season that's chosen stays listed in another reach, until the page is reloaded" {
@@ -203,15 +204,15 @@ test "a season that's chosen stays listed in another reach, until the page is re
   choose(tab, "Winter")
   tab.type("Reach", "Mill Bend")
   await_forecast()
-  expect listed(tab) == ["Winter"] and steps(tab).size == 4
-  expect steps(tab)[2]
+  expect listed(tab) == ["Winter"] and waypoints(tab).size == 4
+  expect waypoints(tab)[2]
     .starts_with("3 Too high to leap This step is 100 cm, and a salmon clears 80 cm.")
 
   tab.reload()
   wait(200ms)
   tab.click("Forecast")
   await_forecast()
-  expect tab.value("Reach") == "brook" and year(tab) == as_found and listed(tab) == ["Summer"]
+  expect tab.value("Reach") == "brook" and outlooks(tab) == as_found and listed(tab) == ["Summer"]
 }
 
 test "a forecast that passes all year passes no season of the real river, and brings no news" {
@@ -221,7 +222,7 @@ test "a forecast that passes all year passes no season of the real river, and br
   tab.click("Show me")
   tab.click("Forecast")
   wait(500ms)
-  expect year(tab) == all_pass and listed(tab) == ["Spring"]
+  expect outlooks(tab) == all_pass and listed(tab) == ["Spring"]
   expect record_of(tab) == List.filled(4, "untried") and tab.count(css(".toast")) == 0
 }
 
@@ -249,19 +250,19 @@ test "it's made while paused, and never says that works which have gone would pa
   ledger = tab.texts(css(".ledger"))
   tab.click("Show me")
   await_forecast()
-  expect year(tab) == all_pass
+  expect outlooks(tab) == all_pass
   expect tab.texts(css(".verdict")) == ["Not surveyed yet"] and tab.texts(css(".ledger")) == ledger
 
   // Each comes before the last one's forecast is ready.
   for button in ["Undo", "Redo", "Undo"] {
     tab.click(button)
-    expect year(tab) == working
+    expect outlooks(tab) == working
     wait(6ms)
-    expect year(tab) == working
+    expect outlooks(tab) == working
   }
 
   await_forecast()
-  expect year(tab) == as_found and steps(tab)[0] == "1 Leap of 44 cm from 87 cm of water"
+  expect outlooks(tab) == as_found and waypoints(tab)[0] == "1 Leap of 44 cm from 87 cm of water"
 }
 
 test "Undo and Redo in another tab withdraw it, and a change to another reach doesn't" {
@@ -269,14 +270,14 @@ test "Undo and Redo in another tab withdraw it, and a change to another reach do
   (tab, other) = (with_forecast(), open_wide())
   for (button, expected) in [("Show me", all_pass), ("Undo", as_found), ("Redo", all_pass)] {
     other.click(button)
-    expect year(tab) == working
+    expect outlooks(tab) == working
     await_forecast()
-    expect year(tab) == expected
+    expect outlooks(tab) == expected
   }
 
   other.type("Reach", "Mill Bend")
   other.click("Clear")
-  expect year(tab) == all_pass
+  expect outlooks(tab) == all_pass
 }
 
 test "a change while it's closed is forecast only once it's opened" {
@@ -286,9 +287,9 @@ test "a change while it's closed is forecast only once it's opened" {
   tab.click("Show me")
   wait(1s)
   tab.click("Forecast")
-  expect year(tab) == working
+  expect outlooks(tab) == working
   await_forecast()
-  expect year(tab) == all_pass
+  expect outlooks(tab) == all_pass
 }
 
 // What the panels say after a minute, and the colors all along the water, where the salmon are.
@@ -334,7 +335,7 @@ fn with_long_list() -> BrowserTab {
   tab.click("Forecast")
   await_forecast()
   choose(tab, "Summer")
-  expect tab.count(css(".steps .blockage")) == 6 and tab.count(css(".callout")) == 1
+  expect tab.count(css(".waypoints .blockage")) == 6 and tab.count(css(".callout")) == 1
   tab
 }
 
@@ -388,9 +389,12 @@ test "in any window it covers no panel and can all be read, and in a large one t
 
     list = tab.bounding_box(css("[role=tabpanel]"))
     expect tab.bounding_boxes(css("[role=tab] > *, [role=tabpanel]")).all(it => is_within(it, box))
-    expect tab.bounding_boxes(css(".steps li")).all(it => it.height <= list.height + 0.5)
+    expect tab.bounding_boxes(css(".waypoints li")).all(it => it.height <= list.height + 0.5)
     expect not tab.overflows_horizontally(css("[role=tabpanel]"))
-    for (distance, end) in [(5000.0, ".steps li:last-child"), (-5000.0, ".steps li:first-child")] {
+    for (distance, end) in [
+      (5000.0, ".waypoints li:last-child"),
+      (-5000.0, ".waypoints li:first-child"),
+    ] {
       tab.scroll_by(css("[role=tabpanel]"), 0, distance)
       expect is_within(tab.bounding_box(css(end)), list)
     }
