@@ -1,4 +1,4 @@
-// The works that one reach has held, for Undo and Redo to step through.
+// The works that one reach has held, for Undo and Redo to go through.
 import json { Json }
 import ./works { Works }
 
@@ -10,15 +10,15 @@ pub History is Json { is_saved = true }
 
 pub fn History.new(take built: Works) -> History {
   claim identical(result.after(0), some(built))
-  claim every steps: Int { steps == 0 or result.after(steps) is none }
+  claim every changes: Int { changes == 0 or result.after(changes) is none }
 
   History { versions: [built], at: 0 }
 }
 
 // What would stand after this many Redos, or Undos if it's negative. It's none if there aren't that
 // many.
-pub spec fn History.after(self, steps: Int) -> Works? {
-  if 0 <= @at + steps < @versions.size { @versions[@at + steps] } else { none }
+pub spec fn History.after(self, changes: Int) -> Works? {
+  if 0 <= @at + changes < @versions.size { @versions[@at + changes] } else { none }
 }
 
 pub fn History.present(self) -> read Works {
@@ -42,7 +42,7 @@ pub fn History.can_redo(self) -> Bool {
 pub fn History.change_to(edit self, built: Works) {
   spec is_change = built != old @present()
 
-  // A change is one step, and it ends Redo.
+  // A change adds one version, and it ends Redo.
   claim if is_change { identical(@after(0), some(built)) and @after(1) is none }
   claim if not is_change { identical(self, old self) }
 
@@ -69,17 +69,17 @@ pub fn History.redo(edit self) {
   if @can_redo() { @at += 1 }
 }
 
-// The same history, without what's over this many steps away.
+// The same history, without what's over this many changes away.
 pub fn History.nearest(self, most: Size) -> History {
-  claim every steps: Int {
-    identical(result.after(steps), if -most <= steps <= most { @after(steps) } else { none })
+  claim every changes: Int {
+    identical(result.after(changes), if -most <= changes <= most { @after(changes) } else { none })
   }
 
   (undos, redos) = (min(most, @at), min(most, @versions.size - @at - 1))
   History { versions: @versions[@at - undos..@at + redos + 1], at: undos }
 }
 
-// It has gone this many steps, and has lost no version and gained none.
-spec fn History.has_moved(self, from: History, steps: Int) -> Bool {
-  every further: Int { identical(@after(further), from.after(steps + further)) }
+// It has gone on by this many changes, and has lost no version and gained none.
+spec fn History.has_moved(self, from: History, changes: Int) -> Bool {
+  every further: Int { identical(@after(further), from.after(changes + further)) }
 }

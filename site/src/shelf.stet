@@ -5,10 +5,11 @@ import ./history { History }
 import ./reaches { Reach }
 import ./works { Works }
 
+// Browsers already hold histories under this name, so it has to stay.
 pub const key_prefix = "steps/"
 
-// This many of the nearest steps are saved each way. A tab remembers the rest of its own.
-const most_saved_steps = 50
+// This many of the nearest changes are saved each way. A tab remembers the rest of its own.
+const most_saved_changes = 50
 
 // `text` is what the browser held when this tab last read or wrote it.
 data Entry { history: History? = none, text: Text? = none, is_unsaved: Bool = false }
@@ -23,7 +24,7 @@ pub fn Shelf.new() -> Shelf {
 
 fn key_of(reach: Reach) -> Text { "{key_prefix}{reach.name}" }
 
-// Takes in what other tabs have saved. Steps that can't be read are dropped.
+// Takes in what other tabs have saved. A history that can't be read is dropped.
 pub fn Shelf.read_again(edit self) {
   for reach in Reach.all {
     text = Storage.get(:local, key_of(reach))
@@ -37,7 +38,7 @@ fn decoded(text: Text?) -> History? {
   json.decode_strict<History>(try text, accepts_non_finite: false) catch _ { return none }
 }
 
-// `built` is what stands there. If that was saved without its steps, it counts as one more change.
+// `built` is what stands there. If it was saved with no history, that counts as one more change.
 pub fn Shelf.history_of(self, reach: Reach, built: Works) -> History {
   claim result.present() == built or identical(result.present(), built)
 
@@ -47,19 +48,19 @@ pub fn Shelf.history_of(self, reach: Reach, built: Works) -> History {
 }
 
 // The works come first. `save_works` saves those that this history ends at, and says if it could.
-// Steps that there's no room for are still remembered by this tab.
+// Changes that there's no room for are still remembered by this tab.
 pub fn Shelf.put(edit self, reach: Reach, take history: History, save_works: fn() -> Bool) {
   @entries[Int(reach)].history = history
   @entries[Int(reach)].is_unsaved = true
   if not (save_works() or @give_way_to(save_works)) { return }
   for it in Reach.all {
-    if @entries[Int(it)].is_unsaved and not @write(it, most_saved_steps) {
+    if @entries[Int(it)].is_unsaved and not @write(it, most_saved_changes) {
       return @share_room(reach)
     }
   }
 }
 
-// Tries the works again with every reach's steps out of the way. If that's no help, they go back.
+// Tries the works again with every reach's history out of the way. If that's no help, they go back.
 fn Shelf.give_way_to(edit self, save_works: fn() -> Bool) -> Bool {
   for reach in Reach.all {
     // A browser that refuses even what it already holds would never take it back.
@@ -75,24 +76,24 @@ fn Shelf.give_way_to(edit self, save_works: fn() -> Bool) -> Bool {
   false
 }
 
-// Saves the same number of each reach's nearest steps, and as many as fit. Any room that's left
+// Saves the same number of each reach's nearest changes, and as many as fit. Any room that's left
 // takes one more, from the `latest` reach first.
 fn Shelf.share_room(edit self, latest: Reach) {
-  var enough = 0, too_many = most_saved_steps + 1
+  var enough = 0, too_many = most_saved_changes + 1
   while too_many - enough > 1 {
-    steps = (enough + too_many) / 2
-    if @write_all(steps) { enough = steps } else { too_many = steps }
+    changes = (enough + too_many) / 2
+    if @write_all(changes) { enough = changes } else { too_many = changes }
   }
 
   _ = @write_all(enough)
   for reach in Reach.all.sorted_by(it => it != latest) {
-    _ = @write(reach, min(enough + 1, most_saved_steps))
+    _ = @write(reach, min(enough + 1, most_saved_changes))
   }
 }
 
-fn Shelf.write_all(edit self, steps: Size) -> Bool {
+fn Shelf.write_all(edit self, changes: Size) -> Bool {
   @remove_all()
-  Reach.all.all(reach => @write(reach, steps))
+  Reach.all.all(reach => @write(reach, changes))
 }
 
 fn Shelf.remove_all(edit self) {
@@ -102,10 +103,10 @@ fn Shelf.remove_all(edit self) {
   }
 }
 
-// With no steps to save, this removes the key.
-fn Shelf.write(edit self, reach: Reach, steps: Size) -> Bool {
+// With no changes to save, this removes the key.
+fn Shelf.write(edit self, reach: Reach, changes: Size) -> Bool {
   edit entry = @entries[Int(reach)]
-  text = if steps == 0 { none } else { entry.history.map(it => json.encode(it.nearest(steps))) }
+  text = if changes == 0 { none } else { entry.history.map(it => json.encode(it.nearest(changes))) }
   if not Storage.set(:local, key_of(reach), text) { return false }
   (entry.text, entry.is_unsaved) = (text, false)
   true

@@ -44,15 +44,15 @@ fn versions_in(shelf: Shelf, reach: Reach, built: Works) -> List<Works> {
   versions.reversed()
 }
 
-// What these works take to store, with this many steps behind each and a little to spare.
-fn room_for(held: [List<Works>], steps: Int) -> Int {
+// What these works take to store, with this many changes behind each and a little to spare.
+fn room_for(held: [List<Works>], changes: Int) -> Int {
   held.sum(versions => {
-    nearest = versions[max(versions.size - steps - 1, 0)..]
+    nearest = versions[max(versions.size - changes - 1, 0)..]
     json.encode(versions[versions.size - 1]).size + nearest.sum(it => json.encode(it).size + 1) + 30
   })
 }
 
-test "however little room there is, the works are saved, and then the nearest steps that fit" {
+test "however little room there is, the works are saved, and then the nearest changes that fit" {
   room = each(2_000, 3_500, 6_000, 20_000, 45_000, 200_000)
   with Storage = Cramped { room } {
     var rng = random.new(room), shelf = Shelf(), fewest_owed = 50
@@ -80,7 +80,7 @@ test "however little room there is, the works are saved, and then the nearest st
   }
 }
 
-test "works that can't be saved at all cost no steps" with Storage = Cramped { room: 2000 } {
+test "works that can't be saved at all cost no history" with Storage = Cramped { room: 2000 } {
   var shelf = Shelf()
   change(edit shelf, :brook, numbered(0), numbered(1))
   change(edit shelf, :mill, numbered(2), numbered(3))
@@ -91,7 +91,7 @@ test "works that can't be saved at all cost no steps" with Storage = Cramped { r
   expect versions_in(Shelf(), :mill, numbered(3)) == [numbered(2), numbered(3)]
 }
 
-test "steps that can't be read are dropped, in that reach alone"
+test "a history that can't be read is dropped, in that reach alone"
     with Storage = Cramped { room: 2000 } {
   var shelf = Shelf()
   for reach in [Reach.brook, Reach.mill] { change(edit shelf, reach, numbered(0), numbered(1)) }

@@ -78,10 +78,10 @@ fn catch_up() {
   @histories.read_again()
 }
 
-fn revise(take_step: fn(edit History)) {
+fn revise(alter: fn(edit History)) {
   catch_up()
   var revised = copy @history
-  take_step(edit revised)
+  alter(edit revised)
   if revised == @history { return }
   var kept = copy @histories
   kept.put(@reach, revised, () => save(revised.present()))

@@ -133,7 +133,7 @@ fn set_boulder(tab: BrowserTab, x: F32) {
   click_at(tab, small.pixel_of(vec2(x, 7)))
 }
 
-test "after sixty boulders and a reload, there are fifty steps each way, in that reach alone" {
+test "after sixty boulders and a reload, there are fifty changes each way, in that reach alone" {
   set_time_limit(10m)
   tab = open_unseen()
   arrive(tab, :mill)
@@ -176,10 +176,10 @@ test "Undo and Redo in one tab take back and bring back what the other did" {
   expect saved_works(first, :brook) == with_boulder
 }
 
-// As it was saved before there were any steps.
+// As it was saved before histories were.
 const one_weir = `{"reaches":{"brook":{"pieces":[{"weir":[[{"x":9,"y":3},{"x":9,"y":12}],1.2]}]}}}`
 
-test "works that were saved with no steps open with nothing to undo, and then have their own" {
+test "works that were saved with no history open with nothing to undo, and then have their own" {
   set_time_limit(10m)
   tab = open_unseen()
   tab.store(:local, "works", one_weir)
@@ -194,7 +194,7 @@ test "works that were saved with no steps open with nothing to undo, and then ha
   expect tab.is_disabled("Undo")
 }
 
-test "a change that this tab never heard of is a step too, and is built upon" {
+test "a change that this tab never heard of can be undone too, and is built upon" {
   set_time_limit(10m)
   tab = open_unseen()
   tab.click("Show me")
@@ -208,7 +208,7 @@ test "a change that this tab never heard of is a step too, and is built upon" {
   expect saved_works(tab, :brook) == Reach.brook.as_found()
 }
 
-test "steps that are spoiled are dropped, and the works still open" {
+test "a history that's spoiled is dropped, and the works still open" {
   set_time_limit(10m)
   tab = open_unseen()
   set_boulder(tab, 31)
@@ -232,13 +232,13 @@ fn leave_room(tab: BrowserTab, room: Int) {
   tab.store(:local, "x", "x".repeat(5_242_880 - used - room - 1))
 }
 
-test "when the browser is full, the furthest steps make way for the works" {
+test "when the browser is full, the furthest changes make way for the works" {
   set_time_limit(10m)
   tab = open_unseen()
   arrive(tab, :brook)
   for k in 0..5 { set_boulder(tab, 26 + F32(k)) }
 
-  // The chute's works and its one step each take some 2,200, and each of the brook's steps 1,900.
+  // The chute's works and its one change each take some 2,200, and a change in the brook 1,900.
   leave_room(tab, 1400)
   tab.type("Reach", "Bare Chute")
   tab.click("Show me")
@@ -253,7 +253,7 @@ test "when the browser is full, the furthest steps make way for the works" {
   expect tab.is_disabled("Undo")
 }
 
-test "a browser that saves nothing more says so, keeps its steps, and can still undo" {
+test "a browser that saves nothing more says so, keeps its history, and can still undo" {
   set_time_limit(10m)
   tab = open_unseen()
   set_boulder(tab, 31)
@@ -267,7 +267,7 @@ test "a browser that saves nothing more says so, keeps its steps, and can still 
   expect saved_pieces(tab) == 11 and tab.is_disabled("Undo") and not tab.is_visible(not_saved)
 }
 
-// A plain model of one reach's Undo and Redo, with the nearest step last.
+// A plain model of one reach's Undo and Redo, with the nearest change last.
 data Model { undos: List<Works> = [], now: Works, redos: List<Works> = [] }
 
 fn Model.undo(edit self) {
