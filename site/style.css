@@ -53,19 +53,22 @@ h1 { margin: 0; font-size: 1.25rem; font-weight: 600; line-height: 1.3; white-sp
 .probe { color: var(--gold); }
 .ledger { opacity: 0.8; }
 
-.callout { position: fixed; display: grid; width: max-content; max-width: 22.5rem; padding: 0.3rem 0.7rem; translate: -50%; border-top: 3px solid #f93a5c; border-radius: 0.5rem; background: rgb(30 10 14 / 0.82); font-size: 0.8rem; line-height: 1.35; pointer-events: none; transition: left 0.3s, top 0.3s, translate 0.3s; }
-.callout.upstream { translate: var(--arm); border-top-left-radius: 0; }
-.callout.downstream { translate: calc(-100% - var(--arm)); border-top-right-radius: 0; }
-.callout::before { content: ""; position: absolute; top: -3px; right: 100%; width: calc(var(--arm) + 1px); height: 3px; }
-.callout.upstream::before { background: #f93a5c; }
-.callout.downstream::before { right: auto; left: 100%; background: #f93a5c; }
-.callout strong { font-size: 0.9rem; }
-.callout em { font-style: normal; color: var(--gold); }
+/* note_layout.stet decides --note-top, --note-width and --note-height. The note's text has to fit them. */
+.note { position: fixed; top: var(--note-top); left: var(--thread); display: grid; width: max-content; max-width: var(--note-width); padding: 0.3rem 0.7rem; border-top: 3px solid #f93a5c; border-radius: 0.5rem; background: rgb(30 10 14 / 0.82); font-size: 0.8rem; line-height: 1.35; pointer-events: none; transition: left 0.3s, top 0.3s, translate 0.3s; }
+/* A centered note is kept inside the window. The others hang only on a side that has room. */
+.note.centered { --margin: calc(var(--note-width) / 2 + 0.25rem); left: clamp(var(--margin), var(--thread), 100vw - var(--margin)); translate: -50%; }
+.note.upstream { translate: var(--arm); border-top-left-radius: 0; }
+.note.downstream { translate: calc(-100% - var(--arm)); border-top-right-radius: 0; }
+.note::before { content: ""; position: absolute; top: -3px; right: 100%; width: calc(var(--arm) + 1px); height: 3px; }
+.note.upstream::before { background: #f93a5c; }
+.note.downstream::before { right: auto; left: 100%; background: #f93a5c; }
+.note strong { font-size: 0.9rem; }
+.note em { font-style: normal; color: var(--gold); }
 .thread { position: fixed; width: 2px; translate: -50%; background: linear-gradient(transparent 1.1rem, #f93a5c 1.1rem); pointer-events: none; transition: left 0.3s, top 0.3s, height 0.3s; }
 
 /* `--above` leaves room for the note. */
 .forecast { --above: 0px; position: relative; grid-row: 2; place-self: start end; display: grid; grid-template: auto auto 1fr / minmax(0, 1fr); gap: 0.2rem 0.6rem; max-height: calc(100% - var(--above)); overflow: auto; margin: var(--above) 0.35rem 0; background: rgb(10 24 26 / 0.95); font-size: 0.78rem; line-height: 1.25; }
-.forecast.under-note { --above: 4.4rem; }
+.forecast.under-note { --above: var(--note-height); }
 .forecast h2 { margin: 0; font-size: 0.9rem; line-height: 1.1; }
 .forecast [role=tablist] { display: grid; grid-template-columns: repeat(auto-fit, minmax(3.4rem, 1fr)); gap: 0.1rem; margin: 0; overflow: visible; border: 0; box-shadow: none; }
 .forecast [role=tab] { display: grid; gap: 0; align-content: start; justify-items: center; justify-content: center; height: auto; min-height: 0; margin: 0; padding: 0.15rem; border: 0; border-radius: 0.4rem; color: inherit; font-size: 0.75rem; font-weight: 400; line-height: 1.2; white-space: normal; }
@@ -90,8 +93,8 @@ h1 { margin: 0; font-size: 1.25rem; font-weight: 600; line-height: 1.3; white-sp
 .flags .numeral { position: absolute; z-index: 1; min-width: 18px; height: 18px; translate: -50% -50%; outline: 1px solid #0b2f52; }
 .flags .blockage .numeral { min-width: 24px; height: 24px; font-size: 0.95rem; }
 
-/* Along the bank, the waypoints run from left to right as the river's do. */
-.forecast.strip { --above: 4.35rem; place-self: end stretch; grid-template: auto minmax(0, 1fr) / auto minmax(0, 1fr); margin-inline: 0.6rem; padding: 0.25rem 0.6rem; font-size: 0.72rem; line-height: 1.2; }
+/* Along the bank, the waypoints run from left to right as the salmon do. The lowest strip needs every pixel, so it sits a hair closer to the note. */
+.forecast.strip { --above: calc(var(--note-height) - 0.05rem); place-self: end stretch; grid-template: auto minmax(0, 1fr) / auto minmax(0, 1fr); margin-inline: 0.6rem; padding: 0.25rem 0.6rem; font-size: 0.72rem; line-height: 1.2; }
 .strip [role=tablist] { grid-row: 2; grid-template-columns: repeat(4, auto); align-self: start; }
 .strip [role=tab] { min-width: 4.8rem; padding-inline: 0.3rem; white-space: nowrap; }
 .strip [role=tabpanel] { grid-area: 1 / 2 / 3; }
@@ -157,8 +160,8 @@ h1 { margin: 0; font-size: 1.25rem; font-weight: 600; line-height: 1.3; white-sp
 
 /* Either way up, a full-sized note would lie over the tools or the foot of the dam. */
 @media (max-height: 500px), (max-width: 500px) {
-  .callout { padding-block: 0.1rem; font-size: 0.72rem; line-height: 1.2; }
-  .callout strong { font-size: inherit; }
+  .note { padding-block: 0.1rem; font-size: 0.72rem; line-height: 1.2; }
+  .note strong { font-size: inherit; }
 }
 
 /* The smallest phones have room for all of the buttons only if the tools go without their pictures. */

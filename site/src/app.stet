@@ -8,8 +8,10 @@ import widgets/tooltips
 import ./forecaster
 import ./grid
 import ./hotkeys
+import ./note_layout { Thread }
 import ./panels/calendar { Clock, Seasons }
-import ./panels/findings { Callout, Hanger, Readings, Status }
+import ./panels/findings { Readings, Status }
+import ./panels/note { Note, NoteThread }
 import ./panels/outlook { Flags, ForecastPanel }
 import ./panels/title { Title }
 import ./panels/toolbar { Edits, Tools, WeirHeight }
@@ -42,7 +44,13 @@ view Page() {
     if @listener.press(key, hotkeys.commands) is some(order) { hotkeys.obey(order) }
   }
 
-  <main class="dark" style.--note-top="{play.view.note_top().round()}px" on.keydown={hear(event)}>
+  <main
+    class="dark"
+    style.--note-top="{note_layout.top_in(play.view).round()}px"
+    style.--note-width="{note_layout.width_rems}rem"
+    style.--note-height="{note_layout.height_rems}rem"
+    on.keydown={hear(event)}
+  >
     <canvas
       role="img"
       aria-label="A steep river seen from above, where salmon leap from pool to pool."
@@ -55,10 +63,10 @@ view Page() {
     ></canvas>
     if play.has_gpu == false { <p class="panel apology">"This page needs WebGPU."</p> }
     if play.report is some(report) {
-      thread = (report.findings?.blockage).map(it => play.view.thread_from(grid.center_of(it.cell)))
+      thread = (report.findings?.blockage).map(it => Thread.of(grid.center_of(it.cell), play.view))
 
       // The thread comes first, so that it passes behind the flags when it glides to a new place.
-      if thread is some(it) { <Hanger thread={it}/> }
+      if thread is some(it) { <NoteThread thread={it}/> }
       if forecaster.is_open and forecaster.current is some(found) {
         <Flags found={found} thread={thread}/>
       }
@@ -67,7 +75,9 @@ view Page() {
         <Seasons report={report}/>
         <Status report={report}/>
       </header>
-      if report.findings?.blockage is some(mark) { <Callout mark={mark}/> }
+      if report.findings?.blockage is some(mark) and thread is some(it) {
+        <Note mark={mark} thread={it}/>
+      }
       if forecaster.is_open { <ForecastPanel/> }
       <footer>
         <div class="controls"><Tools/><WeirHeight/><Edits/><Clock/></div>

@@ -3,7 +3,8 @@
 // the thread of the river's note.
 import shading { Vec2, vec2 }
 import ./grid { Cell }
-import ./view { Thread, View }
+import ./note_layout { Thread }
+import ./view { View }
 
 // In pixels. No number is wider than this.
 const spacing: F32 = 26
@@ -64,7 +65,7 @@ test "wherever the cross is, no number touches its thread or another number, or 
 ) {
   view = View { window: each(vec2(1280, 720), vec2(568, 320), vec2(2560, 1440)) }
   cells = nudges.map(it => Cell(1240 + Int(it) % 4 + Int(it) / 16 * grid.columns))
-  thread = view.thread_from(grid.center_of(1240 + Int(cross) % 4 + Int(cross) / 16 * grid.columns))
+  thread = Thread.of(grid.center_of(1240 + Int(cross) % 4 + Int(cross) / 16 * grid.columns), view)
   flags = flags_at(cells, view, thread)
   for k, flag in flags {
     apart = flag.top - thread.from

@@ -47,6 +47,12 @@ pub type Refusal =
   | nothing_to_leap
   | too_tired
 
+// A leap is refused here, though there's a pool to land in. Salmon try such a step all the same.
+pub table Refusal.is_step(self) -> Bool {
+  :too_high(_) or :pool_too_shallow(_, _) or :crest_too_thin(_) => true
+  else => false
+}
+
 pub fn Move.is_leap(self) -> Bool { @span > 1 }
 
 // Where a move has come to after `cells` of its span. It's none beyond the grid.

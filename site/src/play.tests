@@ -83,17 +83,17 @@ test "Show me takes the cross away while paused, and Undo doesn't bring it back"
   wait(200ms)
   push(tab, "Pause")
   cross = cross_at(tab)
-  expect has_cross(tab, cross) and tab.count(css(".callout")) == 1
+  expect has_cross(tab, cross) and tab.count(css(".note")) == 1
 
   for button in ["Show me", "Undo"] {
     push(tab, button)
     expect panel(tab) == unsurveyed
-    expect not has_cross(tab, cross) and tab.count(css(".callout, .thread")) == 0
+    expect not has_cross(tab, cross) and tab.count(css(".note, .thread")) == 0
   }
 
   tab.click("Pause")
   wait(1s)
-  expect verdict(tab) == "The way is blocked" and tab.count(css(".callout")) == 1
+  expect verdict(tab) == "The way is blocked" and tab.count(css(".note")) == 1
 }
 
 test "a pause that comes between a change and its survey shows no verdict" {

@@ -99,7 +99,7 @@ pub fn Run.take_turns(edit self, waters: Soundings, heaps: Heaps, blocked: Block
     }
   }
 
-  if blocked is not some(mark) or not tries.is_step(mark.reason) {
+  if blocked is not some(mark) or not mark.reason.is_step() {
     for edit fish in @fish { fish.give_up_try() }
     @lull = 0
     return

@@ -2,7 +2,7 @@
 import shading { Vec2 }
 import ./blockage { Blockage }
 import ./grid { Cell, cell_count }
-import ./moves { Refusal }
+import ./moves
 import ./route { Stop }
 import ./search { Search }
 import ./soundings { Sounding, Soundings }
@@ -16,17 +16,12 @@ pub const lunge: F32 = 0.45
 // `pool` is the water as it was at the takeoff, and `height` is in millimeters above that.
 pub data Try { pool: Sounding, height: Int, toward: Vec2 }
 
-pub table is_step(reason: Refusal) -> Bool {
-  :too_high(_) or :pool_too_shallow(_, _) or :crest_too_thin(_) => true
-  else => false
-}
-
 // The try that a salmon in this cell could make at the marked step.
 pub fn Try.from(cell: Cell, waters: Soundings, mark: Blockage) -> Try? {
   claim if result is some(it) { it.is_fair(cell, waters, mark) }
 
   (pool, place, above) = (waters.at(cell), grid.center_of(cell), try mark.move.end(mark.cell))
-  if not is_step(mark.reason) or pool.depth < moves.rest_depth { return none }
+  if not mark.reason.is_step() or pool.depth < moves.rest_depth { return none }
   if not (nearest_takeoff <= distance(cell, mark.cell) <= furthest_takeoff) { return none }
   if not is_level(pool, waters.at(mark.cell)) { return none }
   if waters.at(above).level - pool.level <= moves.swim_rise { return none }

@@ -2,6 +2,7 @@
 import random
 import shading { vec2 }
 import ./flumes { Stretch, flume, mark_in, midway, one_weir }
+import ./moves { Refusal }
 import ./reaches { Reach }
 import ./report { Report }
 import ./run { Splash }

@@ -9,9 +9,6 @@ const meters_high: F32 = 21.5
 // The pixels that the bars take in a tall window.
 const tall_bars: F32 = 250
 
-// No note is larger than this, in pixels.
-const note_size = vec2(360, 70)
-
 // Heights are drawn at this scale in the section below the river.
 pub const section_scale: F32 = 0.75
 
@@ -40,33 +37,6 @@ pub fn View.section_base(self) -> F32 {
   max(@camera().top_left.y + @camera().size.y - 84 / @pixels_per_meter(), 17.4)
 }
 
-// The top of a blockage's note, in pixels. It's out on the bank, where it hides no water. A tall
-// window has no room there, so it goes over the water behind the dam.
-pub fn View.note_top(self) -> F32 {
-  if @is_tall() { 106 } else { @pixel_of(vec2(0, 12.6)).y }
-}
-
-// Where a note hangs from its thread. Beside it, it's on an arm of so many pixels.
-pub type Hang = centered | upstream(arm: F32) | downstream(arm: F32)
-
-// A try is made from 3 m below a cross to 1 m above it, and its snout gets about 2.5 m above the
-// `floor`. In a low window, the note has to stand aside for that to be seen in the section.
-pub fn View.hang_clear_of_try(self, x: F32, floor: F32) -> Hang {
-  (snout, meter) = (vec2(x, @section_base() - (floor + 2.5) * section_scale), @pixels_per_meter())
-  pixel = @pixel_of(snout)
-  if @is_tall() or pixel.y > @note_top() + note_size.y { return :centered }
-  if pixel.x + meter + note_size.x <= @window.x { return :upstream(meter) }
-  if pixel.x - meter * 3 >= note_size.x { :downstream(meter * 3) } else { :centered }
-}
-
-// In pixels. It runs straight down from a mark to its note, if that's lower.
-pub data Thread { from: Vec2, length: F32 }
-
-pub fn View.thread_from(self, place: Vec2) -> Thread {
-  from = @pixel_of(place)
-  Thread { from, length: max(@note_top() - from.y, 0) }
-}
-
 // Takes a point of the window to the same point of the camera's picture. Both run from 0 to 1.
 pub fn View.unturn(self, uv: Vec2) -> Vec2 {
   if @is_tall() { vec2(1 - uv.y, uv.x) } else { uv }
@@ -92,12 +62,4 @@ test "the top of the river is on the right of a wide window, and at the top of a
 test "a place is drawn where a touch finds it" {
   view = View { window: each(vec2(1200, 800), vec2(400, 800), vec2(2000, 500)) }
   expect (view.place_under(view.pixel_of(vec2(12, 3))) - vec2(12, 3)).length() < 0.001
-}
-
-test "a note stands aside from a try only where it would hide it, and on a side that has room" {
-  view = View { window: vec2(1280, 720) }
-  expect view.hang_clear_of_try(9, 0.9) == :centered
-  expect view.hang_clear_of_try(23, 2.2) == :upstream(32)
-  expect view.hang_clear_of_try(33, 3.1) == :downstream(96)
-  expect View { window: vec2(400, 800) }.hang_clear_of_try(23, 2.2) == :centered
 }

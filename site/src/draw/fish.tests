@@ -100,7 +100,7 @@ test "the note doesn't hide a try in the section, even in a low window" {
       height: half * 2,
     }
 
-    note = tab.bounding_box(css(".callout"))
+    note = tab.bounding_box(css(".note"))
     expect not note.overlaps(body) and 0 <= note.x and note.x + note.width <= F64(width)
   }
 }

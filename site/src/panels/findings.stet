@@ -1,10 +1,5 @@
 // What the survey says, in words.
-import ../blockage { Blockage }
-import ../grid
-import ../play
 import ../report { Report }
-import ../tries
-import ../view { Hang, Thread }
 import ../words
 import ../workshop
 
@@ -51,45 +46,4 @@ pub view Readings(report: Report) {
     </p>
     <p class="ledger">{report.ledger.text()}</p>
   </div>
-}
-
-// The note hangs from its mark by a thread.
-pub view Hanger(thread: Thread) {
-  <div
-    class="thread"
-    style.left="{thread.from.x.round()}px"
-    style.top="{thread.from.y.round()}px"
-    style.height="{thread.length.round()}px"
-  ></div>
-}
-
-pub view Callout(mark: Blockage) {
-  advice = words.advice_on(mark.reason)
-  place = grid.center_of(mark.cell)
-  pixel = play.view.pixel_of(place)
-  top = play.view.note_top()
-  hang: Hang = if tries.is_step(mark.reason) {
-    play.view.hang_clear_of_try(place.x, workshop.reach.valley().floor(place.x))
-  } else {
-    :centered
-  }
-
-  // This is the margin that keeps a centered note in the window, and the arm of any other.
-  (margin, arm) = match hang {
-    :centered => (11.5, F32(0))
-    :upstream(it) | :downstream(it) => (0.0, it)
-  }
-
-  <aside
-    class="callout"
-    class.upstream={hang is :upstream(_)}
-    class.downstream={hang is :downstream(_)}
-    style.--arm="{arm.round()}px"
-    style.left="clamp({margin}rem, {pixel.x.round()}px, 100vw - {margin}rem)"
-    style.top="{top.round()}px"
-  >
-    <p><strong>{advice.fault}</strong></p>
-    <p>{advice.detail}</p>
-    <p><em>{advice.remedy}</em></p>
-  </aside>
 }

@@ -2,6 +2,7 @@ import shading { vec2 }
 import test_tabs { BrowserTab, css, wait }
 import ../pools { Pool }
 import ../visits { color_of, draw_frame, go_to, open_river, push }
+import ../grid
 
 with test_tabs
 
@@ -19,7 +20,7 @@ test "a blocked reach is marked where it fails, with the reason, and the pool be
   mark = visits.first_survey(:mill).climb.blockage else panic("it's open")
   advice = words.advice_on(mark.reason)
   expect tab.texts(css(".verdict")) == ["The way is blocked"]
-  expect tab.texts(css(".callout p")) == [advice.fault, advice.detail, advice.remedy]
+  expect tab.texts(css(".note p")) == [advice.fault, advice.detail, advice.remedy]
 
   // The disk is red between the arms of its white cross.
   place = grid.center_of(mark.cell)
@@ -41,5 +42,5 @@ test "a blocked reach is marked where it fails, with the reason, and the pool be
 
   tab.click("Hurry")
   wait(10s)
-  expect tab.texts(css(".verdict")) == ["The way is open"] and tab.count(css(".callout")) == 0
+  expect tab.texts(css(".verdict")) == ["The way is open"] and tab.count(css(".note")) == 0
 }

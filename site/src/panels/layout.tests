@@ -1,6 +1,7 @@
 // Where the panels lie, in windows of many sizes.
 import shading { vec2 }
 import test_tabs { BrowserTab, css, open_blank_tab, wait }
+import ../note_layout
 import ../view { View }
 import ../visits { color_at, covers_building_site }
 
@@ -37,7 +38,7 @@ fn open_blocked(width: Int, height: Int) -> BrowserTab {
 test "on a phone that's held sideways, the tools don't cover a blockage's note" {
   set_time_limit(10m)
   tab = open_blocked(740, 360)
-  expect not tab.bounding_box(css(".callout")).overlaps(tab.bounding_box(css(".controls")))
+  expect not tab.bounding_box(css(".note")).overlaps(tab.bounding_box(css(".controls")))
 }
 
 test "the tally isn't cut off where the header is at its tightest" {
@@ -70,10 +71,21 @@ test "in windows of many sizes, either way up, no panel covers the channel or an
   tab = open_blocked(width, height)
   buttons = tab.bounding_boxes(css(".season"))
   for k, name in tab.bounding_boxes(css(".season span")) { expect name.width <= buttons[k].width }
-  boxes = tab.bounding_boxes(css(".panel, .callout"))
+  boxes = tab.bounding_boxes(css(".panel, .note"))
   for k, box in boxes {
     expect 0 <= box.x <= F64(width) - box.width and 0 <= box.y <= F64(height) - box.height
     expect not covers_building_site(box, view)
     expect not boxes[..k].any(other => other.overlaps(box))
+  }
+}
+
+test "in a wide window, where it's largest, a note is within the size that the layout allows for" {
+  set_time_limit(10m)
+  tab = visits.open_wide()
+  for reach in ["Mill Bend", "Raven Gorge", "Bare Chute"] {
+    tab.type("Reach", reach)
+    wait(500ms)
+    box = tab.bounding_box(css(".note"))
+    expect box.width <= F64(note_layout.size.x) and box.height <= F64(note_layout.size.y)
   }
 }

@@ -5,10 +5,11 @@ import ../ascent { Ascent }
 import ../flags
 import ../forecast { Forecast }
 import ../forecaster
+import ../note_layout { Thread }
 import ../play
 import ../record { Outcome }
 import ../seasons { Season }
-import ../view { Thread, View }
+import ../view { View }
 import ../words
 
 table words_for(outcome: Outcome) -> Str {
@@ -17,9 +18,14 @@ table words_for(outcome: Outcome) -> Str {
   :untried => "Too close to call"
 }
 
-// Whether there's room along the bank for it, between a blockage's note and one row of tools.
+// In pixels: the least that a strip needs, with the one row of tools that's under it.
+const strip_room = vec2(1000, 166)
+
+// Whether there's room for the forecast along the bank, under the note.
 fn is_strip(view: View) -> Bool {
-  not view.is_tall() and view.window.x >= 1000 and view.window.y - view.note_top() >= 236
+  not view.is_tall()
+    and view.window.x >= strip_room.x
+    and view.window.y - note_layout.top_in(view) >= note_layout.size.y + strip_room.y
 }
 
 // Otherwise it's a column at the right. A tall window may have room for that beside the channel.

@@ -117,7 +117,7 @@ test "a weir that holds back a meter of water is given as that step, in the note
 
   // A leap is up to 64 pixels long, and may end on the crest's near edge, 10 short of its middle.
   expect 0 < F64(notch_pixel(2).x) - tab.bounding_box(css(".thread")).x < 74
-  expect 79 <= height_in(tab.texts(css(".callout p"))[1]) <= 123
+  expect 79 <= height_in(tab.texts(css(".note p"))[1]) <= 123
 
   tab.click("Forecast")
   await_forecast()
@@ -132,7 +132,7 @@ test "a weir with three notches isn't told to have another, and one with none is
   // The note wavers between two faults until the pools have drained.
   tab.click("Summer")
   wait(25s)
-  expect tab.texts(css(".callout strong, .callout em")) == [thin, one_notch]
+  expect tab.texts(css(".note strong, .note em")) == [thin, one_notch]
 
   tab.click("Show me")
   tab.click("Notch")
@@ -177,7 +177,7 @@ test "the thread of the gorge's note crosses no number, and the 6 stays beside i
   tab = with_forecast()
   tab.type("Reach", "Raven Gorge")
   wait(5s)
-  expect tab.texts(css(".callout strong")) == ["Nowhere to rest"]
+  expect tab.texts(css(".note strong")) == ["Nowhere to rest"]
   expect tab.texts(css(".flags .blockage")) == ["6"]
   for (width, height) in [(1280, 720), (1920, 1080), (1024, 768), (844, 390)] {
     tab.resize(width, height)
@@ -335,7 +335,7 @@ fn with_long_list() -> BrowserTab {
   tab.click("Forecast")
   await_forecast()
   choose(tab, "Summer")
-  expect tab.count(css(".waypoints .blockage")) == 6 and tab.count(css(".callout")) == 1
+  expect tab.count(css(".waypoints .blockage")) == 6 and tab.count(css(".note")) == 1
   tab
 }
 
@@ -377,12 +377,12 @@ test "in any window it covers no panel and can all be read, and in a large one t
     wait(200ms)
     box = tab.bounding_box(css(".forecast"))
     expect is_within(box, BoundingBox { x: 0, y: 0, width: F64(width), height: F64(height) })
-    for other in tab.bounding_boxes(css(".panel:not(.forecast), .callout, .readings")) {
+    for other in tab.bounding_boxes(css(".panel:not(.forecast), .note, .readings")) {
       expect not box.overlaps(other)
     }
 
     // The note follows the cross, so the forecast keeps out of the whole band that it may be in.
-    expect not box.overlaps(BoundingBox { ..tab.bounding_box(css(".callout")), x: box.x })
+    expect not box.overlaps(BoundingBox { ..tab.bounding_box(css(".note")), x: box.x })
     if width >= 1280 and height >= 720 {
       expect not covers_channel(box, View { window: vec2(F32(width), F32(height)) })
     }
