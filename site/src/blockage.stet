@@ -8,13 +8,20 @@ import ./soundings { Soundings }
 // A salmon can get to `cell`, and there it can't make `move`.
 pub data Blockage { cell: Cell, move: Move, reason: Refusal }
 
+// How far the salmon get. `cell` is the deepest of those in reach that are furthest upstream, and
+// `highest_level` is that of any water in reach.
+data Front { cell: Cell, highest_level: Int }
+
+// A leap from a cell that's in reach, which may be what stops the salmon.
+data Miss { from: Cell, leap: Move, end: Cell }
+
 const straight_on = Move { heading: Heading { x: 1, y: 0 }, span: 1 }
 
 // The notch of a slanting weir may be this far below the furthest cell in reach. Anything further
 // back is taken for a wave or a heap of water that salmon have got round.
 const columns_behind = 12
 
-// A leap that ends this near below a weir, and hasn't got over another, is only a hop.
+// Water that's this near below a weir or a boulder is at its foot, and isn't open water.
 const columns_ahead = 12
 
 pub spec fn is_met_in(blockage: Blockage, search: Search) -> Bool {
@@ -47,6 +54,13 @@ pub spec fn is_missed_leap(search: Search, from: Cell, move: Move) -> Bool {
     and search.waters.at(end).level > search.waters.at(from).level + 120
 }
 
+spec fn Miss.is_near_front(self, search: Search, front: Front) -> Bool {
+  search.stop_at(@from) is not none
+    and is_missed_leap(search, @from, @leap)
+    and @leap.heading.x >= 0
+    and grid.column_of(front.cell) <= grid.column_of(@from) + columns_behind
+}
+
 // This is for a search that didn't get to the top.
 pub fn find(search: Search) -> Blockage {
   proved require search.is_complete() and reaches_no_further(search, top_column - 1)
@@ -56,8 +70,9 @@ pub fn find(search: Search) -> Blockage {
   claim is_missed_leap(search, result.cell, result.move)
     or reaches_no_further(search, grid.column_of(result.cell))
 
-  front = furthest_cell(search)
-  (cell, move) = nearest_miss(search, front) else (front, straight_on)
+  front = Front.of(search)
+  (cell, move) =
+    nearest_miss(search, front).map(it => (it.from, it.leap)) else (front.cell, straight_on)
   stop = search.stop_at(cell) else never
 
   // The move is refused, or the search would have made it.
@@ -66,94 +81,100 @@ pub fn find(search: Search) -> Blockage {
   Blockage { cell, move, reason }
 }
 
-// Of the reachable cells that are furthest upstream, the deepest.
-fn furthest_cell(search: Search) -> Cell {
+fn Front.of(search: Search) -> Front {
   proved require search.is_complete()
-  claim search.stop_at(result) is not none and reaches_no_further(search, grid.column_of(result))
+  claim search.stop_at(result.cell) is not none
+  claim reaches_no_further(search, grid.column_of(result.cell))
 
-  var furthest = search.start().cell
+  var furthest = search.start().cell, highest_level = 0
   for cell in 0..cell_count {
     if search.stop_at(cell) is none { continue }
     if progress(search.waters, cell) > progress(search.waters, furthest) { furthest = cell }
+    highest_level = max(highest_level, search.waters.at(cell).level)
   }
 
-  furthest
+  Front { cell: furthest, highest_level }
 }
 
 fn progress(waters: Soundings, cell: Cell) -> (Int, Int) {
   (grid.column_of(cell), waters.at(cell).depth)
 }
 
-// The most promising leap into deep water that's out of reach and higher than the `front`.
-fn nearest_miss(search: Search, front: Cell) -> (Cell, Move)? {
-  claim if result is some((cell, move)) {
-    search.stop_at(cell) is not none
-      and is_missed_leap(search, cell, move)
-      and move.heading.x >= 0
-      and grid.column_of(front) <= grid.column_of(cell) + columns_behind
-  }
+// Of the leaps that may be marked, the one that came nearest to working. In a tie, it's the first.
+fn nearest_miss(search: Search, front: Front) -> Miss? {
+  claim if result is some(it) { it.is_near_front(search, front) }
 
-  highest = highest_level(search)
-  var nearest: (Cell, Move)? = none, least = Int.max_value()
-  for cell in 0..cell_count {
-    if search.stop_at(cell) is none { continue }
-    if grid.column_of(cell) < grid.column_of(front) - columns_behind { continue }
-    above = max(search.waters.at(front).level, search.waters.at(cell).level) + moves.swim_rise
-    for move in moves.leaps {
-      if move.heading.x < 0 { continue }
-      end = move.end(cell) else continue
-      landing = search.waters.at(end)
-      if landing.level <= above or landing.depth < moves.rest_depth { continue }
-      if search.stop_at(end) is not none { continue }
-      missed_by = shortfall(search.waters, cell, move)
-      if missed_by < least and not is_hop(search.waters, cell, move, end, highest) {
-        (nearest, least) = ((cell, move), missed_by)
-      }
+  var misses = List<Miss>()
+  for from in 0..cell_count {
+    invariant every it in misses { it.is_near_front(search, front) }
+
+    if not is_takeoff(from, search, front) { continue }
+    for leap in moves.leaps {
+      invariant every it in misses { it.is_near_front(search, front) }
+
+      miss = Miss { from, leap, end: leap.end(from) else continue }
+      if miss.may_be_marked(search, front) { misses.push(miss) }
     }
   }
 
-  nearest
+  misses.min_by(miss => miss.demerits(search.waters))
 }
 
-fn highest_level(search: Search) -> Int {
-  var highest = 0
-  for cell in 0..cell_count {
-    if search.stop_at(cell) is not none { highest = max(highest, search.waters.at(cell).level) }
+// A marked leap starts in reach, at the front or not far behind it.
+fn is_takeoff(cell: Cell, search: Search, front: Front) -> Bool {
+  search.stop_at(cell) is not none
+    and grid.column_of(cell) >= grid.column_of(front.cell) - columns_behind
+}
+
+fn Miss.may_be_marked(self, search: Search, front: Front) -> Bool {
+  @leap.heading.x >= 0
+    and @ends_in_higher_pool(search.waters, front)
+    and search.stop_at(@end) is none
+    and (@gets_over_stone(search.waters, front) or @ends_in_open_water(search.waters))
+}
+
+// It's deep enough to land in, and a step up from both the takeoff and the front.
+fn Miss.ends_in_higher_pool(self, waters: Soundings, front: Front) -> Bool {
+  landing = waters.at(@end)
+  landing.depth >= moves.rest_depth
+    and landing.level > max(waters.at(@from).level, waters.at(front.cell).level) + moves.swim_rise
+}
+
+// A drowned weir doesn't count, so the leap has to end higher than any water that's in reach.
+fn Miss.gets_over_stone(self, waters: Soundings, front: Front) -> Bool {
+  if waters.at(@end).level <= front.highest_level { return false }
+  for cells in 1..=@leap.span {
+    if @leap.along(@from, cells) is some(under) and waters.at(under).is_on_stone { return true }
   }
 
-  highest
+  waters.at(@from).is_on_stone
 }
 
-// A flood churns the water at a weir's foot into troughs and mounds. A leap from one to another is
-// often the nearest to working, but it would leave a salmon still below the weir. So would one over
-// a drowned weir, to water that's no higher than the `highest` in reach.
-fn is_hop(waters: Soundings, from: Cell, leap: Move, end: Cell, highest: Int) -> Bool {
-  landing = waters.at(end)
-  if landing.level > highest and crosses_stone(waters, from, leap) { return false }
+// A flood churns the water at a weir's foot into troughs and mounds. A hop from one to another is
+// often the nearest to working, but it would leave a salmon still below the weir.
+fn Miss.ends_in_open_water(self, waters: Soundings) -> Bool {
+  landing = waters.at(@end)
   for columns in 1..=columns_ahead {
-    ahead = waters.at(grid.cell_in(grid.column_of(end) + columns, grid.row_of(end)) else break)
-    if ahead.is_on_stone and ahead.level > landing.level + moves.swim_rise { return true }
+    ahead = waters.at(grid.cell_in(grid.column_of(@end) + columns, grid.row_of(@end)) else break)
+    if ahead.is_on_stone and ahead.level > landing.level + moves.swim_rise { return false }
   }
 
-  false
+  true
 }
 
-fn crosses_stone(waters: Soundings, from: Cell, leap: Move) -> Bool {
-  for cells in 1..=leap.span {
-    if leap.along(from, cells) is some(under) and waters.at(under).is_on_stone { return true }
-  }
-
-  waters.at(from).is_on_stone
+// This is a score, and the lowest wins. It's mostly the shortfall, but between leaps that miss by
+// about as much, it favors a short, straight one from the very foot of the fall.
+fn Miss.demerits(self, waters: Soundings) -> Int {
+  awkwardness = (@leap.span + @leap.heading.y.abs() * 2) * 5
+  columns_from_top = grid.columns - grid.column_of(@from)
+  @shortfall(waters) + awkwardness + columns_from_top
 }
 
-// Roughly how many millimeters of water a leap is short of. A crest that's nearly dry counts for
-// more, so that the mark goes to a notch if there is one. A tie goes to a short, straight leap from
-// the very foot of the fall.
-fn shortfall(waters: Soundings, from: Cell, leap: Move) -> Int {
-  over = moves.hurdle(waters, from, leap)
+// The millimeters by which the leap is too high, its pool too shallow and its crest too thin. The
+// crest's count four times over, so that the mark goes to a notch if there is one.
+fn Miss.shortfall(self, waters: Soundings) -> Int {
+  over = moves.hurdle(waters, @from, @leap)
   max(over.height - moves.highest_leap, 0)
-    + max(moves.depth_to_leap(over.height) - waters.at(from).depth, 0)
+    + max(moves.depth_to_leap(over.height) - waters.at(@from).depth, 0)
     + max(moves.swim_depth - over.thinnest, 0) * 4
-    + (leap.span + leap.heading.y.abs() * 2) * 5
-    - grid.column_of(from)
 }

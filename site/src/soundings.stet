@@ -5,7 +5,9 @@ import ./water { milliliters_per_millimeter }
 
 pub type Millimeters = Int where 0 <= it <= 1_000_000
 
-// `level` is the height of the surface, and `speed` is in millimeters a second.
+// `level` is the height of the surface, and `speed` is in millimeters a second. `is_on_stone` is
+// whether the bottom is a weir, a boulder or the dam. No rule for a salmon goes by that. It's there
+// so that blockage.stet can tell a leap over a weir from a hop along its foot.
 pub data Sounding {
   depth: Millimeters,
   level: Millimeters,
