@@ -6,10 +6,10 @@ import shading { vec2 }
 import widgets/toasts
 import ./draw/scene { Scene }
 import ./report { Report }
-import ./seasons { Season }
+import ./seasons { Season, tick_seconds }
 import ./view { View }
 import ./workshop
-import ./world { World, tick_seconds }
+import ./world { World }
 
 pub table Pace | times: F64 {
   paused       | 0.0

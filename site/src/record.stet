@@ -1,5 +1,5 @@
 // How the staircase has done in each season, since it was last changed.
-import ./seasons { Season }
+import ./seasons { Season, Year, changing_seconds, tick_seconds }
 
 // A season's flow takes a while to arrive, so it needs a long spell of being open.
 const seconds_to_pass = 20.0
@@ -30,6 +30,24 @@ pub fn Record.is_open_all_year(self) -> Bool {
   @outcomes.all(it => it == :passed)
 }
 
+// Moves the year on by a tick, and enters that tick in the record. The `verdict` is whether the way
+// is open, and is none while the works haven't been surveyed.
+pub fn Record.advance(edit self, edit year: Year, verdict: Bool?) {
+  proved require 0 <= @open_seconds <= year.seconds
+  claim 0 <= @open_seconds <= year.seconds
+  claim every season: Season {
+    if @of(season) == :passed and (old self).of(season) != :passed {
+      season == old year.season and old year.seconds + tick_seconds >= 30
+    }
+  }
+
+  if year.advance(tick_seconds) is some(ended) { return @end_season(ended) }
+
+  // A season isn't blamed for a blockage that's left over from the one before.
+  is_open = verdict else return
+  if is_open or year.seconds > changing_seconds { @count(year.season, is_open, tick_seconds) }
+}
+
 pub fn Record.begin_season(edit self) {
   claim @open_seconds == 0 and @blocked_seconds == 0
   claim every season: Season { @of(season) == (old self).of(season) }
@@ -38,7 +56,7 @@ pub fn Record.begin_season(edit self) {
 }
 
 // This is for a season that has run its whole length, and nothing else passes one.
-pub fn Record.end_season(edit self, season: Season) {
+fn Record.end_season(edit self, season: Season) {
   claim @of(season) == if old @open_seconds >= 20 { :passed } else { (old self).of(season) }
   claim every other: Season { other == season or @of(other) == (old self).of(other) }
   claim @open_seconds == 0 and @blocked_seconds == 0
@@ -47,7 +65,7 @@ pub fn Record.end_season(edit self, season: Season) {
   @begin_season()
 }
 
-pub fn Record.note(edit self, season: Season, is_open: Bool, seconds: F64) {
+pub fn Record.count(edit self, season: Season, is_open: Bool, seconds: F64) {
   spec open_for = old @open_seconds + seconds
   spec blocked_for = old @blocked_seconds + seconds
 

@@ -4,9 +4,9 @@ import ./world { World }
 
 test "a season passes as it ends with 20 seconds open, in spite of a moment's block" {
   var record = Record()
-  record.note(:summer, true, 19)
-  record.note(:summer, false, 1)
-  record.note(:summer, true, 1)
+  record.count(:summer, true, 19)
+  record.count(:summer, false, 1)
+  record.count(:summer, true, 1)
   expect record.of(:summer) == :untried
   record.end_season(:summer)
   expect record.of(:summer) == :passed and record.of(:spring) == :untried
@@ -14,18 +14,18 @@ test "a season passes as it ends with 20 seconds open, in spite of a moment's bl
 
 test "a longer block fails a season at once, and a result stands until the next" {
   var record = Record()
-  record.note(:summer, true, 20)
+  record.count(:summer, true, 20)
   record.end_season(:summer)
-  record.note(:summer, true, 5)
+  record.count(:summer, true, 5)
   record.end_season(:summer)
   expect record.of(:summer) == :passed
 
-  record.note(:summer, true, 20)
-  record.note(:summer, false, 2)
+  record.count(:summer, true, 20)
+  record.count(:summer, false, 2)
   expect record.of(:summer) == :failed
-  record.note(:summer, true, 19)
+  record.count(:summer, true, 19)
   record.end_season(:summer)
-  record.note(:summer, true, 20)
+  record.count(:summer, true, 20)
   expect record.of(:summer) == :failed
   record.end_season(:summer)
   expect record.of(:summer) == :passed
@@ -34,14 +34,14 @@ test "a longer block fails a season at once, and a result stands until the next"
 test "time in one season doesn't count toward the next, and a year needs all four" {
   var record = Record()
   for season in Season.all {
-    record.note(season, true, 15)
+    record.count(season, true, 15)
     record.end_season(season)
   }
 
   expect Season.all.all(season => record.of(season) == :untried)
   for season in Season.all {
     expect not record.is_open_all_year()
-    record.note(season, true, 20)
+    record.count(season, true, 20)
     record.end_season(season)
   }
 

@@ -1,4 +1,9 @@
-// The turning year.
+// The turning year, which is the world's clock.
+
+// The time that passes for the viewer in one tick. The water runs a little faster than life, so
+// that a new pool fills while someone is still watching.
+pub const tick_seconds = 1.0 / 60.0
+
 pub const season_seconds = 30.0
 
 // How long a season's flow takes to arrive, all the way down the channel.
@@ -15,33 +20,35 @@ pub table Season | title: Str | water: Str  | wetness: F64 {
 pub fn Season.next(self) -> Season { Season.all[(Int(self) + 1) % 4] }
 
 // `seconds` is how long this season has lasted. `wetness` follows the season's own, a little late.
+// The land's colors are `fading_from` those of the season that it last left, or was skipped from.
 pub type Year {
   pub readonly season: Season = :spring,
-  pub readonly previous: Season = :spring,
+  pub readonly fading_from: Season = :spring,
   pub readonly seconds: F64 = 0.0,
   pub readonly wetness: F64 = 1.0,
 }
 
 pub fn Year.new() -> Year { Year {} }
 
-pub fn Year.advance(edit self, seconds: F64) {
+// Returns the season that has just run its whole length, if one has.
+pub fn Year.advance(edit self, seconds: F64) -> Season? {
   @seconds += seconds
-  if @seconds >= season_seconds { @skip_to(@season.next()) }
+  ended = if @seconds >= season_seconds { some(@season) } else { none }
+  if ended is not none { @skip_to(@season.next()) }
   @wetness += (@season.wetness - @wetness) * seconds * 0.6
+  ended
 }
 
-pub fn Year.has_just_turned(self) -> Bool { @seconds == 0 }
-
 pub fn Year.skip_to(edit self, season: Season) {
-  (@previous, @season, @seconds) = (@season, season, 0.0)
+  (@fading_from, @season, @seconds) = (@season, season, 0.0)
 }
 
 test "the flood eases to a trickle in summer, and comes again after winter" {
   var year = Year()
-  for _ in 0..310 { year.advance(0.1) }
+  for _ in 0..310 { _ = year.advance(0.1) }
   expect year.season == :summer and 0.3 < year.wetness < 0.8
-  for _ in 0..100 { year.advance(0.1) }
+  for _ in 0..100 { _ = year.advance(0.1) }
   expect year.wetness < 0.01
-  for _ in 0..900 { year.advance(0.1) }
+  for _ in 0..900 { _ = year.advance(0.1) }
   expect year.season == :spring and year.wetness > 0.99
 }

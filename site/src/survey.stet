@@ -7,6 +7,9 @@ import ./route { Stop, is_route, is_route_from }
 import ./search { Search, is_at_top, misses_no_route }
 import ./soundings { Soundings }
 
+// That's twice a second.
+pub const ticks_between_surveys = 30
+
 // A route that goes to the top, or else to its blockage.
 pub data Climb { stops: List<Stop>, blockage: Blockage? }
 

@@ -7,9 +7,9 @@ import ./record { Record }
 import ./river { River }
 import ./seasons { Season, Year }
 import ./soundings { Soundings }
-import ./survey { Survey }
+import ./survey { Survey, ticks_between_surveys }
 import ./works { Works }
-import ./world { World, pass_tick, ticks_between_surveys }
+import ./world { World }
 
 part proofs/trial
 
@@ -41,7 +41,10 @@ export fn forecast_for(reach: Reach, built: Works) -> Forecast {
   claim every it in result.outlooks { (it.outcome == :passed) == (it.ascent.blockages() == 0) }
 
   var trial = Trial(reach, built)
-  while trial.year.previous != :winter { trial.advance() }
+  for season in Season.all {
+    while trial.year.season == season { trial.advance() }
+  }
+
   Forecast { reach, built, outlooks: Season.all.map(season => trial.outlook(season)) }
 }
 
@@ -60,7 +63,7 @@ fn Trial.advance(edit self) {
     if @is_open { last.open = waters } else { last.blocked = waters }
   }
 
-  pass_tick(edit @year, edit @record, @is_open)
+  @record.advance(edit @year, @is_open)
 }
 
 fn is_way_open(waters: Soundings) -> Bool { Survey.of(waters).climb.blockage is none }

@@ -6,15 +6,10 @@ import ./reaches { Reach }
 import ./record { Record }
 import ./river { River }
 import ./run { Run }
-import ./seasons { Season, Year }
+import ./seasons { Season, Year, tick_seconds }
 import ./soundings { Soundings }
-import ./survey { Survey }
+import ./survey { Survey, ticks_between_surveys }
 import ./works { Works }
-
-// The time that passes for the viewer in one tick. The water runs a little faster than life, so
-// that a new pool fills while someone is still watching.
-pub const tick_seconds = 1.0 / 60.0
-pub const ticks_between_surveys = 30
 
 // `surveyed` is the river as it was at the last survey, which is old once the works have changed.
 pub type World {
@@ -152,8 +147,8 @@ pub fn World.advance(edit self) {
   }
 
   // The record gets the survey's verdict for this season, one tick at a time.
-  claim Record.note.calls.size <= 1
-  claim every Record.note(_, season, is_open, seconds) returned _ {
+  claim Record.count.calls.size <= 1
+  claim every Record.count(_, season, is_open, seconds) returned _ {
     season == @year.season
       and seconds == tick_seconds
       and @survey is some(found)
@@ -191,30 +186,10 @@ pub fn World.advance(edit self) {
 
   // This comes after the survey, so that a try goes by the cross that's shown with it.
   @run.take_turns(@waters, @heaps, if @is_survey_old { none } else { @survey?.climb.blockage })
-  pass_tick(edit @year, edit @record, @verdict())
+  @record.advance(edit @year, @verdict())
 }
 
 // Whether the way is open, if the works have been surveyed.
 pub fn World.verdict(self) -> Bool? {
   if @is_survey_old { none } else { @survey.map(found => found.climb.blockage is none) }
-}
-
-// The forecast's trial keeps its record by this too.
-pub fn pass_tick(edit year: Year, edit kept: Record, verdict: Bool?) {
-  proved require 0 <= kept.open_seconds <= year.seconds
-  claim 0 <= kept.open_seconds <= year.seconds
-  claim every season: Season {
-    if kept.of(season) == :passed and (old kept).of(season) != :passed {
-      season == old year.season and old year.seconds + tick_seconds >= 30
-    }
-  }
-
-  year.advance(tick_seconds)
-  if year.has_just_turned() { return kept.end_season(year.previous) }
-
-  // A season isn't blamed for a blockage that's left over from the one before.
-  is_open = verdict else return
-  if is_open or year.seconds > seasons.changing_seconds {
-    kept.note(year.season, is_open, tick_seconds)
-  }
 }

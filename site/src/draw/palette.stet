@@ -19,7 +19,7 @@ pub data Palette {
 pub Palette is vector
 
 pub fn Palette.of(year: Year) -> Palette {
-  before = of_season(year.previous)
+  before = of_season(year.fading_from)
   before + (of_season(year.season) - before) * smoothstep(0, 6, F32(year.seconds))
 }
 
