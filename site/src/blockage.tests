@@ -101,7 +101,7 @@ test "a low step into shallow water is called steep, and not too high to leap" {
 
 // The height that the note gives, in millimeters.
 fn marked_height(world: World) -> Int {
-  match (world.survey?.climb.blockage else panic("it's open")).reason {
+  match (world.survey.shown()?.climb.blockage else panic("it's open")).reason {
     :too_high(height) | :pool_too_shallow(height, _) => height
     else => panic("it gives none")
   }

@@ -80,7 +80,7 @@ test "the tail of a flood doesn't pass the summer, however often it's skipped to
   for _ in 0..4 {
     world.skip_to(:summer)
     run_for(edit world, 10)
-    expect world.survey?.climb.blockage is not none
+    expect world.survey.shown()?.climb.blockage is not none
     world.skip_to(:spring)
     for _ in 0..90 { world.advance() }
   }

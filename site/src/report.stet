@@ -31,8 +31,8 @@ pub fn Report.of(world: World, pointer: Vec2?) -> Report {
   claim result.ledger.held == result.ledger.entered - result.ledger.left
 
   // The panel has a verdict just when the world has a survey, and it's that survey's.
-  claim (result.findings is none) == (world.survey is none)
-  claim if world.survey is some(survey) and result.findings is some(found) {
+  claim (result.findings is none) == (world.survey.shown() is none)
+  claim if world.survey.shown() is some(survey) and result.findings is some(found) {
     found.blockage == survey.climb.blockage
       and found.leaps == survey.climb.stops.count(stop => stop.move.span > 1)
       and found.pools == survey.pools.size
@@ -46,7 +46,7 @@ pub fn Report.of(world: World, pointer: Vec2?) -> Report {
     year: world.year,
     record: world.record,
     inflow: world.inflow(),
-    findings: world.survey.map(Findings.of),
+    findings: world.survey.shown().map(Findings.of),
     home: world.run.home,
     ledger: Ledger { entered: water.entered, left: water.left, held: water.held() },
     under_pointer: pointer.map(place => shown_water(world, grid.cell_at(place))),

@@ -27,7 +27,7 @@ test "salmon gather below a blockage, and none gets past it" {
   var world = as_found(:mill)
   run_for(edit world, 90)
   expect world.run.home == 0 and world.run.fish.size == most_salmon
-  mark = grid.center_of((world.survey?.climb.blockage else panic("it's open")).cell)
+  mark = grid.center_of((world.survey.shown()?.climb.blockage else panic("it's open")).cell)
   expect world.run.fish.count(fish => 0 < mark.x - fish.at.x < 8) > 20
 }
 
@@ -93,7 +93,7 @@ test "whatever is built, if the way is open then a salmon gets home from every p
     var world = World(reach, built)
     world.skip_to(Season.all[rng.below(4)])
     run_for(edit world, 10)
-    found = world.survey else panic("it's running")
+    found = world.survey.shown() else panic("it's running")
     if found.climb.blockage is not none { continue }
     for pool in found.pools.filter(it => it.is_reachable) {
       expect gets_home(world, pool.heart, edit rng)

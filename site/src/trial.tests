@@ -77,7 +77,7 @@ fn watched(reach: Reach, built: Works) -> Forecast {
   for tick in 1..=120 * 60 + 10 {
     real.advance()
     if tick % 30 != 0 { continue }
-    seen.push((real.year.season, real.survey?.climb.blockage is none, real.waters))
+    seen.push((real.year.season, real.survey.shown()?.climb.blockage is none, real.waters))
   }
 
   Forecast {

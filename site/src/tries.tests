@@ -66,8 +66,8 @@ data Sighting { tick: Int, length: F32, at: Vec2, note: Text, has_landed: Bool =
 const notes_at_steps: List<Text> = [thin, "Too high to leap", "Pool too shallow"]
 
 fn note_of(world: World) -> Text {
-  if world.verdict() is none { return "Not surveyed yet" }
-  (world.survey?.climb.blockage).map(mark => words.advice_on(mark.reason).fault) else "Open"
+  if world.survey.verdict() is none { return "Not surveyed yet" }
+  (world.survey.shown()?.climb.blockage).map(mark => words.advice_on(mark.reason).fault) else "Open"
 }
 
 // Goes on by a tick, and checks what has to be true of every try.
@@ -86,7 +86,7 @@ fn watch_tick(edit world: World, edit seen: List<Sighting>) {
   for fish in world.run.fish {
     if fish.activity is not :trying(_) or fish.progress() > 0 { continue }
     expect notes_at_steps.has(note_of(world)) and seen.all(it => world.ticks - it.tick >= 120)
-    cross = grid.center_of((world.survey?.climb.blockage else panic("it has a note")).cell)
+    cross = grid.center_of((world.survey.shown()?.climb.blockage else panic("it has a note")).cell)
     expect (fish.at - cross).length() < 2.5
     for meters in [F32(0), 0.45, 0.85] {
       expect world.waters.at(grid.cell_at(fish.at + toward(fish) * meters)).depth >= 120

@@ -158,7 +158,7 @@ fn covers_water_at(place: Vec2, box: BoundingBox, view: View) -> Bool {
 
 // The page's world begins just as this one does.
 pub fn first_survey(reach: Reach) -> Survey {
-  as_found(reach).survey else panic("a new world is surveyed")
+  as_found(reach).survey.shown() else panic("a new world is surveyed")
 }
 
 // The same ticks always give the same world. So once a twin has let in as much water as the paused

@@ -2,6 +2,7 @@
 import ./foam { Foam }
 import ./grid { Cell }
 import ./heaps { Heaps }
+import ./last_survey { LastSurvey, is_survey_of }
 import ./reaches { Reach }
 import ./record { Record }
 import ./river { River }
@@ -11,7 +12,6 @@ import ./soundings { Soundings }
 import ./survey { Survey, ticks_between_surveys }
 import ./works { Works }
 
-// `surveyed` is the river as it was at the last survey, which is old once the works have changed.
 pub type World {
   pub readonly reach: Reach,
   pub readonly built: Works,
@@ -19,9 +19,7 @@ pub type World {
   pub readonly waters: Soundings,
   heaps: Heaps = Heaps(),
   pub readonly foam: Foam,
-  pub readonly survey: Survey?,
-  surveyed: ProofOnly<River>,
-  is_survey_old: Bool = false,
+  pub readonly survey: LastSurvey,
   pub readonly run: Run,
   pub readonly year: Year = Year(),
   pub readonly record: Record = Record(),
@@ -31,29 +29,26 @@ pub type World {
   // The river runs over just what has been built.
   claim identical(@river.beds, @reach.beds(@built))
   // The record owes nothing to a survey of other works.
-  claim if @is_survey_old { @record.is_blank() }
+  claim @survey is :fresh(_) or @record.is_blank()
   // Nor does it count any time from before this season began.
   claim 0 <= @record.open_seconds <= @year.seconds
-  claim @is_survey_old or @waters.are_true_of(@river)
-  claim if @survey is some(found) { is_survey_of(found, @surveyed) }
+  // A fresh survey is of the standing works, and the water has been sounded since they changed.
+  claim if @survey is :fresh(_) { @survey.is_of_beds(@reach.beds(@built)) }
+  claim if @survey is :fresh(_) { @waters.are_true_of(@river) }
   // A paused world has no verdict, route or cross that belongs to other works than its own.
-  claim if @is_paused and @survey is not none { identical(@surveyed.beds, @reach.beds(@built)) }
-  claim @is_survey_old or identical(@surveyed.beds, @reach.beds(@built))
-
-pub spec fn is_survey_of(found: Survey, river: River) -> Bool {
-  identical(found, Survey.of(Soundings.of(river)))
-}
+  claim if @is_paused and @survey.shown() is not none { @survey.is_of_beds(@reach.beds(@built)) }
 
 pub fn World.new(reach: Reach, take built: Works) -> World {
   claim result.reach == reach and identical(result.built, built)
-  claim result.survey is some(found) and is_survey_of(found, result.river)
-  claim not result.is_survey_old
+  claim result.survey.shown() is some(found) and is_survey_of(found, result.river)
+  claim result.survey is :fresh(_)
 
   river = reach.flooded(built)
   waters = Soundings.of(river)
-  survey = Survey.of(waters)
-  (foam, run) = (Foam(river, waters), Run(survey))
-  World { reach, surveyed: proof_only(river), built, river, waters, foam, survey, run }
+  found = Survey.of(waters)
+  (foam, run) = (Foam(river, waters), Run(found))
+  survey = LastSurvey(found, river)
+  World { reach, built, river, waters, foam, survey, run }
 }
 
 pub fn World.seconds(self) -> F64 { F64(@ticks) * tick_seconds }
@@ -80,21 +75,24 @@ fn World.ceiling(self, cell: Cell) -> F64? {
 }
 
 pub fn World.set_paused(edit self, is_paused: Bool) {
-  claim @is_paused == is_paused and @is_survey_old == old @is_survey_old
+  claim @is_paused == is_paused and (@survey is :fresh(_)) == (old @survey is :fresh(_))
 
   // Pausing alone takes nothing away.
   claim identical(self, World { ..old self, is_paused, survey: @survey })
-  claim if not is_paused or not @is_survey_old { identical(@survey, old @survey) }
+  claim if not is_paused or @survey is :fresh(_) { identical(@survey, old @survey) }
 
-  if is_paused and @is_survey_old { @survey = none }
+  if is_paused { @survey.withdraw_if_stale() }
   @is_paused = is_paused
 }
 
-// A running river keeps its old survey for the moment until the next, so that nothing flickers.
 pub fn World.rebuild(edit self, take built: Works) {
   claim @reach == old @reach and identical(@built, built)
   claim @record.is_blank()
-  claim if @is_paused { @survey is none } else { identical(@survey, old @survey) }
+  claim if @is_paused {
+    @survey.shown() is none
+  } else {
+    identical(@survey.shown(), (old @survey).shown())
+  }
 
   // Setting or removing a stone neither makes nor loses water, and takes no time.
   claim identical(@river.water, old @river.water)
@@ -107,8 +105,9 @@ pub fn World.rebuild(edit self, take built: Works) {
   }
 
   @river.reshape(beds)
-  (@built, @record, @is_survey_old) = (built, Record(), true)
-  if @is_paused { @survey = none }
+  (@built, @record) = (built, Record())
+  @survey.go_stale()
+  if @is_paused { @survey.withdraw_if_stale() }
 }
 
 pub fn World.skip_to(edit self, season: Season) {
@@ -133,15 +132,17 @@ pub fn World.advance(edit self) {
   claim every Run.take_turns(_, waters, lifted, blocked) returned _ {
     waters.are_true_of(@river)
       and identical(lifted, @heaps)
-      and if blocked is not none { not @is_survey_old and @survey?.climb.blockage == blocked }
+      and if blocked is not none {
+        @survey is :fresh(_) and @survey.shown()?.climb.blockage == blocked
+      }
   }
 
-  // Only a change makes a survey old, and there's a new one twice a second, of the world's own
+  // Only a change makes a survey stale, and there's a new one twice a second, of the world's own
   // water.
-  claim if @is_survey_old { old @is_survey_old }
+  claim if old @survey is :fresh(_) { @survey is :fresh(_) }
   claim @ticks == old @ticks + 1
   claim if @ticks % 30 == 0 {
-    @survey is some(found) and is_survey_of(found, @river) and not @is_survey_old
+    @survey.shown() is some(found) and is_survey_of(found, @river) and @survey is :fresh(_)
   } else {
     identical(@survey, old @survey)
   }
@@ -151,7 +152,7 @@ pub fn World.advance(edit self) {
   claim every Record.count(_, season, is_open, seconds) returned _ {
     season == @year.season
       and seconds == tick_seconds
-      and @survey is some(found)
+      and @survey.shown() is some(found)
       and is_open == (found.climb.blockage is none)
       and (is_open or @year.seconds > 9)
   }
@@ -180,16 +181,9 @@ pub fn World.advance(edit self) {
   @waters = Soundings.of(@river)
   @run.advance(@river, @waters, @heaps, F32(tick_seconds))
   if @ticks % 4 == 1 { @foam.advance(@river, @waters, F32(tick_seconds * 4)) }
-  if @ticks % ticks_between_surveys == 0 {
-    (@survey, @surveyed, @is_survey_old) = (Survey.of(@waters), proof_only(@river), false)
-  }
+  if @ticks % ticks_between_surveys == 0 { @survey = LastSurvey(Survey.of(@waters), @river) }
 
   // This comes after the survey, so that a try goes by the cross that's shown with it.
-  @run.take_turns(@waters, @heaps, if @is_survey_old { none } else { @survey?.climb.blockage })
-  @record.advance(edit @year, @verdict())
-}
-
-// Whether the way is open, if the works have been surveyed.
-pub fn World.verdict(self) -> Bool? {
-  if @is_survey_old { none } else { @survey.map(found => found.climb.blockage is none) }
+  @run.take_turns(@waters, @heaps, @survey.blockage())
+  @record.advance(edit @year, @survey.verdict())
 }

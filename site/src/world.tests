@@ -24,9 +24,9 @@ test "whenever it was paused for a change, the river is surveyed within half a s
   world.set_paused(true)
   world.rebuild(Works {})
   world.set_paused(false)
-  expect world.survey is none
+  expect world.survey.shown() is none
   for _ in 0..30 { world.advance() }
-  expect world.survey is not none
+  expect world.survey.shown() is not none
 }
 
 test "whatever is dropped into a flood, the water stays calm and all accounted for" {

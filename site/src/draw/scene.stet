@@ -44,7 +44,7 @@ pub fn Scene.check_scenery(edit self) {
 pub fn Scene.follow(edit self, world: World, seconds: F32, pace: F32) {
   @water.update(world)
   @drifting.advance(@water, seconds * pace, clock_of(world))
-  @guide.follow(world.survey, seconds, world.is_paused)
+  @guide.follow(world.survey.shown(), seconds, world.is_paused)
 }
 
 // The picture is drawn with the river running across it, and then turned to suit the window.

@@ -9,7 +9,7 @@ spec fn Trial.mirrors(self, real: World) -> Bool {
     and identical(@record, real.record)
     and @ticks == real.ticks
     and not real.is_paused
-    and real.verdict() == some(@is_open)
+    and real.survey.verdict() == some(@is_open)
 }
 
 pub fn begins_as_the_river_does(reach: Reach, built: Works) -> ProofOnly<Bool> {
