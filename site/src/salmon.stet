@@ -1,4 +1,4 @@
-// One salmon: what it does next, and how its body moves as it does it.
+// One salmon, and how it chooses what to do next.
 import math
 import random { Rng }
 import shading { Vec2, mix, saturate, vec2 }
@@ -13,8 +13,7 @@ import ./search
 import ./soundings { Soundings }
 import ./tries { Try }
 
-// How fast a salmon swims to the place that it will leap from, in meters a second.
-const run_up_speed: F32 = 2
+part motion, proofs/salmon
 
 // `rise` is in meters.
 pub type Activity =
@@ -28,16 +27,12 @@ pub type Activity =
   | leaving
   | gone
 
-// The climber goes from cell to cell, and the body follows it smoothly. The activity began at
-// `from`, and lasts `duration` seconds. `tail` is the angle that its beat has reached.
+// `at` is the middle of its body. The activity began at `from`, and lasts `duration` seconds.
 pub type Salmon {
   pub readonly climber: Climber,
   pub readonly activity: Activity = :resting,
   pub readonly at: Vec2,
-  pub readonly facing: Vec2 = vec2(1, 0),
-  pub readonly bend: F32 = 0,
-  pub readonly tail: F32 = 0,
-  pub readonly vigor: F32 = 0,
+  pub readonly pose: Pose = Pose {},
   pub readonly length: F32,
   from: Vec2,
   elapsed: F32 = 0,
@@ -64,16 +59,6 @@ pub fn Salmon.new(cell: Cell, edit rng: Rng, pause: F32 = 0.01) -> Salmon {
 pub fn Salmon.progress(self) -> F32 { saturate(@elapsed / @duration) }
 
 pub fn Salmon.is_in_air(self) -> Bool { @activity is :leaping(_) | :trying(_) }
-
-// How high a leap or a try has carried it above the pool that it left, in meters.
-pub fn Salmon.height(self) -> F32 {
-  if @activity is :trying(it) {
-    return F32(it.height) / 1000 * 4 * @progress() * (1 - @progress())
-  }
-
-  :leaping(rise) = @activity else return 0
-  rise * @progress() + (0.5 + rise * 0.6) * 4 * @progress() * (1 - @progress())
-}
 
 // `room` is the way that it would rather be, to keep clear of its neighbors.
 pub fn Salmon.advance(
@@ -106,14 +91,10 @@ pub fn Salmon.advance(
   // Whatever was measured, no salmon gains height in the river itself that its pool doesn't allow.
   claim is_fair_climb(river, from, @climber.stop.cell, @has_leaped_since(old self))
 
-  // Its strength comes back only where it can rest, or at the mouth.
+  // Its strength comes back only in water: where it can rest, or in 12 cm or more at the mouth.
   claim if @climber.stop.fatigue < old @climber.stop.fatigue {
-    moves.is_restful(waters.at(@climber.stop.cell)) or grid.column_of(@climber.stop.cell) == 0
-  }
-
-  // It never gets any back out of the water.
-  claim if @climber.stop.fatigue < old @climber.stop.fatigue {
-    waters.at(@climber.stop.cell).depth >= 120
+    here = waters.at(@climber.stop.cell)
+    here.depth >= 120 and (moves.is_restful(here) or grid.column_of(@climber.stop.cell) == 0)
   }
 
   // A try gets it nowhere, and ends in a rest when its time is up, whatever the water has done.
@@ -142,7 +123,7 @@ pub fn Salmon.advance(
   prove if @has_leaped_since(old self) { @from == grid.center_of(from) }
   before = @at
   if not was_trying { @at = @next_place(waters, room, seconds) }
-  @turn((@at - before) / seconds, river.velocity(@climber.stop.cell), seconds)
+  @pose.turn(@activity, (@at - before) / seconds, river.velocity(@climber.stop.cell), seconds)
   proof measured_climb_is_fair(river, waters, from, @climber.stop.cell, @has_leaped_since(old self))
 }
 
@@ -220,30 +201,6 @@ pub spec fn is_fair_climb(river: River, from: Cell, to: Cell, is_leap: Bool) -> 
   }
 }
 
-// What the soundings allow, the river does too.
-proof fn measured_climb_is_fair(
-  river: River,
-  waters: Soundings,
-  from: Cell,
-  to: Cell,
-  is_leap: Bool,
-) {
-  require waters.are_true_of(river)
-
-  spec pool = waters.at(from)
-  spec rise = waters.at(to).level - pool.level
-
-  require if is_leap {
-    pool.depth >= 400 and rise <= 800 and rise * 5 <= pool.depth * 4
-  } else {
-    rise <= 120
-  }
-
-  claim is_fair_climb(river, from, to, is_leap)
-
-  prove pool.is_true_of(river, from) and waters.at(to).is_true_of(river, to)
-}
-
 // The next activity, and how long it will last.
 fn Salmon.choose(edit self, waters: Soundings, heaps: Heaps, edit rng: Rng) -> (Activity, F32) {
   if @activity is :spawning { return (:leaving, 2.5) }
@@ -294,58 +251,6 @@ fn Salmon.think(edit self, waters: Soundings, edit rng: Rng) -> (Activity, F32) 
   }
 
   (:resting, if grid.column_of(cell) == 0 { 0.3 } else { between(edit rng, 0.8, 4) })
-}
-
-fn Salmon.next_place(self, waters: Soundings, room: Vec2, seconds: F32) -> Vec2 {
-  claim if @activity is :leaping(_) and @progress() == 0 and is_near_channel(@from) {
-    result == @from
-  }
-
-  goal = grid.center_of(@climber.stop.cell)
-  if @activity is :leaping(_) { return @from.mix(goal, @progress()) }
-  if @activity is :leaving | :gone { return @at + vec2(@progress() * 2 * seconds, 0) }
-  if @activity is :running_up {
-    (distance, stroke) = ((goal - @at).length(), run_up_speed * seconds)
-    return if distance <= stroke { goal } else { @at.mix(goal, stroke / distance) }
-  }
-
-  // It keeps its snout and its tail off the stones, and makes room only within its own pool.
-  var aside = room
-  for end in [vec2(0.7, 0), vec2(-0.7, 0)] {
-    if @activity is :resting and not @is_in_own_pool(waters, goal + end) { aside -= end * 0.7 }
-  }
-
-  eagerness: F32 = if @activity is :resting | :spawning { 2 } else { 6 }
-  @at.mix(
-    if @is_in_own_pool(waters, goal + aside * 1.4) { goal + aside } else { goal },
-    eagerness * seconds,
-  )
-}
-
-// The prover needs a range before it can follow sums of floats.
-spec fn is_near_channel(place: Vec2) -> Bool { 0 <= place.x <= 41 and 0 <= place.y <= 15 }
-
-fn Salmon.is_in_own_pool(self, waters: Soundings, place: Vec2) -> Bool {
-  (own, there) = (waters.at(@climber.stop.cell), waters.at(grid.cell_at(place)))
-  there.depth >= moves.rest_depth and (there.level - own.level).abs() < 60
-}
-
-// A fish points the way that it moves through the water, and beats its tail to match.
-fn Salmon.turn(edit self, velocity: Vec2, current: Vec2, seconds: F32) {
-  through_water = match @activity {
-    :leaping(_) => velocity * 3
-    :trying(it) => it.toward * 4
-    :sliding => vec2(1, 0)
-    else => velocity - current * 0.6 + vec2(0.12, 0)
-  }
-
-  wanted = through_water.normalize() else @facing
-  rate = @facing.cross(wanted).atan2(@facing.dot(wanted)) * min(1 + through_water.length() * 3, 12)
-  @facing = @facing.rotate(shading.direction(rate * seconds)).normalize() else wanted
-  @bend = mix(@bend, (rate * 0.3).clamp(-1, 1), seconds * 8)
-  effort = if @activity is :spawning { 1 } else { saturate(through_water.length() / 2.5) }
-  @vigor = mix(@vigor, effort, seconds * 6)
-  @tail = shading.modulo(@tail + (4 + @vigor * 18) * seconds, math.tau)
 }
 
 fn between(edit rng: Rng, low: F32, high: F32) -> F32 { mix(low, high, F32(rng.float())) }

@@ -19,7 +19,7 @@ pub data Body {
 
 pub fn Body.of(fish: Salmon) -> Body {
   body = Body.going_along(fish)
-  if fish.activity is :trying(it) { body.rearing(it, fish.progress()) } else { body }
+  if fish.activity is :trying(it) { body.rearing(it, fish.progress(), fish.arc()) } else { body }
 }
 
 fn Body.going_along(fish: Salmon) -> Body {
@@ -29,10 +29,10 @@ fn Body.going_along(fish: Salmon) -> Body {
   pitch = if fish.activity is :leaping(_) { (fish.progress() * 2 - 1).powi(2) * 0.15 } else { 0 }
   Body {
     at: fish.at - vec2(0, lift * 0.35),
-    along: fish.facing * (fish.length / 2 * (1 + lift * 0.55 - pitch)),
-    bend: fish.bend + lift * 0.7 * (if fish.facing.y > 0 { 1 } else { -1 }),
-    tail: fish.tail,
-    vigor: fish.vigor,
+    along: fish.pose.facing * (fish.length / 2 * (1 + lift * 0.55 - pitch)),
+    bend: fish.pose.bend + lift * 0.7 * (if fish.pose.facing.y > 0 { 1 } else { -1 }),
+    tail: fish.pose.tail,
+    vigor: fish.pose.vigor,
     lift,
     redness: 0.35 + smoothstep(0, 16, fish.at.x) * 0.65,
     opacity: if fish.activity is :leaving {
@@ -45,8 +45,7 @@ fn Body.going_along(fish: Salmon) -> Body {
 
 // A leap arcs over, head first. In a try the salmon lunges, rears up on its tail and thrashes, and
 // then slips back tail first.
-fn Body.rearing(self, attempt: Try, progress: F32) -> Body {
-  arc = 4 * progress * (1 - progress)
+fn Body.rearing(self, attempt: Try, progress: F32, arc: F32) -> Body {
   Body {
     ..self,
     at: @at + attempt.toward * (tries.lunge * arc),

@@ -114,9 +114,9 @@ fn Section.body_of(self, fish: Salmon, world: World) -> Body {
   Body {
     ..Body.of(fish),
     at: vec2(fish.at.x, @base - height * section_scale),
-    along: shading.direction(-pitch) * vec2(fish.facing.x.sign(), 1) * (fish.length * 0.33),
+    along: shading.direction(-pitch) * vec2(fish.pose.facing.x.sign(), 1) * (fish.length * 0.33),
     bend: saturate(rise * 9) * 0.8,
-    vigor: fish.vigor * 0.4,
+    vigor: fish.pose.vigor * 0.4,
     lift: 0,
   }
 }
@@ -124,7 +124,7 @@ fn Section.body_of(self, fish: Salmon, world: World) -> Body {
 // In a try it never noses down. It goes by the pool as it was, whatever has been built there since.
 fn Section.body_in_try(self, fish: Salmon) -> Body? {
   :trying(Try { pool, .. }) = fish.activity else return none
-  (body, arc) = (Body.of(fish), 4 * fish.progress() * (1 - fish.progress()))
+  (body, arc) = (Body.of(fish), fish.arc())
   keel = keel_of(fish, F32(pool.depth) / 1000)
   height = F32(pool.level) / 1000 + fish.height() - keel * (1 - arc).powi(2)
   Body {
