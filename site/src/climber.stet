@@ -11,16 +11,33 @@ pub type Stride = swim | leap | slide
 // These are the ways that it slides, unless that would leave it out of the water.
 const downstream = moves.swims.filter(move => move.heading.x <= 0)
 
+// What a plan is for: to get on upstream, to slide back, or to reach the takeoff for a try.
+pub type Errand = climb | retreat | try_step
+
 // The next move of `plan` is its last.
-pub type Climber { pub readonly stop: Stop, plan: List<Move> = [], is_retreating: Bool = false }
+pub type Climber {
+  pub readonly stop: Stop,
+  plan: List<Move> = [],
+  pub readonly errand: Errand = :climb,
+}
 
 pub fn Climber.new(cell: Cell) -> Climber { Climber { stop: Stop.rested(cell) } }
 
-pub fn Climber.follow(edit self, stops: [Stop]) {
+pub fn Climber.follow(edit self, stops: [Stop], errand: Errand = :climb) {
   require stops.size > 0
   claim @stop == old @stop
 
-  (@plan, @is_retreating) = (stops[1..].map(stop => stop.move).reversed(), false)
+  (@plan, @errand) = (stops[1..].map(stop => stop.move).reversed(), errand)
+}
+
+// It still swims the rest of its plan.
+pub fn Climber.drop_try(edit self) {
+  if @errand == :try_step { @errand = :climb }
+}
+
+pub spec fn Climber.is_same_but_for_try(self, before: Climber) -> Bool {
+  identical(self, before)
+    or (before.errand == :try_step and identical(self, Climber { ..before, errand: :climb }))
 }
 
 // Whether the plan's next move is a leap that it could make now.
@@ -47,13 +64,13 @@ pub fn Climber.go_on(edit self, waters: Soundings) -> Stride? {
   }
 
   move = try @plan.pop()
-  next = if @is_retreating { slid(@stop, waters, move) } else { @stop.after(waters, move) }
+  next = if @errand == :retreat { slid(@stop, waters, move) } else { @stop.after(waters, move) }
   @stop = next else {
     @plan.clear()
     return none
   }
 
-  if @is_retreating { :slide } else if move.is_leap() { :leap } else { :swim }
+  if @errand == :retreat { :slide } else if move.is_leap() { :leap } else { :swim }
 }
 
 // Gets its strength back, if it's somewhere that it can.
@@ -80,7 +97,7 @@ pub fn Climber.retreat(edit self, waters: Soundings) {
     way = slide_to(waters, @stop, moves.swims, cell => has_water(waters, cell))
   }
 
-  (@plan, @is_retreating) = (way, true)
+  (@plan, @errand) = (way, :retreat)
 }
 
 // Plans to drop back to the nearest of these cells. If it can't get to any, it keeps its plan.
@@ -88,7 +105,7 @@ pub fn Climber.drop_back_to(edit self, cells: [Cell], waters: Soundings) {
   claim @stop == old @stop
 
   way = slide_to(waters, @stop, downstream, cell => cells.has(cell))
-  if not way.is_empty() { (@plan, @is_retreating) = (way, true) }
+  if not way.is_empty() { (@plan, @errand) = (way, :retreat) }
 }
 
 fn slid(from: Stop, waters: Soundings, move: Move) -> Stop? {

@@ -1,7 +1,7 @@
 // How a salmon's body moves. The climber goes from cell to cell, and the body follows it smoothly.
 part of salmon
 
-// How fast a salmon swims to the place that it will leap from, in meters a second.
+// How fast a salmon swims to the place that it will leap or try from, in meters a second.
 const run_up_speed: F32 = 2
 
 // How the body is held. `tail` is the angle that its beat has reached.
@@ -32,7 +32,7 @@ fn Salmon.next_place(self, waters: Soundings, room: Vec2, seconds: F32) -> Vec2 
   goal = grid.center_of(@climber.stop.cell)
   if @activity is :leaping(_) { return @from.mix(goal, @progress()) }
   if @activity is :leaving | :gone { return @at + vec2(@progress() * 2 * seconds, 0) }
-  if @activity is :running_up {
+  if @activity is :running_up | :lining_up {
     (distance, stroke) = ((goal - @at).length(), run_up_speed * seconds)
     return if distance <= stroke { goal } else { @at.mix(goal, stroke / distance) }
   }

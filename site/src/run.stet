@@ -107,7 +107,7 @@ pub fn Run.take_turns(edit self, waters: Soundings, heaps: Heaps, blocked: Block
 
   @lull += 1
   if @lull < ticks_between_tries { return }
-  next = @fish.find_where(it => it.means_to_try) else return @call_next(waters, mark)
+  next = @fish.find_where(it => it.climber.errand == :try_step) else return @call_next(waters, mark)
   if @fish[next].take_off(waters, heaps, mark) {
     @splashes.push(Splash { at: @fish[next].at })
     @lull = 0

@@ -15,12 +15,17 @@ import ./tries { Try }
 
 part motion, proofs/salmon
 
-// `rise` is in meters.
+// In seconds. It's less than a tick, so the salmon chooses again at the very next.
+const instant: F32 = 0.01
+
+// Before a leap it's `running_up`, and before a try it's `lining_up`. Either takes its body to the
+// middle of its cell. `rise` is in meters.
 pub type Activity =
   | resting
   | swimming
   | running_up
   | leaping(rise: F32)
+  | lining_up
   | trying(Try)
   | sliding
   | spawning
@@ -38,12 +43,11 @@ pub type Salmon {
   elapsed: F32 = 0,
   duration: F32,
   wants_rest: Bool = false,
-  pub readonly means_to_try: Bool = false,
 }
   // No salmon spawns, or leaves the channel, short of the top.
   claim if @activity is :spawning | :leaving | :gone { search.is_at_top(@climber.stop.cell) }
 
-pub fn Salmon.new(cell: Cell, edit rng: Rng, pause: F32 = 0.01) -> Salmon {
+pub fn Salmon.new(cell: Cell, edit rng: Rng, pause: F32 = instant) -> Salmon {
   // A newcomer swims in from beyond the edge.
   at = grid.center_of(cell) - vec2(if grid.column_of(cell) == 0 { 1.2 } else { 0 }, 0)
   Salmon {
@@ -132,11 +136,15 @@ pub fn Salmon.set_out_to_try(edit self, waters: Soundings, mark: Blockage) {
   proved require @activity is :resting
   claim @is_placed_as(old self) and @activity is :resting
 
-  @climber.follow(tries.approach(waters, @climber.stop.cell, mark) else return)
-  (@means_to_try, @wants_rest, @elapsed) = (true, false, @duration)
+  @climber.follow(tries.approach(waters, @climber.stop.cell, mark) else return, errand: :try_step)
+  @cut_rest_short()
 }
 
-pub fn Salmon.give_up_try(edit self) { @means_to_try = false }
+// A salmon looks at its plan only when an activity ends, and the others would be left waiting for
+// their turns if it rested first.
+fn Salmon.cut_rest_short(edit self) { (@elapsed, @wants_rest) = (@duration, false) }
+
+pub fn Salmon.give_up_try(edit self) { @climber.drop_try() }
 
 // Jumps at the marked step, once it has swum to its place. The water or the mark may have changed
 // on the way, so the try is judged only now.
@@ -145,12 +153,15 @@ pub fn Salmon.take_off(edit self, waters: Soundings, heaps: Heaps, mark: Blockag
   claim if result {
     @has_tried_since(old self) and @is_trying_fairly(waters, heaps, mark)
   } else {
-    identical(self, Salmon { ..old self, means_to_try: @means_to_try })
+    identical(self, Salmon { ..old self, climber: @climber })
+      and @climber.is_same_but_for_try(old @climber)
   }
 
   cell = @climber.stop.cell
-  if @activity is not :running_up or @at != grid.center_of(cell) { return false }
-  @means_to_try = false
+  if @activity is not :lining_up or @at != grid.center_of(cell) { return false }
+
+  // It gets one chance, and then the turn passes, whether or not it jumps.
+  @climber.drop_try()
   if heaps.has(cell) { return false }
   attempt = Try.from(cell, waters, mark) else return false
   (@activity, @duration, @elapsed) = (:trying(attempt), 1, 0)
@@ -216,10 +227,12 @@ fn Salmon.choose(edit self, waters: Soundings, heaps: Heaps, edit rng: Rng) -> (
   // A leap waits for the body to catch up, and for any heap to run off. The run-up is so brief that
   // the leap is judged afresh at each tick.
   is_ready = @at == grid.center_of(@climber.stop.cell) and not heaps.has(@climber.stop.cell)
-  if not is_ready and @climber.is_about_to_leap(waters) { return (:running_up, 0.01) }
+  if not is_ready and @climber.is_about_to_leap(waters) { return (:running_up, instant) }
 
   stride = @climber.go_on(waters) else {
-    return if @means_to_try { (:running_up, 0.01) } else { @think(waters, edit rng) }
+    // It waits at the takeoff for its try, which only take_off can begin.
+    if @climber.errand == :try_step { return (:lining_up, instant) }
+    return @think(waters, edit rng)
   }
 
   move = @climber.stop.move

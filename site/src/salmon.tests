@@ -76,12 +76,13 @@ test "a salmon swims to its leap without a jump, and doesn't wait there" {
     for now in world.run.fish {
       before = earlier.first_where(it => it.length == now.length) else continue
       edit ticks = ticks_of.get_or_insert("{now.length}", 0)
-      ticks = if now.activity is :running_up { ticks + 1 } else { 0 }
+      ticks = if now.activity is :running_up | :lining_up { ticks + 1 } else { 0 }
       expect ticks < 60
       if ticks == 1 { run_ups += 1 }
 
       // That's no faster than its burst of 3.5 m/s.
-      if now.activity is :running_up or (now.activity is :leaping(_) and now.progress() == 0) {
+      if now.activity is :running_up | :lining_up
+          or (now.activity is :leaping(_) and now.progress() == 0) {
         expect (Body.of(now).at - before.at).length() < 3.5 / 60
       }
     }
@@ -125,7 +126,7 @@ test "whatever is set beside a salmon, and whenever, none leaps from the water t
   while tried < 100 {
     world.advance()
     for it in world.run.fish {
-      if it.activity is not :running_up or rng.chance(0.6) { continue }
+      if it.activity is not :running_up | :lining_up or rng.chance(0.6) { continue }
       along = shading.direction(between(edit rng, -1.5, 1.5))
       piece: Piece = if rng.chance(0.5) {
         :boulder(it.at + along * between(edit rng, 0, 1.2), between(edit rng, 0.45, 1.2))
