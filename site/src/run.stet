@@ -6,11 +6,10 @@ import ./grid { Cell }
 import ./heaps { Heaps }
 import ./moves
 import ./river { River }
-import ./salmon { Salmon }
+import ./salmon { Salmon, Turns }
 import ./search
 import ./soundings { Soundings }
 import ./survey { Survey }
-import ./tries
 
 // Once the channel has this many, the rest wait in the lower river.
 pub const most_salmon = 28
@@ -18,19 +17,15 @@ const seconds_between_arrivals = 2.0
 const most_redds = 40
 pub const splash_seconds: F32 = 1.1
 
-// That's 2 seconds.
-const ticks_between_tries = 120
-
 pub data Splash { at: Vec2, age: F32 = 0 }
 
-// A redd is the nest of eggs that a salmon leaves. `home` counts those that have spawned. `lull`
-// counts the ticks since the last try began, or since there has been a step to try.
+// A redd is the nest of eggs that a salmon leaves. `home` counts those that have spawned.
 pub type Run {
   pub readonly fish: List<Salmon> = [],
   pub readonly home: Size = 0,
   pub readonly redds: List<Vec2> = [],
   pub readonly splashes: List<Splash> = [],
-  lull: Size = 0,
+  turns: Turns = Turns(),
   rng: Rng,
 }
 
@@ -56,7 +51,7 @@ pub fn Run.advance(edit self, river: River, waters: Soundings, heaps: Heaps, sec
 
   // Once the run has begun, no salmon appears anywhere but at the mouth.
   claim before Salmon.new(cell, _, _) { grid.column_of(cell) == 0 }
-  claim @lull == old @lull
+  claim @turns == old @turns
 
   if @rng.chance(F64(seconds) / seconds_between_arrivals) { @admit(waters) }
   for edit splash in @splashes { splash.age += seconds }
@@ -81,54 +76,11 @@ pub fn Run.advance(edit self, river: River, waters: Soundings, heaps: Heaps, sec
 
 // Once a tick, this lets the salmon take turns at the place where the way is blocked.
 pub fn Run.take_turns(edit self, waters: Soundings, heaps: Heaps, blocked: Blockage?) {
-  // It moves no salmon, and does nothing to a try that's in the air.
-  claim @fish.size == old @fish.size and @home == old @home
-  claim every k, fish in @fish {
-    fish.is_placed_as((old @fish)[k]) and fish.keeps_try_of((old @fish)[k])
-  }
+  claim @home == old @home and salmon.are_left_alone(@fish, old @fish)
+  claim @turns.are_fair(old @turns, @fish, old @fish, waters, heaps, blocked)
 
-  // A try begins only at the marked step, alone, and 120 ticks or more after the last.
-  claim @lull <= old @lull + 1
-  claim every k, fish in @fish {
-    if fish.has_tried_since((old @fish)[k]) {
-      blocked is some(mark)
-        and fish.is_trying_fairly(waters, heaps, mark)
-        and old @lull + 1 >= 120
-        and @lull == 0
-        and every j, other in @fish { j == k or not other.has_tried_since((old @fish)[j]) }
-    }
-  }
-
-  if blocked is not some(mark) or not mark.reason.is_step() {
-    for edit fish in @fish { fish.give_up_try() }
-    @lull = 0
-    return
-  }
-
-  @lull += 1
-  if @lull < ticks_between_tries { return }
-  next = @fish.find_where(it => it.climber.errand == :try_step) else return @call_next(waters, mark)
-  if @fish[next].take_off(waters, heaps, mark) {
-    @splashes.push(Splash { at: @fish[next].at })
-    @lull = 0
-  }
-}
-
-// The likeliest to go next is a salmon that's near the cross, but has room for a run at it.
-fn Run.call_next(edit self, waters: Soundings, mark: Blockage) {
-  // Finding its way takes a search, which is too slow for every tick.
-  if not @rng.chance(0.1) { return }
-
-  var next: Size? = none, least = F32.infinity()
-  for k, fish in @fish {
-    cell = fish.climber.stop.cell
-    is_above = waters.at(cell).level > waters.at(mark.cell).level + moves.swim_rise
-    if fish.activity is not :resting or is_above { continue }
-    reluctance = (tries.distance(cell, mark.cell) - 2.2).abs() + F32(@rng.float()) * 2
-    if reluctance < least { (next, least) = (k, reluctance) }
-  }
-
-  @fish[next else return].set_out_to_try(waters, mark)
+  takeoff = @turns.advance(edit @fish, waters, heaps, blocked, edit @rng) else return
+  @splashes.push(Splash { at: takeoff })
 }
 
 fn Run.admit(edit self, waters: Soundings) {

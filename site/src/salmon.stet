@@ -4,16 +4,16 @@ import random { Rng }
 import shading { Vec2, mix, saturate, vec2 }
 import ./blockage { Blockage }
 import ./climber { Climber }
-import ./grid { Cell }
+import ./grid { Cell, cell_count }
 import ./heaps { Heaps }
 import ./moves
 import ./outing
 import ./river { River }
-import ./search
-import ./soundings { Soundings }
-import ./tries { Try }
+import ./route { Stop }
+import ./search { Search }
+import ./soundings { Sounding, Soundings }
 
-part motion, proofs/salmon
+part motion, tries, proofs/salmon
 
 // In seconds. It's less than a tick, so the salmon chooses again at the very next.
 const instant: F32 = 0.01
@@ -131,66 +131,8 @@ pub fn Salmon.advance(
   proof measured_climb_is_fair(river, waters, from, @climber.stop.cell, @has_leaped_since(old self))
 }
 
-// Breaks off its rest to go and try the marked step, if it's waiting below it.
-pub fn Salmon.set_out_to_try(edit self, waters: Soundings, mark: Blockage) {
-  proved require @activity is :resting
-  claim @is_placed_as(old self) and @activity is :resting
-
-  @climber.follow(tries.approach(waters, @climber.stop.cell, mark) else return, errand: :try_step)
-  @cut_rest_short()
-}
-
-// A salmon looks at its plan only when an activity ends, and the others would be left waiting for
-// their turns if it rested first.
-fn Salmon.cut_rest_short(edit self) { (@elapsed, @wants_rest) = (@duration, false) }
-
-pub fn Salmon.give_up_try(edit self) { @climber.drop_try() }
-
-// Jumps at the marked step, once it has swum to its place. The water or the mark may have changed
-// on the way, so the try is judged only now.
-pub fn Salmon.take_off(edit self, waters: Soundings, heaps: Heaps, mark: Blockage) -> Bool {
-  claim @is_placed_as(old self)
-  claim if result {
-    @has_tried_since(old self) and @is_trying_fairly(waters, heaps, mark)
-  } else {
-    identical(self, Salmon { ..old self, climber: @climber })
-      and @climber.is_same_but_for_try(old @climber)
-  }
-
-  cell = @climber.stop.cell
-  if @activity is not :lining_up or @at != grid.center_of(cell) { return false }
-
-  // It gets one chance, and then the turn passes, whether or not it jumps.
-  @climber.drop_try()
-  if heaps.has(cell) { return false }
-  attempt = Try.from(cell, waters, mark) else return false
-  (@activity, @duration, @elapsed) = (:trying(attempt), 1, 0)
-  true
-}
-
 pub spec fn Salmon.is_placed_as(self, before: Salmon) -> Bool {
   @climber.stop == before.climber.stop and identical(@at, before.at)
-}
-
-pub spec fn Salmon.has_tried_since(self, before: Salmon) -> Bool {
-  @activity is :trying(_) and before.activity is not :trying(_)
-}
-
-// As for a leap, its body is over the middle of the water that counts, which no new stone has
-// lifted.
-pub spec fn Salmon.is_trying_fairly(self, waters: Soundings, heaps: Heaps, mark: Blockage) -> Bool {
-  cell = @climber.stop.cell
-  @activity is :trying(it)
-    and it.is_fair(cell, waters, mark)
-    and @at == grid.center_of(cell)
-    and not heaps.has(cell)
-}
-
-// Nothing has changed how high it is in a try, or how long it has to go.
-pub spec fn Salmon.keeps_try_of(self, before: Salmon) -> Bool {
-  if before.activity is :trying(_) {
-    identical((@activity, @elapsed, @duration), (before.activity, before.elapsed, before.duration))
-  }
 }
 
 pub spec fn Salmon.has_leaped_since(self, before: Salmon) -> Bool {

@@ -6,7 +6,6 @@ import ./moves { Refusal }
 import ./reaches { Reach }
 import ./report { Report }
 import ./run { Splash }
-import ./salmon { Salmon }
 import ./seasons { Season }
 import ./staircases { as_found, changed, line_of, spring_without, thin }
 import ./words

@@ -2,8 +2,7 @@
 import math
 import shading { Quad, Rgb, Rgba, Vec2, noise, rgb, saturate, sin, smoothstep, vec2 }
 import ./patterns { coverage, shadow_per_meter }
-import ../salmon { Salmon }
-import ../tries { Try }
+import ../salmon { Salmon, Try }
 
 // `along` reaches from the middle to the snout. `lift` is its height above the water.
 pub data Body {
@@ -48,7 +47,7 @@ fn Body.going_along(fish: Salmon) -> Body {
 fn Body.rearing(self, attempt: Try, progress: F32, arc: F32) -> Body {
   Body {
     ..self,
-    at: @at + attempt.toward * (tries.lunge * arc),
+    at: @at + attempt.toward * (salmon.lunge * arc),
     along: @along * (1 + arc * 0.15),
     bend: @bend + sin(progress * math.tau * 2) * 1.5 * arc.sqrt(),
     lift: F32(attempt.height) / 1000 * arc,

@@ -10,8 +10,7 @@ import ./patterns { coverage }
 import ./stage { Stage }
 import ./stones
 import ../grid
-import ../salmon { Salmon }
-import ../tries { Try }
+import ../salmon { Salmon, Try }
 import ../valley { Valley }
 import ../view { section_scale }
 import ../world { World }
