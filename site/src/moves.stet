@@ -1,6 +1,7 @@
 // What a salmon can do: where it can rest, swim and leap. Lengths are in millimeters, and speeds
 // in millimeters a second.
 import ./grid { Cell, Heading }
+import ./river { River }
 import ./soundings { Millimeters, Sounding, Soundings }
 
 pub const swim_depth = 120
@@ -217,6 +218,20 @@ pub spec fn is_deep_enough(waters: Soundings, from: Cell, leap: Move) -> Bool {
     if leap.along(from, cells) is some(under) {
       height = waters.at(under).level - pool.level
       height <= 800 and pool.depth * 4 >= height * 5
+    }
+  }
+}
+
+// The limits on height, in the river itself. This goes by the beds and the ledger alone, and allows
+// 2 mm for rounding. 64 liters make a cell 40 cm deep.
+pub spec fn is_fair_climb(river: River, from: Cell, to: Cell, is_leap: Bool) -> Bool {
+  if soundings.is_on_scale(river, from) and soundings.is_on_scale(river, to) {
+    rise = soundings.surface(river, to) - soundings.surface(river, from)
+    pool = river.water.cells[from]
+    if is_leap {
+      pool >= 64_000 and rise <= 802 and (rise - 2) * 1.25 <= F64(pool) / 160
+    } else {
+      rise <= 122
     }
   }
 }

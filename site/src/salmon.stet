@@ -93,7 +93,7 @@ pub fn Salmon.advance(
   claim if @has_leaped_since(old self) { not heaps.has(from) }
 
   // Whatever was measured, no salmon gains height in the river itself that its pool doesn't allow.
-  claim is_fair_climb(river, from, @climber.stop.cell, @has_leaped_since(old self))
+  claim moves.is_fair_climb(river, from, @climber.stop.cell, @has_leaped_since(old self))
 
   // Its strength comes back only in water: where it can rest, or in 12 cm or more at the mouth.
   claim if @climber.stop.fatigue < old @climber.stop.fatigue {
@@ -138,20 +138,6 @@ pub spec fn Salmon.is_placed_as(self, before: Salmon) -> Bool {
 pub spec fn Salmon.has_leaped_since(self, before: Salmon) -> Bool {
   @activity is :leaping(_)
     and (before.activity is not :leaping(_) or @climber.stop != before.climber.stop)
-}
-
-// This goes by the beds and the ledger alone, and allows 2 mm for rounding. 64 liters make a cell
-// 40 cm deep.
-pub spec fn is_fair_climb(river: River, from: Cell, to: Cell, is_leap: Bool) -> Bool {
-  if soundings.is_on_scale(river, from) and soundings.is_on_scale(river, to) {
-    rise = soundings.surface(river, to) - soundings.surface(river, from)
-    pool = river.water.cells[from]
-    if is_leap {
-      pool >= 64_000 and rise <= 802 and (rise - 2) * 1.25 <= F64(pool) / 160
-    } else {
-      rise <= 122
-    }
-  }
 }
 
 // The next activity, and how long it will last.

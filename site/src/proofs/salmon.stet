@@ -20,7 +20,7 @@ proof fn measured_climb_is_fair(
     rise <= 120
   }
 
-  claim is_fair_climb(river, from, to, is_leap)
+  claim moves.is_fair_climb(river, from, to, is_leap)
 
   prove pool.is_true_of(river, from) and waters.at(to).is_true_of(river, to)
 }
