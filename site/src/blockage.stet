@@ -15,6 +15,9 @@ data Front { cell: Cell, highest_level: Int }
 // A leap from a cell that's in reach, which may be what stops the salmon.
 data Miss { from: Cell, leap: Move, end: Cell }
 
+// The mark is never on a leap that heads downstream.
+const onward_leaps = moves.leaps.filter(leap => leap.heading.x >= 0)
+
 const straight_on = Move { heading: Heading { x: 1, y: 0 }, span: 1 }
 
 // The notch of a slanting weir may be this far below the furthest cell in reach. Anything further
@@ -109,7 +112,7 @@ fn nearest_miss(search: Search, front: Front) -> Miss? {
     invariant every it in misses { it.is_near_front(search, front) }
 
     if not is_takeoff(from, search, front) { continue }
-    for leap in moves.leaps {
+    for leap in onward_leaps {
       invariant every it in misses { it.is_near_front(search, front) }
 
       miss = Miss { from, leap, end: leap.end(from) else continue }
@@ -122,13 +125,12 @@ fn nearest_miss(search: Search, front: Front) -> Miss? {
 
 // A marked leap starts in reach, at the front or not far behind it.
 fn is_takeoff(cell: Cell, search: Search, front: Front) -> Bool {
-  search.stop_at(cell) is not none
-    and grid.column_of(cell) >= grid.column_of(front.cell) - columns_behind
+  grid.column_of(cell) >= grid.column_of(front.cell) - columns_behind
+    and search.stop_at(cell) is not none
 }
 
 fn Miss.may_be_marked(self, search: Search, front: Front) -> Bool {
-  @leap.heading.x >= 0
-    and @ends_in_higher_pool(search.waters, front)
+  @ends_in_higher_pool(search.waters, front)
     and search.stop_at(@end) is none
     and (@gets_over_stone(search.waters, front) or @ends_in_open_water(search.waters))
 }
