@@ -125,17 +125,29 @@ test "whatever the browser does, a paused river stays as it is, and then goes on
   expect 0 < liters(tab)[0] - entered < 6000
 }
 
+// This is the game that README.md walks through.
 test "one notch mends Alder Brook, and a year that's open leads on to the next reach" {
   set_time_limit(10m)
   tab = open_unseen()
+  expect tab.texts(css(".verdict")) == ["The way is open"]
   tab.click("Summer")
-  wait(16s)
+  wait(10s)
+  expect tab.texts(css(".verdict, .note strong")) == ["The way is blocked", thin]
+  weir = small.pixel_of(vec2(19.8, 5))
+  expect 0 < F64(weir.x) - tab.bounding_box(css(".thread")).x < 2 * F64(small.pixels_per_meter())
+  wait(6s)
   expect tab.is_visible(thin)
   expect result_of(tab, "Summer") == "failed"
 
   tab.click("Notch")
-  click_at(tab, small.pixel_of(vec2(19.8, 5)))
-  wait(110s)
+  click_at(tab, weir)
+  wait(2s)
+  expect tab.texts(css(".verdict")) == ["The way is open"] and tab.count(css(".note")) == 0
+  tab.click("Forecast")
+  wait(1s)
+  expect tab.texts(css("[role=tab] .passed")) == List.filled(4, "Passes")
+
+  wait(107s)
   expect tab.texts(css(".verdict")) == ["The way is open"]
   wait(28s)
   expect tab.texts(css(".verdict")) == ["Open all year round"]
