@@ -10,7 +10,7 @@ with test_tabs
 
 const working: List<Text> = ["Working on it…"]
 
-const as_found: List<Text> = [
+const brook_outlooks: List<Text> = [
   "Spring Passes 0 blockages",
   "Summer Fails 1 blockage",
   "Autumn Passes 0 blockages",
@@ -62,7 +62,7 @@ test "the forecast starts closed, and then lists Alder Brook's summer while the 
   expect outlooks(tab) == working
   await_forecast()
   expect tab.texts(css(".verdict")) == ["The way is open"]
-  expect outlooks(tab) == as_found and listed(tab) == ["Summer"]
+  expect outlooks(tab) == brook_outlooks and listed(tab) == ["Summer"]
   expect outline(tab) == ["Leap", "Leap", "Leap", thin, "Leap", "Leap", "Leap"]
   expect waypoints(tab)[0] == "1 Leap of 44 cm from 87 cm of water"
   expect waypoints(tab)[3]
@@ -74,7 +74,7 @@ test "the forecast starts closed, and then lists Alder Brook's summer while the 
   tab.press("y")
   expect tab.count(css(".forecast")) == 0 and numbers(tab) == []
   tab.click("Forecast")
-  expect outlooks(tab) == as_found and listed(tab) == ["Spring"]
+  expect outlooks(tab) == brook_outlooks and listed(tab) == ["Spring"]
 }
 
 test "a change withdraws the forecast at once, and the next lists both blockages" {
@@ -83,7 +83,7 @@ test "a change withdraws the forecast at once, and the next lists both blockages
   remove_at(tab, notch_pixel(2))
   expect outlooks(tab) == working and waypoints(tab) == [] and numbers(tab) == []
   await_forecast()
-  expect outlooks(tab) == as_found.map(it => it.replace("1 blockage", "2 blockages"))
+  expect outlooks(tab) == brook_outlooks.map(it => it.replace("1 blockage", "2 blockages"))
   for season in ["Summer", "Winter"] {
     choose(tab, season)
     expect outline(tab) == ["Leap", thin, "Leap", thin, "Leap", "Leap", "Leap"]
@@ -212,7 +212,9 @@ test "a season that's chosen stays listed in another reach, until the page is re
   wait(200ms)
   tab.click("Forecast")
   await_forecast()
-  expect tab.value("Reach") == "brook" and outlooks(tab) == as_found and listed(tab) == ["Summer"]
+  expect tab.value("Reach") == "brook"
+    and outlooks(tab) == brook_outlooks
+    and listed(tab) == ["Summer"]
 }
 
 test "a forecast that passes all year passes no season of the real river, and brings no news" {
@@ -262,13 +264,14 @@ test "it's made while paused, and never says that works which have gone would pa
   }
 
   await_forecast()
-  expect outlooks(tab) == as_found and waypoints(tab)[0] == "1 Leap of 44 cm from 87 cm of water"
+  expect outlooks(tab) == brook_outlooks
+    and waypoints(tab)[0] == "1 Leap of 44 cm from 87 cm of water"
 }
 
 test "Undo and Redo in another tab withdraw it, and a change to another reach doesn't" {
   set_time_limit(10m)
   (tab, other) = (with_forecast(), open_wide())
-  for (button, expected) in [("Show me", all_pass), ("Undo", as_found), ("Redo", all_pass)] {
+  for (button, expected) in [("Show me", all_pass), ("Undo", brook_outlooks), ("Redo", all_pass)] {
     other.click(button)
     expect outlooks(tab) == working
     await_forecast()
